@@ -1,0 +1,19 @@
+# Notes
+
+## Open questions
+SPEC.md is a brief. These are the choices that its owner is likeliest to want another way.
+
+- **What is a sample number?** It counts a channel's samples in time, so every channel of every antenna has a sample 0, a sample 1 and so on. It isn't a count of the digitizer's ticks.
+- **Who marks interference?** The caller does, for a channel of one antenna: in a block, for that block, or in a calibration table, for as long as the table is in force. The package doesn't detect it.
+- **Does correcting a delay move samples in time?** No, it turns each channel's phase. A delay that's a sizable part of the time between two samples has to be taken out before the signal is split into channels.
+- **What if a calibration arrives after its sample has been corrected?** It's refused, since it could only start at some other sample than the stated one.
+- **Which gain is a recommended scale for?** The one that's scheduled for the sample just after the block. So a table that starts there changes none of this block's samples, but does change its recommendation. Otherwise the first block under each new table would be at the wrong level.
+
+## Rules that must always hold
+1. A blanked sample is exactly zero and always carries its flag, and no other sample is flagged.
+2. New calibration takes effect at its stated sample number, and at no other. So does a new set of delays.
+3. Flagged data never influences a scale.
+4. SIMD output matches a plain fixed-point version exactly, however the stream is cut into blocks.
+5. A sample that's too strong is clipped and counted. It never wraps around.
+6. A signal far fainter than one output step survives the rounding.
+7. A call that's refused changes nothing.
