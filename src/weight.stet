@@ -1,0 +1,90 @@
+// The fixed-point form of what a sample is multiplied by: a magnitude, and a phase that drifts.
+
+import math { tau }
+
+// An angle, in units of 2^-64 of a turn. Sums and products of phases are meant to wrap.
+pub type Phase = u64
+
+// A phase is rounded to one of 4,096 angles before it's used, which moves it by at most 0.044
+// degrees. Their table is 16 KB, so it stays in the fastest cache.
+const angle_bits = 12
+const angle_count = 1 << angle_bits
+
+pub type Angle = Int where 0 <= it < angle_count
+
+// A point on the unit circle, in units of 2^-15.
+pub data Phasor { cos: i16, sin: i16 }
+
+pub const circle: [Phasor; angle_count] = unit_circle()
+
+// A sample times a phasor times a mantissa is under 1.52e9. Half of 2^30 can be added to that for
+// rounding, and it still fits in an i32.
+const max_shift = 30
+
+pub type Shift = Int where 1 <= it <= max_shift
+pub type Mantissa = i16 where it >= 0
+
+// The number mantissa / 2^shift.
+pub data Magnitude { mantissa: Mantissa, shift: Shift }
+
+// What a run of samples is multiplied by. Sample n of the run is turned by phase + n * drift.
+pub data Weight { magnitude: Magnitude, phase: Phase, drift: Phase }
+
+// Keeps the top 15 bits of a factor, or fewer if it's under 2^-16.
+//
+// A factor of 2^14 or more gets the largest magnitude that there is. Either would clip every sample
+// that isn't zero, so the clipping counts show it.
+pub fn Magnitude.of(factor: F64) -> Magnitude {
+  require factor >= 0.0
+
+  if factor >= 16384.0 { return Magnitude { mantissa: i16.max_value(), shift: 1 } }
+  (_, exponent) = factor.frexp()
+  shift = min(15 - exponent, max_shift)
+  mantissa = factor.ldexp(shift).floor().to_int() else panic("the factor is finite")
+  Magnitude { mantissa: i16(mantissa), shift }
+}
+
+// Converts a number of turns, and drops the whole ones.
+pub fn phase_of(turns: F64) -> Phase {
+  require turns.is_finite()
+
+  // Taking off the nearest whole number, and not the floor, keeps every bit of a tiny negative
+  // drift.
+  fraction = turns - turns.round()
+  halved = fraction.ldexp(63).round().to_int() else panic("the fraction is at most a half")
+  u64.wrap(halved) *% 2
+}
+
+pub inline fn nearest_angle(phase: Phase) -> Angle {
+  Int((phase +% (u64(1) << (63 - angle_bits))) >> (64 - angle_bits))
+}
+
+// Returns the one angle that the first `count` samples are all turned by, or none if they differ.
+pub fn Weight.steady_angle(self, count: Size) -> Angle? {
+  require count > 0
+
+  // Without this, a phase that went all the way around would look as if it hadn't moved.
+  travel = i128(Int.wrap(@drift)) * (count - 1)
+  if not (-(1 << 62) < travel < 1 << 62) { return none }
+
+  first = nearest_angle(@phase)
+  if nearest_angle(@after(count - 1).phase) == first { first } else { none }
+}
+
+// Returns the weight for what's left of a run after its first `count` samples.
+pub fn Weight.after(self, count: Size) -> Weight {
+  Weight { ..self, phase: @phase +% @drift *% u64(count) }
+}
+
+fn unit_circle() -> [Phasor; angle_count] {
+  var phasors = [Phasor { cos: 0, sin: 0 }; angle_count]
+  for angle in 0..angle_count {
+    radians = tau * F64(angle) / F64(angle_count)
+    phasors[angle] = Phasor { cos: to_q15(radians.cos()), sin: to_q15(radians.sin()) }
+  }
+
+  phasors
+}
+
+// An i16 has no room for +1, which becomes the number just under it.
+fn to_q15(x: F64) -> i16 { i16((x * 32768.0).round().to_int_clamped(-32768, 32767)) }

@@ -1,0 +1,51 @@
+const quarter_turn = u64(1) << 62
+const one_angle = u64(1) << 52
+
+test "magnitudes, worked by hand" {
+  expect Magnitude.of(1.0) == Magnitude { mantissa: 16384, shift: 14 }
+  expect Magnitude.of(0.75) == Magnitude { mantissa: 24576, shift: 15 }
+  expect Magnitude.of(1.0.ldexp(-20)) == Magnitude { mantissa: 1024, shift: 30 }
+  expect Magnitude.of(each(0.0, 5e-324)).mantissa == 0
+  expect Magnitude.of(each(16383.9, 16384.0, F64.infinity()))
+    == Magnitude { mantissa: 32767, shift: 1 }
+}
+
+test "a magnitude keeps 15 bits of its factor" (digits: u32) {
+  for exponent in -16..14 {
+    factor = (1.0 + F64(digits).ldexp(-32)).ldexp(exponent)
+    magnitude = Magnitude.of(factor)
+    lost = factor - F64(magnitude.mantissa).ldexp(-magnitude.shift)
+    expect 0.0 <= lost < factor / 16384.0
+  }
+}
+
+test "whole turns are dropped" {
+  expect phase_of(each(0.0, -3.0, 1e300)) == 0
+  expect phase_of(each(0.25, 7.25, -0.75)) == quarter_turn
+  expect phase_of(each(0.5, -0.5)) == 2 * quarter_turn
+}
+
+test "a tiny drift is as exact backward as forward" {
+  expect phase_of(1e-18) == 18
+  expect phase_of(-1e-18) == 0 -% u64(18)
+}
+
+test "a phase rounds to the nearest angle" {
+  expect nearest_angle(one_angle / 2 - 1) == 0
+  expect nearest_angle(one_angle / 2) == 1
+  expect nearest_angle(u64.max_value()) == 0
+  expect circle[nearest_angle(quarter_turn)] == Phasor { cos: 0, sin: 32767 }
+  expect circle[nearest_angle(2 * quarter_turn)] == Phasor { cos: -32768, sin: 0 }
+}
+
+test "an angle is steady until the drift reaches the next one" {
+  drift = each(one_angle / 15, 0 -% one_angle / 15)
+  weight = Weight { magnitude: Magnitude.of(1.0), phase: quarter_turn, drift }
+  expect weight.steady_angle(8) == 1024
+  expect weight.steady_angle(9) is none
+}
+
+test "a phase that comes back to its start isn't steady" {
+  weight = Weight { magnitude: Magnitude.of(1.0), phase: 0, drift: quarter_turn }
+  expect weight.steady_angle(5) is none
+}
