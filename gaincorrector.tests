@@ -1,0 +1,78 @@
+// Most of these tests use one antenna with two channels.
+const pair = Setup { antennas: 1, channels: 2 }
+const unmarked = [false, false]
+const unscaled = [1.0, 1.0]
+
+fn real(values: [i16]) -> List<Sample> { values.map(re => Sample { re, im: 0 }) }
+
+fn block_at(first_sample: Int, samples: [Sample], interference: [Bool] = unmarked) -> Block {
+  Block { first_sample, length: samples.size / interference.size, samples, interference }
+}
+
+fn Corrected.real_parts(self) -> List<Int> { @samples.map(sample => Int(sample.re)) }
+
+test "each channel has its own scale and clipping count" {
+  var corrector = Corrector.new(pair)
+  corrected = corrector.correct(block_at(0, real([100, -200, 900, 10, 100, -100])), [0.1, 2.0])
+  expect corrected.real_parts() == [10, -20, 90, 20, 127, -127]
+  expect corrected.clipped == [0, 2]
+  expect not corrected.flags.has(true)
+}
+
+test "a marked channel is zero and flagged, and a sample that's merely zero isn't flagged" {
+  var corrector = Corrector.new(pair)
+  corrected = corrector.correct(block_at(0, real([30000, -5, 0, 7]), [true, false]), unscaled)
+  expect corrected.real_parts() == [0, 0, 0, 7]
+  expect corrected.flags == [true, true, false, false]
+  expect corrected.clipped == [0, 0]
+}
+
+test "nothing is left over from a result that's used again" {
+  var corrector = Corrector.new(pair)
+  var out = corrector.correct(block_at(0, real([900; 6]), [false, true]), unscaled)
+  var twin = copy corrector
+  samples = real(List.filled(each(0, 2, 8), i16(5)))
+  block = block_at(3, samples, [true, false])
+  corrector.correct_into(block, unscaled, edit out)
+  expect out == twin.correct(block, unscaled)
+}
+
+test "blocks may leave gaps, but can't go back" {
+  var corrector = Corrector.new(pair)
+  samples = real([1, 2, 3, 4])
+  expect corrector.correct(block_at(-1, samples), unscaled) fails :too_late(-1, 0)
+  _ = corrector.correct(block_at(10, samples), unscaled)
+  expect corrector.correct(block_at(11, samples), unscaled) fails :too_late(11, 12)
+  expect corrector.correct(
+    block_at(Int.max_value() - 1, samples),
+    unscaled,
+  ) fails :out_of_sample_numbers
+  _ = corrector.correct(block_at(Int.max_value() - 2, samples), unscaled)
+}
+
+test "a list of the wrong size is refused" {
+  var corrector = Corrector.new(pair)
+  samples = real([1, 2, 3, 4])
+  block = block_at(0, samples)
+  expect corrector.correct(Block { ..block, length: 3 }, unscaled) fails :wrong_size(:samples, 4, 6)
+  expect corrector.correct(Block { ..block, interference: [false] }, unscaled) fails :wrong_size(
+    :interference,
+    1,
+    2,
+  )
+  expect corrector.correct(block, [1.0]) fails :wrong_size(:scales, 1, 2)
+}
+
+test "a bad scale is refused, and changes nothing" {
+  var corrector = Corrector.new(pair), out = Corrected.new()
+  scales = [1.0, each(0.0, -1.0, F64.nan(), F64.infinity())]
+  expect corrector.correct_into(block_at(0, real([1, 2])), scales, edit out) fails :bad_scale(1)
+  expect corrector.next_sample == 0 and out == Corrected.new()
+}
+
+test "an impossible setup is refused" {
+  expect Corrector.new(Setup { ..pair, antennas: 0 }) fails :bad_setup(:antennas)
+  expect Corrector.new(Setup { ..pair, channels: each(0, Int.max_value()) }) fails :bad_setup(
+    :channels
+  )
+}

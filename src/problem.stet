@@ -1,0 +1,33 @@
+// The reasons that a call is refused.
+
+pub table SetupField | requirement: Str {
+  antennas           | "at least 1"
+  channels           | "at least 1, and few enough to count across all the antennas"
+}
+
+// The lists that a caller provides.
+pub type ListName = samples | interference | scales
+
+pub type Problem =
+  | bad_setup(SetupField)
+  | wrong_size(list: ListName, size: Int, expected: i128)
+  | bad_scale(index: Int)
+  // The samples before `next_sample` have already been corrected, or skipped.
+  | too_late(sample: Int, next_sample: Int)
+  | out_of_sample_numbers
+
+Problem is Shown {
+  fn text(self) -> Text {
+    match self {
+      :bad_setup(field) => "the setup's {field.name} must be {field.requirement}"
+      :wrong_size(list, size, expected) => "{list.name} has {size} items, and needs {expected}"
+      :bad_scale(index) => "scale {index} isn't a finite number above zero"
+      :too_late(sample, next_sample) => "sample {sample} has passed: the next is {next_sample}"
+      :out_of_sample_numbers => "the block ends after the largest sample number"
+    }
+  }
+}
+
+pub fn check_size(list: ListName, size: Int, expected: i128) fails Problem {
+  if size != expected { fail :wrong_size(list, size, expected) }
+}

@@ -1,0 +1,26 @@
+// What stays the same for a whole observation.
+
+import ./problem { Problem }
+
+pub data Setup {
+  // Count each polarization of a dish as an antenna of its own.
+  antennas: Int,
+
+  // How many frequency channels each antenna has.
+  channels: Int,
+}
+
+pub fn Setup.check(self) fails Problem {
+  if @antennas < 1 { fail :bad_setup(:antennas) }
+  if @channels < 1 or Size.of(i128(@antennas) * @channels) is none { fail :bad_setup(:channels) }
+}
+
+// The size of a list that has an item for each channel of each antenna.
+pub fn Setup.all_channels(self) -> Size { @antennas * @channels }
+
+// Where such a list has a channel's item.
+pub fn Setup.index(self, antenna: Int, channel: Int) -> Size {
+  require 0 <= antenna < @antennas, 0 <= channel < @channels
+
+  antenna * @channels + channel
+}
