@@ -7,18 +7,17 @@
 pub module
 
 import ./src/kernel { Tally }
+import ./src/level { Measurement, is_scale }
 import ./src/problem { check_size }
 import ./src/setup
 import ./src/weight { Magnitude, Weight }
-
-pub type ListName = problem.ListName
-
-pub type SetupField = problem.SetupField
 
 pub type Setup = setup.Setup
 pub type Sample = kernel.Sample
 pub type Rounded = kernel.Rounded
 pub type Problem = problem.Problem
+pub type SetupField = problem.SetupField
+pub type ListName = problem.ListName
 
 // The same span of time, from every channel of every antenna.
 pub data Block {
@@ -40,6 +39,10 @@ pub type Corrected {
 
   // For each channel, how many of its samples were clipped.
   pub readonly clipped: List<Int> = [],
+
+  // For each channel, the scale that's recommended for the next block. A channel that was silent or
+  // wholly flagged keeps the scale that it had.
+  pub readonly next_scales: List<F64> = [],
 }
 
 // Returns an empty result, for `correct_into` to fill.
@@ -73,14 +76,18 @@ pub fn Corrector.correct_into(edit self, block: Block, scales: [F64], edit out: 
   resize(edit out.samples, block.samples.size, Rounded { re: 0, im: 0 })
   resize(edit out.flags, block.samples.size, false)
   resize(edit out.clipped, scales.size, 0)
+  resize(edit out.next_scales, scales.size, 0.0)
   for index in 0..scales.size {
-    out.clipped[index] = correct_channel(
+    (clipped, measurement) = correct_channel(
       block.samples.chunk(index, block.length),
       block.interference[index],
       scales[index],
       edit out.samples.chunk(index, block.length),
       edit out.flags.chunk(index, block.length),
     )
+
+    out.clipped[index] = clipped
+    out.next_scales[index] = measurement.scale_for(@setup.level) else scales[index]
   }
 
   @next_sample = block.first_sample + block.length
@@ -100,26 +107,25 @@ fn Corrector.check_not_passed(self, sample: Int) fails Problem {
   if sample < @next_sample { fail :too_late(sample, @next_sample) }
 }
 
-fn is_scale(x: F64) -> Bool { x.is_finite() and x > 0.0 }
-
-// Returns how many samples were clipped.
+// Returns how many samples were clipped, and a measurement of those that weren't flagged.
 fn correct_channel(
   samples: [Sample],
   is_marked: Bool,
   scale: F64,
   edit out: [Rounded],
   edit flags: [Bool],
-) -> Int {
-  var tally = Tally {}
+) -> (Int, Measurement) {
+  var tally = Tally {}, count: Size = 0
   flags.fill(is_marked)
   if is_marked {
     out.fill(Rounded { re: 0, im: 0 })
   } else {
     weight = Weight { magnitude: Magnitude.of(scale), phase: 0, drift: 0 }
     kernel.apply(samples, weight, edit out, edit tally)
+    count = samples.size
   }
 
-  tally.clipped
+  (tally.clipped, Measurement { count, power: tally.power })
 }
 
 fn resize<T: Plain>(edit items: List<T>, size: Size, filler: T) {

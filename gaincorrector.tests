@@ -1,3 +1,5 @@
+import random
+
 // Most of these tests use one antenna with two channels.
 const pair = Setup { antennas: 1, channels: 2 }
 const unmarked = [false, false]
@@ -75,4 +77,47 @@ test "an impossible setup is refused" {
   expect Corrector.new(Setup { ..pair, channels: each(0, Int.max_value()) }) fails :bad_setup(
     :channels
   )
+  expect Corrector.new(Setup { ..pair, level: each(0.0, 127.5, F64.nan()) }) fails :bad_setup(
+    :level
+  )
+}
+
+// Returns Gaussian noise, with this root mean square in each part.
+fn noise(edit rng: random.Rng, count: Size, rms: F64) -> List<Sample> {
+  List.filled_by(count, _ => Sample {
+    re: digitized(rms * rng.normal()),
+    im: digitized(rms * rng.normal()),
+  })
+}
+
+fn digitized(x: F64) -> i16 { i16(x.round().to_int_clamped(-32768, 32767)) }
+
+fn rms_of(samples: [Rounded]) -> F64 {
+  power = samples.sum(sample => Int(sample.re).pow(2) + Int(sample.im).pow(2))
+  (F64(power) / F64(2 * samples.size)).sqrt()
+}
+
+test "a recommended scale is the level over the root mean square of a part" {
+  var corrector = Corrector.new(Setup { ..pair, level: 10.0 })
+  samples = [Sample { re: 100, im: -100 }, Sample { re: -4, im: 4 }]
+  expect corrector.correct(block_at(0, samples), unscaled).next_scales == [0.1, 2.5]
+}
+
+test "one block is enough to reach the level, from any scale" {
+  var corrector = Corrector.new(pair), rng = random.new(1)
+  samples = noise(edit rng, 500, 3.0) + noise(edit rng, 500, 6000.0)
+  scale = each(1e-300, 1.0, 1e300)
+  first = corrector.correct(block_at(0, samples), [scale, scale])
+  second = corrector.correct(block_at(500, samples), first.next_scales)
+  expect (rms_of(second.samples[..500]) - 16.0).abs() < 0.1
+  expect (rms_of(second.samples[500..]) - 16.0).abs() < 0.1
+  expect second.clipped == [0, 0]
+}
+
+test "a marked channel, a silent one and an empty block all keep their scales" {
+  var corrector = Corrector.new(pair)
+  scales = [0.3, 7.0]
+  block = block_at(0, real([30000, 30000, 0, 0]), [true, false])
+  expect corrector.correct(block, scales).next_scales == scales
+  expect corrector.correct(block_at(2, []), scales).next_scales == scales
 }

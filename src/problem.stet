@@ -3,6 +3,7 @@
 pub table SetupField | requirement: Str {
   antennas           | "at least 1"
   channels           | "at least 1, and few enough to count across all the antennas"
+  level              | "above 0, and at most 127"
 }
 
 // The lists that a caller provides.

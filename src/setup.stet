@@ -1,5 +1,6 @@
 // What stays the same for a whole observation.
 
+import ./kernel { largest_part }
 import ./problem { Problem }
 
 pub data Setup {
@@ -8,11 +9,16 @@ pub data Setup {
 
   // How many frequency channels each antenna has.
   channels: Int,
+
+  // The root mean square, in output steps, that the recommended scales aim to give each part of a
+  // sample. At 16, rounding adds 0.03% to the power of noise, and clipping starts at 8 sigma.
+  level: F64 = 16.0,
 }
 
 pub fn Setup.check(self) fails Problem {
   if @antennas < 1 { fail :bad_setup(:antennas) }
   if @channels < 1 or Size.of(i128(@antennas) * @channels) is none { fail :bad_setup(:channels) }
+  if not (0.0 < @level <= F64(largest_part)) { fail :bad_setup(:level) }
 }
 
 // The size of a list that has an item for each channel of each antenna.
