@@ -6,15 +6,18 @@
 
 pub module
 
-import ./src/kernel { Tally }
-import ./src/level { Measurement, is_scale }
+import ./src/calibration { Table }
+import ./src/channel { Channel, Span }
+import ./src/kernel
+import ./src/level { is_scale }
 import ./src/problem { check_size }
 import ./src/setup
-import ./src/weight { Magnitude, Weight }
+import ./src/timeline { Timeline }
 
 pub type Setup = setup.Setup
 pub type Sample = kernel.Sample
 pub type Rounded = kernel.Rounded
+pub type Entry = calibration.Entry
 pub type Problem = problem.Problem
 pub type SetupField = problem.SetupField
 pub type ListName = problem.ListName
@@ -51,13 +54,23 @@ pub fn Corrected.new() -> Corrected { Corrected {} }
 pub type Corrector {
   pub readonly setup: Setup,
 
-  // The earliest sample at which a block can start.
+  // The earliest sample at which a block or a calibration can start.
   pub readonly next_sample: Int = 0,
+  calibration: Timeline<Table>,
 }
 
+// Every gain is 1 until a calibration starts.
 pub fn Corrector.new(setup: Setup) -> Corrector fails Problem {
   setup.check()
-  Corrector { setup }
+  Corrector { setup, calibration: Timeline.new(calibration.uncalibrated(setup.all_channels())) }
+}
+
+// Puts a table in force from a sample, which may be in the middle of a block, until the next table
+// starts. It has an entry for each channel, and replaces any table for the very same sample.
+pub fn Corrector.schedule_calibration(edit self, from_sample: Int, entries: [Entry]) fails Problem {
+  check_size(:entries, entries.size, @setup.all_channels())
+  @check_not_passed(from_sample)
+  @calibration.schedule(from_sample, calibration.table_of(entries))
 }
 
 // Corrects a block, multiplies each channel by its scale, and rounds. Blocks have to come in order,
@@ -77,20 +90,30 @@ pub fn Corrector.correct_into(edit self, block: Block, scales: [F64], edit out: 
   resize(edit out.flags, block.samples.size, false)
   resize(edit out.clipped, scales.size, 0)
   resize(edit out.next_scales, scales.size, 0.0)
+
+  spans = @spans(block)
+  next_gains = @calibration.at(block.end())
   for index in 0..scales.size {
-    (clipped, measurement) = correct_channel(
-      block.samples.chunk(index, block.length),
-      block.interference[index],
-      scales[index],
+    channel = Channel {
+      index,
+      samples: block.samples.chunk(index, block.length),
+      is_marked: block.interference[index],
+      scale: scales[index],
+    }
+
+    (clipped, measurement) = channel.correct(
+      spans,
       edit out.samples.chunk(index, block.length),
       edit out.flags.chunk(index, block.length),
     )
 
     out.clipped[index] = clipped
-    out.next_scales[index] = measurement.scale_for(@setup.level) else scales[index]
+    out.next_scales[index] =
+      measurement.scale_for(@setup.level, next_gains[index]) else channel.scale
   }
 
-  @next_sample = block.first_sample + block.length
+  @next_sample = block.end()
+  @calibration.forget_before(@next_sample)
 }
 
 fn Corrector.check(self, block: Block, scales: [F64]) fails Problem {
@@ -107,26 +130,26 @@ fn Corrector.check_not_passed(self, sample: Int) fails Problem {
   if sample < @next_sample { fail :too_late(sample, @next_sample) }
 }
 
-// Returns how many samples were clipped, and a measurement of those that weren't flagged.
-fn correct_channel(
-  samples: [Sample],
-  is_marked: Bool,
-  scale: F64,
-  edit out: [Rounded],
-  edit flags: [Bool],
-) -> (Int, Measurement) {
-  var tally = Tally {}, count: Size = 0
-  flags.fill(is_marked)
-  if is_marked {
-    out.fill(Rounded { re: 0, im: 0 })
-  } else {
-    weight = Weight { magnitude: Magnitude.of(scale), phase: 0, drift: 0 }
-    kernel.apply(samples, weight, edit out, edit tally)
-    count = samples.size
+// Cuts a block wherever a new calibration starts.
+fn Corrector.spans(self, block: Block) -> List<Span> {
+  from self
+
+  var spans = List<Span>(), sample = block.first_sample
+  while sample < block.end() {
+    until = @calibration.steady_until(sample, block.end())
+    spans.push(Span {
+      start: sample - block.first_sample,
+      end: until - block.first_sample,
+      gains: @calibration.at(sample),
+    })
+
+    sample = until
   }
 
-  (tally.clipped, Measurement { count, power: tally.power })
+  spans
 }
+
+fn Block.end(self) -> Int { @first_sample + @length }
 
 fn resize<T: Plain>(edit items: List<T>, size: Size, filler: T) {
   items.truncate(size)

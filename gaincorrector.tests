@@ -121,3 +121,66 @@ test "a marked channel, a silent one and an empty block all keep their scales" {
   expect corrector.correct(block, scales).next_scales == scales
   expect corrector.correct(block_at(2, []), scales).next_scales == scales
 }
+
+fn gains(values: [F64]) -> List<Entry> { values.map(re => Entry.gain(re, 0.0)) }
+
+test "a gain rotates and scales its own channel" {
+  var corrector = Corrector.new(pair)
+  corrector.schedule_calibration(0, [:gain(0.0, 2.0), :gain(0.3, -0.4)])
+  corrected = corrector.correct(block_at(0, [Sample { re: 30, im: 10 }; 2]), unscaled)
+  expect corrected.samples == [Rounded { re: -20, im: 60 }, Rounded { re: 13, im: -9 }]
+}
+
+test "a table starts at its sample, wherever that is in a block or a gap" {
+  var corrector = Corrector.new(Setup { antennas: 1, channels: 1 })
+  from_sample = each(0..10)
+  corrector.schedule_calibration(from_sample, gains([2.0]))
+  for first in [1, 6] {
+    corrected = corrector.correct(block_at(first, real([10; 3]), [false]), [1.0])
+    for i, re in corrected.real_parts() {
+      expect re == if first + i < from_sample { 10 } else { 20 }
+    }
+  }
+}
+
+test "a table blanks a channel for as long as it's in force, and those samples aren't measured" {
+  var corrector = Corrector.new(pair)
+  corrector.schedule_calibration(3, gains([1.0, 1.0]))
+  corrector.schedule_calibration(1, [:interference, :gain(1.0, 0.0)])
+  (quiet, loud) = (Sample { re: 8, im: 8 }, Sample { re: 9999, im: 9999 })
+  corrected = corrector.correct(block_at(0, [quiet, loud, loud, quiet] + [quiet; 4]), unscaled)
+  expect corrected.real_parts() == [8, 0, 0, 8, 8, 8, 8, 8]
+  expect corrected.flags == [false, true, true, false, false, false, false, false]
+  expect corrected.clipped == [0, 0]
+  expect corrected.next_scales == [2.0, 2.0]
+}
+
+test "a recommended scale allows for the table that the next block starts with" {
+  var corrector = Corrector.new(pair)
+  corrector.schedule_calibration(1, [:gain(0.0, 4.0), :interference])
+  corrected = corrector.correct(block_at(0, [Sample { re: 8, im: 8 }; 2]), unscaled)
+  expect corrected.real_parts() == [8, 8]
+  expect corrected.next_scales == [0.5, 1.0]
+}
+
+test "a table that's late, short or has a bad gain is refused, and changes nothing" {
+  var corrector = Corrector.new(pair)
+  _ = corrector.correct(block_at(0, real([1, 2, 3, 4])), unscaled)
+  expect corrector.schedule_calibration(1, gains([2.0, 2.0])) fails :too_late(1, 2)
+  expect corrector.schedule_calibration(2, gains([2.0])) fails :wrong_size(:entries, 1, 2)
+  bad = each(
+    Entry.gain(0.0, 0.0),
+    Entry.gain(F64.nan(), 1.0),
+    Entry.gain(F64.nan(), F64.infinity()),
+  )
+  expect corrector.schedule_calibration(2, [:gain(2.0, 0.0), bad]) fails :bad_gain(1)
+  expect corrector.correct(block_at(2, real([1, 2])), unscaled).real_parts() == [1, 2]
+}
+
+test "a gain and a scale whose product overflows or vanishes clip or erase the channel" {
+  var corrector = Corrector.new(pair)
+  corrector.schedule_calibration(0, gains([1e300, 1e-300]))
+  corrected = corrector.correct(block_at(0, real([1, 32767])), [1e300, 1e-300])
+  expect corrected.real_parts() == [127, 0]
+  expect corrected.clipped == [1, 0]
+}

@@ -7,12 +7,13 @@ pub table SetupField | requirement: Str {
 }
 
 // The lists that a caller provides.
-pub type ListName = samples | interference | scales
+pub type ListName = samples | interference | scales | entries
 
 pub type Problem =
   | bad_setup(SetupField)
   | wrong_size(list: ListName, size: Int, expected: i128)
   | bad_scale(index: Int)
+  | bad_gain(index: Int)
   // The samples before `next_sample` have already been corrected, or skipped.
   | too_late(sample: Int, next_sample: Int)
   | out_of_sample_numbers
@@ -23,6 +24,7 @@ Problem is Shown {
       :bad_setup(field) => "the setup's {field.name} must be {field.requirement}"
       :wrong_size(list, size, expected) => "{list.name} has {size} items, and needs {expected}"
       :bad_scale(index) => "scale {index} isn't a finite number above zero"
+      :bad_gain(index) => "gain {index} is zero or isn't finite"
       :too_late(sample, next_sample) => "sample {sample} has passed: the next is {next_sample}"
       :out_of_sample_numbers => "the block ends after the largest sample number"
     }
