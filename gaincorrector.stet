@@ -8,6 +8,7 @@ pub module
 
 import ./src/calibration { Table }
 import ./src/channel { Channel, Span }
+import ./src/delay { Cables }
 import ./src/kernel
 import ./src/level { is_scale }
 import ./src/problem { check_size }
@@ -18,6 +19,7 @@ pub type Setup = setup.Setup
 pub type Sample = kernel.Sample
 pub type Rounded = kernel.Rounded
 pub type Entry = calibration.Entry
+pub type Delay = delay.Delay
 pub type Problem = problem.Problem
 pub type SetupField = problem.SetupField
 pub type ListName = problem.ListName
@@ -54,15 +56,20 @@ pub fn Corrected.new() -> Corrected { Corrected {} }
 pub type Corrector {
   pub readonly setup: Setup,
 
-  // The earliest sample at which a block or a calibration can start.
+  // The earliest sample at which a block, a calibration or a set of delays can start.
   pub readonly next_sample: Int = 0,
   calibration: Timeline<Table>,
+  cables: Timeline<Cables>,
 }
 
-// Every gain is 1 until a calibration starts.
+// Every gain is 1 and every delay is 0, until others are scheduled.
 pub fn Corrector.new(setup: Setup) -> Corrector fails Problem {
   setup.check()
-  Corrector { setup, calibration: Timeline.new(calibration.uncalibrated(setup.all_channels())) }
+  Corrector {
+    setup,
+    calibration: Timeline.new(calibration.uncalibrated(setup.all_channels())),
+    cables: Timeline.new(Cables.undelayed(setup.antennas)),
+  }
 }
 
 // Puts a table in force from a sample, which may be in the middle of a block, until the next table
@@ -71,6 +78,13 @@ pub fn Corrector.schedule_calibration(edit self, from_sample: Int, entries: [Ent
   check_size(:entries, entries.size, @setup.all_channels())
   @check_not_passed(from_sample)
   @calibration.schedule(from_sample, calibration.table_of(entries))
+}
+
+// Like `schedule_calibration`, with a delay for each antenna.
+pub fn Corrector.schedule_delays(edit self, from_sample: Int, delays: [Delay]) fails Problem {
+  check_size(:delays, delays.size, @setup.antennas)
+  @check_not_passed(from_sample)
+  @cables.schedule(from_sample, Cables.of(@setup, from_sample, delays))
 }
 
 // Corrects a block, multiplies each channel by its scale, and rounds. Blocks have to come in order,
@@ -95,6 +109,8 @@ pub fn Corrector.correct_into(edit self, block: Block, scales: [F64], edit out: 
   next_gains = @calibration.at(block.end())
   for index in 0..scales.size {
     channel = Channel {
+      antenna: index / @setup.channels,
+      number: index % @setup.channels,
       index,
       samples: block.samples.chunk(index, block.length),
       is_marked: block.interference[index],
@@ -114,6 +130,7 @@ pub fn Corrector.correct_into(edit self, block: Block, scales: [F64], edit out: 
 
   @next_sample = block.end()
   @calibration.forget_before(@next_sample)
+  @cables.forget_before(@next_sample)
 }
 
 fn Corrector.check(self, block: Block, scales: [F64]) fails Problem {
@@ -130,17 +147,19 @@ fn Corrector.check_not_passed(self, sample: Int) fails Problem {
   if sample < @next_sample { fail :too_late(sample, @next_sample) }
 }
 
-// Cuts a block wherever a new calibration starts.
+// Cuts a block wherever a new calibration or a new set of delays starts.
 fn Corrector.spans(self, block: Block) -> List<Span> {
   from self
 
   var spans = List<Span>(), sample = block.first_sample
   while sample < block.end() {
-    until = @calibration.steady_until(sample, block.end())
+    until = @cables.steady_until(sample, @calibration.steady_until(sample, block.end()))
     spans.push(Span {
       start: sample - block.first_sample,
       end: until - block.first_sample,
+      first_sample: sample,
       gains: @calibration.at(sample),
+      cables: @cables.at(sample),
     })
 
     sample = until

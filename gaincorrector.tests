@@ -1,7 +1,14 @@
 import random
 
 // Most of these tests use one antenna with two channels.
-const pair = Setup { antennas: 1, channels: 2 }
+const pair = Setup {
+  antennas: 1,
+  channels: 2,
+  first_channel_hz: 1e9,
+  channel_width_hz: 1e9,
+  samples_per_second: 1000.0,
+}
+
 const unmarked = [false, false]
 const unscaled = [1.0, 1.0]
 
@@ -72,14 +79,19 @@ test "a bad scale is refused, and changes nothing" {
   expect corrector.next_sample == 0 and out == Corrected.new()
 }
 
+fn field_refused(setup: Setup) -> SetupField? {
+  _ = Corrector.new(setup) catch :bad_setup(field) { return field }
+  none
+}
+
 test "an impossible setup is refused" {
-  expect Corrector.new(Setup { ..pair, antennas: 0 }) fails :bad_setup(:antennas)
-  expect Corrector.new(Setup { ..pair, channels: each(0, Int.max_value()) }) fails :bad_setup(
-    :channels
-  )
-  expect Corrector.new(Setup { ..pair, level: each(0.0, 127.5, F64.nan()) }) fails :bad_setup(
-    :level
-  )
+  bad = each(F64.nan(), F64.infinity())
+  expect field_refused(Setup { ..pair, antennas: 0 }) == :antennas
+  expect field_refused(Setup { ..pair, channels: each(0, Int.max_value()) }) == :channels
+  expect field_refused(Setup { ..pair, first_channel_hz: bad }) == :first_channel_hz
+  expect field_refused(Setup { ..pair, channel_width_hz: bad }) == :channel_width_hz
+  expect field_refused(Setup { ..pair, samples_per_second: each(0.0, bad) }) == :samples_per_second
+  expect field_refused(Setup { ..pair, level: each(0.0, 127.5, bad) }) == :level
 }
 
 // Returns Gaussian noise, with this root mean square in each part.
@@ -132,7 +144,7 @@ test "a gain rotates and scales its own channel" {
 }
 
 test "a table starts at its sample, wherever that is in a block or a gap" {
-  var corrector = Corrector.new(Setup { antennas: 1, channels: 1 })
+  var corrector = Corrector.new(Setup { ..pair, channels: 1 })
   from_sample = each(0..10)
   corrector.schedule_calibration(from_sample, gains([2.0]))
   for first in [1, 6] {
@@ -183,4 +195,48 @@ test "a gain and a scale whose product overflows or vanishes clip or erase the c
   corrected = corrector.correct(block_at(0, real([1, 32767])), [1e300, 1e-300])
   expect corrected.real_parts() == [127, 0]
   expect corrected.clipped == [1, 0]
+}
+
+fn Corrected.parts(self) -> List<(Int, Int)> {
+  @samples.map(sample => (Int(sample.re), Int(sample.im)))
+}
+
+// A quarter of a nanosecond is a quarter turn at 1 GHz, and a half turn at 2 GHz.
+const quarter = 0.25e-9
+
+test "a delay turns each of its own antenna's channels forward, by its frequency" {
+  var corrector = Corrector.new(Setup { ..pair, antennas: 2 })
+  corrector.schedule_delays(0, [Delay { seconds: quarter }, Delay { seconds: -quarter }])
+  corrected = corrector.correct(block_at(0, real([100; 4]), [false; 4]), [1.0; 4])
+  expect corrected.parts() == [(0, 100), (-100, 0), (0, -100), (-100, 0)]
+}
+
+test "a delay drifts from its own sample, through blocks and gaps, until the next one starts" {
+  var corrector = Corrector.new(Setup { ..pair, channels: 1 })
+  corrector.schedule_delays(1, [Delay { seconds: quarter, drift: quarter * 1000.0 }])
+  corrector.schedule_delays(6, [Delay { seconds: -quarter }])
+  expect corrector.correct(block_at(0, real([100; 3]), [false]), [1.0]).parts()
+    == [(100, 0), (0, 100), (-100, 0)]
+  expect corrector.correct(block_at(4, real([100; 4]), [false]), [1.0]).parts()
+    == [(100, 0), (0, 100), (0, -100), (0, -100)]
+}
+
+test "a new calibration doesn't disturb a drifting delay" {
+  var corrector = Corrector.new(Setup { ..pair, channels: 1 })
+  corrector.schedule_delays(0, [Delay { seconds: 0.0, drift: quarter * 1000.0 }])
+  corrector.schedule_calibration(2, [:gain(0.0, 0.5)])
+  expect corrector.correct(block_at(0, real([100; 4]), [false]), [1.0]).parts()
+    == [(100, 0), (0, 100), (0, -50), (50, 0)]
+}
+
+test "delays that are late, too many or not finite are refused, and change nothing" {
+  var corrector = Corrector.new(pair)
+  _ = corrector.correct(block_at(0, real([1, 2])), unscaled)
+  good = Delay { seconds: quarter }
+  expect corrector.schedule_delays(0, [good]) fails :too_late(0, 1)
+  expect corrector.schedule_delays(1, [good, good]) fails :wrong_size(:delays, 2, 1)
+  bad = each(F64.nan(), F64.infinity(), 1e308)
+  expect corrector.schedule_delays(1, [Delay { seconds: bad }]) fails :bad_delay(0)
+  expect corrector.schedule_delays(1, [Delay { ..good, drift: bad }]) fails :bad_delay(0)
+  expect corrector.correct(block_at(1, real([1, 2])), unscaled).real_parts() == [1, 2]
 }

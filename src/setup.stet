@@ -10,6 +10,14 @@ pub data Setup {
   // How many frequency channels each antenna has.
   channels: Int,
 
+  // The frequency at the center of channel 0, and the step from each channel to the next. The step
+  // is negative if the band is upside down.
+  first_channel_hz: F64,
+  channel_width_hz: F64,
+
+  // How many samples one channel has in a second.
+  samples_per_second: F64,
+
   // The root mean square, in output steps, that the recommended scales aim to give each part of a
   // sample. At 16, rounding adds 0.03% to the power of noise, and clipping starts at 8 sigma.
   level: F64 = 16.0,
@@ -18,6 +26,9 @@ pub data Setup {
 pub fn Setup.check(self) fails Problem {
   if @antennas < 1 { fail :bad_setup(:antennas) }
   if @channels < 1 or Size.of(i128(@antennas) * @channels) is none { fail :bad_setup(:channels) }
+  if not @first_channel_hz.is_finite() { fail :bad_setup(:first_channel_hz) }
+  if not @channel_width_hz.is_finite() { fail :bad_setup(:channel_width_hz) }
+  if not (0.0 < @samples_per_second < F64.infinity()) { fail :bad_setup(:samples_per_second) }
   if not (0.0 < @level <= F64(largest_part)) { fail :bad_setup(:level) }
 }
 

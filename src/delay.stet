@@ -1,0 +1,62 @@
+// Cable delays, and the phases that undo them.
+//
+// A delay of t seconds leaves a channel at f hertz behind by f * t turns. That's linear in both the
+// channel and the sample, so four numbers describe an antenna. They're whole numbers, which makes a
+// sample's phase the same however the stream is cut into blocks.
+
+import ./problem { Problem }
+import ./setup { Setup }
+import ./weight { Phase, phase_of }
+
+// How late an antenna's signal is.
+pub data Delay {
+  // The delay at the sample where it starts.
+  seconds: F64,
+
+  // How many seconds it grows by in each second.
+  drift: F64 = 0.0,
+}
+
+// A phase that rises evenly from one channel to the next.
+data Slope { first: Phase = 0, per_channel: Phase = 0 }
+
+data Cable { phase: Slope = Slope {}, drift: Slope = Slope {} }
+
+// Every antenna's delay, as of a sample.
+pub type Cables { from_sample: Int, antennas: List<Cable> }
+
+pub fn Cables.undelayed(antennas: Size) -> Cables {
+  Cables { from_sample: 0, antennas: List.filled(antennas, Cable {}) }
+}
+
+pub fn Cables.of(setup: Setup, from_sample: Int, delays: [Delay]) -> Cables fails Problem {
+  antennas = List.filled_by(delays.size, antenna => {
+    Cable.of(setup, delays[antenna]) else fail Problem.bad_delay(antenna)
+  })
+
+  Cables { from_sample, antennas }
+}
+
+// Returns the phase that corrects a sample, and how much it grows by with each sample after that.
+pub fn Cables.correction(self, antenna: Int, channel: Size, sample: Int) -> (Phase, Phase) {
+  require sample >= @from_sample
+
+  cable = @antennas[antenna]
+  drift = cable.drift.at(channel)
+  (cable.phase.at(channel) +% drift *% u64(sample - @from_sample), drift)
+}
+
+fn Cable.of(setup: Setup, delay: Delay) -> Cable? {
+  Cable {
+    phase: try Slope.of(setup, delay.seconds),
+    drift: try Slope.of(setup, delay.drift / setup.samples_per_second),
+  }
+}
+
+fn Slope.of(setup: Setup, seconds: F64) -> Slope? {
+  (first, per_channel) = (setup.first_channel_hz * seconds, setup.channel_width_hz * seconds)
+  if not (first.is_finite() and per_channel.is_finite()) { return none }
+  Slope { first: phase_of(first), per_channel: phase_of(per_channel) }
+}
+
+fn Slope.at(self, channel: Size) -> Phase { @first +% @per_channel *% u64(channel) }
