@@ -1,0 +1,102 @@
+// The plain fixed-point version of the whole corrector. It shares the package's record types, and
+// calls none of its code. It forgets nothing, and works each sample out from the start.
+
+import gaincorrector { Block, Corrected, Delay, Entry, Rounded, Setup }
+import math { tau }
+import ./plain_sample
+
+pub data PlainCorrector {
+  setup: Setup,
+
+  // Each with its first sample, in the order that they were scheduled.
+  tables: List<(Int, List<Entry>)> = [],
+  delays: List<(Int, List<Delay>)> = [],
+}
+
+pub data Answer {
+  samples: List<Rounded> = [],
+  flags: List<Bool> = [],
+  clipped: List<Int> = [],
+  next_scales: List<F64> = [],
+}
+
+pub fn Answer.matches(self, corrected: Corrected) -> Bool {
+  @samples == corrected.samples
+    and @flags == corrected.flags
+    and @clipped == corrected.clipped
+    and @next_scales == corrected.next_scales
+}
+
+pub fn PlainCorrector.correct(self, block: Block, scales: [F64]) -> Answer {
+  var answer = Answer {}
+  for index, scale in scales {
+    var clipped = 0, measured = 0, power = 0
+    for i in 0..block.length {
+      input = block.samples[index * block.length + i]
+      sample = block.first_sample + i
+      if not block.interference[index] and @entry(index, sample) is :gain(re, im) {
+        (mantissa, shift) = mantissa_and_shift(re.hypot(im) * scale)
+        phase = u64.wrap(fixed(im.atan2(re) / tau) + @delay_phase(index, sample))
+        product = plain_sample.multiply(input.re, input.im, mantissa, shift, phase)
+        answer.samples.push(Rounded { re: i8(product.re), im: i8(product.im) })
+        answer.flags.push(false)
+        clipped += Int(product.is_clipped)
+        measured += 1
+        power += Int(input.re).pow(2) + Int(input.im).pow(2)
+      } else {
+        answer.samples.push(Rounded { re: 0, im: 0 })
+        answer.flags.push(true)
+      }
+    }
+
+    var next_scale = scale
+    if power > 0 and @entry(index, block.first_sample + block.length) is :gain(re, im) {
+      next_scale = @setup.level / ((F64(power) / F64(2 * measured)).sqrt() * re.hypot(im))
+    }
+
+    answer.clipped.push(clipped)
+    answer.next_scales.push(if 0.0 < next_scale < F64.infinity() { next_scale } else { scale })
+  }
+
+  answer
+}
+
+fn PlainCorrector.entry(self, index: Int, sample: Int) -> Entry {
+  if in_force(@tables, sample) is some(i) { @tables[i].1[index] } else { :gain(1.0, 0.0) }
+}
+
+fn PlainCorrector.delay_phase(self, index: Int, sample: Int) -> i128 {
+  (from_sample, delays) = @delays[in_force(@delays, sample) else return 0]
+  (delay, channel) = (delays[index / @setup.channels], index % @setup.channels)
+  per_sample = @channel_phase(channel, delay.drift / @setup.samples_per_second)
+  @channel_phase(channel, delay.seconds) + per_sample * (sample - from_sample)
+}
+
+fn PlainCorrector.channel_phase(self, channel: Int, seconds: F64) -> i128 {
+  phase =
+    fixed(@setup.first_channel_hz * seconds) + channel * fixed(@setup.channel_width_hz * seconds)
+  phase % (i128(1) << 64)
+}
+
+// Of those that have started, finds the latest to start. A tie goes to the last to be scheduled.
+fn in_force<T: Owned>(scheduled: [(Int, T)], sample: Int) -> Int? {
+  var found: Int? = none, latest = 0
+  for i in 0..scheduled.size {
+    if latest <= scheduled[i].0 <= sample { (found, latest) = (some(i), scheduled[i].0) }
+  }
+
+  found
+}
+
+// Returns a number of turns in units of 2^-64, to the nearest 2^-63, apart from its whole turns.
+fn fixed(turns: F64) -> i128 {
+  fraction = turns - turns.trunc()
+  2 * i128((fraction * F64(i128(1) << 63)).round().to_int() else panic("it's under a turn"))
+}
+
+// Doubles a factor until it fills 15 bits, at least once and at most 30 times.
+fn mantissa_and_shift(factor: F64) -> (Int, Int) {
+  var doubled = 2.0 * factor, shift = 1
+  while doubled < 16384.0 and shift < 30 { (doubled, shift) = (2.0 * doubled, shift + 1) }
+  (doubled.floor().to_int_clamped(0, 32767), shift)
+}

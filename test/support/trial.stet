@@ -1,0 +1,78 @@
+// Runs the corrector and the plain version through the same random observation.
+
+import gaincorrector { Block, Corrected, Corrector, Delay, Entry, Sample, Setup }
+import random { Rng }
+import ./plain_corrector { PlainCorrector }
+
+// Returns whether the two agreed on everything. The sizes are upper limits.
+pub fn agrees(seed: Int, channels: Int, block_length: Int) -> Bool {
+  var rng = random.new(seed)
+  setup = Setup {
+    antennas: rng.between(1, 3),
+    channels: rng.between(1, channels),
+    first_channel_hz: 1e9 * rng.float(),
+    channel_width_hz: 1e6 * rng.normal(),
+    samples_per_second: 1e3 + 1e6 * rng.float(),
+    level: 1.0 + 100.0 * rng.float(),
+  }
+
+  var corrector = Corrector.new(setup), plain = PlainCorrector { setup }, out = Corrected.new()
+  var scales = List.filled_by(setup.all_channels(), _ => any_size(edit rng))
+  for _ in 0..12 {
+    // Two changes often fall on the same sample, or on a block's edge.
+    soon = corrector.next_sample + rng.below(if rng.below(2) == 0 { 3 } else { 2 * block_length })
+    match rng.below(4) {
+      0 => {
+        entries = List.filled_by(setup.all_channels(), _ => any_entry(edit rng))
+        corrector.schedule_calibration(soon, entries)
+        plain.tables.push((soon, entries))
+      }
+      1 => {
+        delays = List.filled_by(setup.antennas, _ => any_delay(edit rng))
+        corrector.schedule_delays(soon, delays)
+        plain.delays.push((soon, delays))
+      }
+      else => {
+        length = rng.between(0, block_length)
+        block = Block {
+          first_sample: corrector.next_sample + any_gap(edit rng),
+          length,
+          samples: any_samples(edit rng, setup.all_channels() * length),
+          interference: List.filled_by(setup.all_channels(), _ => rng.below(6) == 0),
+        }
+
+        corrector.correct_into(block, scales, edit out)
+        if not plain.correct(block, scales).matches(out) { return false }
+        scales = out.next_scales
+      }
+    }
+  }
+
+  true
+}
+
+// Mostly within a few powers of ten of 1, and sometimes near the ends of a float's range.
+fn any_size(edit rng: Rng) -> F64 {
+  (10.0).pow(if rng.below(20) == 0 { 600.0 * (rng.float() - 0.5) } else { rng.normal() })
+}
+
+fn any_entry(edit rng: Rng) -> Entry {
+  size = any_size(edit rng)
+  if rng.below(5) == 0 { :interference } else { :gain(size * rng.normal(), size * rng.normal()) }
+}
+
+// The drift ranges from too slow to notice, to many turns in each sample.
+fn any_delay(edit rng: Rng) -> Delay {
+  Delay { seconds: 1e-5 * rng.normal(), drift: rng.normal() * (0.1).powi(rng.between(2, 12)) }
+}
+
+fn any_gap(edit rng: Rng) -> Int {
+  if rng.below(4) == 0 { rng.below(1 << rng.below(50)) } else { 0 }
+}
+
+fn any_samples(edit rng: Rng, count: Size) -> List<Sample> {
+  peak = [1, 1024, 2048, 2048, 4096, 32768][rng.below(6)]
+  List.filled_by(count, _ => {
+    Sample { re: i16(rng.between(-peak, peak - 1)), im: i16(rng.between(-peak, peak - 1)) }
+  })
+}
