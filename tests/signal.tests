@@ -1,0 +1,113 @@
+// What an astronomer relies on. These go by the physics, and not by the fixed-point arithmetic.
+
+import gaincorrector { Block, Corrector, Delay, Entry, Rounded, Sample, Setup }
+import math { tau }
+import random { Rng }
+
+// MeerKAT's L band, in 4,096 channels.
+const band = Setup {
+  antennas: 1,
+  channels: 4096,
+  first_channel_hz: 856e6,
+  channel_width_hz: 856e6 / 4096.0,
+  samples_per_second: 856e6 / 4096.0,
+}
+
+const unmarked = List.filled(band.channels, false)
+
+fn block_at(first_sample: Int, channels: Size, samples: [Sample]) -> Block {
+  Block {
+    first_sample,
+    length: samples.size / channels,
+    samples,
+    interference: unmarked[..channels],
+  }
+}
+
+fn digitized(re: F64, im: F64) -> Sample {
+  Sample {
+    re: i16(re.round().to_int_clamped(-32768, 32767)),
+    im: i16(im.round().to_int_clamped(-32768, 32767)),
+  }
+}
+
+fn noise(edit rng: Rng, count: Size) -> List<Sample> {
+  List.filled_by(count, _ => digitized(900.0 * rng.normal(), 900.0 * rng.normal()))
+}
+
+test "a delayed tone comes back into step across the band, even twelve hours on" {
+  delay = Delay { seconds: 26e-6, drift: -1.9e-9 }
+  (amplitude, radians) = (0.004, 2.2)
+  var corrector = Corrector.new(band)
+  corrector.schedule_delays(0, [delay])
+  entry = Entry.gain(amplitude * radians.cos(), amplitude * radians.sin())
+  corrector.schedule_calibration(0, List.filled(band.channels, entry))
+
+  sample = each(0, 1000, 12 * 3600 * 208_984)
+  late_by = delay.seconds + delay.drift * F64(sample) / band.samples_per_second
+  tone = List.filled_by(band.channels, channel => {
+    phase =
+      -tau * (band.first_channel_hz + F64(channel) * band.channel_width_hz) * late_by - radians
+    digitized(30000.0 * phase.cos(), 30000.0 * phase.sin())
+  })
+
+  corrected =
+    corrector.correct(block_at(sample, band.channels, tone), List.filled(band.channels, 1.0))
+  expect corrected.samples.all(x => x == Rounded { re: 120, im: 0 })
+}
+
+// At the recommended level, a step of the output is a sixteenth of the noise.
+test "a signal of a twentieth of a step survives the rounding" {
+  var corrector = Corrector.new(Setup { ..band, channels: 1 }), rng = random.new(7)
+  count = 40_000
+  samples = noise(edit rng, count)
+  scales = corrector.correct(block_at(0, 1, samples), [1.0]).next_scales
+
+  // The signal's real part is positive in one block and negative in the other.
+  signal = i16(3)
+  var sums = [0, 0]
+  for side, part in [signal, -signal] {
+    with_signal = samples.map(x => Sample { ..x, re: x.re + part })
+    corrected = corrector.correct(block_at(corrector.next_sample, 1, with_signal), scales)
+    sums[side] = corrected.samples.sum(x => Int(x.re))
+  }
+
+  steps = F64(signal) * scales[0]
+  found = F64(sums[0] - sums[1]) / F64(2 * count)
+  expect 0.05 < steps < 0.055
+  expect (found / steps - 1.0).abs() < 0.05
+}
+
+// Returns a corrector with one channel, which is blanked from sample 200 up to 300.
+fn busy_corrector() -> Corrector {
+  var corrector = Corrector.new(Setup { ..band, channels: 1 })
+  corrector.schedule_delays(0, [Delay { seconds: 1e-6, drift: 2e-9 }])
+  corrector.schedule_delays(450, [Delay { seconds: 2e-6, drift: -3e-6 }])
+  corrector.schedule_calibration(200, [:interference])
+  corrector.schedule_calibration(300, [:gain(0.7, -1.1)])
+  corrector
+}
+
+type Cut = Int where 0 <= it <= 600
+
+test "it makes no difference where the stream is cut" (cut: Cut) {
+  var whole = busy_corrector(), halved = busy_corrector(), rng = random.new(cut)
+  samples = noise(edit rng, 600)
+  scales = [0.05]
+  all = whole.correct(block_at(0, 1, samples), scales)
+  first = halved.correct(block_at(0, 1, samples[..cut]), scales)
+  second = halved.correct(block_at(cut, 1, samples[cut..]), scales)
+  expect all.samples == first.samples + second.samples
+  expect all.flags == first.flags + second.flags
+  expect all.clipped[0] == first.clipped[0] + second.clipped[0]
+}
+
+test "whatever a flagged sample holds, nothing that's returned changes" (junk: Sample, seed: u32) {
+  var clean = busy_corrector(), dirty = busy_corrector(), rng = random.new(seed)
+  samples = noise(edit rng, 400)
+  expected = clean.correct(block_at(0, 1, samples), [0.02])
+  expect expected.flags.count(flag => flag) == 100
+
+  spoiled = List.filled_by(samples.size, i => if expected.flags[i] { junk } else { samples[i] })
+  expect dirty.correct(block_at(0, 1, spoiled), [0.02]) == expected
+}
