@@ -6,6 +6,7 @@
 
 pub module
 
+import parallel
 import ./src/calibration { Table }
 import ./src/channel { Channel, Span }
 import ./src/delay { Cables }
@@ -107,7 +108,11 @@ pub fn Corrector.correct_into(edit self, block: Block, scales: [F64], edit out: 
 
   spans = @spans(block)
   next_gains = @calibration.at(block.end())
-  for index in 0..scales.size {
+  edit samples = out.samples[..]
+  edit flags = out.flags[..]
+  edit clip_counts = out.clipped[..]
+  edit next_scales = out.next_scales[..]
+  parallel.each_index(scales.size, index => {
     channel = Channel {
       antenna: index / @setup.channels,
       number: index % @setup.channels,
@@ -119,14 +124,13 @@ pub fn Corrector.correct_into(edit self, block: Block, scales: [F64], edit out: 
 
     (clipped, measurement) = channel.correct(
       spans,
-      edit out.samples.chunk(index, block.length),
-      edit out.flags.chunk(index, block.length),
+      edit samples.chunk(index, block.length),
+      edit flags.chunk(index, block.length),
     )
 
-    out.clipped[index] = clipped
-    out.next_scales[index] =
-      measurement.scale_for(@setup.level, next_gains[index]) else channel.scale
-  }
+    clip_counts[index] = clipped
+    next_scales[index] = measurement.scale_for(@setup.level, next_gains[index]) else channel.scale
+  })
 
   @next_sample = block.end()
   @calibration.forget_before(@next_sample)

@@ -23,6 +23,9 @@ pub data Tally {
 
 const lanes = 16
 
+// How many samples ahead to ask memory for. That reaches into the channels that come next.
+const prefetch_distance = 1024
+
 // A run is handled in pieces of this many samples, so that the lanes' counters can be narrow.
 const piece_size = 256
 
@@ -55,7 +58,7 @@ inline fn apply_piece(samples: [Sample], weight: Weight, edit out: [Rounded], ed
   mantissa = weight.magnitude.mantissa
   shift = weight.magnitude.shift
 
-  // A cable drifts so slowly that nearly every piece has a single angle.
+  // If a cable drifts slowly, most pieces have a single angle.
   if weight.steady_angle(samples.size) is some(angle) {
     factors = scaled([circle[angle]; lanes], mantissa)
     multiply_piece(samples, shift, edit out, edit tally, _ => factors)
@@ -89,6 +92,7 @@ inline fn multiply_piece(
 
   var counters = Counters {}, at: Size = 0
   while at + lanes <= samples.size {
+    samples.prefetch(at + prefetch_distance)
     multiply(
       samples[at..at + lanes],
       factors_at(at),
