@@ -62,6 +62,9 @@ pub type Corrector {
   calibration: Timeline<Table>,
   cables: Timeline<Cables>,
 }
+  claim every sample: Int {
+    @calibration.at(sample).size == @setup.antennas * @setup.channels
+  }
 
 // Every gain is 1 and every delay is 0, until others are scheduled.
 pub fn Corrector.new(setup: Setup) -> Corrector fails Problem {
@@ -76,6 +79,25 @@ pub fn Corrector.new(setup: Setup) -> Corrector fails Problem {
 // Puts a table in force from a sample, which may be in the middle of a block, until the next table
 // starts. It has an entry for each channel, and replaces any table for the very same sample.
 pub fn Corrector.schedule_calibration(edit self, from_sample: Int, entries: [Entry]) fails Problem {
+  claim if fails { identical(self, old self) }
+
+  // No earlier sample is affected, and the table is in force at its own, with the right marks.
+  claim every sample: Int {
+    if sample < from_sample {
+      identical(@calibration.at(sample), (old @calibration).at(sample))
+    }
+  }
+
+  claim if succeeds {
+    identical(@calibration.at(from_sample), calibration.table_of(entries))
+  }
+
+  claim if succeeds {
+    every index, entry in entries {
+      (@calibration.at(from_sample)[index] is none) == (entry is :interference)
+    }
+  }
+
   check_size(:entries, entries.size, @setup.all_channels())
   @check_not_passed(from_sample)
   @calibration.schedule(from_sample, calibration.table_of(entries))
@@ -83,6 +105,15 @@ pub fn Corrector.schedule_calibration(edit self, from_sample: Int, entries: [Ent
 
 // Like `schedule_calibration`, with a delay for each antenna.
 pub fn Corrector.schedule_delays(edit self, from_sample: Int, delays: [Delay]) fails Problem {
+  claim if fails { identical(self, old self) }
+  claim every sample: Int {
+    if sample < from_sample { identical(@cables.at(sample), (old @cables).at(sample)) }
+  }
+
+  claim if succeeds {
+    identical(@cables.at(from_sample), Cables.of(@setup, from_sample, delays))
+  }
+
   check_size(:delays, delays.size, @setup.antennas)
   @check_not_passed(from_sample)
   @cables.schedule(from_sample, Cables.of(@setup, from_sample, delays))
@@ -99,6 +130,37 @@ pub fn Corrector.correct(edit self, block: Block, scales: [F64]) -> Corrected fa
 // Like `correct`, but overwrites an earlier result, to use its memory again.
 pub fn Corrector.correct_into(edit self, block: Block, scales: [F64], edit out: Corrected)
     fails Problem {
+  claim succeeds == (old self).accepts(block, scales)
+  claim if fails { identical(self, old self) and identical(out, old out) }
+
+  // What was scheduled for the samples to come still stands.
+  claim every sample: Int {
+    if sample >= @next_sample {
+      identical(@calibration.at(sample), (old @calibration).at(sample))
+        and identical(@cables.at(sample), (old @cables).at(sample))
+    }
+  }
+
+  // A sample is flagged just when it's marked, and then it's zero.
+  claim if succeeds {
+    every index in 0..scales.size {
+      every i in 0..block.length {
+        flag = out.flags.chunk(index, block.length)[i]
+        flag == (old self).is_marked(block, index, i)
+          and (not flag or out.samples.chunk(index, block.length)[i] == Rounded { re: 0, im: 0 })
+      }
+    }
+  }
+
+  // A channel that's wholly flagged has no clips, and keeps its scale.
+  claim if succeeds {
+    every index in 0..scales.size {
+      if out.flags.chunk(index, block.length).all(flag => flag) {
+        out.clipped[index] == 0 and identical(out.next_scales[index], scales[index])
+      }
+    }
+  }
+
   @check(block, scales)
 
   resize(edit out.samples, block.samples.size, Rounded { re: 0, im: 0 })
@@ -137,6 +199,20 @@ pub fn Corrector.correct_into(edit self, block: Block, scales: [F64], edit out: 
   @cables.forget_before(@next_sample)
 }
 
+spec fn Corrector.accepts(self, block: Block, scales: [F64]) -> Bool {
+  channels = @setup.antennas * @setup.channels
+  block.samples.size == channels * block.length
+    and block.interference.size == channels
+    and scales.size == channels
+    and scales.all(scale => 0.0 < scale < F64.infinity())
+    and @next_sample <= block.first_sample <= Int.max_value() - block.length
+}
+
+// Whether a block, or the table that's in force, marks a channel's sample `i` as interference.
+spec fn Corrector.is_marked(self, block: Block, index: Int, i: Int) -> Bool {
+  block.interference[index] or @calibration.at(block.first_sample + i)[index] is none
+}
+
 fn Corrector.check(self, block: Block, scales: [F64]) fails Problem {
   channels = @setup.all_channels()
   check_size(:samples, block.samples.size, i128(channels) * block.length)
@@ -155,8 +231,25 @@ fn Corrector.check_not_passed(self, sample: Int) fails Problem {
 fn Corrector.spans(self, block: Block) -> List<Span> {
   from self
 
+  claim channel.are_in_order(result)
+  claim every i in 0..block.length {
+    any span in result { span.start <= i < span.end }
+  }
+
+  // Each sample gets the calibration and the delays that are in force at its own number.
+  claim every span in result {
+    span.end <= block.length
+      and span.first_sample == block.first_sample + span.start
+      and every sample in span.first_sample..block.first_sample + span.end {
+        identical(span.gains, @calibration.at(sample))
+          and identical(span.cables, @cables.at(sample))
+      }
+  }
+
   var spans = List<Span>(), sample = block.first_sample
   while sample < block.end() {
+    decreases block.end() - sample
+
     until = @cables.steady_until(sample, @calibration.steady_until(sample, block.end()))
     spans.push(Span {
       start: sample - block.first_sample,

@@ -18,6 +18,12 @@ pub data Span {
   cables: read Cables,
 }
 
+pub spec fn are_in_order(spans: [Span]) -> Bool {
+  every i in 0..spans.size {
+    spans[i].start < spans[i].end and every j in 0..i { spans[j].end <= spans[i].start }
+  }
+}
+
 // One channel's part of a block.
 pub data Channel {
   antenna: Int,
@@ -38,8 +44,19 @@ pub fn Channel.correct(
   edit out: [Rounded],
   edit flags: [Bool],
 ) -> (Int, Measurement) {
+  proved require are_in_order(spans), out.size == flags.size
+  proved require every span in spans { span.end <= flags.size and 0 <= @index < span.gains.size }
+
+  claim every span in spans { @is_blanked_rightly(span, out, flags) }
+
+  claim if flags.all(flag => flag) { result.0 == 0 and result.1.count == 0 }
+
   var tally = Tally {}, count: Size = 0
-  for span in spans {
+  for done, span in spans {
+    invariant every earlier in spans[..done] { @is_blanked_rightly(earlier, out, flags) }
+    invariant (tally.clipped == 0 and count == 0)
+      or (done > 0 and any i in 0..spans[done - 1].end { not flags[i] })
+
     Span { start, end, .. } = span
     if @weight_in(span) is some(weight) {
       kernel.apply(@samples[start..end], weight, edit out[start..end], edit tally)
@@ -52,6 +69,13 @@ pub fn Channel.correct(
   }
 
   (tally.clipped, Measurement { count, power: tally.power })
+}
+
+spec fn Channel.is_blanked_rightly(self, span: Span, out: [Rounded], flags: [Bool]) -> Bool {
+  every i in span.start..span.end {
+    flags[i] == (@is_marked or span.gains[@index] is none)
+      and (not flags[i] or out[i] == Rounded { re: 0, im: 0 })
+  }
 }
 
 // Returns none if the channel is blanked in this span.
