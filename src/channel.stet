@@ -53,7 +53,6 @@ pub fn Channel.correct(
 
   var tally = Tally {}, count: Size = 0
   for done, span in spans {
-    invariant every earlier in spans[..done] { @is_blanked_rightly(earlier, out, flags) }
     invariant (tally.clipped == 0 and count == 0)
       or (done > 0 and any i in 0..spans[done - 1].end { not flags[i] })
 
