@@ -231,6 +231,7 @@ fn Corrector.check_not_passed(self, sample: Int) fails Problem {
 fn Corrector.spans(self, block: Block) -> List<Span> {
   from self
 
+  claim terminates
   claim channel.are_in_order(result)
   claim every i in 0..block.length {
     any span in result { span.start <= i < span.end }
