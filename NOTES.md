@@ -4,6 +4,7 @@
 SPEC.md is a brief. These are the choices that its owner is likeliest to want another way.
 
 - **What is a sample number?** It counts a channel's samples in time, so every channel of every antenna has a sample 0, a sample 1 and so on. It isn't a count of the digitizer's ticks.
+- **Is a table's gain the error, or its correction?** The correction: the channel is multiplied by it. A caller who has measured an antenna's response gives its reciprocal.
 - **Who marks interference?** The caller does, for a channel of one antenna: in a block, for that block, or in a calibration table, for as long as the table is in force. The package doesn't detect it.
 - **Does correcting a delay move samples in time?** No, it turns each channel's phase. A delay that's a sizable part of the time between two samples has to be taken out before the signal is split into channels.
 - **What if a calibration arrives after its sample has been corrected?** It's refused, since it could only start at some other sample than the stated one.
@@ -17,3 +18,13 @@ SPEC.md is a brief. These are the choices that its owner is likeliest to want an
 5. A sample that's too strong is clipped and counted. It never wraps around.
 6. A signal far fainter than one output step survives the rounding.
 7. A call that's refused changes nothing.
+
+## Other rules
+- A gain of zero is refused, since it would blank a channel without a flag. So is a gain, a scale or a delay that isn't finite.
+- A table or a set of delays lasts until the next one starts. They may be scheduled in any order, and a second for the same sample replaces the first.
+- A drift is counted from its delay's own sample, and goes on through gaps between blocks.
+- A tie rounds away from zero, so that rounding gives the antennas no common offset.
+- A sample counts as one clip, even if both of its parts were clipped.
+- A phase is rounded to one of 4,096 angles, and scale × gain is cut to 15 bits. That product acts as 16,383.5 if it's larger, which clips every sample but zero.
+- A recommended scale comes from one block alone, with no smoothing, so a short block gives a rough one. The package never applies it by itself.
+- A channel keeps its scale if it was silent or wholly flagged, if a table blanks it at the sample after the block, or if the new scale wouldn't be a finite number above zero.
