@@ -10,15 +10,15 @@ import parallel
 import ./src/calibration { Table }
 import ./src/channel { Channel, Span }
 import ./src/delay { Cables }
-import ./src/kernel
+import ./src/group
 import ./src/level { is_scale }
 import ./src/problem { check_size }
 import ./src/setup
 import ./src/timeline { Timeline }
 
 pub type Setup = setup.Setup
-pub type Sample = kernel.Sample
-pub type Rounded = kernel.Rounded
+pub type Sample = group.Sample
+pub type Rounded = group.Rounded
 pub type Entry = calibration.Entry
 pub type Delay = delay.Delay
 pub type Problem = problem.Problem

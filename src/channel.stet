@@ -2,7 +2,8 @@
 
 import ./calibration { Gain }
 import ./delay { Cables }
-import ./kernel { Rounded, Sample, Tally }
+import ./group { Rounded, Sample }
+import ./kernel { Tally }
 import ./level { Measurement }
 import ./weight { Magnitude, Weight }
 

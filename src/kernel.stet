@@ -1,15 +1,12 @@
 // The vector code, which rotates, scales, rounds and measures a run of one channel's samples.
 //
-// A loop over `lanes` items is one or two instructions. Sums wrap only so that they need no guard:
-// `max_shift` and `piece_size` keep each one in range, unless a comment says otherwise.
+// Sums wrap only so that they need no guard: `max_shift` and `piece_size` keep each one in range.
 
-import ./weight { Mantissa, Phasor, Shift, Weight, circle, nearest_angle }
-
-// A complex sample, as it comes in.
-pub data Sample { re: i16, im: i16 }
-
-// A corrected sample. Each part is from -127 to 127, so that a correlator can negate it.
-pub data Rounded { re: i8, im: i8 }
+import hint
+import ./factors { Factors, Window }
+import ./group { Pairs, Rounded, Sample, dot, joined, lanes, piece_size }
+import ./power { Power }
+import ./weight { Magnitude, Phasor, Shift, Weight, circle, nearest_angle }
 
 pub const largest_part = 127
 
@@ -21,26 +18,12 @@ pub data Tally {
   power: i128 = 0,
 }
 
-const lanes = 16
-
 // How many samples ahead to ask memory for. That reaches into the channels that come next.
-const prefetch_distance = 1024
+const prefetch_distance = 512
 
-// A run is handled in pieces of this many samples, so that the lanes' counters can be narrow.
-const piece_size = 256
-
-// A complex number for each lane, with the two parts side by side. A sum of products over such a
-// pair is a single instruction.
-type Pairs = [i16; 2 * lanes]
-
-type Counters {
-  clipped: [u16; lanes] = [0; lanes],
-
-  // One sample's power can fill 32 bits, so this sum does wrap. `power_high` adds up the top halves
-  // of the same numbers, which is enough to recover what was lost.
-  power_wrapped: [u32; lanes] = [0; lanes],
-  power_high: [u32; lanes] = [0; lanes],
-}
+// Item n is 1 / 2^(n + 1), in units of 2^-15. A shift would give the same numbers, but the compiler
+// would then multiply by them in 32 bits.
+const halvings: [i16; 14] = [16384, 8192, 4096, 2048, 1024, 512, 256, 128, 64, 32, 16, 8, 4, 2]
 
 // Writes each sample times its weight to `out`, and adds the run to `tally`.
 pub simd fn apply(samples: [Sample], weight: Weight, edit out: [Rounded], edit tally: Tally) {
@@ -53,16 +36,48 @@ pub simd fn apply(samples: [Sample], weight: Weight, edit out: [Rounded], edit t
 }
 
 inline fn apply_piece(samples: [Sample], weight: Weight, edit out: [Rounded], edit tally: Tally) {
-  require 0 < samples.size <= piece_size, out.size == samples.size
+  require samples.size <= piece_size, out.size == samples.size
 
-  mantissa = weight.magnitude.mantissa
+  measured = Power.of(samples)
+  tally.power += measured.total
+
+  // In an ordinary observation, nearly every piece is scaled down, drifts slowly and can't clip.
   shift = weight.magnitude.shift
+  if shift > 16
+      and Window.covers(weight, piece_size)
+      and not measured.has_sample_above(safe_power(weight.magnitude)) {
+    var window = Window.of(weight)
+    fraction = halvings[shift - 17]
+    map_groups(samples, edit out, (_, parts) => multiply_unclipped(parts, window.next(), fraction))
+  } else {
+    tally.clipped += apply_any_piece(samples, weight, edit out)
+  }
+}
 
-  // If a cable drifts slowly, most pieces have a single angle.
-  if weight.steady_angle(samples.size) is some(angle) {
-    factors = scaled([circle[angle]; lanes], mantissa)
-    multiply_piece(samples, shift, edit out, edit tally, _ => factors)
-    return
+// A sample with no more power than this can't clip, at any angle. Rounding makes a factor at most 2
+// longer than its mantissa.
+inline fn safe_power(magnitude: Magnitude) -> u32 {
+  amplitude = (largest_part << magnitude.shift) / (Int(magnitude.mantissa) + 2)
+  if amplitude < 1 << 16 { u32(amplitude * amplitude) } else { u32.max_value() }
+}
+
+// Returns how many samples were clipped.
+simd fn apply_any_piece(samples: [Sample], weight: Weight, edit out: [Rounded]) -> u32 {
+  require samples.size <= piece_size, out.size == samples.size
+
+  // Inlined, this would slow the usual case down by taking its registers.
+  hint.no_inline()
+  Magnitude { mantissa, shift } = weight.magnitude
+  if Window.covers(weight, piece_size) {
+    var window = Window.of(weight)
+    return multiply_clipping(samples, shift, edit out, _ => window.next())
+  }
+
+  if Window.covers(weight, lanes) {
+    return multiply_clipping(samples, shift, edit out, at => {
+      var window = Window.of(weight.after(at))
+      window.next()
+    })
   }
 
   var phasors = [Phasor { cos: 0, sin: 0 }; piece_size + lanes], phase = weight.phase
@@ -71,135 +86,79 @@ inline fn apply_piece(samples: [Sample], weight: Weight, edit out: [Rounded], ed
     phase = phase +% weight.drift
   }
 
-  multiply_piece(
-    samples,
-    shift,
-    edit out,
-    edit tally,
-    at => scaled(phasors[at..at + lanes], mantissa),
-  )
+  multiply_clipping(samples, shift, edit out, at => Factors.of(phasors[at..at + lanes], mantissa))
 }
 
-// `factors_at` gives the factors for the group of samples that starts at an index.
-inline fn multiply_piece(
+// Gives the same answers as `shift_rounding`, in fewer instructions. With a shift of over 16, only
+// the top half of a product matters, so both parts fit in one vector. `fraction` does the rest of
+// the shift.
+inline fn multiply_unclipped(parts: Pairs, factors: Factors, fraction: i16) -> Pairs {
+  (re, im) = (dot(parts, factors.for_re), dot(parts, factors.for_im))
+  var tops: Pairs = [0; 2 * lanes]
+  for k in 0..lanes {
+    (tops[2 * k], tops[2 * k + 1]) = (i16(untied(re[k]) >> 16), i16(untied(im[k]) >> 16))
+  }
+
+  group.scaled(tops, fraction)
+}
+
+// Returns how many samples were clipped. `factors_at` gives the factors for the group of samples
+// that starts at an index, and is called for each group in turn.
+inline fn multiply_clipping(
   samples: [Sample],
   shift: Shift,
   edit out: [Rounded],
-  edit tally: Tally,
-  factors_at: fn(Int) -> Pairs,
-) {
+  factors_at: fn(Size) -> Factors,
+) -> u32 {
   require samples.size <= piece_size, out.size == samples.size
 
-  var counters = Counters {}, at: Size = 0
+  var counts = [u32(0); lanes]
+  map_groups(samples, edit out, (at, parts) => {
+    Factors { for_re, for_im } = factors_at(at)
+    (re, im) = (dot(parts, for_re), dot(parts, for_im))
+    var rounded: Pairs = [0; 2 * lanes], clipped: Pairs = [0; 2 * lanes]
+    for k in 0..lanes {
+      (rounded[2 * k], rounded[2 * k + 1]) =
+        (shift_rounding(re[k], shift), shift_rounding(im[k], shift))
+    }
+
+    for k in 0..2 * lanes { clipped[k] = rounded[k].clamp(-largest_part, largest_part) }
+    (before, after) = (joined(rounded), joined(clipped))
+    for k in 0..lanes {
+      counts[k] = if before[k] != after[k] { counts[k] +% 1 } else { counts[k] }
+    }
+
+    clipped
+  })
+
+  var count = u32(0)
+  for k in 0..lanes { count = count +% counts[k] }
+  count
+}
+
+// Stores what `multiply` makes of each group, given the index that it starts at.
+inline fn map_groups(samples: [Sample], edit out: [Rounded], multiply: fn(Size, Pairs) -> Pairs) {
+  require out.size == samples.size
+
+  var at: Size = 0
   while at + lanes <= samples.size {
     samples.prefetch(at + prefetch_distance)
-    multiply(
-      samples[at..at + lanes],
-      factors_at(at),
-      shift,
-      edit out[at..at + lanes],
-      edit counters,
-    )
+    out.prefetch(at + prefetch_distance)
+    group.store(multiply(at, group.load(samples[at..at + lanes])), edit out[at..at + lanes])
     at += lanes
   }
 
-  // A short last group is padded with zeros, which have no power and never clip.
   if at < samples.size {
-    var padded = [Sample { re: 0, im: 0 }; lanes], rounded = [Rounded { re: 0, im: 0 }; lanes]
-    padded[..samples.size - at].copy_from(samples[at..])
-    multiply(padded, factors_at(at), shift, edit rounded, edit counters)
-    out[at..].copy_from(rounded[..samples.size - at])
-  }
-
-  tally.add(counters)
-}
-
-inline fn scaled(phasors: [Phasor], mantissa: Mantissa) -> Pairs {
-  require phasors.size == lanes
-
-  var pairs: Pairs = [0; 2 * lanes]
-  for k in 0..lanes {
-    (pairs[2 * k], pairs[2 * k + 1]) = (phasors[k].cos, phasors[k].sin)
-  }
-
-  for k in 0..2 * lanes {
-    pairs[k] = i16.wrap((i32(pairs[k]) * i32(mantissa) + (1 << 14)) >> 15)
-  }
-
-  pairs
-}
-
-inline fn multiply(
-  samples: [Sample],
-  factors: Pairs,
-  shift: Shift,
-  edit out: [Rounded],
-  edit counters: Counters,
-) {
-  require samples.size == lanes, out.size == lanes
-
-  var parts: Pairs = [0; 2 * lanes], for_re: Pairs = [0; 2 * lanes], for_im: Pairs = [0; 2 * lanes]
-  for k in 0..lanes {
-    (parts[2 * k], parts[2 * k + 1]) = (samples[k].re, samples[k].im)
-  }
-
-  for k in 0..lanes {
-    (for_re[2 * k], for_re[2 * k + 1]) = (factors[2 * k], 0 -% factors[2 * k + 1])
-  }
-
-  for k in 0..lanes {
-    (for_im[2 * k], for_im[2 * k + 1]) = (factors[2 * k + 1], factors[2 * k])
-  }
-
-  re = shift_rounding(dot(parts, for_re), shift)
-  im = shift_rounding(dot(parts, for_im), shift)
-  for k in 0..lanes { out[k] = Rounded { re: clip(re[k]), im: clip(im[k]) } }
-  for k in 0..lanes {
-    is_clipped = max(re[k].abs(), im[k].abs()) > largest_part
-    counters.clipped[k] = counters.clipped[k] +% (if is_clipped { u16(1) } else { 0 })
-  }
-
-  // The largest power is 2^31, which wraps as an i32 and is right again as a u32.
-  power = dot(parts, parts)
-  for k in 0..lanes {
-    counters.power_wrapped[k] = counters.power_wrapped[k] +% u32.wrap(power[k])
-    counters.power_high[k] = counters.power_high[k] +% (u32.wrap(power[k]) >> 16)
+    group.store_short(multiply(at, group.load_short(samples[at..])), edit out[at..])
   }
 }
 
-inline fn dot(a: Pairs, b: Pairs) -> [i32; lanes] {
-  var sums = [i32(0); lanes]
-  for k in 0..lanes {
-    sums[k] = i32(a[2 * k]) * i32(b[2 * k]) +% i32(a[2 * k + 1]) * i32(b[2 * k + 1])
-  }
-
-  sums
-}
-
-// Divides by 2^shift, and saturates at 16 bits. A tie goes away from zero. If ties went upward,
-// every antenna would get the same small offset, which a correlator would take for a signal.
-inline fn shift_rounding(products: [i32; lanes], shift: Shift) -> [i16; lanes] {
+// Divides by 2^shift, and saturates at 16 bits.
+inline fn shift_rounding(product: i32, shift: Shift) -> i16 {
   half = i32(1) << (shift - 1)
-  var rounded = [i16(0); lanes]
-  for k in 0..lanes {
-    rounded[k] = i16(((products[k] +% half +% (products[k] >> 31)) >> shift).clamp(-32768, 32767))
-  }
-
-  rounded
+  i16(((untied(product) +% half) >> shift).clamp(-32768, 32767))
 }
 
-inline fn clip(part: i16) -> i8 { i8(part.clamp(-largest_part, largest_part)) }
-
-inline fn Tally.add(edit self, counters: Counters) {
-  var clipped = u16(0), wrapped = u32(0), high = u32(0)
-  for k in 0..lanes { clipped = clipped +% counters.clipped[k] }
-  for k in 0..lanes {
-    wrapped = wrapped +% counters.power_wrapped[k]
-    high = high +% counters.power_high[k]
-  }
-
-  // The bottom halves of a piece's powers add up to less than 2^32, so this is their exact sum.
-  low = wrapped -% (high <<% 16)
-  @power += (Int(high) << 16) + Int(low)
-  @clipped += clipped
-}
+// Takes 1 from a negative product, so that rounding a tie upward takes it away from zero. Otherwise
+// every antenna would get the same small offset, which a correlator would take for a signal.
+inline fn untied(product: i32) -> i32 { product +% (product >> 31) }

@@ -1,6 +1,6 @@
 import random
 import /test/support/plain_sample
-import ./weight { Magnitude }
+import ./weight { one_angle }
 
 fn applied(samples: [Sample], weight: Weight) -> (List<Rounded>, Tally) {
   var out = List.filled(samples.size, Rounded { re: -128, im: -128 }), tally = Tally {}
@@ -74,4 +74,44 @@ test "long runs at a useful level give the plain version's answers" (seed: u32) 
   drift = u64.wrap(Int.wrap(rng.next()) >> rng.below(32))
   weight = Weight { magnitude, phase: rng.next(), drift }
   expect applied(samples, weight) == plainly_applied(samples, weight)
+}
+
+// These are nearly as strong as they can be without clipping, so that a wrong angle shows.
+fn ring(count: Size, radius: F64) -> List<Sample> {
+  List.filled_by(count, i => {
+    (re, im) = (radius * F64(i).cos(), radius * F64(i).sin())
+    Sample { re: i16(re.to_int_clamped()), im: i16(im.to_int_clamped()) }
+  })
+}
+
+test "a drift on either side of a window's limit gives the plain version's answers" {
+  speed = each(15 * one_angle / 255, 16 * one_angle / 255, one_angle) + u64(each(0, 1))
+  weight = Weight {
+    ..times(0.01),
+    phase: one_angle / 2 - u64(each(0, 1)),
+    drift: each(speed, 0 -% speed),
+  }
+
+  samples = ring(256, 12_600.0)
+  expect applied(samples, weight) == plainly_applied(samples, weight)
+}
+
+test "one sample on either side of clipping gives the plain version's answers" {
+  var samples = ring(35, 100.0)
+  samples[each(0, 31, 34)] = Sample { re: i16(each(1014..1022)), im: 0 }
+  weight = Weight { ..times(0.125), phase: each(0, 1 << 63) }
+  expect applied(samples, weight) == plainly_applied(samples, weight)
+}
+
+test "a sample that's taken to be safe doesn't clip" (magnitude: Magnitude, phase: u64) {
+  re = min(Int(safe_power(magnitude)).isqrt(), 32767)
+  for turn in [phase, phase >> 8, 1 << 63] {
+    expect not plain_sample.multiply(re, 0, magnitude.mantissa, magnitude.shift, turn).is_clipped
+  }
+}
+
+test "the power is exact on either side of what a lane's 32 bits can hold" {
+  re = each(16383, 16384)
+  (_, tally) = applied(List.filled(256, Sample { re: i16(re), im: 0 }), times(0.001))
+  expect tally == Tally { clipped: 0, power: 256 * re * re }
 }

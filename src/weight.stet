@@ -9,13 +9,19 @@ pub type Phase = u64
 // degrees. Their table is 16 KB, so it stays in the fastest cache.
 const angle_bits = 12
 const angle_count = 1 << angle_bits
+pub const one_angle: Phase = 1 << (64 - angle_bits)
 
 pub type Angle = Int where 0 <= it < angle_count
 
 // A point on the unit circle, in units of 2^-15.
 pub data Phasor { cos: i16, sin: i16 }
 
-pub const circle: [Phasor; angle_count] = unit_circle()
+// The circle goes on a little past a whole turn, so that this many angles can be read from any
+// start.
+pub const window_size = 16
+const circle_size = angle_count + window_size - 1
+
+pub const circle: [Phasor; circle_size] = unit_circle()
 
 // A sample times a phasor times a mantissa is under 1.52e9. Half of 2^30 can be added to that for
 // rounding, and it still fits in an i32.
@@ -56,19 +62,7 @@ pub fn phase_of(turns: F64) -> Phase {
 }
 
 pub inline fn nearest_angle(phase: Phase) -> Angle {
-  Int((phase +% (u64(1) << (63 - angle_bits))) >> (64 - angle_bits))
-}
-
-// Returns the one angle that the first `count` samples are all turned by, or none if they differ.
-pub fn Weight.steady_angle(self, count: Size) -> Angle? {
-  require count > 0
-
-  // Without this, a phase that went all the way around would look as if it hadn't moved.
-  travel = i128(Int.wrap(@drift)) * (count - 1)
-  if not (-(1 << 62) < travel < 1 << 62) { return none }
-
-  first = nearest_angle(@phase)
-  if nearest_angle(@after(count - 1).phase) == first { first } else { none }
+  Int((phase +% one_angle / 2) >> (64 - angle_bits))
 }
 
 // Returns the weight for what's left of a run after its first `count` samples.
@@ -76,10 +70,10 @@ pub fn Weight.after(self, count: Size) -> Weight {
   Weight { ..self, phase: @phase +% @drift *% u64(count) }
 }
 
-fn unit_circle() -> [Phasor; angle_count] {
-  var phasors = [Phasor { cos: 0, sin: 0 }; angle_count]
-  for angle in 0..angle_count {
-    radians = tau * F64(angle) / F64(angle_count)
+fn unit_circle() -> [Phasor; circle_size] {
+  var phasors = [Phasor { cos: 0, sin: 0 }; circle_size]
+  for angle in 0..circle_size {
+    radians = tau * F64(angle % angle_count) / F64(angle_count)
     phasors[angle] = Phasor { cos: to_q15(radians.cos()), sin: to_q15(radians.sin()) }
   }
 

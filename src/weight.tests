@@ -1,5 +1,4 @@
 const quarter_turn = u64(1) << 62
-const one_angle = u64(1) << 52
 
 test "magnitudes, worked by hand" {
   expect Magnitude.of(1.0) == Magnitude { mantissa: 16384, shift: 14 }
@@ -36,16 +35,4 @@ test "a phase rounds to the nearest angle" {
   expect nearest_angle(u64.max_value()) == 0
   expect circle[nearest_angle(quarter_turn)] == Phasor { cos: 0, sin: 32767 }
   expect circle[nearest_angle(2 * quarter_turn)] == Phasor { cos: -32768, sin: 0 }
-}
-
-test "an angle is steady until the drift reaches the next one" {
-  drift = each(one_angle / 15, 0 -% one_angle / 15)
-  weight = Weight { magnitude: Magnitude.of(1.0), phase: quarter_turn, drift }
-  expect weight.steady_angle(8) == 1024
-  expect weight.steady_angle(9) is none
-}
-
-test "a phase that comes back to its start isn't steady" {
-  weight = Weight { magnitude: Magnitude.of(1.0), phase: 0, drift: quarter_turn }
-  expect weight.steady_angle(5) is none
 }

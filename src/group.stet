@@ -1,0 +1,95 @@
+// Samples, and the vectors that hold a group of them.
+//
+// Here and in the modules that use this one, a loop over a group is one or two instructions.
+
+// A complex sample, as it comes in.
+pub data Sample { re: i16, im: i16 }
+
+// A corrected sample. Each part is from -127 to 127, so that a correlator can negate it.
+pub data Rounded { re: i8, im: i8 }
+
+// How many samples a group has.
+pub const lanes = 16
+
+// A run is handled in pieces of at most this many samples, so that the lanes' sums can be narrow.
+pub const piece_size = 256
+
+// A complex number for each lane, with the two parts side by side. A sum of products over such a
+// pair is a single instruction.
+pub type Pairs = [i16; 2 * lanes]
+
+pub inline fn load(samples: [Sample]) -> Pairs {
+  require samples.size == lanes
+
+  var parts: Pairs = [0; 2 * lanes]
+  for k in 0..lanes {
+    (parts[2 * k], parts[2 * k + 1]) = (samples[k].re, samples[k].im)
+  }
+
+  parts
+}
+
+// Pads a short group with zeros, which have no power and never clip.
+pub inline fn load_short(samples: [Sample]) -> Pairs {
+  require samples.size < lanes
+
+  var padded = [Sample { re: 0, im: 0 }; lanes]
+  padded[..samples.size].copy_from(samples)
+  load(padded)
+}
+
+// Keeps the low byte of each part, so the parts must already be in range.
+pub inline fn store(parts: Pairs, edit out: [Rounded]) {
+  require out.size == lanes
+
+  var bytes = [i8(0); 2 * lanes]
+  for k in 0..2 * lanes { bytes[k] = i8.wrap(parts[k]) }
+  for k in 0..lanes { out[k] = Rounded { re: bytes[2 * k], im: bytes[2 * k + 1] } }
+}
+
+pub inline fn store_short(parts: Pairs, edit out: [Rounded]) {
+  require out.size < lanes
+
+  var padded = [Rounded { re: 0, im: 0 }; lanes]
+  store(parts, edit padded)
+  out.copy_from(padded[..out.size])
+}
+
+// The only sum that wraps is 2^31, when all four numbers are -32,768.
+pub inline fn dot(a: Pairs, b: Pairs) -> [i32; lanes] {
+  var sums = [i32(0); lanes]
+  for k in 0..lanes {
+    sums[k] = i32(a[2 * k]) * i32(b[2 * k]) +% i32(a[2 * k + 1]) * i32(b[2 * k + 1])
+  }
+
+  sums
+}
+
+// Multiplies each part by fraction / 2^15. A tie rounds upward.
+pub inline fn scaled(pairs: Pairs, fraction: i16) -> Pairs {
+  var products: Pairs = [0; 2 * lanes]
+  for k in 0..2 * lanes {
+    products[k] = i16.wrap((i32(pairs[k]) * i32(fraction) + (1 << 14)) >> 15)
+  }
+
+  products
+}
+
+// Treats each pair as one number. Like `split`, which undoes it, this takes no instructions.
+pub inline fn joined(pairs: Pairs) -> [u32; lanes] {
+  var words = [u32(0); lanes]
+  for k in 0..lanes {
+    words[k] = u32(u16.wrap(pairs[2 * k])) | (u32(u16.wrap(pairs[2 * k + 1])) << 16)
+  }
+
+  words
+}
+
+pub inline fn split(words: [u32; lanes]) -> Pairs {
+  var pairs: Pairs = [0; 2 * lanes]
+  for k in 0..lanes {
+    (pairs[2 * k], pairs[2 * k + 1]) = (i16.wrap(words[k]), i16.wrap(words[k] >> 16))
+  }
+
+  pairs
+}

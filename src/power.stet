@@ -1,0 +1,68 @@
+// Measures the power of a piece of a channel. A sample's power is re^2 + im^2.
+
+import hint
+import masks
+import ./group { Pairs, Sample, dot, lanes, load, load_short, piece_size }
+
+// A lane can add up its share of a piece in 32 bits, if no sample has more power than this.
+const most_in_narrow_sum = u32.max_value() / (piece_size / lanes)
+
+pub type Power {
+  pub readonly total: Int,
+
+  // The power of each lane's strongest sample.
+  peaks: [u32; lanes],
+}
+
+pub inline fn Power.of(samples: [Sample]) -> Power {
+  require samples.size <= piece_size
+
+  var sums = [u32(0); lanes], peaks = [u32(0); lanes]
+  each_group(samples, parts => {
+    powers = dot(parts, parts)
+    for k in 0..lanes {
+      sums[k] = sums[k] +% u32.wrap(powers[k])
+      peaks[k] = max(peaks[k], u32.wrap(powers[k]))
+    }
+  })
+
+  Power {
+    total: if any_above(peaks, most_in_narrow_sum) { strong_total(samples) } else { sum(sums) },
+    peaks,
+  }
+}
+
+pub inline fn Power.has_sample_above(self, limit: u32) -> Bool { any_above(@peaks, limit) }
+
+// Adds up the top and bottom halves of the powers separately, so that neither sum can wrap.
+simd fn strong_total(samples: [Sample]) -> Int {
+  require samples.size <= piece_size
+
+  hint.no_inline()
+  var highs = [u32(0); lanes], lows = [u32(0); lanes]
+  each_group(samples, parts => {
+    powers = dot(parts, parts)
+    for k in 0..lanes {
+      highs[k] = highs[k] +% (u32.wrap(powers[k]) >> 16)
+      lows[k] = lows[k] +% (u32.wrap(powers[k]) & 0xffff)
+    }
+  })
+
+  (sum(highs) << 16) + sum(lows)
+}
+
+inline fn each_group(samples: [Sample], visit: fn(Pairs)) {
+  whole = samples.size / lanes
+  for number in 0..whole { visit(load(samples[number * lanes..number * lanes + lanes])) }
+  if whole * lanes < samples.size { visit(load_short(samples[whole * lanes..])) }
+}
+
+inline fn any_above(numbers: [u32; lanes], limit: u32) -> Bool {
+  masks.bitmask_x16(k => numbers[k] > limit) != 0
+}
+
+inline fn sum(numbers: [u32; lanes]) -> Int {
+  var total = 0
+  for k in 0..lanes { total += numbers[k] }
+  total
+}
