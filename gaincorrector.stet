@@ -7,11 +7,11 @@
 pub module
 
 import parallel
-import ./src/calibration { Table }
-import ./src/channel { Channel, Span }
+import ./src/batch { Batch, Span, are_in_order, max_channels }
+import ./src/calibration { Table, blanks }
 import ./src/delay { Cables }
 import ./src/group
-import ./src/level { is_scale }
+import ./src/level { is_scale, recommend }
 import ./src/problem { check_size }
 import ./src/setup
 import ./src/timeline { Timeline }
@@ -24,6 +24,9 @@ pub type Delay = delay.Delay
 pub type Problem = problem.Problem
 pub type SetupField = problem.SetupField
 pub type ListName = problem.ListName
+
+// About how many samples a core takes on at a time.
+const batch_samples = 1 << 16
 
 // The same span of time, from every channel of every antenna.
 pub data Block {
@@ -63,7 +66,7 @@ pub type Corrector {
   cables: Timeline<Cables>,
 }
   claim every sample: Int {
-    @calibration.at(sample).size == @setup.antennas * @setup.channels
+    @calibration.at(sample).amplitudes.size == @setup.antennas * @setup.channels
   }
 
 // Every gain is 1 and every delay is 0, until others are scheduled.
@@ -94,7 +97,7 @@ pub fn Corrector.schedule_calibration(edit self, from_sample: Int, entries: [Ent
 
   claim if succeeds {
     every index, entry in entries {
-      (@calibration.at(from_sample)[index] is none) == (entry is :interference)
+      blanks(@calibration.at(from_sample).amplitudes[index]) == (entry is :interference)
     }
   }
 
@@ -142,7 +145,7 @@ pub fn Corrector.correct_into(edit self, block: Block, scales: [F64], edit out: 
   }
 
   // A sample is flagged just when it's marked, and then it's zero.
-  claim if succeeds {
+  tested claim if succeeds {
     every index in 0..scales.size {
       every i in 0..block.length {
         flag = out.flags.chunk(index, block.length)[i]
@@ -153,7 +156,7 @@ pub fn Corrector.correct_into(edit self, block: Block, scales: [F64], edit out: 
   }
 
   // A channel that's wholly flagged has no clips, and keeps its scale.
-  claim if succeeds {
+  tested claim if succeeds {
     every index in 0..scales.size {
       if out.flags.chunk(index, block.length).all(flag => flag) {
         out.clipped[index] == 0 and identical(out.next_scales[index], scales[index])
@@ -167,36 +170,55 @@ pub fn Corrector.correct_into(edit self, block: Block, scales: [F64], edit out: 
   resize(edit out.flags, block.samples.size, false)
   resize(edit out.clipped, scales.size, 0)
   resize(edit out.next_scales, scales.size, 0.0)
-
-  spans = @spans(block)
-  next_gains = @calibration.at(block.end())
-  edit samples = out.samples[..]
-  edit flags = out.flags[..]
-  edit clip_counts = out.clipped[..]
-  edit next_scales = out.next_scales[..]
-  parallel.each_index(scales.size, index => {
-    channel = Channel {
-      antenna: index / @setup.channels,
-      number: index % @setup.channels,
-      index,
-      samples: block.samples.chunk(index, block.length),
-      is_marked: block.interference[index],
-      scale: scales[index],
-    }
-
-    (clipped, measurement) = channel.correct(
-      spans,
-      edit samples.chunk(index, block.length),
-      edit flags.chunk(index, block.length),
-    )
-
-    clip_counts[index] = clipped
-    next_scales[index] = measurement.scale_for(@setup.level, next_gains[index]) else channel.scale
-  })
+  if block.length == 0 {
+    out.clipped.fill(0)
+    out.next_scales.copy_from(scales)
+  } else {
+    @correct_batches(block, scales, edit out)
+  }
 
   @next_sample = block.end()
   @calibration.forget_before(@next_sample)
   @cables.forget_before(@next_sample)
+}
+
+// The result's lists already have their sizes.
+fn Corrector.correct_batches(self, block: Block, scales: [F64], edit out: Corrected) {
+  require block.length > 0
+
+  spans = @spans(block)
+  next_amplitudes = @calibration.at(block.end()).amplitudes
+  edit samples = out.samples[..]
+  edit flags = out.flags[..]
+  edit clip_counts = out.clipped[..]
+  edit next_scales = out.next_scales[..]
+  size: Size = (batch_samples / block.length).clamp(1, max_channels)
+  samples_each: Size = size * block.length
+  parallel.each_index(scales.size.ceil_div(size), number => {
+    channels = Batch {
+      first_index: number * size,
+      channels_per_antenna: @setup.channels,
+      length: block.length,
+      samples: block.samples.chunk_up_to(number, samples_each),
+      marks: block.interference.chunk_up_to(number, size),
+      scales: scales.chunk_up_to(number, size),
+    }
+
+    tallies = channels.correct(
+      spans,
+      edit samples.chunk_up_to(number, samples_each),
+      edit flags.chunk_up_to(number, samples_each),
+    )
+
+    for i, edit count in clip_counts.chunk_up_to(number, size) { count = tallies[i].clipped }
+    recommend(
+      @setup.level,
+      tallies,
+      next_amplitudes.chunk_up_to(number, size),
+      channels.scales,
+      edit next_scales.chunk_up_to(number, size),
+    )
+  })
 }
 
 spec fn Corrector.accepts(self, block: Block, scales: [F64]) -> Bool {
@@ -210,7 +232,7 @@ spec fn Corrector.accepts(self, block: Block, scales: [F64]) -> Bool {
 
 // Whether a block, or the table that's in force, marks a channel's sample `i` as interference.
 spec fn Corrector.is_marked(self, block: Block, index: Int, i: Int) -> Bool {
-  block.interference[index] or @calibration.at(block.first_sample + i)[index] is none
+  block.interference[index] or blanks(@calibration.at(block.first_sample + i).amplitudes[index])
 }
 
 fn Corrector.check(self, block: Block, scales: [F64]) fails Problem {
@@ -232,7 +254,7 @@ fn Corrector.spans(self, block: Block) -> List<Span> {
   from self
 
   claim terminates
-  claim channel.are_in_order(result)
+  claim are_in_order(result)
   claim every i in 0..block.length {
     any span in result { span.start <= i < span.end }
   }

@@ -134,6 +134,13 @@ test "a marked channel, a silent one and an empty block all keep their scales" {
   expect corrector.correct(block_at(2, []), scales).next_scales == scales
 }
 
+test "an empty block of many channels keeps their scales, and has no clips" {
+  var corrector = Corrector.new(Setup { ..pair, channels: 300 })
+  var out = corrector.correct(block_at(0, real([900; 300]), [false; 300]), [1.0; 300])
+  corrector.correct_into(block_at(1, [], [false; 300]), [2.0; 300], edit out)
+  expect out.next_scales == [2.0; 300] and out.clipped == [0; 300]
+}
+
 fn gains(values: [F64]) -> List<Entry> { values.map(re => Entry.gain(re, 0.0)) }
 
 test "a gain rotates and scales its own channel" {

@@ -1,32 +1,39 @@
 // Calibration tables, as a caller gives them and as the corrector keeps them.
 
 import math { tau }
+import parallel
 import ./problem { Problem }
 import ./weight { Phase, phase_of }
 
 // What a table says of one channel: multiply it by a complex number, or blank it.
 pub type Entry = gain(re: F64, im: F64) | interference
 
-pub data Gain { amplitude: F64, phase: Phase }
+// Each channel's gain, in two lists so that vectors can read it. An amplitude is 0 just if its
+// channel is to be blanked.
+pub data Table { amplitudes: List<F64>, phases: List<Phase> }
 
-// Has an item for each channel, which is none if the channel is to be blanked.
-pub type Table = List<Gain?>
+data Gain { amplitude: F64, phase: Phase }
+
+pub inline fn blanks(amplitude: F64) -> Bool { amplitude == 0.0 }
 
 // Returns a table that leaves every channel as it is.
 pub fn uncalibrated(channels: Size) -> Table {
-  List<Gain?>.filled(channels, Gain { amplitude: 1.0, phase: 0 })
+  Table { amplitudes: List.filled(channels, 1.0), phases: List.filled(channels, u64(0)) }
 }
 
 pub fn table_of(entries: [Entry]) -> Table fails Problem {
-  List.filled_by(entries.size, index => {
-    match entries[index] {
-      :gain(re, im) => some(Gain.of(re, im) else fail Problem.bad_gain(index))
-      :interference => none
+  var amplitudes = List.filled(entries.size, 0.0), phases = List.filled(entries.size, u64(0))
+  parallel.each_index(entries.size, index => {
+    if entries[index] is :gain(re, im) {
+      gain = Gain.of(re, im) else fail Problem.bad_gain(index)
+      (amplitudes[index], phases[index]) = (gain.amplitude, gain.phase)
     }
   })
+
+  Table { amplitudes, phases }
 }
 
-// A gain of zero is none too, since it would blank a channel without flagging it.
+// A gain of zero is none too, since it would blank a channel that the caller hasn't marked.
 fn Gain.of(re: F64, im: F64) -> Gain? {
   amplitude = re.hypot(im)
   if not amplitude.is_finite() or amplitude == 0.0 { return none }

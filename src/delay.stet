@@ -18,9 +18,10 @@ pub data Delay {
 }
 
 // A phase that rises evenly from one channel to the next.
-data Slope { first: Phase = 0, per_channel: Phase = 0 }
+pub data Slope { first: Phase = 0, per_channel: Phase = 0 }
 
-data Cable { phase: Slope = Slope {}, drift: Slope = Slope {} }
+// The phase that corrects a sample, and how much it grows by with each sample after that.
+pub data Cable { phase: Slope = Slope {}, drift: Slope = Slope {} }
 
 // Every antenna's delay, as of a sample.
 pub type Cables { from_sample: Int, antennas: List<Cable> }
@@ -37,13 +38,19 @@ pub fn Cables.of(setup: Setup, from_sample: Int, delays: [Delay]) -> Cables fail
   Cables { from_sample, antennas }
 }
 
-// Returns the phase that corrects a sample, and how much it grows by with each sample after that.
-pub fn Cables.correction(self, antenna: Int, channel: Size, sample: Int) -> (Phase, Phase) {
+// Returns an antenna's cable as it is at a later sample.
+pub fn Cables.at(self, antenna: Int, sample: Int) -> Cable {
   require sample >= @from_sample
 
-  cable = @antennas[antenna]
-  drift = cable.drift.at(channel)
-  (cable.phase.at(channel) +% drift *% u64(sample - @from_sample), drift)
+  Cable { phase, drift } = @antennas[antenna]
+  elapsed = u64(sample - @from_sample)
+  Cable {
+    phase: Slope {
+      first: phase.first +% drift.first *% elapsed,
+      per_channel: phase.per_channel +% drift.per_channel *% elapsed,
+    },
+    drift,
+  }
 }
 
 fn Cable.of(setup: Setup, delay: Delay) -> Cable? {
@@ -59,4 +66,4 @@ fn Slope.of(setup: Setup, seconds: F64) -> Slope? {
   Slope { first: phase_of(first), per_channel: phase_of(per_channel) }
 }
 
-fn Slope.at(self, channel: Size) -> Phase { @first +% @per_channel *% u64(channel) }
+pub inline fn Slope.at(self, channel: Size) -> Phase { @first +% @per_channel *% u64(channel) }

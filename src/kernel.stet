@@ -11,6 +11,9 @@ import ./weight { Magnitude, Phasor, Shift, Weight, circle, nearest_angle }
 pub const largest_part = 127
 
 pub data Tally {
+  // How many samples were measured.
+  count: Size = 0,
+
   // How many samples had either part cut down to fit.
   clipped: Int = 0,
 
@@ -19,38 +22,85 @@ pub data Tally {
 }
 
 // How many samples ahead to ask memory for. That reaches into the channels that come next.
-const prefetch_distance = 512
+const prefetch_distance = 256
+
+// The usual loop takes two groups at a step, which fill one cache line of the output.
+const step_size = 2 * lanes
 
 // Item n is 1 / 2^(n + 1), in units of 2^-15. A shift would give the same numbers, but the compiler
 // would then multiply by them in 32 bits.
 const halvings: [i16; 14] = [16384, 8192, 4096, 2048, 1024, 512, 256, 128, 64, 32, 16, 8, 4, 2]
 
 // Writes each sample times its weight to `out`, and adds the run to `tally`.
-pub simd fn apply(samples: [Sample], weight: Weight, edit out: [Rounded], edit tally: Tally) {
+pub inline fn apply(samples: [Sample], weight: Weight, edit out: [Rounded], edit tally: Tally) {
   require out.size == samples.size
 
-  for start in 0..samples.size by piece_size {
-    end = min(start + piece_size, samples.size)
-    apply_piece(samples[start..end], weight.after(start), edit out[start..end], edit tally)
+  tally.count += samples.size
+  if piece_end(samples.size, 0) == samples.size {
+    apply_piece(samples, weight, edit out, edit tally)
+  } else {
+    apply_in_pieces(samples, weight, edit out, edit tally)
   }
+}
+
+simd fn apply_in_pieces(samples: [Sample], weight: Weight, edit out: [Rounded], edit tally: Tally) {
+  require out.size == samples.size
+
+  // Inlined, this loop would slow a run of one piece down, by taking its registers.
+  hint.no_inline()
+  var start: Size = 0
+  while start < samples.size {
+    end = piece_end(samples.size, start)
+    apply_piece(samples[start..end], weight.after(start), edit out[start..end], edit tally)
+    start = end
+  }
+}
+
+// Every piece is a whole number of steps, apart from a last one that's less than a step.
+inline fn piece_end(size: Size, start: Size) -> Size {
+  require start <= size
+
+  left = size - start
+  if left < step_size { size } else { start + min(left - left % step_size, piece_size) }
 }
 
 inline fn apply_piece(samples: [Sample], weight: Weight, edit out: [Rounded], edit tally: Tally) {
   require samples.size <= piece_size, out.size == samples.size
 
-  measured = Power.of(samples)
-  tally.power += measured.total
-
-  // In an ordinary observation, nearly every piece is scaled down, drifts slowly and can't clip.
-  shift = weight.magnitude.shift
-  if shift > 16
-      and Window.covers(weight, piece_size)
-      and not measured.has_sample_above(safe_power(weight.magnitude)) {
-    var window = Window.of(weight)
-    fraction = halvings[shift - 17]
-    map_groups(samples, edit out, (_, parts) => multiply_unclipped(parts, window.next(), fraction))
+  if apply_usual_piece(samples, weight, edit out) is some(total) {
+    tally.power += total
   } else {
-    tally.clipped += apply_any_piece(samples, weight, edit out)
+    apply_any_piece(samples, weight, edit out, edit tally)
+  }
+}
+
+// In an ordinary observation, nearly every piece is scaled down, drifts slowly and can't clip. This
+// returns such a piece's power. For any other it returns none, and may have left junk in `out`.
+inline fn apply_usual_piece(samples: [Sample], weight: Weight, edit out: [Rounded]) -> Int? {
+  require samples.size <= piece_size, out.size == samples.size
+
+  shift = weight.magnitude.shift
+  if shift <= 16 or samples.size % step_size != 0 or not Window.covers(weight, piece_size) {
+    return none
+  }
+
+  fraction = halvings[shift - 17]
+  var window = Window.of(weight), measured = Power {}
+  for step in 0..samples.size / step_size {
+    out.prefetch(step * step_size + prefetch_distance)
+    for half in 0..2 {
+      at = step * step_size + half * lanes
+      samples.prefetch(at + prefetch_distance)
+      parts = group.load(samples[at..at + lanes])
+      measured.add(parts)
+      group.store(multiply_unclipped(parts, window.next(), fraction), edit out[at..at + lanes])
+    }
+  }
+
+  if measured.has_sample_above(safe_power(weight.magnitude)) {
+    none
+  } else {
+    measured.total(samples)
   }
 }
 
@@ -61,32 +111,30 @@ inline fn safe_power(magnitude: Magnitude) -> u32 {
   if amplitude < 1 << 16 { u32(amplitude * amplitude) } else { u32.max_value() }
 }
 
-// Returns how many samples were clipped.
-simd fn apply_any_piece(samples: [Sample], weight: Weight, edit out: [Rounded]) -> u32 {
+simd fn apply_any_piece(samples: [Sample], weight: Weight, edit out: [Rounded], edit tally: Tally) {
   require samples.size <= piece_size, out.size == samples.size
 
-  // Inlined, this would slow the usual case down by taking its registers.
   hint.no_inline()
   Magnitude { mantissa, shift } = weight.magnitude
   if Window.covers(weight, piece_size) {
     var window = Window.of(weight)
-    return multiply_clipping(samples, shift, edit out, _ => window.next())
-  }
-
-  if Window.covers(weight, lanes) {
-    return multiply_clipping(samples, shift, edit out, at => {
+    apply_clipping(samples, shift, edit out, edit tally, _ => window.next())
+  } else if Window.covers(weight, lanes) {
+    apply_clipping(samples, shift, edit out, edit tally, at => {
       var window = Window.of(weight.after(at))
       window.next()
     })
-  }
+  } else {
+    var phasors = [Phasor { cos: 0, sin: 0 }; piece_size + lanes], phase = weight.phase
+    for i in 0..samples.size {
+      phasors[i] = circle[nearest_angle(phase)]
+      phase = phase +% weight.drift
+    }
 
-  var phasors = [Phasor { cos: 0, sin: 0 }; piece_size + lanes], phase = weight.phase
-  for i in 0..samples.size {
-    phasors[i] = circle[nearest_angle(phase)]
-    phase = phase +% weight.drift
+    apply_clipping(samples, shift, edit out, edit tally, at => {
+      Factors.of(phasors[at..at + lanes], mantissa)
+    })
   }
-
-  multiply_clipping(samples, shift, edit out, at => Factors.of(phasors[at..at + lanes], mantissa))
 }
 
 // Gives the same answers as `shift_rounding`, in fewer instructions. With a shift of over 16, only
@@ -102,18 +150,20 @@ inline fn multiply_unclipped(parts: Pairs, factors: Factors, fraction: i16) -> P
   group.scaled(tops, fraction)
 }
 
-// Returns how many samples were clipped. `factors_at` gives the factors for the group of samples
-// that starts at an index, and is called for each group in turn.
-inline fn multiply_clipping(
+// `factors_at` gives the factors for the group of samples that starts at an index, and is called
+// for each group in turn.
+inline fn apply_clipping(
   samples: [Sample],
   shift: Shift,
   edit out: [Rounded],
+  edit tally: Tally,
   factors_at: fn(Size) -> Factors,
-) -> u32 {
+) {
   require samples.size <= piece_size, out.size == samples.size
 
-  var counts = [u32(0); lanes]
+  var counts = [u32(0); lanes], measured = Power {}
   map_groups(samples, edit out, (at, parts) => {
+    measured.add(parts)
     Factors { for_re, for_im } = factors_at(at)
     (re, im) = (dot(parts, for_re), dot(parts, for_im))
     var rounded: Pairs = [0; 2 * lanes], clipped: Pairs = [0; 2 * lanes]
@@ -133,7 +183,8 @@ inline fn multiply_clipping(
 
   var count = u32(0)
   for k in 0..lanes { count = count +% counts[k] }
-  count
+  tally.clipped += count
+  tally.power += measured.total(samples)
 }
 
 // Stores what `multiply` makes of each group, given the index that it starts at.

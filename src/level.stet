@@ -1,26 +1,35 @@
 // Chooses the scale that brings a channel to the level that's wanted.
 
-import ./calibration { Gain }
-
-// What was measured of a channel's unflagged samples, as they came in. Measuring them before
-// they're rounded means that one block is enough to recover from a scale that clipped or erased
-// them all.
-pub data Measurement {
-  count: Size = 0,
-
-  // The sum of re^2 + im^2.
-  power: i128 = 0,
-}
+import ./kernel { Tally }
 
 pub fn is_scale(x: F64) -> Bool { x.is_finite() and x > 0.0 }
 
-// Returns the scale that would give each part of these samples a root mean square of `level`, once
-// they're multiplied by a gain. It's none if there is no such scale: the channel was silent or
-// wholly flagged, or it's about to be blanked and so has no gain.
-pub fn Measurement.scale_for(self, level: F64, gain: Gain?) -> F64? {
-  if @count == 0 or @power == 0 { return none }
+// Gives each channel the scale that would bring each part of its tallied samples to a root mean
+// square of `level`, once they're multiplied by its amplitude. They were measured before they were
+// rounded, so one block is enough to recover from a scale that clipped or erased them all.
+//
+// A channel keeps its scale if there is no such scale. That includes one that was silent or wholly
+// flagged, or is about to be blanked, since each of those divides by zero.
+pub simd fn recommend(
+  level: F64,
+  tallies: [Tally],
+  amplitudes: [F64],
+  scales: [F64],
+  edit next_scales: [F64],
+) {
+  require tallies.size == scales.size,
+    amplitudes.size == scales.size,
+    next_scales.size == scales.size
 
-  rms = (F64(@power) / (2.0 * F64(@count))).sqrt()
-  scale = level / (rms * (try gain).amplitude)
-  if is_scale(scale) { scale } else { none }
+  // `next_scales` holds the mean squares at first, so that the second loop can be vectorized.
+  for i, tally in tallies {
+    // Both give the same number, but an Int is much quicker to convert.
+    power = if Int.of(tally.power) is some(small) { F64(small) } else { F64(tally.power) }
+    next_scales[i] = power / (2.0 * F64(tally.count))
+  }
+
+  for i in 0..scales.size {
+    scale = level / (next_scales[i].sqrt() * amplitudes[i])
+    next_scales[i] = if is_scale(scale) { scale } else { scales[i] }
+  }
 }

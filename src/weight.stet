@@ -36,17 +36,17 @@ pub data Magnitude { mantissa: Mantissa, shift: Shift }
 // What a run of samples is multiplied by. Sample n of the run is turned by phase + n * drift.
 pub data Weight { magnitude: Magnitude, phase: Phase, drift: Phase }
 
-// Keeps the top 15 bits of a factor, or fewer if it's under 2^-16.
+// Keeps the top 15 bits of a factor's size, or fewer if it's under 2^-16.
 //
 // A factor of 2^14 or more gets the largest magnitude that there is. Either would clip every sample
 // that isn't zero, so the clipping counts show it.
-pub fn Magnitude.of(factor: F64) -> Magnitude {
-  require factor >= 0.0
-
-  if factor >= 16384.0 { return Magnitude { mantissa: i16.max_value(), shift: 1 } }
-  (_, exponent) = factor.frexp()
-  shift = min(15 - exponent, max_shift)
-  mantissa = factor.ldexp(shift).floor().to_int() else panic("the factor is finite")
+pub inline fn Magnitude.of(factor: F64) -> Magnitude {
+  // Cut to 15 bits, the factor is digits * 2^(exponent - 15). Unlike frexp, this can be vectorized.
+  bits = factor.bits()
+  exponent = Int((bits >> 52) & 0x7ff) - 1022
+  digits = (1 << 14) | Int((bits >> 38) & 0x3fff)
+  shift = (15 - exponent).clamp(1, max_shift)
+  mantissa = if exponent >= 15 { 32767 } else { digits >> (15 - exponent - max_shift).clamp(0, 15) }
   Magnitude { mantissa: i16(mantissa), shift }
 }
 

@@ -36,3 +36,17 @@ test "a phase rounds to the nearest angle" {
   expect circle[nearest_angle(quarter_turn)] == Phasor { cos: 0, sin: 32767 }
   expect circle[nearest_angle(2 * quarter_turn)] == Phasor { cos: -32768, sin: 0 }
 }
+
+fn plain_magnitude(factor: F64) -> Magnitude {
+  if factor >= 16384.0 { return Magnitude { mantissa: 32767, shift: 1 } }
+  shift = min(15 - factor.frexp().1, 30)
+  mantissa = factor.ldexp(shift).floor().to_int() else panic("the factor is finite")
+  Magnitude { mantissa: i16(mantissa), shift }
+}
+
+test "a magnitude of any size is the one that frexp gives" (digits: u64) {
+  for exponent in -1074..1024 {
+    factor = (1.0 + F64(digits >> 12).ldexp(-52)).ldexp(exponent)
+    expect Magnitude.of(factor) == plain_magnitude(factor)
+  }
+}

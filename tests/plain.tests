@@ -7,3 +7,7 @@ test "short blocks give the plain version's answers" (seed: u32) {
 test "long blocks give the plain version's answers" {
   expect trial.agrees(each(0..20), channels: 2, block_length: 600)
 }
+
+test "blocks of several batches give the plain version's answers" {
+  expect trial.agrees(each(0..4), channels: 400, block_length: 2)
+}
