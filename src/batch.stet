@@ -2,8 +2,10 @@
 //
 // The weights are found for the whole batch first, so that vectors can do that part too.
 
+import ./blanking
 import ./calibration { Table, blanks }
 import ./delay { Cables }
+import ./factors { Window }
 import ./group { Rounded, Sample }
 import ./kernel { Tally }
 import ./weight { Magnitude, Mantissa, Phase, Shift, Weight }
@@ -55,14 +57,17 @@ type Weights {
   drifts: [Phase; max_channels] = [0; max_channels],
 }
 
-// Returns a tally of each channel's unflagged samples. The spans have to cover the channels.
+// Returns a tally of each channel's unflagged samples. The spans have to cover the channels, and
+// any sample of `out` that already has a flag has to be zero.
 pub fn Batch.correct(self, spans: [Span], edit out: [Rounded], edit flags: [Bool]) -> List<Tally> {
   require @marks.size == @scales.size, @scales.size <= max_channels
   require @samples.size == @scales.size * @length, out.size == @samples.size, flags.size == out.size
   proved require are_in_order(spans)
 
-  tested claim every span in spans {
-    every channel in 0..@scales.size { @is_blanked_rightly(channel, span, out, flags) }
+  tested claim if blanking.are_flagged_zero(old out, old flags) {
+    every span in spans {
+      every channel in 0..@scales.size { @is_blanked_rightly(channel, span, out, flags) }
+    }
   }
 
   tested claim every channel, tally in result {
@@ -108,16 +113,41 @@ simd fn Batch.correct_span(
     while channel < tallies.size {
       base: Size = channel * @length
       (start, end) = (base + span.start, base + span.end)
+      if channel + 1 < tallies.size { @prefetch(channel + 1, span, weights, out, flags) }
       if weights.at(channel) is some(weight) {
+        blanking.unflag(out[start..end], edit flags[start..end])
         kernel.apply(@samples[start..end], weight, edit out[start..end], edit tallies[channel])
-        flags[start..end].fill(false)
       } else {
-        out[start..end].fill(Rounded { re: 0, im: 0 })
-        flags[start..end].fill(true)
+        blanking.blank(edit out[start..end], edit flags[start..end])
       }
 
       channel += stride
     }
+  }
+}
+
+// Asks memory for what a channel will need when its part's turn comes again, a cache line at a
+// time.
+inline fn Batch.prefetch(
+  self,
+  channel: Size,
+  span: Span,
+  weights: Weights,
+  out: [Rounded],
+  flags: [Bool],
+) {
+  start = channel * @length + span.start
+  end = start + min(span.end - span.start, kernel.prefetch_distance)
+  if weights.at(channel) is some(weight) {
+    Window.prefetch(weight)
+
+    // The kernel fetches ahead as it goes, but it doesn't run for a blanked channel.
+    if weights.is_blanked[channel - 1] {
+      for at in start..end by 16 { @samples.prefetch(at) }
+      for at in start..end by 32 { out.prefetch(at) }
+    }
+  } else {
+    for at in start..end by 64 { flags.prefetch(at) }
   }
 }
 

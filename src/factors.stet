@@ -1,7 +1,9 @@
 // Finds the complex number that each sample of a group is multiplied by.
 
 import ./group { Pairs, joined, lanes, scaled, split }
-import ./weight { Mantissa, Phasor, Weight, circle, nearest_angle, one_angle, window_size }
+import ./weight {
+  Angle, Mantissa, Phase, Phasor, Weight, circle, nearest_angle, one_angle, window_size,
+}
 
 // In each lane, a sample's dot product with `for_re` is the real part of its product, and likewise
 // with `for_im`.
@@ -51,17 +53,30 @@ pub inline fn Window.covers(weight: Weight, count: Size) -> Bool {
   -limit <= Int.wrap(weight.drift) <= limit
 }
 
-// The first sample's angle is the window's first, or its last if the drift is backward.
 pub inline fn Window.of(weight: Weight) -> Window {
-  behind = u64.wrap(Int.wrap(weight.drift) >> 63) & (one_angle * (window_size - 1))
-  lowest = nearest_angle(weight.phase -% behind)
-  first = (behind | ((weight.phase +% one_angle / 2) % one_angle)) *% magnification
+  lowest = lowest_angle(weight)
+  first = (room_below(weight) | ((weight.phase +% one_angle / 2) % one_angle)) *% magnification
   drift = weight.drift *% magnification
 
   var places = [u64(0); lanes]
   for k in 0..lanes { places[k] = first +% u64(k) *% drift }
   choices = Factors.of(circle[lowest..lowest + window_size], weight.magnitude.mantissa)
   Window { choices, places, step: drift *% lanes }
+}
+
+// The samples that stream past keep pushing the circle out of the fastest cache.
+pub inline fn Window.prefetch(weight: Weight) {
+  circle.prefetch(lowest_angle(weight))
+  circle.prefetch(lowest_angle(weight) + window_size - 1)
+}
+
+inline fn lowest_angle(weight: Weight) -> Angle {
+  nearest_angle(weight.phase -% room_below(weight))
+}
+
+// The first sample's angle is its window's lowest, or its highest if the drift is backward.
+inline fn room_below(weight: Weight) -> Phase {
+  u64.wrap(Int.wrap(weight.drift) >> 63) & (one_angle * (window_size - 1))
 }
 
 // Returns a group's factors, and moves on to the next group.

@@ -22,7 +22,7 @@ pub data Tally {
 }
 
 // How many samples ahead to ask memory for. That reaches into the channels that come next.
-const prefetch_distance = 256
+pub const prefetch_distance = 256
 
 // The usual loop takes two groups at a step, which fill one cache line of the output.
 const step_size = 2 * lanes
@@ -88,12 +88,16 @@ inline fn apply_usual_piece(samples: [Sample], weight: Weight, edit out: [Rounde
   var window = Window.of(weight), measured = Power {}
   for step in 0..samples.size / step_size {
     out.prefetch(step * step_size + prefetch_distance)
+
+    // The loop is only unrolled because it picks from an array of vectors.
+    var groups: [Pairs; 2] = [[0; 2 * lanes]; 2]
     for half in 0..2 {
       at = step * step_size + half * lanes
       samples.prefetch(at + prefetch_distance)
-      parts = group.load(samples[at..at + lanes])
-      measured.add(parts)
-      group.store(multiply_unclipped(parts, window.next(), fraction), edit out[at..at + lanes])
+      groups[half] = group.load(samples[at..at + lanes])
+      measured.add(groups[half])
+      products = multiply_unclipped(groups[half], window.next(), fraction)
+      group.store(products, edit out[at..at + lanes])
     }
   }
 

@@ -6,7 +6,7 @@ import math { tau }
 pub type Phase = u64
 
 // A phase is rounded to one of 4,096 angles before it's used, which moves it by at most 0.044
-// degrees. Their table is 16 KB, so it stays in the fastest cache.
+// degrees. Their table is 16 KB.
 const angle_bits = 12
 const angle_count = 1 << angle_bits
 pub const one_angle: Phase = 1 << (64 - angle_bits)

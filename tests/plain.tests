@@ -11,3 +11,7 @@ test "long blocks give the plain version's answers" {
 test "blocks of several batches give the plain version's answers" {
   expect trial.agrees(each(0..4), channels: 400, block_length: 2)
 }
+
+test "an ordinary stream gives the plain version's answers" {
+  expect trial.agrees_in_a_stream(each(0..6), channels: 2, length: 256)
+}

@@ -51,6 +51,57 @@ pub fn agrees(seed: Int, channels: Int, block_length: Int) -> Bool {
   true
 }
 
+// Like `agrees`, for an ordinary observation: blocks of one length, slow drift and moving marks.
+// That takes the corrector's quickest paths, which extreme numbers seldom reach.
+pub fn agrees_in_a_stream(seed: Int, channels: Int, length: Int) -> Bool {
+  var rng = random.new(seed)
+  setup = Setup {
+    antennas: 2,
+    channels,
+    first_channel_hz: 856e6,
+    channel_width_hz: 856e6 / F64(channels),
+    samples_per_second: 856e6 / 4096.0,
+    level: 16.0 + 24.0 * rng.float(),
+  }
+
+  var corrector = Corrector.new(setup), plain = PlainCorrector { setup }, out = Corrected.new()
+  var scales = List.filled(setup.all_channels(), 0.01)
+  rms = 40.0 * (300.0).pow(rng.float())
+  for number in 0..5 {
+    soon = number * length + rng.below(length)
+    if number % 2 == 0 {
+      delays =
+        List.filled_by(2, _ => Delay { seconds: 3e-5 * rng.float(), drift: 1e-9 * rng.normal() })
+      corrector.schedule_delays(soon, delays)
+      plain.delays.push((soon, delays))
+    }
+
+    if number % 4 == 0 {
+      entries = List.filled_by(setup.all_channels(), _ => any_entry(edit rng))
+      corrector.schedule_calibration(soon, entries)
+      plain.tables.push((soon, entries))
+    }
+
+    block = Block {
+      first_sample: number * length,
+      length,
+      samples: List.filled_by(setup.all_channels() * length, _ => Sample {
+        re: noise(edit rng, rms),
+        im: noise(edit rng, rms),
+      }),
+      interference: List.filled_by(setup.all_channels(), _ => rng.below(6) == 0),
+    }
+
+    corrector.correct_into(block, scales, edit out)
+    if not plain.correct(block, scales).matches(out) { return false }
+    scales = out.next_scales
+  }
+
+  true
+}
+
+fn noise(edit rng: Rng, rms: F64) -> i16 { i16((rms * rng.normal()).to_int_clamped(-32768, 32767)) }
+
 // Mostly within a few powers of ten of 1, and sometimes near the ends of a float's range.
 fn any_size(edit rng: Rng) -> F64 {
   (10.0).pow(if rng.below(20) == 0 { 600.0 * (rng.float() - 0.5) } else { rng.normal() })
