@@ -11,7 +11,7 @@ import ./src/batch { Batch, Span, are_in_order, max_channels }
 import ./src/calibration { Table, blanks }
 import ./src/delay { Cables }
 import ./src/group
-import ./src/level { is_scale, recommend }
+import ./src/level { find_bad_scale, recommend }
 import ./src/problem { check_size }
 import ./src/setup
 import ./src/timeline { Timeline }
@@ -166,6 +166,7 @@ pub fn Corrector.correct_into(edit self, block: Block, scales: [F64], edit out: 
 
   @check(block, scales)
 
+  is_new = out.samples.is_empty()
   resize(edit out.samples, block.samples.size, Rounded { re: 0, im: 0 })
   resize(edit out.flags, block.samples.size, false)
   resize(edit out.clipped, scales.size, 0)
@@ -174,7 +175,7 @@ pub fn Corrector.correct_into(edit self, block: Block, scales: [F64], edit out: 
     out.clipped.fill(0)
     out.next_scales.copy_from(scales)
   } else {
-    @correct_batches(block, scales, edit out)
+    @correct_batches(block, scales, edit out, is_new)
   }
 
   @next_sample = block.end()
@@ -182,8 +183,8 @@ pub fn Corrector.correct_into(edit self, block: Block, scales: [F64], edit out: 
   @cables.forget_before(@next_sample)
 }
 
-// The result's lists already have their sizes.
-fn Corrector.correct_batches(self, block: Block, scales: [F64], edit out: Corrected) {
+// The result's lists already have their sizes. If it's new, they hold only zeros.
+fn Corrector.correct_batches(self, block: Block, scales: [F64], edit out: Corrected, is_new: Bool) {
   require block.length > 0
 
   spans = @spans(block)
@@ -202,6 +203,7 @@ fn Corrector.correct_batches(self, block: Block, scales: [F64], edit out: Correc
       samples: block.samples.chunk_up_to(number, samples_each),
       marks: block.interference.chunk_up_to(number, size),
       scales: scales.chunk_up_to(number, size),
+      is_result_new: is_new,
     }
 
     tallies = channels.correct(
@@ -240,7 +242,7 @@ fn Corrector.check(self, block: Block, scales: [F64]) fails Problem {
   check_size(:samples, block.samples.size, i128(channels) * block.length)
   check_size(:interference, block.interference.size, channels)
   check_size(:scales, scales.size, channels)
-  if scales.find_where(scale => not is_scale(scale)) is some(index) { fail :bad_scale(index) }
+  if find_bad_scale(scales) is some(index) { fail :bad_scale(index) }
   @check_not_passed(block.first_sample)
   if block.first_sample > Int.max_value() - block.length { fail :out_of_sample_numbers }
 }
@@ -290,7 +292,12 @@ fn Corrector.spans(self, block: Block) -> List<Span> {
 
 fn Block.end(self) -> Int { @first_sample + @length }
 
-fn resize<T: Plain>(edit items: List<T>, size: Size, filler: T) {
-  items.truncate(size)
-  items.grow_to(size, filler)
+inline fn resize<T: Plain>(edit items: List<T>, size: Size, filler: T) {
+  // A new list of zeros isn't written to, so every core can later bring in its own pages.
+  if items.is_empty() {
+    items = List.filled(size, filler)
+  } else {
+    items.truncate(size)
+    items.grow_to(size, filler)
+  }
 }

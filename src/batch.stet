@@ -46,6 +46,10 @@ pub data Batch {
   samples: [Sample],
   marks: [Bool],
   scales: [F64],
+
+  // A new result is all zeros, with no flags. Reading its pages before they're written would make
+  // the system bring each one in twice.
+  is_result_new: Bool,
 }
 
 // Each channel's weight in a span. A loop is only vectorized if each field has an array of its own.
@@ -64,7 +68,7 @@ pub fn Batch.correct(self, spans: [Span], edit out: [Rounded], edit flags: [Bool
   require @samples.size == @scales.size * @length, out.size == @samples.size, flags.size == out.size
   proved require are_in_order(spans)
 
-  tested claim if blanking.are_flagged_zero(old out, old flags) {
+  tested claim if @can_overwrite(old out, old flags) {
     every span in spans {
       every channel in 0..@scales.size { @is_blanked_rightly(channel, span, out, flags) }
     }
@@ -81,6 +85,13 @@ pub fn Batch.correct(self, spans: [Span], edit out: [Rounded], edit flags: [Bool
   }
 
   tallies
+}
+
+spec fn Batch.can_overwrite(self, out: [Rounded], flags: [Bool]) -> Bool {
+  every i, flag in flags {
+    is_zero = out[i] == Rounded { re: 0, im: 0 }
+    if @is_result_new { is_zero and not flag } else { is_zero or not flag }
+  }
 }
 
 spec fn Batch.is_blanked_rightly(
@@ -115,8 +126,10 @@ simd fn Batch.correct_span(
       (start, end) = (base + span.start, base + span.end)
       if channel + 1 < tallies.size { @prefetch(channel + 1, span, weights, out, flags) }
       if weights.at(channel) is some(weight) {
-        blanking.unflag(out[start..end], edit flags[start..end])
+        if not @is_result_new { blanking.unflag(out[start..end], edit flags[start..end]) }
         kernel.apply(@samples[start..end], weight, edit out[start..end], edit tallies[channel])
+      } else if @is_result_new {
+        flags[start..end].fill(true)
       } else {
         blanking.blank(edit out[start..end], edit flags[start..end])
       }

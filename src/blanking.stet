@@ -10,10 +10,6 @@ import ./group { Rounded }
 // The flags of this many samples fill a cache line.
 const line = 64
 
-pub spec fn are_flagged_zero(samples: [Rounded], flags: [Bool]) -> Bool {
-  every i, flag in flags { not flag or samples[i] == Rounded { re: 0, im: 0 } }
-}
-
 // Blanks and flags a run.
 pub inline fn blank(edit samples: [Rounded], edit flags: [Bool]) {
   require flags.size == samples.size

@@ -2,7 +2,11 @@
 
 import ./kernel { Tally }
 
-pub fn is_scale(x: F64) -> Bool { x.is_finite() and x > 0.0 }
+fn is_scale(x: F64) -> Bool { x.is_finite() and x > 0.0 }
+
+pub simd fn find_bad_scale(scales: [F64]) -> Int? {
+  scales.find_where(scale => not is_scale(scale))
+}
 
 // Gives each channel the scale that would bring each part of its tallied samples to a root mean
 // square of `level`, once they're multiplied by its amplitude. They were measured before they were
