@@ -85,7 +85,34 @@ inline fn apply_usual_piece(samples: [Sample], weight: Weight, edit out: [Rounde
   }
 
   fraction = halvings[shift - 17]
-  var window = Window.of(weight), measured = Power {}
+  var window = Window.of(weight)
+
+  // Without AVX-512 the shuffles are costly, so a piece with a single angle does without them.
+  last = weight.after(piece_size - 1)
+  measured = if nearest_angle(weight.phase) == nearest_angle(last.phase) {
+    steady = window.next()
+    apply_unclipped(samples, fraction, edit out, () => steady)
+  } else {
+    apply_unclipped(samples, fraction, edit out, () => window.next())
+  }
+
+  if measured.has_sample_above(safe_power(weight.magnitude)) {
+    none
+  } else {
+    measured.total(samples)
+  }
+}
+
+// Takes whole steps only. What it writes is right unless a sample should have been clipped.
+inline fn apply_unclipped(
+  samples: [Sample],
+  fraction: i16,
+  edit out: [Rounded],
+  next_factors: fn() -> Factors,
+) -> Power {
+  require out.size == samples.size
+
+  var measured = Power {}
   for step in 0..samples.size / step_size {
     out.prefetch(step * step_size + prefetch_distance)
 
@@ -96,16 +123,12 @@ inline fn apply_usual_piece(samples: [Sample], weight: Weight, edit out: [Rounde
       samples.prefetch(at + prefetch_distance)
       groups[half] = group.load(samples[at..at + lanes])
       measured.add(groups[half])
-      products = multiply_unclipped(groups[half], window.next(), fraction)
+      products = multiply_unclipped(groups[half], next_factors(), fraction)
       group.store(products, edit out[at..at + lanes])
     }
   }
 
-  if measured.has_sample_above(safe_power(weight.magnitude)) {
-    none
-  } else {
-    measured.total(samples)
-  }
+  measured
 }
 
 // A sample with no more power than this can't clip, at any angle. Rounding makes a factor at most 2

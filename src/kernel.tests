@@ -115,3 +115,10 @@ test "the power is exact on either side of what a lane's 32 bits can hold" {
   (_, tally) = applied(List.filled(256, Sample { re: i16(re), im: 0 }), times(0.001))
   expect tally == Tally { count: 256, clipped: 0, power: 256 * re * re }
 }
+
+test "a piece whose very last sample has a new angle isn't taken for steady" {
+  samples = List.filled(256, Sample { re: 12_000, im: 40 })
+  weight = Weight { ..times(0.01), phase: one_angle / 2 - 255, drift: 1 }
+  (out, _) = applied(samples, weight)
+  expect out[254] == Rounded { re: 120, im: 0 } and out[255] == Rounded { re: 120, im: 1 }
+}
