@@ -196,6 +196,15 @@ test "a table that's late, short or has a bad gain is refused, and changes nothi
   expect corrector.correct(block_at(2, real([1, 2])), unscaled).real_parts() == [1, 2]
 }
 
+test "of several bad gains, the first is reported" {
+  var corrector = Corrector.new(Setup { ..pair, channels: 3 })
+  expect corrector.schedule_calibration(0, [
+    :interference,
+    :gain(0.0, 0.0),
+    :gain(F64.nan(), 0.0),
+  ]) fails :bad_gain(1)
+}
+
 test "a gain and a scale whose product overflows or vanishes clip or erase the channel" {
   var corrector = Corrector.new(pair)
   corrector.schedule_calibration(0, gains([1e300, 1e-300]))

@@ -23,13 +23,17 @@ pub fn uncalibrated(channels: Size) -> Table {
 
 pub fn table_of(entries: [Entry]) -> Table fails Problem {
   var amplitudes = List.filled(entries.size, 0.0), phases = List.filled(entries.size, u64(0))
+
+  // A parallel loop that can fail keeps a result for each pass, which takes more memory than the
+  // table. So a bad gain is only marked here, by a negative amplitude.
   parallel.each_index(entries.size, index => {
     if entries[index] is :gain(re, im) {
-      gain = Gain.of(re, im) else fail Problem.bad_gain(index)
+      gain = Gain.of(re, im) else Gain { amplitude: -1.0, phase: 0 }
       (amplitudes[index], phases[index]) = (gain.amplitude, gain.phase)
     }
   })
 
+  if amplitudes.find_where(amplitude => amplitude < 0.0) is some(index) { fail :bad_gain(index) }
   Table { amplitudes, phases }
 }
 
