@@ -7,7 +7,7 @@
 pub module
 
 import parallel
-import ./src/batch { Batch, Span, are_in_order, max_channels }
+import ./src/batch { Batch, Span, are_in_order }
 import ./src/calibration { Table, blanks }
 import ./src/delay { Cables }
 import ./src/group
@@ -24,9 +24,6 @@ pub type Delay = delay.Delay
 pub type Problem = problem.Problem
 pub type SetupField = problem.SetupField
 pub type ListName = problem.ListName
-
-// About how many samples a core takes on at a time.
-const batch_samples = 1 << 16
 
 // The same span of time, from every channel of every antenna.
 pub data Block {
@@ -193,7 +190,7 @@ fn Corrector.correct_batches(self, block: Block, scales: [F64], edit out: Correc
   edit flags = out.flags[..]
   edit clip_counts = out.clipped[..]
   edit next_scales = out.next_scales[..]
-  size: Size = (batch_samples / block.length).clamp(1, max_channels)
+  size = batch.size_for(block.samples.size, block.length)
   samples_each: Size = size * block.length
   parallel.each_index(scales.size.ceil_div(size), number => {
     channels = Batch {

@@ -61,6 +61,17 @@ type Weights {
   drifts: [Phase; max_channels] = [0; max_channels],
 }
 
+// Returns how many channels to put in each batch of a block. A batch should be worth handing to a
+// core, and fit in its cache, and there should be enough of them to go around.
+pub fn size_for(block_samples: Size, length: Size) -> Size {
+  require length > 0
+
+  claim 1 <= result <= max_channels
+
+  samples = (block_samples / 64).clamp(1 << 13, 1 << 16)
+  (samples / length).clamp(1, max_channels)
+}
+
 // Returns a tally of each channel's unflagged samples. The spans have to cover the channels, and
 // any sample of `out` that already has a flag has to be zero.
 pub fn Batch.correct(self, spans: [Span], edit out: [Rounded], edit flags: [Bool]) -> List<Tally> {
