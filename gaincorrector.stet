@@ -38,6 +38,8 @@ pub data Block {
   interference: [Bool],
 }
 
+// `correct_into` counts on a flagged sample being zero when it uses a result again, so these fields
+// have to stay readonly.
 pub type Corrected {
   // These are in the same order as the block's samples. A flag is true if its sample was blanked.
   pub readonly samples: List<Rounded> = [],
@@ -64,6 +66,7 @@ pub type Corrector {
 }
   claim every sample: Int {
     @calibration.at(sample).amplitudes.size == @setup.antennas * @setup.channels
+      and @calibration.at(sample).phases.size == @setup.antennas * @setup.channels
   }
 
 // Every gain is 1 and every delay is 0, until others are scheduled.

@@ -77,7 +77,7 @@ pub fn size_for(block_samples: Size, length: Size) -> Size {
 pub fn Batch.correct(self, spans: [Span], edit out: [Rounded], edit flags: [Bool]) -> List<Tally> {
   require @marks.size == @scales.size, @scales.size <= max_channels
   require @samples.size == @scales.size * @length, out.size == @samples.size, flags.size == out.size
-  proved require are_in_order(spans)
+  proved require are_in_order(spans), every span in spans { span.end <= @length }
 
   tested claim if @can_overwrite(old out, old flags) {
     every span in spans {
@@ -85,8 +85,10 @@ pub fn Batch.correct(self, spans: [Span], edit out: [Rounded], edit flags: [Bool
     }
   }
 
-  tested claim every channel, tally in result {
-    if flags.chunk(channel, @length).all(flag => flag) { tally == Tally {} }
+  tested claim if @can_overwrite(old out, old flags) {
+    every channel, tally in result {
+      if flags.chunk(channel, @length).all(flag => flag) { tally == Tally {} }
+    }
   }
 
   var tallies = List.filled(@scales.size, Tally {}), weights = Weights {}

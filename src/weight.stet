@@ -36,11 +36,13 @@ pub data Magnitude { mantissa: Mantissa, shift: Shift }
 // What a run of samples is multiplied by. Sample n of the run is turned by phase + n * drift.
 pub data Weight { magnitude: Magnitude, phase: Phase, drift: Phase }
 
-// Keeps the top 15 bits of a factor's size, or fewer if it's under 2^-16.
+// Keeps the top 15 bits of a factor, or fewer if it's under 2^-16.
 //
 // A factor of 2^14 or more gets the largest magnitude that there is. Either would clip every sample
 // that isn't zero, so the clipping counts show it.
 pub inline fn Magnitude.of(factor: F64) -> Magnitude {
+  require factor >= 0.0
+
   // Cut to 15 bits, the factor is digits * 2^(exponent - 15). Unlike frexp, this can be vectorized.
   bits = factor.bits()
   exponent = Int((bits >> 52) & 0x7ff) - 1022
