@@ -10,7 +10,7 @@ import ./group { Rounded, Sample }
 import ./kernel { Tally }
 import ./weight { Magnitude, Mantissa, Phase, Shift, Weight }
 
-pub const max_channels = 256
+const max_channels = 256
 
 // A batch is cut into this many parts, which take turns to have a channel corrected. A core fetches
 // memory faster from several places at once than from one.
@@ -152,8 +152,7 @@ simd fn Batch.correct_span(
   }
 }
 
-// Asks memory for what a channel will need when its part's turn comes again, a cache line at a
-// time.
+// Asks memory for each cache line that a channel will need when its part's turn comes again.
 inline fn Batch.prefetch(
   self,
   channel: Size,

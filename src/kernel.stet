@@ -2,7 +2,6 @@
 //
 // Sums wrap only so that they need no guard: `max_shift` and `piece_size` keep each one in range.
 
-import hint
 import ./factors { Factors, Window }
 import ./group { Pairs, Rounded, Sample, dot, joined, lanes, piece_size }
 import ./power { Power }
@@ -36,6 +35,8 @@ pub inline fn apply(samples: [Sample], weight: Weight, edit out: [Rounded], edit
   require out.size == samples.size
 
   tally.count += samples.size
+
+  // The loop is in a function of its own, since its registers would slow a run of one piece down.
   if piece_end(samples.size, 0) == samples.size {
     apply_piece(samples, weight, edit out, edit tally)
   } else {
@@ -46,8 +47,6 @@ pub inline fn apply(samples: [Sample], weight: Weight, edit out: [Rounded], edit
 simd fn apply_in_pieces(samples: [Sample], weight: Weight, edit out: [Rounded], edit tally: Tally) {
   require out.size == samples.size
 
-  // Inlined, this loop would slow a run of one piece down, by taking its registers.
-  hint.no_inline()
   var start: Size = 0
   while start < samples.size {
     end = piece_end(samples.size, start)
@@ -141,7 +140,6 @@ inline fn safe_power(magnitude: Magnitude) -> u32 {
 simd fn apply_any_piece(samples: [Sample], weight: Weight, edit out: [Rounded], edit tally: Tally) {
   require samples.size <= piece_size, out.size == samples.size
 
-  hint.no_inline()
   Magnitude { mantissa, shift } = weight.magnitude
   if Window.covers(weight, piece_size) {
     var window = Window.of(weight)

@@ -1,6 +1,5 @@
 // Measures the power of a piece of a channel. A sample's power is re^2 + im^2.
 
-import hint
 import masks
 import ./group { Pairs, Sample, dot, lanes, load, load_short, piece_size }
 
@@ -33,7 +32,6 @@ pub inline fn Power.total(self, samples: [Sample]) -> Int {
 simd fn strong_total(samples: [Sample]) -> Int {
   require samples.size <= piece_size
 
-  hint.no_inline()
   var highs = [u32(0); lanes], lows = [u32(0); lanes]
   each_group(samples, parts => {
     powers = dot(parts, parts)
