@@ -39,7 +39,7 @@ fn main() {
 
 Each sample is multiplied by `scale × gain × exp(2πi × frequency × delay)`, rounded, and clipped to ±127. A recommended scale brings each part of a sample to a root mean square of `Setup.level`, which is 16 unless you set it. Noise then spans many steps, so a signal far smaller than one step survives in the average, and it almost never clips.
 
-In a loop, call `correct_into`, which uses the last result's memory again. [gaincorrector.stet](gaincorrector.stet) has the whole interface, and [NOTES.md](NOTES.md) the finer rules.
+In a loop, call `correct_into`, which uses the last result's memory again, and is about three times as fast on large blocks. [gaincorrector.stet](gaincorrector.stet) has the whole interface, and [NOTES.md](NOTES.md) the finer rules.
 
 ## Demo
 Two dishes watch a faint source, which appears when their calibration starts in the middle of a block.
@@ -47,20 +47,23 @@ Two dishes watch a faint source, which appears when their calibration starts in 
     stet build examples/demo.stet -o tmp/demo && tmp/demo
 
 ## Speed
-    stet build examples/benchmark.stet -o tmp/benchmark && tmp/benchmark 4096
+    stet build examples/observation.stet -o tmp/observation && tmp/observation
 
-That times blocks of MeerKAT's size: 128 inputs, with 256 samples in each channel. With 1,024 to 32,768 channels and the drift of its longest baseline, a four-core Xeon corrects about 3 billion samples a second, with AVX-512 or AVX2. It's nearly twice that if the delays barely drift. One input makes 0.856 billion a second, so each needs a little over one core.
+That times 200 blocks of MeerKAT's size: 128 inputs of 4,096 channels, with 256 samples in each. The delays drift, 12% of the channels are blanked, and new delays and tables start in the middle of blocks. A four-core Xeon takes about 5 seconds with AVX-512, which is 5 to 6 billion samples a second, and about 7.5 seconds with AVX2. One input makes 0.856 billion a second, so that's enough for six inputs, or four.
+
+With AVX-512, memory's bandwidth sets the speed. The run peaks at about 935 MiB, of which 896 MiB is one block's samples, corrected samples and flags. A level so high that most channels clip takes up to twice as long.
+
+examples/benchmark.stet times single blocks with nothing blanked, for any number of channels.
 
 ## What's proved, and what's tested
 Proved of `correct_into` (which `correct` calls) and of scheduling, for every call that returns:
-- A sample is flagged just when its block marks its channel, or the table in force at its sample number does. A flagged sample is exactly zero.
-- A table or a set of delays that's accepted is in force at its stated sample, and changes what's in force at no earlier one. Each sample of a block is paired with the table and the delays in force at its own number. Multiplying by them is only tested.
-- A channel that's flagged for a whole block keeps its scale, and has no clips.
+- A table or a set of delays that's accepted is in force at its stated sample, and changes what's in force at no earlier one. A block is cut into spans that pair each sample with the table and the delays in force at its own number. Applying them is only tested.
 - A block is accepted just when its lists are the right size, its scales are finite and above zero, and its sample numbers are in order and in range. A refused block, table or set of delays changes nothing.
 
 Only tested:
-- The SIMD output, the clipping counts and the scales exactly match a plain fixed-point version (test/support), both a lane at a time and with the real instructions on several cores.
-- In a channel that's flagged for part of a block, the flagged samples don't influence the scale.
+- A sample is flagged just when its block marks its channel, or the table in force at its sample number does. A flagged sample is exactly zero.
+- Flagged samples don't influence a scale. A channel that's flagged for a whole block keeps its scale, and has no clips.
+- The SIMD output, the flags, the clipping counts and the scales exactly match a plain fixed-point version (test/support), both a lane at a time and with the real instructions on several cores.
 - The arithmetic undoes a gain and a delay, even after twelve hours of drift, and it makes no difference where the stream is cut into blocks.
 - A signal of a twentieth of a step survives the rounding.
 
