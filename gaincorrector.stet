@@ -8,9 +8,10 @@ pub module
 
 import parallel
 import ./src/batch { Batch, Span, are_in_order }
+import ./src/blanking { are_zero_where_flagged }
 import ./src/calibration { Table, blanks }
 import ./src/delay { Cables }
-import ./src/group
+import ./src/group { zero }
 import ./src/level { find_bad_scale, recommend }
 import ./src/problem { check_size }
 import ./src/setup
@@ -38,8 +39,6 @@ pub data Block {
   interference: [Bool],
 }
 
-// `correct_into` counts on a flagged sample being zero when it uses a result again, so these fields
-// have to stay readonly.
 pub type Corrected {
   // These are in the same order as the block's samples. A flag is true if its sample was blanked.
   pub readonly samples: List<Rounded> = [],
@@ -52,6 +51,8 @@ pub type Corrected {
   // wholly flagged keeps the scale that it had.
   pub readonly next_scales: List<F64> = [],
 }
+  // A flagged sample is zero, which `correct_into` counts on when it uses a result again.
+  claim are_zero_where_flagged(@samples, @flags)
 
 // Returns an empty result, for `correct_into` to fill.
 pub fn Corrected.new() -> Corrected { Corrected {} }
@@ -145,18 +146,18 @@ pub fn Corrector.correct_into(edit self, block: Block, scales: [F64], edit out: 
   }
 
   // A sample is flagged just when it's marked, and then it's zero.
-  tested claim if succeeds {
+  claim if succeeds {
     every index in 0..scales.size {
       every i in 0..block.length {
         flag = out.flags.chunk(index, block.length)[i]
         flag == (old self).is_marked(block, index, i)
-          and (not flag or out.samples.chunk(index, block.length)[i] == Rounded { re: 0, im: 0 })
+          and (not flag or out.samples.chunk(index, block.length)[i] == zero)
       }
     }
   }
 
   // A channel that's wholly flagged has no clips, and keeps its scale.
-  tested claim if succeeds {
+  claim if succeeds {
     every index in 0..scales.size {
       if out.flags.chunk(index, block.length).all(flag => flag) {
         out.clipped[index] == 0 and identical(out.next_scales[index], scales[index])
@@ -167,7 +168,7 @@ pub fn Corrector.correct_into(edit self, block: Block, scales: [F64], edit out: 
   @check(block, scales)
 
   is_new = out.samples.is_empty()
-  resize(edit out.samples, block.samples.size, Rounded { re: 0, im: 0 })
+  resize(edit out.samples, block.samples.size, zero)
   resize(edit out.flags, block.samples.size, false)
   resize(edit out.clipped, scales.size, 0)
   resize(edit out.next_scales, scales.size, 0.0)
@@ -186,9 +187,20 @@ pub fn Corrector.correct_into(edit self, block: Block, scales: [F64], edit out: 
 // The result's lists already have their sizes. If it's new, they hold only zeros.
 fn Corrector.correct_batches(self, block: Block, scales: [F64], edit out: Corrected, is_new: Bool) {
   require block.length > 0
+  proved require @accepts(block, scales), out.samples.size == block.samples.size
+  proved require out.clipped.size == scales.size, out.next_scales.size == scales.size
+  proved require not is_new
+    or every i in 0..out.samples.size { out.samples[i] == zero and not out.flags[i] }
+
+  claim out.samples.size == block.samples.size,
+    out.clipped.size == scales.size,
+    out.next_scales.size == scales.size
+  claim every at in 0..block.samples.size { out.flags[at] == @is_marked_at(block, at) }
+  claim every index in 0..scales.size {
+    @is_channel_right(block, scales, index, out.clipped[index], out.next_scales[index])
+  }
 
   spans = @spans(block)
-  next_amplitudes = @calibration.at(block.end()).amplitudes
   edit samples = out.samples[..]
   edit flags = out.flags[..]
   edit clip_counts = out.clipped[..]
@@ -196,31 +208,134 @@ fn Corrector.correct_batches(self, block: Block, scales: [F64], edit out: Correc
   size = batch.size_for(block.samples.size, block.length)
   samples_each: Size = size * block.length
   parallel.each_index(scales.size.ceil_div(size), number => {
-    channels = Batch {
-      first_index: number * size,
-      channels_per_antenna: @setup.channels,
-      length: block.length,
-      samples: block.samples.chunk_up_to(number, samples_each),
-      marks: block.interference.chunk_up_to(number, size),
-      scales: scales.chunk_up_to(number, size),
-      is_result_new: is_new,
+    invariant are_zero_where_flagged(samples, flags)
+    invariant not is_new
+      or every i in number * samples_each..samples.size { samples[i] == zero and not flags[i] }
+    invariant every at in 0..min(number * samples_each, flags.size) {
+      flags[at] == @is_marked_at(block, at)
     }
 
-    tallies = channels.correct(
+    invariant every index in 0..min(number * size, scales.size) {
+      @is_channel_right(block, scales, index, clip_counts[index], next_scales[index])
+    }
+
+    @correct_batch(
+      block,
+      scales,
       spans,
+      number,
+      size,
+      is_new,
       edit samples.chunk_up_to(number, samples_each),
       edit flags.chunk_up_to(number, samples_each),
-    )
-
-    for i, edit count in clip_counts.chunk_up_to(number, size) { count = tallies[i].clipped }
-    recommend(
-      @setup.level,
-      tallies,
-      next_amplitudes.chunk_up_to(number, size),
-      channels.scales,
+      edit clip_counts.chunk_up_to(number, size),
       edit next_scales.chunk_up_to(number, size),
     )
   })
+}
+
+// Corrects one of a block's batches of `size` channels, given just its part of the result's lists.
+inline fn Corrector.correct_batch(
+  self,
+  block: Block,
+  scales: [F64],
+  spans: [Span],
+  number: Size,
+  size: Size,
+  is_new: Bool,
+  edit samples: [Rounded],
+  edit flags: [Bool],
+  edit clip_counts: [Int],
+  edit next_scales: [F64],
+) {
+  spec first = number * size
+  proved require @accepts(block, scales),
+    @are_spans_of(block, spans),
+    block.length > 0,
+    1 <= size <= batch.max_channels,
+    first < scales.size
+  proved require clip_counts.size == min(size, scales.size - first),
+    next_scales.size == clip_counts.size
+  proved require samples.size == clip_counts.size * block.length,
+    are_zero_where_flagged(samples, flags)
+  proved require not is_new or every i in 0..samples.size { samples[i] == zero and not flags[i] }
+
+  claim are_zero_where_flagged(samples, flags)
+  claim every at in 0..flags.size { flags[at] == @is_marked_at(block, first * block.length + at) }
+  claim every c in 0..clip_counts.size {
+    @is_channel_right(block, scales, first + c, clip_counts[c], next_scales[c])
+  }
+
+  channels = Batch {
+    first_index: number * size,
+    channels_per_antenna: @setup.channels,
+    length: block.length,
+    samples: block.samples.chunk_up_to(number, size * block.length),
+    marks: block.interference.chunk_up_to(number, size),
+    scales: scales.chunk_up_to(number, size),
+    is_result_new: is_new,
+  }
+
+  tallies = channels.correct(spans, edit samples, edit flags)
+  prove every c in 0..tallies.size {
+    every i in 0..block.length {
+      flags[c * block.length + i] == @is_marked(block, first + c, i)
+    }
+  }
+
+  prove every at in 0..flags.size {
+    flags[at] == @is_marked_at(block, first * block.length + at)
+  } by {
+    c = at / block.length
+    i = at % block.length
+    prove c < tallies.size
+    prove flags[c * block.length + i] == @is_marked(block, first + c, i)
+    prove (first * block.length + at) / block.length == first + c
+    prove (first * block.length + at) % block.length == i
+  }
+
+  for i, edit count in clip_counts { count = tallies[i].clipped }
+  next_amplitudes = @calibration.at(block.end()).amplitudes.chunk_up_to(number, size)
+  recommend(@setup.level, tallies, next_amplitudes, channels.scales, edit next_scales)
+}
+
+spec fn Corrector.is_marked_at(self, block: Block, at: Int) -> Bool {
+  opaque
+  block.length > 0
+    and 0 <= at / block.length < block.interference.size
+    and block.interference.size == @setup.antennas * @setup.channels
+    and at >= 0
+    and block.first_sample + block.length <= Int.max_value()
+    and @is_marked(block, at / block.length, at % block.length)
+}
+
+spec fn Corrector.is_channel_right(
+  self,
+  block: Block,
+  scales: [F64],
+  index: Int,
+  clipped: Int,
+  next_scale: F64,
+) -> Bool {
+  (any i in 0..block.length { not @is_marked(block, index, i) })
+    or (clipped == 0 and identical(next_scale, scales[index]))
+}
+
+// The spans cover the block, and give each sample the calibration and the delays that are in force
+// at its own number.
+spec fn Corrector.are_spans_of(self, block: Block, spans: [Span]) -> Bool {
+  are_in_order(spans)
+    and (every i in 0..block.length {
+      any span in spans { span.start <= i < span.end }
+    })
+    and every span in spans {
+      span.end <= block.length
+        and span.first_sample == block.first_sample + span.start
+        and every sample in span.first_sample..block.first_sample + span.end {
+          identical(span.gains, @calibration.at(sample))
+            and identical(span.cables, @cables.at(sample))
+        }
+    }
 }
 
 spec fn Corrector.accepts(self, block: Block, scales: [F64]) -> Bool {
@@ -256,20 +371,7 @@ fn Corrector.spans(self, block: Block) -> List<Span> {
   from self
 
   claim terminates
-  claim are_in_order(result)
-  claim every i in 0..block.length {
-    any span in result { span.start <= i < span.end }
-  }
-
-  // Each sample gets the calibration and the delays that are in force at its own number.
-  claim every span in result {
-    span.end <= block.length
-      and span.first_sample == block.first_sample + span.start
-      and every sample in span.first_sample..block.first_sample + span.end {
-        identical(span.gains, @calibration.at(sample))
-          and identical(span.cables, @cables.at(sample))
-      }
-  }
+  claim @are_spans_of(block, result)
 
   var spans = List<Span>(), sample = block.first_sample
   while sample < block.end() {

@@ -1,5 +1,3 @@
-const zero = Rounded { re: 0, im: 0 }
-
 // Two cache lines of flags, and a few more.
 const size = 131
 

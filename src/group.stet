@@ -8,6 +8,9 @@ pub data Sample { re: i16, im: i16 }
 // A corrected sample. Each part is from -127 to 127, so that a correlator can negate it.
 pub data Rounded { re: i8, im: i8 }
 
+// What a blanked sample becomes.
+pub const zero = Rounded { re: 0, im: 0 }
+
 // How many samples a group has.
 pub const lanes = 16
 

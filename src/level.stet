@@ -25,6 +25,10 @@ pub simd fn recommend(
     amplitudes.size == scales.size,
     next_scales.size == scales.size
 
+  claim every i in 0..scales.size {
+    if tallies[i] == Tally {} { identical(next_scales[i], scales[i]) }
+  }
+
   // `next_scales` holds the mean squares at first, so that the second loop can be vectorized.
   for i, tally in tallies {
     // Both give the same number, but an Int is much quicker to convert.
