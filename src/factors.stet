@@ -1,16 +1,36 @@
 // Finds the complex number that each sample of a group is multiplied by.
 
 import ./group { Pairs, joined, lanes, scaled, split }
+import ./plain { Complex, fraction_of }
 import ./weight {
-  Angle, Mantissa, Phase, Phasor, Weight, circle, nearest_angle, one_angle, window_size,
+  Angle, Mantissa, Phase, Phasor, Weight, circle, circle_repeats, nearest_angle, one_angle,
+  window_size,
 }
 
 // In each lane, a sample's dot product with `for_re` is the real part of its product, and likewise
 // with `for_im`.
 pub data Factors { for_re: Pairs, for_im: Pairs }
 
+pub spec fn Factors.has(self, lane: Int, factor: Complex) -> Bool {
+  @for_re[2 * lane] == factor.re
+    and @for_re[2 * lane + 1] == -factor.im
+    and @for_im[2 * lane] == factor.im
+    and @for_im[2 * lane + 1] == factor.re
+}
+
+spec fn Factors.are_of(self, phasors: [Phasor], mantissa: Int) -> Bool {
+  every k in 0..lanes {
+    @has(k, Complex {
+      re: fraction_of(mantissa, phasors[k].cos),
+      im: fraction_of(mantissa, phasors[k].sin),
+    })
+  }
+}
+
 pub inline fn Factors.of(phasors: [Phasor], mantissa: Mantissa) -> Factors {
   require phasors.size == lanes
+
+  claim result.are_of(phasors, mantissa)
 
   var pairs: Pairs = [0; 2 * lanes], for_re: Pairs = [0; 2 * lanes], for_im: Pairs = [0; 2 * lanes]
   for k in 0..lanes {
@@ -45,17 +65,41 @@ pub type Window {
 
 const magnification = (u64(1) << 60) / one_angle
 
+// Whether this is a weight's window, and its next group starts with the weight's sample `at`.
+pub spec fn Window.is_at(self, weight: Weight, at: Int) -> Bool {
+  lowest = lowest_angle(weight)
+  @choices.are_of(circle[lowest..lowest + window_size], weight.magnitude.mantissa)
+    and @step == u64.wrap(weight.drift * magnification * lanes)
+    and every k in 0..lanes { @places[k] == place(weight, at + k) }
+}
+
+spec fn place(weight: Weight, n: Int) -> u64 {
+  u64.wrap(first_place(weight) + weight.drift * n * magnification)
+}
+
 // Whether a weight's window has the angles of its first `count` samples, whatever its phase.
 pub inline fn Window.covers(weight: Weight, count: Size) -> Bool {
   require count > 1
 
+  claim if result {
+    every n in 0..count { is_in_window(weight, n) }
+  }
+
   limit = Int(one_angle) * (window_size - 1) / (count - 1)
+  prove every n in 0..count {
+    if -limit <= Int.wrap(weight.drift) <= limit { is_in_window(weight, n) }
+  } by {
+    short_turn_is_in_window(weight, n)
+  }
+
   -limit <= Int.wrap(weight.drift) <= limit
 }
 
 pub inline fn Window.of(weight: Weight) -> Window {
+  claim result.is_at(weight, 0)
+
   lowest = lowest_angle(weight)
-  first = (room_below(weight) | ((weight.phase +% one_angle / 2) % one_angle)) *% magnification
+  first = first_place(weight)
   drift = weight.drift *% magnification
 
   var places = [u64(0); lanes]
@@ -70,6 +114,10 @@ pub inline fn Window.prefetch(weight: Weight) {
   circle.prefetch(lowest_angle(weight) + window_size - 1)
 }
 
+inline fn first_place(weight: Weight) -> u64 {
+  (room_below(weight) | ((weight.phase +% one_angle / 2) % one_angle)) *% magnification
+}
+
 inline fn lowest_angle(weight: Weight) -> Angle {
   nearest_angle(weight.phase -% room_below(weight))
 }
@@ -81,6 +129,20 @@ inline fn room_below(weight: Weight) -> Phase {
 
 // Returns a group's factors, and moves on to the next group.
 pub inline fn Window.next(edit self) -> Factors {
+  claim every weight: Weight {
+    every at: Size {
+      if (old self).is_at(weight, at) {
+        @is_at(weight, at + lanes) and every k in 0..lanes {
+          not is_in_window(weight, at + k)
+            or result.has(
+              k,
+              plain.factor(weight.magnitude.mantissa, plain.phase_at(weight, at + k)),
+            )
+        }
+      }
+    }
+  }
+
   var tops = [u32(0); lanes]
   for k in 0..lanes { tops[k] = u32(@places[k] >> 32) }
   for k in 0..lanes { @places[k] = @places[k] +% @step }
@@ -88,8 +150,40 @@ pub inline fn Window.next(edit self) -> Factors {
 }
 
 inline fn chosen(choices: Pairs, tops: [u32; lanes]) -> Pairs {
+  claim every k in 0..lanes {
+    choice = Int(tops[k] >> 28)
+    result[2 * k] == choices[2 * choice] and result[2 * k + 1] == choices[2 * choice + 1]
+  }
+
   words = joined(choices)
   var picked = [u32(0); lanes]
   for k in 0..lanes { picked[k] = words[Int(tops[k] >> 28)] }
   split(picked)
+}
+
+// Whether a sample's place picks the very angle that the plain version looks up.
+pub spec fn is_in_window(weight: Weight, n: Int) -> Bool {
+  circle[lowest_angle(weight) + Int(place(weight, n) >> 60)]
+    == circle[plain.angle(plain.phase_at(weight, n))]
+}
+
+proof fn short_turn_is_in_window(weight: Weight, n: Int) {
+  require n >= 0, -15 * one_angle <= Int.wrap(weight.drift) * n <= 15 * one_angle
+
+  claim is_in_window(weight, n)
+
+  turn = Int.wrap(weight.drift) * n
+  prove place(weight, n) == first_place(weight) +% u64.wrap(turn) *% magnification
+  prove plain.phase_at(weight, n) == weight.phase +% u64.wrap(turn)
+  place_picks_angle(weight, turn)
+  circle_repeats(lowest_angle(weight) + Int(place(weight, n) >> 60))
+}
+
+proof fn place_picks_angle(weight: Weight, turn: Int) {
+  require -15 * one_angle <= turn <= 15 * one_angle
+  require if Int.wrap(weight.drift) < 0 { turn <= 0 } else { turn >= 0 }
+
+  claim (lowest_angle(weight) + Int((first_place(weight) +% u64.wrap(turn) *% magnification) >> 60))
+      % 4096
+    == plain.angle(weight.phase +% u64.wrap(turn))
 }

@@ -70,6 +70,12 @@ pub inline fn dot(a: Pairs, b: Pairs) -> [i32; lanes] {
 
 // Multiplies each part by fraction / 2^15. A tie rounds upward.
 pub inline fn scaled(pairs: Pairs, fraction: i16) -> Pairs {
+  claim if fraction >= 0 {
+    every k in 0..2 * lanes {
+      result[k] == (Int(pairs[k]) * fraction + 16384).floor_div(32768) and result[k] > -32768
+    }
+  }
+
   var products: Pairs = [0; 2 * lanes]
   for k in 0..2 * lanes {
     products[k] = i16.wrap((i32(pairs[k]) * i32(fraction) + (1 << 14)) >> 15)

@@ -23,6 +23,17 @@ const circle_size = angle_count + window_size - 1
 
 pub const circle: [Phasor; circle_size] = unit_circle()
 
+// A proof can't work out sines, so the build checks the finished table.
+const is_circle_repeated = circle[angle_count..] == circle[..window_size - 1]
+
+pub proof fn circle_repeats(at: Int) {
+  require 0 <= at < circle_size
+
+  claim circle[at] == circle[at % angle_count]
+
+  prove is_circle_repeated
+}
+
 // A sample times a phasor times a mantissa is under 1.52e9. Half of 2^30 can be added to that for
 // rounding, and it still fits in an i32.
 const max_shift = 30
