@@ -21,8 +21,24 @@ pub const piece_size = 256
 // pair is a single instruction.
 pub type Pairs = [i16; 2 * lanes]
 
+pub spec fn in_lane(parts: Pairs, k: Int) -> Sample {
+  Sample { re: parts[2 * k], im: parts[2 * k + 1] }
+}
+
+// A run's sample `i`, as if the run went on with zeros.
+pub spec fn padded_sample(samples: [Sample], i: Int) -> Sample {
+  if 0 <= i < samples.size { samples[i] } else { Sample { re: 0, im: 0 } }
+}
+
+// Whether `parts` holds the group that starts at a run's sample `at`.
+pub spec fn is_group(parts: Pairs, samples: [Sample], at: Int) -> Bool {
+  every k in 0..lanes { in_lane(parts, k) == padded_sample(samples, at + k) }
+}
+
 pub inline fn load(samples: [Sample]) -> Pairs {
   require samples.size == lanes
+
+  claim is_group(result, samples, 0)
 
   var parts: Pairs = [0; 2 * lanes]
   for k in 0..lanes {
@@ -35,6 +51,8 @@ pub inline fn load(samples: [Sample]) -> Pairs {
 // Pads a short group with zeros, which have no power and never clip.
 pub inline fn load_short(samples: [Sample]) -> Pairs {
   require samples.size < lanes
+
+  claim is_group(result, samples, 0)
 
   var padded = [Sample { re: 0, im: 0 }; lanes]
   padded[..samples.size].copy_from(samples)
@@ -60,6 +78,10 @@ pub inline fn store_short(parts: Pairs, edit out: [Rounded]) {
 
 // The only sum that wraps is 2^31, when all four numbers are -32,768.
 pub inline fn dot(a: Pairs, b: Pairs) -> [i32; lanes] {
+  claim every k in 0..lanes {
+    result[k] == i32.wrap(Int(a[2 * k]) * b[2 * k] + Int(a[2 * k + 1]) * b[2 * k + 1])
+  }
+
   var sums = [i32(0); lanes]
   for k in 0..lanes {
     sums[k] = i32(a[2 * k]) * i32(b[2 * k]) +% i32(a[2 * k + 1]) * i32(b[2 * k + 1])

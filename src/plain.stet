@@ -3,6 +3,7 @@
 // It's only for proofs, so its numbers are exact and none of them wraps, apart from a phase. It
 // shares the table of the unit circle with the vector code, and has to share nothing else.
 
+import ./group { Sample }
 import ./weight { Weight, circle }
 
 pub spec data Complex { re: Int, im: Int }
@@ -21,3 +22,7 @@ pub spec fn factor(mantissa: Int, phase: u64) -> Complex {
 
 // n * fraction / 2^15, to the nearest whole number. A tie rounds upward.
 pub spec fn fraction_of(n: Int, fraction: Int) -> Int { (fraction * n + 16384).floor_div(32768) }
+
+pub spec fn power(sample: Sample) -> Int { Int(sample.re) * sample.re + Int(sample.im) * sample.im }
+
+pub spec fn total_power(samples: [Sample]) -> Int { samples.sum(sample => power(sample)) }
