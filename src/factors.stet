@@ -1,6 +1,6 @@
 // Finds the complex number that each sample of a group is multiplied by.
 
-import ./group { Pairs, joined, lanes, scaled, split }
+import ./group { Pairs, exact_dot, joined, lanes, scaled, split }
 import ./plain { Complex, fraction_of }
 import ./weight {
   Angle, Mantissa, Phase, Phasor, Weight, circle, circle_repeats, nearest_angle, one_angle,
@@ -16,6 +16,11 @@ pub spec fn Factors.has(self, lane: Int, factor: Complex) -> Bool {
     and @for_re[2 * lane + 1] == -factor.im
     and @for_im[2 * lane] == factor.im
     and @for_im[2 * lane + 1] == factor.re
+}
+
+// A lane's two dot products, in exact numbers.
+pub spec fn Factors.times(self, parts: Pairs, lane: Int) -> Complex {
+  Complex { re: exact_dot(parts, @for_re, lane), im: exact_dot(parts, @for_im, lane) }
 }
 
 spec fn Factors.are_of(self, phasors: [Phasor], mantissa: Int) -> Bool {

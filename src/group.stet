@@ -78,9 +78,7 @@ pub inline fn store_short(parts: Pairs, edit out: [Rounded]) {
 
 // The only sum that wraps is 2^31, when all four numbers are -32,768.
 pub inline fn dot(a: Pairs, b: Pairs) -> [i32; lanes] {
-  claim every k in 0..lanes {
-    result[k] == i32.wrap(Int(a[2 * k]) * b[2 * k] + Int(a[2 * k + 1]) * b[2 * k + 1])
-  }
+  claim every k in 0..lanes { result[k] == i32.wrap(exact_dot(a, b, k)) }
 
   var sums = [i32(0); lanes]
   for k in 0..lanes {
@@ -88,6 +86,10 @@ pub inline fn dot(a: Pairs, b: Pairs) -> [i32; lanes] {
   }
 
   sums
+}
+
+pub spec fn exact_dot(a: Pairs, b: Pairs, k: Int) -> Int {
+  Int(a[2 * k]) * b[2 * k] + Int(a[2 * k + 1]) * b[2 * k + 1]
 }
 
 // Multiplies each part by fraction / 2^15. A tie rounds upward.

@@ -3,8 +3,8 @@
 // It's only for proofs, so its numbers are exact and none of them wraps, apart from a phase. It
 // shares the table of the unit circle with the vector code, and has to share nothing else.
 
-import ./group { Sample }
-import ./weight { Weight, circle }
+import ./group { Rounded, Sample }
+import ./weight { Shift, Weight, circle }
 
 pub spec data Complex { re: Int, im: Int }
 
@@ -22,6 +22,33 @@ pub spec fn factor(mantissa: Int, phase: u64) -> Complex {
 
 // n * fraction / 2^15, to the nearest whole number. A tie rounds upward.
 pub spec fn fraction_of(n: Int, fraction: Int) -> Int { (fraction * n + 16384).floor_div(32768) }
+
+pub spec fn times(sample: Sample, factor: Complex) -> Complex {
+  Complex {
+    re: sample.re * factor.re - sample.im * factor.im,
+    im: sample.re * factor.im + sample.im * factor.re,
+  }
+}
+
+pub spec fn Complex.shifted(self, shift: Shift) -> Complex {
+  Complex { re: shift_rounding(@re, shift), im: shift_rounding(@im, shift) }
+}
+
+// n / 2^shift, to the nearest whole number. A tie rounds away from zero.
+pub spec fn shift_rounding(n: Int, shift: Shift) -> Int {
+  steps = (n.abs() + (1 << (shift - 1))) / (1 << shift)
+  if n < 0 { -steps } else { steps }
+}
+
+pub spec fn Complex.clipped(self) -> Rounded {
+  Rounded { re: i8(@re.clamp(-127, 127)), im: i8(@im.clamp(-127, 127)) }
+}
+
+pub spec fn Complex.is_too_strong(self) -> Bool { not @is_within(127) }
+
+pub spec fn Complex.is_within(self, most: Int) -> Bool {
+  -most <= @re <= most and -most <= @im <= most
+}
 
 pub spec fn power(sample: Sample) -> Int { Int(sample.re) * sample.re + Int(sample.im) * sample.im }
 

@@ -34,8 +34,18 @@ pub proof fn circle_repeats(at: Int) {
   prove is_circle_repeated
 }
 
-// A sample times a phasor times a mantissa is under 1.52e9. Half of 2^30 can be added to that for
-// rounding, and it still fits in an i32.
+const is_circle_round =
+  circle.all(phasor => Int(phasor.cos) * phasor.cos + Int(phasor.sin) * phasor.sin <= 32769 * 32769)
+
+pub proof fn circle_is_round(at: Int) {
+  require 0 <= at < circle_size
+
+  claim Int(circle[at].cos) * circle[at].cos + Int(circle[at].sin) * circle[at].sin <= 32769 * 32769
+
+  prove is_circle_round
+}
+
+// With a larger shift, rounding would take `bounds.largest_product` past an i32.
 const max_shift = 30
 
 pub type Shift = Int where 1 <= it <= max_shift
