@@ -23,6 +23,14 @@ pub spec fn Factors.times(self, parts: Pairs, lane: Int) -> Complex {
   Complex { re: exact_dot(parts, @for_re, lane), im: exact_dot(parts, @for_im, lane) }
 }
 
+// Whether these are the factors for the group at `at`, in a run of `count` samples.
+pub spec fn Factors.are_for(self, weight: Weight, at: Int, count: Int) -> Bool {
+  every k in 0..lanes {
+    at + k >= count
+      or @has(k, plain.factor(weight.magnitude.mantissa, plain.phase_at(weight, at + k)))
+  }
+}
+
 spec fn Factors.are_of(self, phasors: [Phasor], mantissa: Int) -> Bool {
   every k in 0..lanes {
     @has(k, Complex {
@@ -100,6 +108,26 @@ pub inline fn Window.covers(weight: Weight, count: Size) -> Bool {
   -limit <= Int.wrap(weight.drift) <= limit
 }
 
+// Whether a weight's first `count` samples all have the same angle, given that a window covers
+// them.
+pub inline fn has_one_angle(weight: Weight, count: Size) -> Bool {
+  require count > 1
+  proved require Window.covers(weight, count)
+
+  claim every n in 0..count {
+    if result {
+      plain.angle(plain.phase_at(weight, n)) == plain.angle(weight.phase)
+    }
+  } by {
+    (turn, last_turn) = (Int.wrap(weight.drift) * n, Int.wrap(weight.drift) * (count - 1))
+    prove plain.phase_at(weight, n) == weight.phase +% u64.wrap(turn)
+    prove weight.after(count - 1).phase == weight.phase +% u64.wrap(last_turn)
+    angle_lies_between(weight.phase, turn, last_turn)
+  }
+
+  nearest_angle(weight.phase) == nearest_angle(weight.after(count - 1).phase)
+}
+
 pub inline fn Window.of(weight: Weight) -> Window {
   claim result.is_at(weight, 0)
 
@@ -134,15 +162,24 @@ inline fn room_below(weight: Weight) -> Phase {
 
 // Returns a group's factors, and moves on to the next group.
 pub inline fn Window.next(edit self) -> Factors {
+  claim result == (old self).factors()
   claim every weight: Weight {
     every at: Size {
-      if (old self).is_at(weight, at) {
-        @is_at(weight, at + lanes) and every k in 0..lanes {
-          not is_in_window(weight, at + k)
-            or result.has(
-              k,
-              plain.factor(weight.magnitude.mantissa, plain.phase_at(weight, at + k)),
-            )
+      if (old self).is_at(weight, at) { @is_at(weight, at + lanes) }
+    }
+  }
+
+  factors = @factors()
+  for k in 0..lanes { @places[k] = @places[k] +% @step }
+  factors
+}
+
+pub inline fn Window.factors(self) -> Factors {
+  claim every weight: Weight {
+    every at: Size {
+      every k in 0..lanes {
+        if @is_at(weight, at) and is_in_window(weight, at + k) {
+          result.has(k, plain.factor(weight.magnitude.mantissa, plain.phase_at(weight, at + k)))
         }
       }
     }
@@ -150,7 +187,6 @@ pub inline fn Window.next(edit self) -> Factors {
 
   var tops = [u32(0); lanes]
   for k in 0..lanes { tops[k] = u32(@places[k] >> 32) }
-  for k in 0..lanes { @places[k] = @places[k] +% @step }
   Factors { for_re: chosen(@choices.for_re, tops), for_im: chosen(@choices.for_im, tops) }
 }
 
@@ -191,4 +227,12 @@ proof fn place_picks_angle(weight: Weight, turn: Int) {
   claim (lowest_angle(weight) + Int((first_place(weight) +% u64.wrap(turn) *% magnification) >> 60))
       % 4096
     == plain.angle(weight.phase +% u64.wrap(turn))
+}
+
+proof fn angle_lies_between(phase: Phase, turn: Int, last_turn: Int) {
+  require 0 <= turn <= last_turn <= 15 * one_angle or -15 * one_angle <= last_turn <= turn <= 0
+
+  claim if nearest_angle(phase) == nearest_angle(phase +% u64.wrap(last_turn)) {
+    plain.angle(phase +% u64.wrap(turn)) == plain.angle(phase)
+  }
 }

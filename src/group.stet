@@ -63,6 +63,8 @@ pub inline fn load_short(samples: [Sample]) -> Pairs {
 pub inline fn store(parts: Pairs, edit out: [Rounded]) {
   require out.size == lanes
 
+  claim every k in 0..lanes { out[k] == stored(parts, k) }
+
   var bytes = [i8(0); 2 * lanes]
   for k in 0..2 * lanes { bytes[k] = i8.wrap(parts[k]) }
   for k in 0..lanes { out[k] = Rounded { re: bytes[2 * k], im: bytes[2 * k + 1] } }
@@ -71,9 +73,15 @@ pub inline fn store(parts: Pairs, edit out: [Rounded]) {
 pub inline fn store_short(parts: Pairs, edit out: [Rounded]) {
   require out.size < lanes
 
+  claim every k in 0..out.size { out[k] == stored(parts, k) }
+
   var padded = [Rounded { re: 0, im: 0 }; lanes]
   store(parts, edit padded)
   out.copy_from(padded[..out.size])
+}
+
+pub spec fn stored(parts: Pairs, k: Int) -> Rounded {
+  Rounded { re: i8.wrap(parts[2 * k]), im: i8.wrap(parts[2 * k + 1]) }
 }
 
 // The only sum that wraps is 2^31, when all four numbers are -32,768.

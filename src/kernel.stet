@@ -1,12 +1,12 @@
 // The vector code, which rotates, scales, rounds and measures a run of one channel's samples.
 //
-// Sums wrap only so that they need no guard: `max_shift` and `piece_size` keep each one in range.
+// Sums wrap only so that they need no guard. `apply`'s claims show that it changes no answer.
 
 import ./bounds { largest_product }
-import ./factors { Factors, Window }
-import ./group { Pairs, Rounded, Sample, dot, in_lane, joined, lanes, piece_size }
+import ./factors { Factors, Window, has_one_angle, is_in_window }
+import ./group { Pairs, Rounded, Sample, dot, in_lane, is_group, joined, lanes, piece_size, stored }
 import ./plain { Complex }
-import ./power { Power }
+import ./power { Power, across }
 import ./weight { Magnitude, Phasor, Shift, Weight, circle, nearest_angle }
 
 pub const largest_part = 127
@@ -36,6 +36,9 @@ const halvings: [i16; 14] = [16384, 8192, 4096, 2048, 1024, 512, 256, 128, 64, 3
 pub inline fn apply(samples: [Sample], weight: Weight, edit out: [Rounded], edit tally: Tally) {
   require out.size == samples.size
 
+  claim is_plain_output(out, samples, weight)
+  claim tally.adds(old tally, samples, weight), tally.count == old tally.count + samples.size
+
   tally.count += samples.size
 
   // The loop is in a function of its own, since its registers would slow a run of one piece down.
@@ -46,12 +49,31 @@ pub inline fn apply(samples: [Sample], weight: Weight, edit out: [Rounded], edit
   }
 }
 
+pub spec fn is_plain_output(out: [Rounded], samples: [Sample], weight: Weight) -> Bool {
+  every i in 0..samples.size { out[i] == plain.products(samples, weight)[i].clipped() }
+}
+
+// Whether a run's clips and power are what has been added since `before`.
+pub spec fn Tally.adds(self, before: Tally, samples: [Sample], weight: Weight) -> Bool {
+  @clipped == before.clipped + plain.clips(plain.products(samples, weight))
+    and @power == before.power + plain.total_power(samples)
+}
+
 simd fn apply_in_pieces(samples: [Sample], weight: Weight, edit out: [Rounded], edit tally: Tally) {
   require out.size == samples.size
 
+  claim is_plain_output(out, samples, weight)
+  claim tally.adds(old tally, samples, weight), tally.count == old tally.count
+
   var start: Size = 0
   while start < samples.size {
+    invariant every i in 0..start { out[i] == plain.products(samples, weight)[i].clipped() }
+    invariant tally.clipped
+      == old tally.clipped + plain.clips(plain.products(samples, weight)[..start])
+    invariant tally.power == old tally.power + plain.total_power(samples[..start])
+
     end = piece_end(samples.size, start)
+    proof piece_has_same_products(samples, weight, start, end)
     apply_piece(samples[start..end], weight.after(start), edit out[start..end], edit tally)
     start = end
   }
@@ -68,6 +90,9 @@ inline fn piece_end(size: Size, start: Size) -> Size {
 inline fn apply_piece(samples: [Sample], weight: Weight, edit out: [Rounded], edit tally: Tally) {
   require samples.size <= piece_size, out.size == samples.size
 
+  claim is_plain_output(out, samples, weight)
+  claim tally.adds(old tally, samples, weight), tally.count == old tally.count
+
   if apply_usual_piece(samples, weight, edit out) is some(total) {
     tally.power += total
   } else {
@@ -80,55 +105,95 @@ inline fn apply_piece(samples: [Sample], weight: Weight, edit out: [Rounded], ed
 inline fn apply_usual_piece(samples: [Sample], weight: Weight, edit out: [Rounded]) -> Int? {
   require samples.size <= piece_size, out.size == samples.size
 
+  claim if result is some(total) {
+    is_plain_output(out, samples, weight)
+      and plain.clips(plain.products(samples, weight)) == 0
+      and total == plain.total_power(samples)
+  }
+
   shift = weight.magnitude.shift
   if shift <= 16 or samples.size % step_size != 0 or not Window.covers(weight, piece_size) {
     return none
   }
 
-  var window = Window.of(weight)
-
-  // Without AVX-512 the shuffles are costly, so a piece with a single angle does without them.
-  last = weight.after(piece_size - 1)
-  measured = if nearest_angle(weight.phase) == nearest_angle(last.phase) {
-    steady = window.next()
-    apply_unclipped(samples, shift, edit out, () => steady)
+  // Without AVX-512 the shuffles are costly, so a piece with a single angle gets a loop without
+  // them.
+  measured = if has_one_angle(weight, piece_size) {
+    apply_unclipped(samples, weight, edit out, is_steady: true)
   } else {
-    apply_unclipped(samples, shift, edit out, () => window.next())
+    apply_unclipped(samples, weight, edit out, is_steady: false)
   }
 
-  if measured.has_sample_above(safe_power(weight.magnitude)) {
-    none
-  } else {
-    measured.total(samples)
+  limit = safe_power(weight.magnitude)
+  if measured.has_sample_above(limit) { return none }
+
+  prove every i in 0..samples.size { not plain.products(samples, weight)[i].is_too_strong() } by {
+    prove plain.power(group.padded_sample(samples, i)) <= limit
   }
+
+  measured.total(samples)
 }
 
 // Takes whole steps only. What it writes is right unless a sample should have been clipped.
 inline fn apply_unclipped(
   samples: [Sample],
-  shift: Shift,
+  weight: Weight,
   edit out: [Rounded],
-  next_factors: fn() -> Factors,
+  is_steady: Bool,
 ) -> Power {
-  require out.size == samples.size
+  require out.size == samples.size, weight.magnitude.shift > 16
+  proved require samples.size <= piece_size, samples.size % step_size == 0
+  proved require every n in 0..piece_size { is_in_window(weight, n) }
+  proved require not is_steady or every n in 0..piece_size {
+    plain.angle(plain.phase_at(weight, n)) == plain.angle(weight.phase)
+  }
 
-  var measured = Power {}
+  claim result.is_of(samples, samples.size)
+  claim is_right_unless_clipped(out, plain.products(samples, weight), samples.size)
+
+  var window = Window.of(weight), measured = Power {}
+  steady = window.factors()
   for step in 0..samples.size / step_size {
+    invariant measured.is_of(samples, step * step_size)
+    invariant is_steady or window.is_at(weight, step * step_size)
+    invariant is_right_unless_clipped(out, plain.products(samples, weight), step * step_size)
+
     out.prefetch(step * step_size + prefetch_distance)
 
     // The loop is only unrolled because it picks from an array of vectors.
     var groups: [Pairs; 2] = [[0; 2 * lanes]; 2]
     for half in 0..2 {
+      spec done = step * step_size + half * lanes
+
+      invariant measured.is_of(samples, done)
+      invariant is_steady or window.is_at(weight, done)
+      invariant is_right_unless_clipped(out, plain.products(samples, weight), done)
+
       at = step * step_size + half * lanes
       samples.prefetch(at + prefetch_distance)
       groups[half] = group.load(samples[at..at + lanes])
+      prove is_group(groups[half], samples, at)
       measured.add(groups[half])
-      products = multiply_unclipped(groups[half], next_factors(), shift)
+      factors = if is_steady { steady } else { window.next() }
+      prove factors.are_for(weight, at, samples.size)
+      products = multiply_unclipped(groups[half], factors, weight.magnitude.shift)
+      proof lanes_have_products(groups[half], factors, samples, weight, at)
+      prove every k in 0..lanes {
+        product = plain.products(samples, weight)[at + k]
+        product.is_too_strong() or stored(products, k) == product.clipped()
+      }
+
       group.store(products, edit out[at..at + lanes])
     }
   }
 
   measured
+}
+
+spec fn is_right_unless_clipped(out: [Rounded], products: [Complex], count: Int) -> Bool {
+  every i in 0..count {
+    products[i].is_too_strong() or out[i] == products[i].clipped()
+  }
 }
 
 // A sample with no more power than this can't clip, at any angle.
@@ -140,28 +205,72 @@ inline fn safe_power(magnitude: Magnitude) -> u32 {
   if amplitude < 1 << 16 { u32(amplitude * amplitude) } else { u32.max_value() }
 }
 
+// Where a piece's factors come from. The faster it drifts, the fewer samples a window covers.
+type Lookup = one_window | window_per_group | listed
+
 simd fn apply_any_piece(samples: [Sample], weight: Weight, edit out: [Rounded], edit tally: Tally) {
   require samples.size <= piece_size, out.size == samples.size
 
-  Magnitude { mantissa, shift } = weight.magnitude
+  claim is_plain_output(out, samples, weight)
+  claim tally.adds(old tally, samples, weight), tally.count == old tally.count
+
   if Window.covers(weight, piece_size) {
-    var window = Window.of(weight)
-    apply_clipping(samples, shift, edit out, edit tally, _ => window.next())
+    apply_clipping(samples, weight, :one_window, [], edit out, edit tally)
   } else if Window.covers(weight, lanes) {
-    apply_clipping(samples, shift, edit out, edit tally, at => {
-      var window = Window.of(weight.after(at))
-      window.next()
-    })
+    apply_clipping(samples, weight, :window_per_group, [], edit out, edit tally)
   } else {
     var phasors = [Phasor { cos: 0, sin: 0 }; piece_size + lanes], phase = weight.phase
     for i in 0..samples.size {
+      invariant phase == plain.phase_at(weight, i), are_listed(phasors, weight, i)
+
       phasors[i] = circle[nearest_angle(phase)]
       phase = phase +% weight.drift
     }
 
-    apply_clipping(samples, shift, edit out, edit tally, at => {
-      Factors.of(phasors[at..at + lanes], mantissa)
-    })
+    apply_clipping(samples, weight, :listed, phasors, edit out, edit tally)
+  }
+}
+
+spec fn are_listed(phasors: [Phasor], weight: Weight, count: Int) -> Bool {
+  every n in 0..count { phasors[n] == circle[plain.angle(plain.phase_at(weight, n))] }
+}
+
+spec fn Lookup.suits(self, weight: Weight, phasors: [Phasor], count: Int) -> Bool {
+  count <= piece_size and match self {
+    :one_window => every n in 0..piece_size { is_in_window(weight, n) }
+    :window_per_group => Window.covers(weight, lanes)
+    :listed => phasors.size == piece_size + lanes and are_listed(phasors, weight, count)
+  }
+}
+
+// Returns the factors for the group that starts at `at`. It has to be called for each in turn.
+inline fn Lookup.next(
+  self,
+  weight: Weight,
+  phasors: [Phasor],
+  edit window: Window,
+  at: Size,
+) -> Factors {
+  proved require self is not :one_window or window.is_at(weight, at)
+
+  claim self is not :one_window or window.is_at(weight, at + lanes)
+  claim every count: Size {
+    if @suits(weight, phasors, count) { result.are_for(weight, at, count) }
+  }
+
+  match self {
+    :one_window => window.next()
+    :window_per_group => {
+      prove every k in 0..lanes {
+        plain.phase_at(weight.after(at), k) == plain.phase_at(weight, at + k)
+      } by {
+        phase_goes_on(weight, at, k)
+      }
+
+      prove Window.covers(weight.after(at), lanes) == Window.covers(weight, lanes)
+      Window.of(weight.after(at)).factors()
+    }
+    :listed => Factors.of(phasors[at..at + lanes], weight.magnitude.mantissa)
   }
 }
 
@@ -206,27 +315,90 @@ inline fn multiply_unclipped(parts: Pairs, factors: Factors, shift: Shift) -> Pa
   rounded
 }
 
-// `factors_at` gives the factors for the group of samples that starts at an index, and is called
-// for each group in turn.
+// `phasors` is only read if they're `:listed`.
 inline fn apply_clipping(
   samples: [Sample],
-  shift: Shift,
+  weight: Weight,
+  lookup: Lookup,
+  phasors: [Phasor],
   edit out: [Rounded],
   edit tally: Tally,
-  factors_at: fn(Size) -> Factors,
 ) {
   require samples.size <= piece_size, out.size == samples.size
+  proved require lookup.suits(weight, phasors, samples.size)
 
-  var counts = [u32(0); lanes], measured = Power {}
-  map_groups(samples, edit out, (at, parts) => {
-    measured.add(parts)
-    clip(multiply(parts, factors_at(at), shift), edit counts)
-  })
+  claim is_plain_output(out, samples, weight)
+  claim tally.adds(old tally, samples, weight), tally.count == old tally.count
+
+  shift = weight.magnitude.shift
+  var window = Window.of(weight), sums = LaneTally {}, at: Size = 0
+  while at + lanes <= samples.size {
+    invariant at % lanes == 0, at <= samples.size, sums.is_of(samples, weight, at)
+    invariant lookup is not :one_window or window.is_at(weight, at)
+    invariant every i in 0..at { out[i] == plain.products(samples, weight)[i].clipped() }
+
+    samples.prefetch(at + prefetch_distance)
+    out.prefetch(at + prefetch_distance)
+    parts = group.load(samples[at..at + lanes])
+    prove is_group(parts, samples, at)
+    factors = lookup.next(weight, phasors, edit window, at)
+    group.store(sums.correct(parts, factors, shift), edit out[at..at + lanes])
+    at += lanes
+  }
+
+  if at < samples.size {
+    parts = group.load_short(samples[at..])
+    prove is_group(parts, samples, at)
+    factors = lookup.next(weight, phasors, edit window, at)
+    group.store_short(sums.correct(parts, factors, shift), edit out[at..])
+  }
+
+  prove sums.is_of(samples, weight, samples.size.round_up(lanes))
+  tally.clipped += sums.clips()
+  tally.power += sums.power.total(samples)
+}
+
+// A piece's clips and power, lane by lane.
+type LaneTally { counts: [u32; lanes] = [0; lanes], power: Power = Power {} }
+
+// Whether this has tallied a run's first `count` samples, which are whole groups.
+spec fn LaneTally.is_of(self, samples: [Sample], weight: Weight, count: Int) -> Bool {
+  @power.is_of(samples, count)
+    and across(@counts) == clips_before(plain.products(samples, weight), count)
+}
+
+// Returns a group's clipped products, and tallies it.
+inline fn LaneTally.correct(edit self, parts: Pairs, factors: Factors, shift: Shift) -> Pairs {
+  claim every samples: List<Sample> {
+    every weight: Weight {
+      every at in 0..piece_size {
+        if at % lanes == 0
+            and (old self).is_of(samples, weight, at)
+            and is_group(parts, samples, at)
+            and factors.are_for(weight, at, samples.size)
+            and shift == weight.magnitude.shift {
+          @is_of(samples, weight, at + lanes) and every k in 0..lanes {
+            at + k >= samples.size
+              or stored(result, k) == plain.products(samples, weight)[at + k].clipped()
+          }
+        }
+      }
+    }
+  } by {
+    lanes_have_products(parts, factors, samples, weight, at)
+    group_adds_its_clips(old @counts, @counts, plain.products(samples, weight), at)
+  }
+
+  @power.add(parts)
+  clip(multiply(parts, factors, shift), edit @counts)
+}
+
+inline fn LaneTally.clips(self) -> u32 {
+  claim result == u32.wrap(across(@counts))
 
   var count = u32(0)
-  for k in 0..lanes { count = count +% counts[k] }
-  tally.clipped += count
-  tally.power += measured.total(samples)
+  for k in 0..lanes { count = count +% @counts[k] }
+  count
 }
 
 // Each part saturates at 16 bits.
@@ -267,23 +439,6 @@ inline fn clip(rounded: Pairs, edit counts: [u32; lanes]) -> Pairs {
   clipped
 }
 
-// Stores what `correct` makes of each group, given the index that it starts at.
-inline fn map_groups(samples: [Sample], edit out: [Rounded], correct: fn(Size, Pairs) -> Pairs) {
-  require out.size == samples.size
-
-  var at: Size = 0
-  while at + lanes <= samples.size {
-    samples.prefetch(at + prefetch_distance)
-    out.prefetch(at + prefetch_distance)
-    group.store(correct(at, group.load(samples[at..at + lanes])), edit out[at..at + lanes])
-    at += lanes
-  }
-
-  if at < samples.size {
-    group.store_short(correct(at, group.load_short(samples[at..])), edit out[at..])
-  }
-}
-
 // Divides by 2^shift, and saturates at 16 bits.
 inline fn shift_rounding(product: i32, shift: Shift) -> i16 {
   claim if -largest_product <= product <= largest_product {
@@ -303,10 +458,7 @@ inline fn untied(product: i32) -> i32 { product +% (product >> 31) }
 spec fn is_safe(limit: Int, magnitude: Magnitude) -> Bool {
   every sample: Sample {
     every phase: u64 {
-      plain.power(sample) > limit
-        or not plain.times(sample, plain.factor(magnitude.mantissa, phase))
-          .shifted(magnitude.shift)
-          .is_too_strong()
+      plain.power(sample) > limit or not plain.product(sample, magnitude, phase).is_too_strong()
     }
   }
 }
@@ -319,9 +471,7 @@ proof fn amplitude_is_safe(amplitude: Int, magnitude: Magnitude) {
   prove every sample: Sample {
     every phase: u64 {
       if plain.power(sample) <= amplitude * amplitude {
-        not plain.times(sample, plain.factor(magnitude.mantissa, phase))
-          .shifted(magnitude.shift)
-          .is_too_strong()
+        not plain.product(sample, magnitude, phase).is_too_strong()
       }
     }
   } by {
@@ -338,5 +488,83 @@ proof fn top_half_is_enough(product: Int, shift: Int) {
       == plain.shift_rounding(product, shift)
   } by {
     cases shift
+  }
+}
+
+spec fn clips_before(products: [Complex], count: Int) -> Int {
+  claim 0 <= result <= max(count, 0)
+
+  plain.clips(products[..max(0, min(count, products.size))])
+}
+
+proof fn group_adds_its_clips(
+  before: [u32; lanes],
+  after: [u32; lanes],
+  products: [Complex],
+  at: Int,
+) {
+  require 0 <= at < piece_size, across(before) == clips_before(products, at)
+  require every k in 0..lanes {
+    after[k]
+      == if at + k < products.size and products[at + k].is_too_strong() {
+        before[k] +% 1
+      } else {
+        before[k]
+      }
+  }
+
+  claim across(after) == clips_before(products, at + lanes)
+
+  prove every k in 0..lanes { before[k] <= across(before) }
+  prove every n in 0..=lanes {
+    after[..n].sum() - before[..n].sum()
+      == clips_before(products, at + n) - clips_before(products, at)
+  }
+}
+
+proof fn lanes_have_products(
+  parts: Pairs,
+  factors: Factors,
+  samples: [Sample],
+  weight: Weight,
+  at: Int,
+) {
+  require at >= 0, is_group(parts, samples, at), factors.are_for(weight, at, samples.size)
+
+  claim every k in 0..lanes {
+    factors.times(parts, k).is_within(largest_product)
+      and factors.times(parts, k).shifted(weight.magnitude.shift)
+        == if at + k < samples.size {
+          plain.products(samples, weight)[at + k]
+        } else {
+          Complex { re: 0, im: 0 }
+        }
+  } by {
+    if at + k < samples.size {
+      phase = plain.phase_at(weight, at + k)
+      prove factors.times(parts, k)
+        == plain.times(samples[at + k], plain.factor(weight.magnitude.mantissa, phase))
+      bounds.product_fits(samples[at + k], weight.magnitude.mantissa, phase)
+      unfold plain.product(samples[at + k], weight.magnitude, phase)
+    } else {
+      prove factors.times(parts, k) == Complex { re: 0, im: 0 }
+    }
+  }
+}
+
+proof fn phase_goes_on(weight: Weight, start: Size, n: Int) {
+  claim plain.phase_at(weight.after(start), n) == plain.phase_at(weight, start + n)
+}
+
+proof fn piece_has_same_products(samples: [Sample], weight: Weight, start: Size, end: Size) {
+  require start <= end <= samples.size
+
+  claim plain.products(samples[start..end], weight.after(start))
+    == plain.products(samples, weight)[start..end]
+
+  prove every n in 0..end - start {
+    plain.phase_at(weight.after(start), n) == plain.phase_at(weight, start + n)
+  } by {
+    phase_goes_on(weight, start, n)
   }
 }

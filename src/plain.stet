@@ -4,9 +4,26 @@
 // shares the table of the unit circle with the vector code, and has to share nothing else.
 
 import ./group { Rounded, Sample }
-import ./weight { Shift, Weight, circle }
+import ./weight { Magnitude, Shift, Weight, circle }
 
 pub spec data Complex { re: Int, im: Int }
+
+// Each of a run's samples times its weight, in output steps, before it's clipped.
+pub spec fn products(samples: [Sample], weight: Weight) -> List<Complex> {
+  opaque
+
+  claim result.size == samples.size
+  claim every n in 0..samples.size {
+    result[n] == product(samples[n], weight.magnitude, phase_at(weight, n))
+  }
+
+  range_list(0, samples.size).map(n => product(samples[n], weight.magnitude, phase_at(weight, n)))
+}
+
+pub spec fn product(sample: Sample, magnitude: Magnitude, phase: u64) -> Complex {
+  opaque
+  times(sample, factor(magnitude.mantissa, phase)).shifted(magnitude.shift)
+}
 
 // The phase of a run's sample `n`, in units of 2^-64 of a turn.
 pub spec fn phase_at(weight: Weight, n: Int) -> u64 { u64.wrap(weight.phase + weight.drift * n) }
@@ -49,6 +66,8 @@ pub spec fn Complex.is_too_strong(self) -> Bool { not @is_within(127) }
 pub spec fn Complex.is_within(self, most: Int) -> Bool {
   -most <= @re <= most and -most <= @im <= most
 }
+
+pub spec fn clips(products: [Complex]) -> Int { products.count(z => z.is_too_strong()) }
 
 pub spec fn power(sample: Sample) -> Int { Int(sample.re) * sample.re + Int(sample.im) * sample.im }
 

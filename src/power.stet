@@ -127,7 +127,7 @@ inline fn sum(numbers: [u32; lanes]) -> Int {
   total
 }
 
-spec fn across(numbers: [u32; lanes]) -> Int { numbers.sum() }
+pub spec fn across(numbers: [u32; lanes]) -> Int { numbers.sum() }
 
 // Whether each lane's sum is at most `most` for each of the samples that it has had, out of
 // `count`.
