@@ -65,9 +65,13 @@ pub type Corrector {
   calibration: Timeline<Table>,
   cables: Timeline<Cables>,
 }
+  claim @setup.antennas > 0, @setup.channels > 0, @next_sample >= 0
   claim every sample: Int {
     @calibration.at(sample).amplitudes.size == @setup.antennas * @setup.channels
-      and @calibration.at(sample).phases.size == @setup.antennas * @setup.channels
+      and @calibration.at(sample).is_valid()
+  }
+  claim every sample: Int {
+    sample < @next_sample or @cables.at(sample).covers(@setup.antennas, sample)
   }
 
 // Every gain is 1 and every delay is 0, until others are scheduled.
@@ -324,18 +328,13 @@ spec fn Corrector.is_channel_right(
 // The spans cover the block, and give each sample the calibration and the delays that are in force
 // at its own number.
 spec fn Corrector.are_spans_of(self, block: Block, spans: [Span]) -> Bool {
-  are_in_order(spans)
-    and (every i in 0..block.length {
-      any span in spans { span.start <= i < span.end }
-    })
-    and every span in spans {
-      span.end <= block.length
-        and span.first_sample == block.first_sample + span.start
-        and every sample in span.first_sample..block.first_sample + span.end {
-          identical(span.gains, @calibration.at(sample))
-            and identical(span.cables, @cables.at(sample))
-        }
-    }
+  are_in_order(spans, block.length) and every span in spans {
+    span.first_sample == block.first_sample + span.start
+      and every sample in span.first_sample..block.first_sample + span.end {
+        identical(span.gains, @calibration.at(sample))
+          and identical(span.cables, @cables.at(sample))
+      }
+  }
 }
 
 spec fn Corrector.accepts(self, block: Block, scales: [F64]) -> Bool {

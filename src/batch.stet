@@ -7,7 +7,8 @@ import ./calibration { Table, blanks }
 import ./delay { Cables }
 import ./factors { Window }
 import ./group { Rounded, Sample, zero }
-import ./kernel { Tally }
+import ./kernel { Tally, tally_of }
+import ./plain { Outcome }
 import ./weight { Magnitude, Mantissa, Phase, Shift, Weight }
 
 pub const max_channels = 256
@@ -28,10 +29,29 @@ pub data Span {
   cables: read Cables,
 }
 
-pub spec fn are_in_order(spans: [Span]) -> Bool {
-  every i in 0..spans.size {
-    spans[i].start < spans[i].end and every j in 0..i { spans[j].end <= spans[i].start }
+// Whether the spans follow one another from sample 0 up to `length`, with no gap.
+pub spec fn are_in_order(spans: [Span], length: Int) -> Bool {
+  reach(spans, spans.size) == length and every i in 0..spans.size {
+    spans[i].start == reach(spans, i)
+      and spans[i].start < spans[i].end <= length
+      and every j in 0..i { spans[j].end <= spans[i].start }
   }
+}
+
+// Where the first `count` spans end.
+pub spec fn reach(spans: [Span], count: Int) -> Int {
+  if count == 0 { 0 } else { spans[count - 1].end }
+}
+
+// Which span has sample `i`.
+pub spec fn span_of(spans: [Span], length: Int, i: Int) -> Int {
+  opaque
+
+  require are_in_order(spans, length), 0 <= i < length
+
+  claim 0 <= result < spans.size and spans[result].start <= i < spans[result].end
+
+  spans.find_where(span => i < span.end) else never
 }
 
 pub data Batch {
@@ -72,17 +92,17 @@ pub fn size_for(block_samples: Size, length: Size) -> Size {
   (samples / length).clamp(1, max_channels)
 }
 
-// Returns a tally of each channel's unflagged samples. The spans have to cover the channels.
+// Returns a tally of each channel's unflagged samples.
 pub fn Batch.correct(self, spans: [Span], edit out: [Rounded], edit flags: [Bool]) -> List<Tally> {
-  proved require @has_right_sizes(), out.size == @samples.size
-  proved require are_in_order(spans), every span in spans { @fits(span) }
-  proved require @can_overwrite(0, out, flags)
+  proved require @accepts(spans), out.size == @samples.size, @can_overwrite(0, out, flags)
 
   claim result.size == @scales.size
 
   // A sample is flagged just when it's marked, and then it's zero.
   claim every span in spans {
-    every channel in 0..@scales.size { @has_run(channel, span, @is_marked(channel, span), flags) }
+    every channel in 0..@scales.size {
+      every i in span.start..span.end { flags[@place(channel, i)] == @is_marked(channel, span) }
+    }
   }
 
   claim are_zero_where_flagged(out, flags)
@@ -90,47 +110,127 @@ pub fn Batch.correct(self, spans: [Span], edit out: [Rounded], edit flags: [Bool
   // Nothing is tallied of a channel that's wholly flagged.
   claim every channel, tally in result {
     if flags.chunk(channel, @length).all(flag => flag) { tally == Tally {} }
+  } by {
+    prove every i in 0..@length {
+      flags.chunk(channel, @length)[i] == @outcomes(spans)[channel][i].is_flagged
+    }
+
+    prove every outcome in @outcomes(spans)[channel] { outcome == plain.blanked() }
+  }
+
+  // Every sample, flag and tally is the plain version's.
+  claim every channel, tally in result {
+    @is_done(channel, @length, @outcomes(spans)[channel], out, flags, tally)
   }
 
   var tallies = List.filled(@scales.size, Tally {}), weights = Weights {}
   for number, span in spans {
     invariant tallies.size == @scales.size
-    invariant @can_overwrite(if number == 0 { 0 } else { spans[number - 1].end }, out, flags)
-    invariant every n in 0..number {
-      every channel in 0..@scales.size {
-        @has_run(channel, spans[n], @is_marked(channel, spans[n]), flags)
-      }
-    }
-
+    invariant @can_overwrite(reach(spans, number), out, flags)
     invariant every channel, tally in tallies {
-      tally == Tally {} or any n in 0..number { not @is_marked(channel, spans[n]) }
+      @is_done(channel, reach(spans, number), @outcomes(spans)[channel], out, flags, tally)
     }
 
     @find_weights(span, edit weights)
-    @correct_span(span, weights, edit out, edit flags, edit tallies)
+    prove every i in span.start..span.end { span_of(spans, @length, i) == number }
+    prove every c in 0..@scales.size {
+      every i in span.start..span.end {
+        @outcomes(spans)[c][i]
+          == plain.outcome(@samples[@place(c, i)], weights.at(c), i - span.start)
+      }
+    } by {
+      prove @outcomes(spans)[c][i] == @outcome(c, i, span)
+      prove plain.phase_at(weights.unless_blanked(c), i - span.start)
+        == @phase(c, span, i - span.start)
+    }
+
+    @correct_span(span, weights, edit out, edit flags, edit tallies, proof_only(@outcomes(spans)))
   }
 
-  prove every span in spans {
+  prove every n in 0..spans.size {
     every channel in 0..@scales.size {
-      flags.chunk(channel, @length)[span.start] == @is_marked(channel, span)
+      every i in spans[n].start..spans[n].end {
+        flags[@place(channel, i)] == @is_marked(channel, spans[n])
+      }
     }
+  } by {
+    prove span_of(spans, @length, i) == n
+    prove @is_done(channel, @length, @outcomes(spans)[channel], out, flags, tallies[channel])
+    prove flags[@place(channel, i)] == @outcomes(spans)[channel][i].is_flagged
   }
 
   tallies
 }
 
-spec fn Batch.has_right_sizes(self) -> Bool {
-  @marks.size == @scales.size
-    and @scales.size <= max_channels
-    and @samples.size == @scales.size * @length
+// What the plain version makes of each sample of each channel.
+pub spec fn Batch.outcomes(self, spans: [Span]) -> List<List<Outcome>> {
+  opaque
+
+  require @accepts(spans)
+
+  claim result.size == @scales.size
+  claim every channel in 0..@scales.size {
+    result[channel].size == @length and every i in 0..@length {
+      result[channel][i] == @outcome(channel, i, spans[span_of(spans, @length, i)])
+    }
+  }
+
+  range_list(0, @scales.size).map(channel => {
+    range_list(0, @length).map(i => @outcome(channel, i, spans[span_of(spans, @length, i)]))
+  })
 }
 
-spec fn Batch.fits(self, span: Span) -> Bool {
-  span.end <= @length and @first_index + @scales.size <= span.gains.amplitudes.size
+pub spec fn Batch.outcome(self, channel: Int, i: Int, span: Span) -> Outcome {
+  if @is_marked(channel, span) { return plain.blanked() }
+  plain.corrected(
+    @samples[@place(channel, i)],
+    @magnitude(channel, span),
+    @phase(channel, span, i - span.start),
+  )
 }
 
 spec fn Batch.is_marked(self, channel: Int, span: Span) -> Bool {
   @marks[channel] or blanks(span.gains.amplitudes[@first_index + channel])
+}
+
+spec fn Batch.magnitude(self, channel: Int, span: Span) -> Magnitude {
+  span.gains.magnitude(@first_index + channel, @scales[channel])
+}
+
+// The phase of a channel's sample `n` in a span.
+spec fn Batch.phase(self, channel: Int, span: Span, n: Int) -> Phase {
+  span.gains.phases[@first_index + channel] +% @delay_phase(channel, span, n)
+}
+
+spec fn Batch.delay_phase(self, channel: Int, span: Span, n: Int) -> Phase {
+  index = @first_index + channel
+  u64.wrap(
+    span.cables.phase(
+      index / @channels_per_antenna,
+      index % @channels_per_antenna,
+      span.first_sample + n,
+    )
+  )
+}
+
+pub spec fn Batch.accepts(self, spans: [Span]) -> Bool {
+  @is_valid() and are_in_order(spans, @length) and every span in spans { @fits(span) }
+}
+
+spec fn Batch.is_valid(self) -> Bool {
+  @marks.size == @scales.size
+    and @scales.size <= max_channels
+    and @samples.size == @scales.size * @length
+    and @channels_per_antenna > 0
+    and every scale in @scales { 0.0 < scale < F64.infinity() }
+}
+
+// Whether a span has a gain and a delay for each of the batch's channels.
+spec fn Batch.fits(self, span: Span) -> Bool {
+  end = @first_index + @scales.size
+  span.gains.is_valid()
+    and end <= span.gains.amplitudes.size
+    and span.cables.covers((end - 1) / @channels_per_antenna + 1, span.first_sample)
 }
 
 // Where the batch's lists have a channel's sample `i`.
@@ -148,15 +248,32 @@ spec fn Batch.is_fresh(self, channel: Int, start: Int, out: [Rounded], flags: [B
   }
 }
 
-spec fn Batch.has_run(self, channel: Int, span: Span, is_blanked: Bool, flags: [Bool]) -> Bool {
-  every i in span.start..span.end { flags[@place(channel, i)] == is_blanked }
+// Whether a channel's first `count` outcomes have been written and tallied.
+spec fn Batch.is_done(
+  self,
+  channel: Int,
+  count: Int,
+  outcomes: [Outcome],
+  out: [Rounded],
+  flags: [Bool],
+  tally: Tally,
+) -> Bool {
+  outcomes.size == @length and tally == tally_of(outcomes[..count]) and every i in 0..count {
+    out[@place(channel, i)] == outcomes[i].rounded
+      and flags[@place(channel, i)] == outcomes[i].is_flagged
+  }
 }
 
-spec fn Batch.keeps_earlier<T: Exact>(self, span: Span, before: [T], after: [T]) -> Bool {
-  every channel in 0..@scales.size {
-    every i in 0..span.start {
-      identical(after[@place(channel, i)], before[@place(channel, i)])
-    }
+// Whether a weight gives a channel's samples in a span the outcomes that are wanted.
+spec fn Batch.is_weight_for(
+  self,
+  channel: Int,
+  span: Span,
+  weighting: Weight?,
+  wanted: [Outcome],
+) -> Bool {
+  wanted.size == @length and every i in span.start..span.end {
+    wanted[i] == plain.outcome(@samples[@place(channel, i)], weighting, i - span.start)
   }
 }
 
@@ -167,52 +284,49 @@ simd fn Batch.correct_span(
   edit out: [Rounded],
   edit flags: [Bool],
   edit tallies: [Tally],
+  wanted: ProofOnly<List<List<Outcome>>>,
 ) {
   require span.start <= span.end, tallies.size <= max_channels
   require out.size == @samples.size, flags.size == @samples.size
-  proved require @has_right_sizes(), tallies.size == @scales.size, span.end <= @length
+  proved require @is_valid(),
+    tallies.size == @scales.size,
+    wanted.size == @scales.size,
+    span.end <= @length
   proved require @can_overwrite(span.start, out, flags)
+  proved require every c in 0..tallies.size { @is_weight_for(c, span, weights.at(c), wanted[c]) }
+  proved require every c, tally in tallies { @is_done(c, span.start, wanted[c], out, flags, tally) }
 
   claim @can_overwrite(span.end, out, flags)
-  claim @keeps_earlier(span, old flags, flags)
-  claim every c in 0..tallies.size { @has_run(c, span, weights.is_blanked[c], flags) }
-  claim every c in 0..tallies.size { not weights.is_blanked[c] or tallies[c] == (old tallies)[c] }
+  claim every c, tally in tallies { @is_done(c, span.end, wanted[c], out, flags, tally) }
 
   stride = tallies.size.ceil_div(streams)
   for first in 0..stride {
-    invariant @can_overwrite(span.end, out, flags)
-    invariant @keeps_earlier(span, old flags, flags)
-    invariant every c in 0..tallies.size {
-      not weights.is_blanked[c] or tallies[c] == (old tallies)[c]
-    }
-
-    invariant every c in 0..tallies.size {
-      if c % stride < first {
-        @has_run(c, span, weights.is_blanked[c], flags)
-      } else {
-        @is_fresh(c, span.start, out, flags)
-      }
+    invariant are_zero_where_flagged(out, flags)
+    invariant every c, tally in tallies {
+      done = if c % stride < first { span.end } else { span.start }
+      @is_done(c, done, wanted[c], out, flags, tally) and @is_fresh(c, done, out, flags)
     }
 
     var channel: Size = first
     while channel < tallies.size {
       invariant channel % stride == first
-      invariant @can_overwrite(span.end, out, flags)
-      invariant @keeps_earlier(span, old flags, flags)
-      invariant every c in 0..tallies.size {
-        not weights.is_blanked[c] or tallies[c] == (old tallies)[c]
-      }
-
-      invariant every c in 0..tallies.size {
-        if c % stride < first or (c % stride == first and c < channel) {
-          @has_run(c, span, weights.is_blanked[c], flags)
-        } else {
-          @is_fresh(c, span.start, out, flags)
-        }
+      invariant are_zero_where_flagged(out, flags)
+      invariant every c, tally in tallies {
+        has_had_turn = c % stride < first or (c % stride == first and c < channel)
+        done = if has_had_turn { span.end } else { span.start }
+        @is_done(c, done, wanted[c], out, flags, tally) and @is_fresh(c, done, out, flags)
       }
 
       if channel + 1 < tallies.size { @prefetch(channel + 1, span, weights, out, flags) }
-      @correct_run(channel, span, weights.at(channel), edit out, edit flags, edit tallies[channel])
+      @correct_run(
+        channel,
+        span,
+        weights.at(channel),
+        edit out,
+        edit flags,
+        edit tallies[channel],
+        proof_only(wanted[channel]),
+      )
       channel += stride
     }
   }
@@ -226,22 +340,20 @@ inline fn Batch.correct_run(
   edit out: [Rounded],
   edit flags: [Bool],
   edit tally: Tally,
+  wanted: ProofOnly<List<Outcome>>,
 ) {
-  proved require @has_right_sizes(),
-    out.size == @samples.size,
-    channel < @scales.size,
-    span.start <= span.end <= @length
+  proved require @is_valid(), out.size == @samples.size
+  proved require channel < @scales.size, span.start <= span.end <= @length
   proved require are_zero_where_flagged(out, flags), @is_fresh(channel, span.start, out, flags)
+  proved require @is_weight_for(channel, span, weighting, wanted)
+  proved require @is_done(channel, span.start, wanted, out, flags, tally)
 
-  claim are_zero_where_flagged(out, flags)
-  claim @has_run(channel, span, weighting is none, flags)
-  claim if weighting is none { tally == old tally }
+  claim are_zero_where_flagged(out, flags), @is_fresh(channel, span.end, out, flags)
+  claim @is_done(channel, span.end, wanted, out, flags, tally)
   claim every c in 0..@scales.size {
     every i in 0..@length {
-      if c != channel or i < span.start or i >= span.end {
-        out[@place(c, i)] == (old out)[@place(c, i)]
-          and flags[@place(c, i)] == (old flags)[@place(c, i)]
-      }
+      at = @place(c, i)
+      c == channel or (out[at] == (old out)[at] and flags[at] == (old flags)[at])
     }
   }
 
@@ -254,6 +366,7 @@ inline fn Batch.correct_run(
   }
 
   prove every at in start..end { not @is_result_new or (out[at] == zero and not flags[at]) }
+  proof run_adds_to_tally(wanted, span.start, @samples[start..end], weighting)
   if weighting is some(weight) {
     if not @is_result_new { blanking.unflag(out[start..end], edit flags[start..end]) }
     kernel.apply(@samples[start..end], weight, edit out[start..end], edit tally)
@@ -261,6 +374,30 @@ inline fn Batch.correct_run(
     flags[start..end].fill(true)
   } else {
     blanking.blank(edit out[start..end], edit flags[start..end])
+  }
+}
+
+proof fn run_adds_to_tally(outcomes: [Outcome], start: Int, samples: [Sample], weighting: Weight?) {
+  require 0 <= start, start + samples.size <= outcomes.size <= 1 << 56
+  require every n in 0..samples.size {
+    outcomes[start + n] == plain.outcome(samples[n], weighting, n)
+  }
+
+  spec before = tally_of(outcomes[..start])
+  spec after = tally_of(outcomes[..start + samples.size])
+  claim if weighting is some(weight) {
+    after.adds(before, samples, weight) and after.count == before.count + samples.size
+  } else {
+    after == before
+  }
+
+  run = outcomes[start..start + samples.size]
+  if weighting is some(weight) {
+    prove run.count(outcome => not outcome.is_flagged) == samples.size
+    prove run.count(outcome => outcome.is_clipped) == plain.clips(plain.products(samples, weight))
+    prove run.sum(outcome => Int(outcome.power)) == plain.total_power(samples)
+  } else {
+    prove every outcome in run { outcome == plain.blanked() }
   }
 }
 
@@ -290,26 +427,45 @@ inline fn Batch.prefetch(
 
 // Returns none if the channel is blanked.
 inline fn Weights.at(self, channel: Int) -> Weight? {
-  if @is_blanked[channel] { return none }
+  if @is_blanked[channel] { none } else { @unless_blanked(channel) }
+}
+
+inline fn Weights.unless_blanked(self, channel: Int) -> Weight {
   magnitude = Magnitude { mantissa: @mantissas[channel], shift: @shifts[channel] }
   Weight { magnitude, phase: @phases[channel], drift: @drifts[channel] }
 }
 
 simd fn Batch.find_weights(self, span: Span, edit weights: Weights) {
   require @marks.size == @scales.size, @scales.size <= max_channels
+  proved require @is_valid(), @fits(span)
 
-  claim every c in 0..@scales.size { weights.is_blanked[c] == @is_marked(c, span) }
+  claim every c in 0..@scales.size {
+    weights.is_blanked[c] == @is_marked(c, span)
+      and weights.unless_blanked(c).magnitude == @magnitude(c, span)
+  }
+
+  claim every c in 0..@scales.size {
+    every n: Size {
+      plain.phase_at(weights.unless_blanked(c), n) == @phase(c, span, n)
+    }
+  }
 
   size = @scales.size
 
   // Each pass takes the channels of one antenna.
   var start: Size = 0
   while start < size {
+    invariant start <= size, @has_delays(span, weights, start)
+
     index = @first_index + start
     number: Size = index % @channels_per_antenna
     cable = span.cables.at(index / @channels_per_antenna, span.first_sample)
     end = min(start + @channels_per_antenna - number, size)
     for channel in start..end {
+      invariant @has_delays(span, weights, channel)
+
+      prove (@first_index + channel) / @channels_per_antenna == index / @channels_per_antenna
+      prove (@first_index + channel) % @channels_per_antenna == number + channel - start
       weights.phases[channel] = cable.phase.at(number + channel - start)
       weights.drifts[channel] = cable.drift.at(number + channel - start)
     }
@@ -325,5 +481,14 @@ simd fn Batch.find_weights(self, span: Span, edit weights: Weights) {
     weights.mantissas[channel] = magnitude.mantissa
     weights.shifts[channel] = magnitude.shift
     weights.phases[channel] = weights.phases[channel] +% phases[channel]
+  }
+}
+
+// Whether the first `count` channels have the phases that undo their delays.
+spec fn Batch.has_delays(self, span: Span, weights: Weights, count: Int) -> Bool {
+  every c in 0..count {
+    every n: Size {
+      u64.wrap(weights.phases[c] + weights.drifts[c] * n) == @delay_phase(c, span, n)
+    }
   }
 }

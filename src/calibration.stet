@@ -3,7 +3,7 @@
 import math { tau }
 import parallel
 import ./problem { Problem }
-import ./weight { Phase, phase_of }
+import ./weight { Magnitude, Phase, phase_of }
 
 // What a table says of one channel: multiply it by a complex number, or blank it.
 pub type Entry = gain(re: F64, im: F64) | interference
@@ -11,6 +11,22 @@ pub type Entry = gain(re: F64, im: F64) | interference
 // Each channel's gain, in two lists so that vectors can read it. An amplitude is 0 just if its
 // channel is to be blanked.
 pub data Table { amplitudes: List<F64>, phases: List<Phase> }
+
+pub spec fn Table.is_valid(self) -> Bool {
+  @phases.size == @amplitudes.size
+    and every amplitude in @amplitudes { 0.0 <= amplitude < F64.infinity() }
+}
+
+// How much a channel is magnified, at a scale.
+pub spec fn Table.magnitude(self, index: Int, scale: F64) -> Magnitude {
+  opaque
+
+  require @is_valid(), 0 <= index < @amplitudes.size, 0.0 < scale < F64.infinity()
+
+  prove 0.0 <= @amplitudes[index] < F64.infinity()
+
+  Magnitude.of(@amplitudes[index] * scale)
+}
 
 data Gain { amplitude: F64, phase: Phase }
 
@@ -22,6 +38,8 @@ pub fn uncalibrated(channels: Size) -> Table {
 }
 
 pub fn table_of(entries: [Entry]) -> Table fails Problem {
+  claim if succeeds { result.is_valid() and result.amplitudes.size == entries.size }
+
   var amplitudes = List.filled(entries.size, 0.0), phases = List.filled(entries.size, u64(0))
 
   // A parallel loop that can fail keeps a result for each pass, which takes more memory than the

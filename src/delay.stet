@@ -26,6 +26,20 @@ pub data Cable { phase: Slope = Slope {}, drift: Slope = Slope {} }
 // Every antenna's delay, as of a sample.
 pub type Cables { from_sample: Int, antennas: List<Cable> }
 
+// Whether these have a delay for this many antennas at a sample.
+pub spec fn Cables.covers(self, antennas: Int, sample: Int) -> Bool {
+  antennas <= @antennas.size and 0 <= @from_sample <= sample
+}
+
+// The plain version of the phase that corrects a channel's sample, before whole turns are dropped.
+pub spec fn Cables.phase(self, antenna: Int, channel: Int, sample: Int) -> Int {
+  opaque
+  Cable { phase, drift } = @antennas.get(antenna) else return 0
+  Int(phase.first)
+    + Int(phase.per_channel) * channel
+    + (Int(drift.first) + Int(drift.per_channel) * channel) * (sample - @from_sample)
+}
+
 pub fn Cables.undelayed(antennas: Size) -> Cables {
   Cables { from_sample: 0, antennas: List.filled(antennas, Cable {}) }
 }
@@ -41,6 +55,13 @@ pub fn Cables.of(setup: Setup, from_sample: Int, delays: [Delay]) -> Cables fail
 // Returns an antenna's cable as it is at a later sample.
 pub fn Cables.at(self, antenna: Int, sample: Int) -> Cable {
   require sample >= @from_sample
+
+  claim every channel: Size {
+    every n: Size {
+      u64.wrap(result.phase.at(channel) + result.drift.at(channel) * n)
+        == u64.wrap(@phase(antenna, channel, sample + n))
+    }
+  }
 
   Cable { phase, drift } = @antennas[antenna]
   elapsed = u64(sample - @from_sample)

@@ -5,7 +5,7 @@
 import ./bounds { largest_product }
 import ./factors { Factors, Window, has_one_angle, is_in_window }
 import ./group { Pairs, Rounded, Sample, dot, in_lane, is_group, joined, lanes, piece_size, stored }
-import ./plain { Complex }
+import ./plain { Complex, Outcome }
 import ./power { Power, across }
 import ./weight { Magnitude, Phasor, Shift, Weight, circle, nearest_angle }
 
@@ -20,6 +20,25 @@ pub data Tally {
 
   // The sum of re^2 + im^2, over the samples as they came in.
   power: i128 = 0,
+}
+
+pub spec fn tally_of(outcomes: [Outcome]) -> Tally {
+  opaque
+
+  require outcomes.size <= 1 << 56
+
+  claim result.count == outcomes.count(outcome => not outcome.is_flagged)
+  claim result.clipped == outcomes.count(outcome => outcome.is_clipped)
+  claim result.power == outcomes.sum(outcome => Int(outcome.power))
+  claim result.count <= outcomes.size,
+    0 <= result.clipped <= outcomes.size,
+    0 <= result.power <= outcomes.size << 32
+
+  Tally {
+    count: outcomes.count(outcome => not outcome.is_flagged),
+    clipped: outcomes.count(outcome => outcome.is_clipped),
+    power: i128(outcomes.sum(outcome => Int(outcome.power))),
+  }
 }
 
 // How many samples ahead to ask memory for. That reaches into the channels that come next.

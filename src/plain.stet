@@ -8,6 +8,29 @@ import ./weight { Magnitude, Shift, Weight, circle }
 
 pub spec data Complex { re: Int, im: Int }
 
+// What becomes of a sample, and the power that it adds to its channel's measurement.
+pub spec data Outcome { rounded: Rounded, is_flagged: Bool, is_clipped: Bool, power: u32 }
+
+pub spec fn blanked() -> Outcome {
+  Outcome { rounded: Rounded { re: 0, im: 0 }, is_flagged: true, is_clipped: false, power: 0 }
+}
+
+pub spec fn corrected(sample: Sample, magnitude: Magnitude, phase: u64) -> Outcome {
+  exact = product(sample, magnitude, phase)
+  Outcome {
+    rounded: exact.clipped(),
+    is_flagged: false,
+    is_clipped: exact.is_too_strong(),
+    power: u32(power(sample)),
+  }
+}
+
+// What becomes of a run's sample `n`. A run with no weight is blanked.
+pub spec fn outcome(sample: Sample, weighting: Weight?, n: Int) -> Outcome {
+  weight = weighting else return blanked()
+  corrected(sample, weight.magnitude, phase_at(weight, n))
+}
+
 // Each of a run's samples times its weight, in output steps, before it's clipped.
 pub spec fn products(samples: [Sample], weight: Weight) -> List<Complex> {
   opaque
@@ -69,6 +92,10 @@ pub spec fn Complex.is_within(self, most: Int) -> Bool {
 
 pub spec fn clips(products: [Complex]) -> Int { products.count(z => z.is_too_strong()) }
 
-pub spec fn power(sample: Sample) -> Int { Int(sample.re) * sample.re + Int(sample.im) * sample.im }
+pub spec fn power(sample: Sample) -> Int {
+  claim 0 <= result <= 1 << 31
+
+  Int(sample.re) * sample.re + Int(sample.im) * sample.im
+}
 
 pub spec fn total_power(samples: [Sample]) -> Int { samples.sum(sample => power(sample)) }
