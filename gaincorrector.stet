@@ -7,12 +7,14 @@
 pub module
 
 import parallel
-import ./src/batch { Batch, Span, are_in_order }
+import ./src/batch { Batch, Span, are_in_order, span_of }
 import ./src/blanking { are_zero_where_flagged }
 import ./src/calibration { Table, blanks }
 import ./src/delay { Cables }
 import ./src/group { zero }
-import ./src/level { find_bad_scale, recommend }
+import ./src/kernel { tally_of }
+import ./src/level { find_bad_scale, plain_recommendation, recommend }
+import ./src/plain { Outcome }
 import ./src/problem { check_size }
 import ./src/setup
 import ./src/timeline { Timeline }
@@ -130,6 +132,12 @@ pub fn Corrector.schedule_delays(edit self, from_sample: Int, delays: [Delay]) f
 // Corrects a block, multiplies each channel by its scale, and rounds. Blocks have to come in order,
 // but there may be gaps between them.
 pub fn Corrector.correct(edit self, block: Block, scales: [F64]) -> Corrected fails Problem {
+  claim succeeds == (old self).accepts(block, scales)
+  claim if fails { identical(self, old self) }
+  claim if succeeds {
+    (old self).is_answer(block, scales, result) and @follows(old self, block)
+  }
+
   var corrected = Corrected.new()
   @correct_into(block, scales, edit corrected)
   corrected
@@ -140,13 +148,8 @@ pub fn Corrector.correct_into(edit self, block: Block, scales: [F64], edit out: 
     fails Problem {
   claim succeeds == (old self).accepts(block, scales)
   claim if fails { identical(self, old self) and identical(out, old out) }
-
-  // What was scheduled for the samples to come still stands.
-  claim every sample: Int {
-    if sample >= @next_sample {
-      identical(@calibration.at(sample), (old @calibration).at(sample))
-        and identical(@cables.at(sample), (old @cables).at(sample))
-    }
+  claim if succeeds {
+    (old self).is_answer(block, scales, out) and @follows(old self, block)
   }
 
   // A sample is flagged just when it's marked, and then it's zero.
@@ -167,7 +170,17 @@ pub fn Corrector.correct_into(edit self, block: Block, scales: [F64], edit out: 
         out.clipped[index] == 0 and identical(out.next_scales[index], scales[index])
       }
     }
+  } by {
+    prove every i in 0..block.length {
+      out.flags.chunk(index, block.length)[i]
+        == (old self).outcomes(block, scales, index)[i].is_flagged
+    }
+
+    prove every outcome in (old self).outcomes(block, scales, index) { outcome == plain.blanked() }
   }
+
+  // A recommended scale is never one that the next block would be refused for.
+  claim if succeeds { out.next_scales.all(scale => 0.0 < scale < F64.infinity()) }
 
   @check(block, scales)
 
@@ -196,13 +209,7 @@ fn Corrector.correct_batches(self, block: Block, scales: [F64], edit out: Correc
   proved require not is_new
     or every i in 0..out.samples.size { out.samples[i] == zero and not out.flags[i] }
 
-  claim out.samples.size == block.samples.size,
-    out.clipped.size == scales.size,
-    out.next_scales.size == scales.size
-  claim every at in 0..block.samples.size { out.flags[at] == @is_marked_at(block, at) }
-  claim every index in 0..scales.size {
-    @is_channel_right(block, scales, index, out.clipped[index], out.next_scales[index])
-  }
+  claim @is_answer(block, scales, out)
 
   spans = @spans(block)
   edit samples = out.samples[..]
@@ -216,7 +223,7 @@ fn Corrector.correct_batches(self, block: Block, scales: [F64], edit out: Correc
     invariant not is_new
       or every i in number * samples_each..samples.size { samples[i] == zero and not flags[i] }
     invariant every at in 0..min(number * samples_each, flags.size) {
-      flags[at] == @is_marked_at(block, at)
+      @is_sample_right(block, scales, at, samples[at], flags[at])
     }
 
     invariant every index in 0..min(number * size, scales.size) {
@@ -236,6 +243,16 @@ fn Corrector.correct_batches(self, block: Block, scales: [F64], edit out: Correc
       edit next_scales.chunk_up_to(number, size),
     )
   })
+
+  prove every index in 0..scales.size {
+    every i in 0..block.length {
+      at = index * block.length + i
+      @outcomes(block, scales, index)[i].is_written_as(samples[at], flags[at])
+    }
+  } by {
+    at = index * block.length + i
+    @sample_is_at(block, scales, index, i, samples[at], flags[at])
+  }
 }
 
 // Corrects one of a block's batches of `size` channels, given just its part of the result's lists.
@@ -265,7 +282,10 @@ inline fn Corrector.correct_batch(
   proved require not is_new or every i in 0..samples.size { samples[i] == zero and not flags[i] }
 
   claim are_zero_where_flagged(samples, flags)
-  claim every at in 0..flags.size { flags[at] == @is_marked_at(block, first * block.length + at) }
+  claim every at in 0..flags.size {
+    @is_sample_right(block, scales, first * block.length + at, samples[at], flags[at])
+  }
+
   claim every c in 0..clip_counts.size {
     @is_channel_right(block, scales, first + c, clip_counts[c], next_scales[c])
   }
@@ -283,19 +303,27 @@ inline fn Corrector.correct_batch(
   tallies = channels.correct(spans, edit samples, edit flags)
   prove every c in 0..tallies.size {
     every i in 0..block.length {
-      flags[c * block.length + i] == @is_marked(block, first + c, i)
+      channels.outcomes(spans)[c][i] == @outcomes(block, scales, first + c)[i]
     }
+  } by {
+    span = spans[span_of(spans, block.length, i)]
+    prove identical(span.gains, @calibration.at(block.first_sample + i)),
+      identical(span.cables, @cables.at(block.first_sample + i))
+    prove channels.samples[c * block.length + i] == block.samples[(first + c) * block.length + i]
+  }
+
+  prove every c in 0..tallies.size { tallies[c] == @tally(block, scales, first + c) } by {
+    prove channels.outcomes(spans)[c][..block.length] == @outcomes(block, scales, first + c)
   }
 
   prove every at in 0..flags.size {
-    flags[at] == @is_marked_at(block, first * block.length + at)
+    @is_sample_right(block, scales, first * block.length + at, samples[at], flags[at])
   } by {
-    c = at / block.length
-    i = at % block.length
+    (c, i) = (at / block.length, at % block.length)
     prove c < tallies.size
-    prove flags[c * block.length + i] == @is_marked(block, first + c, i)
-    prove (first * block.length + at) / block.length == first + c
-    prove (first * block.length + at) % block.length == i
+    prove channels.outcomes(spans)[c][i]
+      .is_written_as(samples[c * block.length + i], flags[c * block.length + i])
+    @sample_is_at(block, scales, first + c, i, samples[at], flags[at])
   }
 
   for i, edit count in clip_counts { count = tallies[i].clipped }
@@ -303,14 +331,49 @@ inline fn Corrector.correct_batch(
   recommend(@setup.level, tallies, next_amplitudes, channels.scales, edit next_scales)
 }
 
-spec fn Corrector.is_marked_at(self, block: Block, at: Int) -> Bool {
+// Whether a result is the plain version's, in every sample, flag, clipping count and scale.
+spec fn Corrector.is_answer(self, block: Block, scales: [F64], out: Corrected) -> Bool {
+  out.samples.size == block.samples.size
+    and out.flags.size == block.samples.size
+    and out.clipped.size == scales.size
+    and out.next_scales.size == scales.size
+    and every index in 0..scales.size {
+      @is_channel_right(block, scales, index, out.clipped[index], out.next_scales[index])
+        and every i in 0..block.length {
+          at = index * block.length + i
+          @outcomes(block, scales, index)[i].is_written_as(out.samples[at], out.flags[at])
+        }
+    }
+}
+
+// A channel's sample `i` gets the table and the delays that are in force at its own number.
+spec fn Corrector.outcome(self, block: Block, scales: [F64], index: Int, i: Int) -> Outcome {
+  require @accepts(block, scales), 0 <= index < scales.size, 0 <= i < block.length
+
+  if @is_marked(block, index, i) { return plain.blanked() }
+  sample = block.first_sample + i
+  gains = @calibration.at(sample)
+  delay_phase = @cables.at(sample).phase(index / @setup.channels, index % @setup.channels, sample)
+  plain.corrected(
+    block.samples[index * block.length + i],
+    gains.magnitude(index, scales[index]),
+    gains.phases[index] +% u64.wrap(delay_phase),
+  )
+}
+
+spec fn Corrector.outcomes(self, block: Block, scales: [F64], index: Int) -> List<Outcome> {
   opaque
-  block.length > 0
-    and 0 <= at / block.length < block.interference.size
-    and block.interference.size == @setup.antennas * @setup.channels
-    and at >= 0
-    and block.first_sample + block.length <= Int.max_value()
-    and @is_marked(block, at / block.length, at % block.length)
+
+  require @accepts(block, scales), 0 <= index < scales.size
+
+  claim result.size == block.length
+  claim every i in 0..block.length { result[i] == @outcome(block, scales, index, i) }
+
+  range_list(0, block.length).map(i => @outcome(block, scales, index, i))
+}
+
+spec fn Corrector.tally(self, block: Block, scales: [F64], index: Int) -> kernel.Tally {
+  tally_of(@outcomes(block, scales, index))
 }
 
 spec fn Corrector.is_channel_right(
@@ -321,8 +384,62 @@ spec fn Corrector.is_channel_right(
   clipped: Int,
   next_scale: F64,
 ) -> Bool {
-  (any i in 0..block.length { not @is_marked(block, index, i) })
-    or (clipped == 0 and identical(next_scale, scales[index]))
+  tally = @tally(block, scales, index)
+  next_amplitude = @calibration.at(block.first_sample + block.length).amplitudes[index]
+  clipped == tally.clipped
+    and identical(
+      next_scale,
+      plain_recommendation(@setup.level, tally, next_amplitude, scales[index]),
+    )
+}
+
+// The corrector has moved to the end of a block, and what was scheduled from there on still stands.
+spec fn Corrector.follows(self, before: Corrector, block: Block) -> Bool {
+  @next_sample == block.first_sample + block.length
+    and identical(@setup, before.setup)
+    and every sample: Int {
+      if sample >= @next_sample {
+        identical(@calibration.at(sample), before.calibration.at(sample))
+          and identical(@cables.at(sample), before.cables.at(sample))
+      }
+    }
+}
+
+// This goes by a sample's place in the whole block, which is how batches divide the result.
+spec fn Corrector.is_sample_right(
+  self,
+  block: Block,
+  scales: [F64],
+  at: Int,
+  rounded: Rounded,
+  flag: Bool,
+) -> Bool {
+  opaque
+  @accepts(block, scales)
+    and block.length > 0
+    and at >= 0
+    and at / block.length < scales.size
+    and @outcomes(block, scales, at / block.length)[at % block.length].is_written_as(rounded, flag)
+}
+
+proof fn Corrector.sample_is_at(
+  self,
+  block: Block,
+  scales: [F64],
+  index: Int,
+  i: Int,
+  rounded: Rounded,
+  flag: Bool,
+) {
+  require @accepts(block, scales), 0 <= index < scales.size, 0 <= i < block.length
+
+  claim @is_sample_right(block, scales, index * block.length + i, rounded, flag)
+    == @outcomes(block, scales, index)[i].is_written_as(rounded, flag)
+
+  prove (index * block.length + i) / block.length == index
+  prove (index * block.length + i) % block.length == i
+
+  unfold @is_sample_right(block, scales, index * block.length + i, rounded, flag)
 }
 
 // The spans cover the block, and give each sample the calibration and the delays that are in force

@@ -259,8 +259,7 @@ spec fn Batch.is_done(
   tally: Tally,
 ) -> Bool {
   outcomes.size == @length and tally == tally_of(outcomes[..count]) and every i in 0..count {
-    out[@place(channel, i)] == outcomes[i].rounded
-      and flags[@place(channel, i)] == outcomes[i].is_flagged
+    outcomes[i].is_written_as(out[@place(channel, i)], flags[@place(channel, i)])
   }
 }
 

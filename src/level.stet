@@ -26,6 +26,10 @@ pub simd fn recommend(
     next_scales.size == scales.size
 
   claim every i in 0..scales.size {
+    identical(next_scales[i], plain_recommendation(level, tallies[i], amplitudes[i], scales[i]))
+  }
+
+  claim every i in 0..scales.size {
     if tallies[i] == Tally {} { identical(next_scales[i], scales[i]) }
   }
 
@@ -40,4 +44,14 @@ pub simd fn recommend(
     scale = level / (next_scales[i].sqrt() * amplitudes[i])
     next_scales[i] = if is_scale(scale) { scale } else { scales[i] }
   }
+}
+
+pub spec fn plain_recommendation(level: F64, tally: Tally, amplitude: F64, scale: F64) -> F64 {
+  opaque
+
+  claim if tally == Tally {} { identical(result, scale) }
+  claim identical(result, scale) or 0.0 < result < F64.infinity()
+
+  wanted = level / ((F64(tally.power) / (2.0 * F64(tally.count))).sqrt() * amplitude)
+  if 0.0 < wanted < F64.infinity() { wanted } else { scale }
 }

@@ -11,6 +11,10 @@ pub spec data Complex { re: Int, im: Int }
 // What becomes of a sample, and the power that it adds to its channel's measurement.
 pub spec data Outcome { rounded: Rounded, is_flagged: Bool, is_clipped: Bool, power: u32 }
 
+pub spec fn Outcome.is_written_as(self, rounded: Rounded, flag: Bool) -> Bool {
+  rounded == @rounded and flag == @is_flagged
+}
+
 pub spec fn blanked() -> Outcome {
   Outcome { rounded: Rounded { re: 0, im: 0 }, is_flagged: true, is_clipped: false, power: 0 }
 }
