@@ -2,6 +2,8 @@
 //
 // The weights are found for the whole batch first, so that vectors can do that part too.
 
+part proofs/batch
+
 import ./blanking { are_zero_where_flagged }
 import ./calibration { Table, blanks }
 import ./delay { Cables }
@@ -263,19 +265,6 @@ spec fn Batch.is_done(
   }
 }
 
-// Whether a weight gives a channel's samples in a span the outcomes that are wanted.
-spec fn Batch.is_weight_for(
-  self,
-  channel: Int,
-  span: Span,
-  weighting: Weight?,
-  wanted: [Outcome],
-) -> Bool {
-  wanted.size == @length and every i in span.start..span.end {
-    wanted[i] == plain.outcome(@samples[@place(channel, i)], weighting, i - span.start)
-  }
-}
-
 simd fn Batch.correct_span(
   self,
   span: Span,
@@ -376,30 +365,6 @@ inline fn Batch.correct_run(
   }
 }
 
-proof fn run_adds_to_tally(outcomes: [Outcome], start: Int, samples: [Sample], weighting: Weight?) {
-  require 0 <= start, start + samples.size <= outcomes.size <= 1 << 56
-  require every n in 0..samples.size {
-    outcomes[start + n] == plain.outcome(samples[n], weighting, n)
-  }
-
-  spec before = tally_of(outcomes[..start])
-  spec after = tally_of(outcomes[..start + samples.size])
-  claim if weighting is some(weight) {
-    after.adds(before, samples, weight) and after.count == before.count + samples.size
-  } else {
-    after == before
-  }
-
-  run = outcomes[start..start + samples.size]
-  if weighting is some(weight) {
-    prove run.count(outcome => not outcome.is_flagged) == samples.size
-    prove run.count(outcome => outcome.is_clipped) == plain.clips(plain.products(samples, weight))
-    prove run.sum(outcome => Int(outcome.power)) == plain.total_power(samples)
-  } else {
-    prove every outcome in run { outcome == plain.blanked() }
-  }
-}
-
 // Asks memory for each cache line that a channel will need when its part's turn comes again.
 inline fn Batch.prefetch(
   self,
@@ -480,14 +445,5 @@ simd fn Batch.find_weights(self, span: Span, edit weights: Weights) {
     weights.mantissas[channel] = magnitude.mantissa
     weights.shifts[channel] = magnitude.shift
     weights.phases[channel] = weights.phases[channel] +% phases[channel]
-  }
-}
-
-// Whether the first `count` channels have the phases that undo their delays.
-spec fn Batch.has_delays(self, span: Span, weights: Weights, count: Int) -> Bool {
-  every c in 0..count {
-    every n: Size {
-      u64.wrap(weights.phases[c] + weights.drifts[c] * n) == @delay_phase(c, span, n)
-    }
   }
 }

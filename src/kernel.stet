@@ -2,6 +2,8 @@
 //
 // Sums wrap only so that they need no guard. `apply`'s claims show that it changes no answer.
 
+part clipping, proofs/kernel
+
 import ./bounds { largest_product }
 import ./factors { Factors, Window, has_one_angle, is_in_window }
 import ./group { Pairs, Rounded, Sample, dot, in_lane, is_group, joined, lanes, piece_size, stored }
@@ -224,75 +226,6 @@ inline fn safe_power(magnitude: Magnitude) -> u32 {
   if amplitude < 1 << 16 { u32(amplitude * amplitude) } else { u32.max_value() }
 }
 
-// Where a piece's factors come from. The faster it drifts, the fewer samples a window covers.
-type Lookup = one_window | window_per_group | listed
-
-simd fn apply_any_piece(samples: [Sample], weight: Weight, edit out: [Rounded], edit tally: Tally) {
-  require samples.size <= piece_size, out.size == samples.size
-
-  claim is_plain_output(out, samples, weight)
-  claim tally.adds(old tally, samples, weight), tally.count == old tally.count
-
-  if Window.covers(weight, piece_size) {
-    apply_clipping(samples, weight, :one_window, [], edit out, edit tally)
-  } else if Window.covers(weight, lanes) {
-    apply_clipping(samples, weight, :window_per_group, [], edit out, edit tally)
-  } else {
-    var phasors = [Phasor { cos: 0, sin: 0 }; piece_size + lanes], phase = weight.phase
-    for i in 0..samples.size {
-      invariant phase == plain.phase_at(weight, i), are_listed(phasors, weight, i)
-
-      phasors[i] = circle[nearest_angle(phase)]
-      phase = phase +% weight.drift
-    }
-
-    apply_clipping(samples, weight, :listed, phasors, edit out, edit tally)
-  }
-}
-
-spec fn are_listed(phasors: [Phasor], weight: Weight, count: Int) -> Bool {
-  every n in 0..count { phasors[n] == circle[plain.angle(plain.phase_at(weight, n))] }
-}
-
-spec fn Lookup.suits(self, weight: Weight, phasors: [Phasor], count: Int) -> Bool {
-  count <= piece_size and match self {
-    :one_window => every n in 0..piece_size { is_in_window(weight, n) }
-    :window_per_group => Window.covers(weight, lanes)
-    :listed => phasors.size == piece_size + lanes and are_listed(phasors, weight, count)
-  }
-}
-
-// Returns the factors for the group that starts at `at`. It has to be called for each in turn.
-inline fn Lookup.next(
-  self,
-  weight: Weight,
-  phasors: [Phasor],
-  edit window: Window,
-  at: Size,
-) -> Factors {
-  proved require self is not :one_window or window.is_at(weight, at)
-
-  claim self is not :one_window or window.is_at(weight, at + lanes)
-  claim every count: Size {
-    if @suits(weight, phasors, count) { result.are_for(weight, at, count) }
-  }
-
-  match self {
-    :one_window => window.next()
-    :window_per_group => {
-      prove every k in 0..lanes {
-        plain.phase_at(weight.after(at), k) == plain.phase_at(weight, at + k)
-      } by {
-        phase_goes_on(weight, at, k)
-      }
-
-      prove Window.covers(weight.after(at), lanes) == Window.covers(weight, lanes)
-      Window.of(weight.after(at)).factors()
-    }
-    :listed => Factors.of(phasors[at..at + lanes], weight.magnitude.mantissa)
-  }
-}
-
 // Gives the same answers as `shift_rounding`, in fewer instructions. With a shift of over 16, only
 // the top half of a product matters, so both parts fit in one vector. A halving does the rest of
 // the shift.
@@ -334,256 +267,6 @@ inline fn multiply_unclipped(parts: Pairs, factors: Factors, shift: Shift) -> Pa
   rounded
 }
 
-// `phasors` is only read if they're `:listed`.
-inline fn apply_clipping(
-  samples: [Sample],
-  weight: Weight,
-  lookup: Lookup,
-  phasors: [Phasor],
-  edit out: [Rounded],
-  edit tally: Tally,
-) {
-  require samples.size <= piece_size, out.size == samples.size
-  proved require lookup.suits(weight, phasors, samples.size)
-
-  claim is_plain_output(out, samples, weight)
-  claim tally.adds(old tally, samples, weight), tally.count == old tally.count
-
-  shift = weight.magnitude.shift
-  var window = Window.of(weight), sums = LaneTally {}, at: Size = 0
-  while at + lanes <= samples.size {
-    invariant at % lanes == 0, at <= samples.size, sums.is_of(samples, weight, at)
-    invariant lookup is not :one_window or window.is_at(weight, at)
-    invariant every i in 0..at { out[i] == plain.products(samples, weight)[i].clipped() }
-
-    samples.prefetch(at + prefetch_distance)
-    out.prefetch(at + prefetch_distance)
-    parts = group.load(samples[at..at + lanes])
-    prove is_group(parts, samples, at)
-    factors = lookup.next(weight, phasors, edit window, at)
-    group.store(sums.correct(parts, factors, shift), edit out[at..at + lanes])
-    at += lanes
-  }
-
-  if at < samples.size {
-    parts = group.load_short(samples[at..])
-    prove is_group(parts, samples, at)
-    factors = lookup.next(weight, phasors, edit window, at)
-    group.store_short(sums.correct(parts, factors, shift), edit out[at..])
-  }
-
-  prove sums.is_of(samples, weight, samples.size.round_up(lanes))
-  tally.clipped += sums.clips()
-  tally.power += sums.power.total(samples)
-}
-
-// A piece's clips and power, lane by lane.
-type LaneTally { counts: [u32; lanes] = [0; lanes], power: Power = Power {} }
-
-// Whether this has tallied a run's first `count` samples, which are whole groups.
-spec fn LaneTally.is_of(self, samples: [Sample], weight: Weight, count: Int) -> Bool {
-  @power.is_of(samples, count)
-    and across(@counts) == clips_before(plain.products(samples, weight), count)
-}
-
-// Returns a group's clipped products, and tallies it.
-inline fn LaneTally.correct(edit self, parts: Pairs, factors: Factors, shift: Shift) -> Pairs {
-  claim every samples: List<Sample> {
-    every weight: Weight {
-      every at in 0..piece_size {
-        if at % lanes == 0
-            and (old self).is_of(samples, weight, at)
-            and is_group(parts, samples, at)
-            and factors.are_for(weight, at, samples.size)
-            and shift == weight.magnitude.shift {
-          @is_of(samples, weight, at + lanes) and every k in 0..lanes {
-            at + k >= samples.size
-              or stored(result, k) == plain.products(samples, weight)[at + k].clipped()
-          }
-        }
-      }
-    }
-  } by {
-    lanes_have_products(parts, factors, samples, weight, at)
-    group_adds_its_clips(old @counts, @counts, plain.products(samples, weight), at)
-  }
-
-  @power.add(parts)
-  clip(multiply(parts, factors, shift), edit @counts)
-}
-
-inline fn LaneTally.clips(self) -> u32 {
-  claim result == u32.wrap(across(@counts))
-
-  var count = u32(0)
-  for k in 0..lanes { count = count +% @counts[k] }
-  count
-}
-
-// Each part saturates at 16 bits.
-inline fn multiply(parts: Pairs, factors: Factors, shift: Shift) -> Pairs {
-  claim every k in 0..lanes {
-    product = factors.times(parts, k)
-    if product.is_within(largest_product) {
-      result[2 * k] == product.shifted(shift).re.clamp(-32768, 32767)
-        and result[2 * k + 1] == product.shifted(shift).im.clamp(-32768, 32767)
-    }
-  }
-
-  (re, im) = (dot(parts, factors.for_re), dot(parts, factors.for_im))
-  var rounded: Pairs = [0; 2 * lanes]
-  for k in 0..lanes {
-    (rounded[2 * k], rounded[2 * k + 1]) =
-      (shift_rounding(re[k], shift), shift_rounding(im[k], shift))
-  }
-
-  rounded
-}
-
-// Cuts each part down to fit, and adds 1 to the count of each lane that needed it.
-inline fn clip(rounded: Pairs, edit counts: [u32; lanes]) -> Pairs {
-  claim every k in 0..2 * lanes { result[k] == rounded[k].clamp(-127, 127) }
-  claim every k in 0..lanes {
-    is_clipped = Complex { re: rounded[2 * k], im: rounded[2 * k + 1] }.is_too_strong()
-    counts[k] == if is_clipped { (old counts)[k] +% 1 } else { (old counts)[k] }
-  }
-
-  var clipped: Pairs = [0; 2 * lanes]
-  for k in 0..2 * lanes { clipped[k] = rounded[k].clamp(-largest_part, largest_part) }
-  (before, after) = (joined(rounded), joined(clipped))
-  for k in 0..lanes {
-    counts[k] = if before[k] != after[k] { counts[k] +% 1 } else { counts[k] }
-  }
-
-  clipped
-}
-
-// Divides by 2^shift, and saturates at 16 bits.
-inline fn shift_rounding(product: i32, shift: Shift) -> i16 {
-  claim if -largest_product <= product <= largest_product {
-    result == plain.shift_rounding(product, shift).clamp(-32768, 32767)
-  } by {
-    cases shift
-  }
-
-  half = i32(1) << (shift - 1)
-  i16(((untied(product) +% half) >> shift).clamp(-32768, 32767))
-}
-
 // Takes 1 from a negative product, so that rounding a tie upward takes it away from zero. Otherwise
 // every antenna would get the same small offset, which a correlator would take for a signal.
 inline fn untied(product: i32) -> i32 { product +% (product >> 31) }
-
-spec fn is_safe(limit: Int, magnitude: Magnitude) -> Bool {
-  every sample: Sample {
-    every phase: u64 {
-      plain.power(sample) > limit or not plain.product(sample, magnitude, phase).is_too_strong()
-    }
-  }
-}
-
-proof fn amplitude_is_safe(amplitude: Int, magnitude: Magnitude) {
-  require amplitude >= 0, amplitude * (Int(magnitude.mantissa) + 2) <= 127 << magnitude.shift
-
-  claim is_safe(amplitude * amplitude, magnitude)
-
-  prove every sample: Sample {
-    every phase: u64 {
-      if plain.power(sample) <= amplitude * amplitude {
-        not plain.product(sample, magnitude, phase).is_too_strong()
-      }
-    }
-  } by {
-    bounds.product_is_bounded(sample, amplitude, magnitude.mantissa, phase)
-    cases magnitude.shift
-  }
-}
-
-proof fn top_half_is_enough(product: Int, shift: Int) {
-  require 17 <= shift <= 30
-
-  claim if -largest_product <= product <= largest_product {
-    plain.fraction_of(untied(i32(product)) >> 16, halvings[shift - 17])
-      == plain.shift_rounding(product, shift)
-  } by {
-    cases shift
-  }
-}
-
-spec fn clips_before(products: [Complex], count: Int) -> Int {
-  claim 0 <= result <= max(count, 0)
-
-  plain.clips(products[..max(0, min(count, products.size))])
-}
-
-proof fn group_adds_its_clips(
-  before: [u32; lanes],
-  after: [u32; lanes],
-  products: [Complex],
-  at: Int,
-) {
-  require 0 <= at < piece_size, across(before) == clips_before(products, at)
-  require every k in 0..lanes {
-    after[k]
-      == if at + k < products.size and products[at + k].is_too_strong() {
-        before[k] +% 1
-      } else {
-        before[k]
-      }
-  }
-
-  claim across(after) == clips_before(products, at + lanes)
-
-  prove every k in 0..lanes { before[k] <= across(before) }
-  prove every n in 0..=lanes {
-    after[..n].sum() - before[..n].sum()
-      == clips_before(products, at + n) - clips_before(products, at)
-  }
-}
-
-proof fn lanes_have_products(
-  parts: Pairs,
-  factors: Factors,
-  samples: [Sample],
-  weight: Weight,
-  at: Int,
-) {
-  require at >= 0, is_group(parts, samples, at), factors.are_for(weight, at, samples.size)
-
-  claim every k in 0..lanes {
-    factors.times(parts, k).is_within(largest_product)
-      and factors.times(parts, k).shifted(weight.magnitude.shift)
-        == if at + k < samples.size {
-          plain.products(samples, weight)[at + k]
-        } else {
-          Complex { re: 0, im: 0 }
-        }
-  } by {
-    if at + k < samples.size {
-      phase = plain.phase_at(weight, at + k)
-      prove factors.times(parts, k)
-        == plain.times(samples[at + k], plain.factor(weight.magnitude.mantissa, phase))
-      bounds.product_fits(samples[at + k], weight.magnitude.mantissa, phase)
-      unfold plain.product(samples[at + k], weight.magnitude, phase)
-    } else {
-      prove factors.times(parts, k) == Complex { re: 0, im: 0 }
-    }
-  }
-}
-
-proof fn phase_goes_on(weight: Weight, start: Size, n: Int) {
-  claim plain.phase_at(weight.after(start), n) == plain.phase_at(weight, start + n)
-}
-
-proof fn piece_has_same_products(samples: [Sample], weight: Weight, start: Size, end: Size) {
-  require start <= end <= samples.size
-
-  claim plain.products(samples[start..end], weight.after(start))
-    == plain.products(samples, weight)[start..end]
-
-  prove every n in 0..end - start {
-    plain.phase_at(weight.after(start), n) == plain.phase_at(weight, start + n)
-  } by {
-    phase_goes_on(weight, start, n)
-  }
-}

@@ -1,0 +1,91 @@
+// Which blocks a corrector accepts, and what it has to make of them, a sample at a time.
+
+part of gaincorrector
+
+spec fn Corrector.accepts(self, block: Block, scales: [F64]) -> Bool {
+  channels = @setup.antennas * @setup.channels
+  block.samples.size == channels * block.length
+    and block.interference.size == channels
+    and scales.size == channels
+    and scales.all(scale => 0.0 < scale < F64.infinity())
+    and @next_sample <= block.first_sample <= Int.max_value() - block.length
+}
+
+// Whether a result is the plain version's, in every sample, flag, clipping count and scale.
+spec fn Corrector.is_answer(self, block: Block, scales: [F64], out: Corrected) -> Bool {
+  out.samples.size == block.samples.size
+    and out.flags.size == block.samples.size
+    and out.clipped.size == scales.size
+    and out.next_scales.size == scales.size
+    and every index in 0..scales.size {
+      @is_channel_right(block, scales, index, out.clipped[index], out.next_scales[index])
+        and every i in 0..block.length {
+          at = index * block.length + i
+          @outcomes(block, scales, index)[i].is_written_as(out.samples[at], out.flags[at])
+        }
+    }
+}
+
+// A channel's sample `i` gets the table and the delays that are in force at its own number.
+spec fn Corrector.outcome(self, block: Block, scales: [F64], index: Int, i: Int) -> Outcome {
+  require @accepts(block, scales), 0 <= index < scales.size, 0 <= i < block.length
+
+  if @is_marked(block, index, i) { return plain.blanked() }
+  sample = block.first_sample + i
+  gains = @calibration.at(sample)
+  delay_phase = @cables.at(sample).phase(index / @setup.channels, index % @setup.channels, sample)
+  plain.corrected(
+    block.samples[index * block.length + i],
+    gains.magnitude(index, scales[index]),
+    gains.phases[index] +% u64.wrap(delay_phase),
+  )
+}
+
+// Whether a block, or the table that's in force, marks a channel's sample `i` as interference.
+spec fn Corrector.is_marked(self, block: Block, index: Int, i: Int) -> Bool {
+  block.interference[index] or blanks(@calibration.at(block.first_sample + i).amplitudes[index])
+}
+
+spec fn Corrector.outcomes(self, block: Block, scales: [F64], index: Int) -> List<Outcome> {
+  opaque
+
+  require @accepts(block, scales), 0 <= index < scales.size
+
+  claim result.size == block.length
+  claim every i in 0..block.length { result[i] == @outcome(block, scales, index, i) }
+
+  range_list(0, block.length).map(i => @outcome(block, scales, index, i))
+}
+
+spec fn Corrector.tally(self, block: Block, scales: [F64], index: Int) -> kernel.Tally {
+  tally_of(@outcomes(block, scales, index))
+}
+
+spec fn Corrector.is_channel_right(
+  self,
+  block: Block,
+  scales: [F64],
+  index: Int,
+  clipped: Int,
+  next_scale: F64,
+) -> Bool {
+  tally = @tally(block, scales, index)
+  next_amplitude = @calibration.at(block.first_sample + block.length).amplitudes[index]
+  clipped == tally.clipped
+    and identical(
+      next_scale,
+      plain_recommendation(@setup.level, tally, next_amplitude, scales[index]),
+    )
+}
+
+// The corrector has moved to the end of a block, and what was scheduled from there on still stands.
+spec fn Corrector.follows(self, before: Corrector, block: Block) -> Bool {
+  @next_sample == block.first_sample + block.length
+    and identical(@setup, before.setup)
+    and every sample: Int {
+      if sample >= @next_sample {
+        identical(@calibration.at(sample), before.calibration.at(sample))
+          and identical(@cables.at(sample), before.cables.at(sample))
+      }
+    }
+}

@@ -1,0 +1,209 @@
+// Divides a block's time into spans and its channels into batches, and shares those among the
+// cores.
+
+part of gaincorrector
+
+// The result's lists already have their sizes. If it's new, they hold only zeros.
+fn Corrector.correct_batches(self, block: Block, scales: [F64], edit out: Corrected, is_new: Bool) {
+  require block.length > 0
+  proved require @accepts(block, scales), out.samples.size == block.samples.size
+  proved require out.clipped.size == scales.size, out.next_scales.size == scales.size
+  proved require not is_new
+    or every i in 0..out.samples.size { out.samples[i] == zero and not out.flags[i] }
+
+  claim @is_answer(block, scales, out)
+
+  spans = @spans(block)
+  edit samples = out.samples[..]
+  edit flags = out.flags[..]
+  edit clip_counts = out.clipped[..]
+  edit next_scales = out.next_scales[..]
+  size = batch.size_for(block.samples.size, block.length)
+  samples_each: Size = size * block.length
+  parallel.each_index(scales.size.ceil_div(size), number => {
+    invariant are_zero_where_flagged(samples, flags)
+    invariant not is_new
+      or every i in number * samples_each..samples.size { samples[i] == zero and not flags[i] }
+    invariant every at in 0..min(number * samples_each, flags.size) {
+      @is_sample_right(block, scales, at, samples[at], flags[at])
+    }
+
+    invariant every index in 0..min(number * size, scales.size) {
+      @is_channel_right(block, scales, index, clip_counts[index], next_scales[index])
+    }
+
+    @correct_batch(
+      block,
+      scales,
+      spans,
+      number,
+      size,
+      is_new,
+      edit samples.chunk_up_to(number, samples_each),
+      edit flags.chunk_up_to(number, samples_each),
+      edit clip_counts.chunk_up_to(number, size),
+      edit next_scales.chunk_up_to(number, size),
+    )
+  })
+
+  prove every index in 0..scales.size {
+    every i in 0..block.length {
+      at = index * block.length + i
+      @outcomes(block, scales, index)[i].is_written_as(samples[at], flags[at])
+    }
+  } by {
+    at = index * block.length + i
+    @sample_is_at(block, scales, index, i, samples[at], flags[at])
+  }
+}
+
+// Corrects one of a block's batches of `size` channels, given just its part of the result's lists.
+inline fn Corrector.correct_batch(
+  self,
+  block: Block,
+  scales: [F64],
+  spans: [Span],
+  number: Size,
+  size: Size,
+  is_new: Bool,
+  edit samples: [Rounded],
+  edit flags: [Bool],
+  edit clip_counts: [Int],
+  edit next_scales: [F64],
+) {
+  spec first = number * size
+  proved require @accepts(block, scales),
+    @are_spans_of(block, spans),
+    block.length > 0,
+    1 <= size <= batch.max_channels,
+    first < scales.size
+  proved require clip_counts.size == min(size, scales.size - first),
+    next_scales.size == clip_counts.size
+  proved require samples.size == clip_counts.size * block.length,
+    are_zero_where_flagged(samples, flags)
+  proved require not is_new or every i in 0..samples.size { samples[i] == zero and not flags[i] }
+
+  claim are_zero_where_flagged(samples, flags)
+  claim every at in 0..flags.size {
+    @is_sample_right(block, scales, first * block.length + at, samples[at], flags[at])
+  }
+
+  claim every c in 0..clip_counts.size {
+    @is_channel_right(block, scales, first + c, clip_counts[c], next_scales[c])
+  }
+
+  channels = Batch {
+    first_index: number * size,
+    channels_per_antenna: @setup.channels,
+    length: block.length,
+    samples: block.samples.chunk_up_to(number, size * block.length),
+    marks: block.interference.chunk_up_to(number, size),
+    scales: scales.chunk_up_to(number, size),
+    is_result_new: is_new,
+  }
+
+  tallies = channels.correct(spans, edit samples, edit flags)
+  prove every c in 0..tallies.size {
+    every i in 0..block.length {
+      channels.outcomes(spans)[c][i] == @outcomes(block, scales, first + c)[i]
+    }
+  } by {
+    span = spans[span_of(spans, block.length, i)]
+    prove identical(span.gains, @calibration.at(block.first_sample + i)),
+      identical(span.cables, @cables.at(block.first_sample + i))
+    prove channels.samples[c * block.length + i] == block.samples[(first + c) * block.length + i]
+  }
+
+  prove every c in 0..tallies.size { tallies[c] == @tally(block, scales, first + c) } by {
+    prove channels.outcomes(spans)[c][..block.length] == @outcomes(block, scales, first + c)
+  }
+
+  prove every at in 0..flags.size {
+    @is_sample_right(block, scales, first * block.length + at, samples[at], flags[at])
+  } by {
+    (c, i) = (at / block.length, at % block.length)
+    prove c < tallies.size
+    prove channels.outcomes(spans)[c][i]
+      .is_written_as(samples[c * block.length + i], flags[c * block.length + i])
+    @sample_is_at(block, scales, first + c, i, samples[at], flags[at])
+  }
+
+  for i, edit count in clip_counts { count = tallies[i].clipped }
+  next_amplitudes = @calibration.at(block.end()).amplitudes.chunk_up_to(number, size)
+  recommend(@setup.level, tallies, next_amplitudes, channels.scales, edit next_scales)
+}
+
+// Cuts a block wherever a new calibration or a new set of delays starts.
+fn Corrector.spans(self, block: Block) -> List<Span> {
+  from self
+
+  claim terminates
+  claim @are_spans_of(block, result)
+
+  var spans = List<Span>(), sample = block.first_sample
+  while sample < block.end() {
+    decreases block.end() - sample
+
+    until = @cables.steady_until(sample, @calibration.steady_until(sample, block.end()))
+    spans.push(Span {
+      start: sample - block.first_sample,
+      end: until - block.first_sample,
+      first_sample: sample,
+      gains: @calibration.at(sample),
+      cables: @cables.at(sample),
+    })
+
+    sample = until
+  }
+
+  spans
+}
+
+// The spans cover the block, and give each sample the calibration and the delays that are in force
+// at its own number.
+spec fn Corrector.are_spans_of(self, block: Block, spans: [Span]) -> Bool {
+  are_in_order(spans, block.length) and every span in spans {
+    span.first_sample == block.first_sample + span.start
+      and every sample in span.first_sample..block.first_sample + span.end {
+        identical(span.gains, @calibration.at(sample))
+          and identical(span.cables, @cables.at(sample))
+      }
+  }
+}
+
+// This goes by a sample's place in the whole block, which is how batches divide the result.
+spec fn Corrector.is_sample_right(
+  self,
+  block: Block,
+  scales: [F64],
+  at: Int,
+  rounded: Rounded,
+  flag: Bool,
+) -> Bool {
+  opaque
+  @accepts(block, scales)
+    and block.length > 0
+    and at >= 0
+    and at / block.length < scales.size
+    and @outcomes(block, scales, at / block.length)[at % block.length].is_written_as(rounded, flag)
+}
+
+proof fn Corrector.sample_is_at(
+  self,
+  block: Block,
+  scales: [F64],
+  index: Int,
+  i: Int,
+  rounded: Rounded,
+  flag: Bool,
+) {
+  require @accepts(block, scales), 0 <= index < scales.size, 0 <= i < block.length
+
+  claim @is_sample_right(block, scales, index * block.length + i, rounded, flag)
+    == @outcomes(block, scales, index)[i].is_written_as(rounded, flag)
+
+  prove (index * block.length + i) / block.length == index
+  prove (index * block.length + i) % block.length == i
+
+  unfold @is_sample_right(block, scales, index * block.length + i, rounded, flag)
+}
