@@ -6,7 +6,7 @@
 
 pub module
 
-part src/answer, src/dividing
+part src/answer, src/dividing, src/laws
 
 import parallel
 import ./src/batch { Batch, Span, are_in_order, span_of }
