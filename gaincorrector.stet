@@ -80,6 +80,9 @@ pub type Corrector {
 
 // Every gain is 1 and every delay is 0, until others are scheduled.
 pub fn Corrector.new(setup: Setup) -> Corrector fails Problem {
+  claim succeeds == (setup.check() succeeds)
+  claim if succeeds { identical(result.setup, setup) and result.next_sample == 0 }
+
   setup.check()
   Corrector {
     setup,
@@ -92,16 +95,15 @@ pub fn Corrector.new(setup: Setup) -> Corrector fails Problem {
 // starts. It has an entry for each channel, and replaces any table for the very same sample.
 pub fn Corrector.schedule_calibration(edit self, from_sample: Int, entries: [Entry]) fails Problem {
   claim if fails { identical(self, old self) }
+  claim succeeds
+    == (entries.size == @setup.antennas * @setup.channels
+      and from_sample >= @next_sample
+      and entries.all(entry => calibration.is_allowed(entry)))
+  claim identical(self, Corrector { ..old self, calibration: @calibration })
 
-  // No earlier sample is affected, and the table is in force at its own, with the right marks.
-  claim every sample: Int {
-    if sample < from_sample {
-      identical(@calibration.at(sample), (old @calibration).at(sample))
-    }
-  }
-
+  // The table is in force from its own sample until the next one's, with the right marks.
   claim if succeeds {
-    identical(@calibration.at(from_sample), calibration.table_of(entries))
+    @calibration.adds(old @calibration, from_sample, calibration.table_of(entries))
   }
 
   claim if succeeds {
@@ -118,12 +120,13 @@ pub fn Corrector.schedule_calibration(edit self, from_sample: Int, entries: [Ent
 // Like `schedule_calibration`, with a delay for each antenna.
 pub fn Corrector.schedule_delays(edit self, from_sample: Int, delays: [Delay]) fails Problem {
   claim if fails { identical(self, old self) }
-  claim every sample: Int {
-    if sample < from_sample { identical(@cables.at(sample), (old @cables).at(sample)) }
-  }
-
+  claim succeeds
+    == (delays.size == @setup.antennas
+      and from_sample >= @next_sample
+      and delays.all(each => delay.has_finite_phases(@setup, each)))
+  claim identical(self, Corrector { ..old self, cables: @cables })
   claim if succeeds {
-    identical(@cables.at(from_sample), Cables.of(@setup, from_sample, delays))
+    @cables.adds(old @cables, from_sample, Cables.of(@setup, from_sample, delays))
   }
 
   check_size(:delays, delays.size, @setup.antennas)

@@ -82,10 +82,6 @@ spec fn Corrector.is_channel_right(
 spec fn Corrector.follows(self, before: Corrector, block: Block) -> Bool {
   @next_sample == block.first_sample + block.length
     and identical(@setup, before.setup)
-    and every sample: Int {
-      if sample >= @next_sample {
-        identical(@calibration.at(sample), before.calibration.at(sample))
-          and identical(@cables.at(sample), before.cables.at(sample))
-      }
-    }
+    and @calibration.continues(before.calibration, @next_sample)
+    and @cables.continues(before.cables, @next_sample)
 }

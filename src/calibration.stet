@@ -37,8 +37,23 @@ pub fn uncalibrated(channels: Size) -> Table {
   Table { amplitudes: List.filled(channels, 1.0), phases: List.filled(channels, u64(0)) }
 }
 
+pub spec fn is_allowed(entry: Entry) -> Bool {
+  if entry is :gain(re, im) { 0.0 < re.hypot(im) < F64.infinity() } else { true }
+}
+
 pub fn table_of(entries: [Entry]) -> Table fails Problem {
   claim if succeeds { result.is_valid() and result.amplitudes.size == entries.size }
+  claim succeeds == entries.all(entry => is_allowed(entry))
+
+  // Each channel has its own entry's gain.
+  claim if succeeds {
+    every index, entry in entries {
+      if entry is :gain(re, im) {
+        result.amplitudes[index] == re.hypot(im)
+          and result.phases[index] == phase_of(im.atan2(re) / tau)
+      }
+    }
+  }
 
   var amplitudes = List.filled(entries.size, 0.0), phases = List.filled(entries.size, u64(0))
 

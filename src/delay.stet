@@ -44,7 +44,24 @@ pub fn Cables.undelayed(antennas: Size) -> Cables {
   Cables { from_sample: 0, antennas: List.filled(antennas, Cable {}) }
 }
 
+pub spec fn has_finite_phases(setup: Setup, delay: Delay) -> Bool {
+  per_sample = delay.drift / setup.samples_per_second
+  (setup.first_channel_hz * delay.seconds).is_finite()
+    and (setup.channel_width_hz * delay.seconds).is_finite()
+    and (setup.first_channel_hz * per_sample).is_finite()
+    and (setup.channel_width_hz * per_sample).is_finite()
+}
+
 pub fn Cables.of(setup: Setup, from_sample: Int, delays: [Delay]) -> Cables fails Problem {
+  claim succeeds == delays.all(delay => has_finite_phases(setup, delay))
+
+  // Each antenna has its own delay, which drifts from the stated sample.
+  claim if succeeds {
+    result.from_sample == from_sample
+      and result.antennas.size == delays.size
+      and every antenna, delay in delays { Cable.of(setup, delay) == result.antennas[antenna] }
+  }
+
   antennas = List.filled_by(delays.size, antenna => {
     Cable.of(setup, delays[antenna]) else fail Problem.bad_delay(antenna)
   })

@@ -32,19 +32,7 @@ pub fn Timeline.steady_until(self, start: Int, end: Int) -> Int {
 // Puts a value in force from a sample until the next change after it. It replaces any value that
 // was scheduled for the very same sample.
 pub fn Timeline.schedule(edit self, from_sample: Int, take value: T) {
-  // The value is in force at its sample, and never early.
-  claim identical(@at(from_sample), old value)
-  claim every sample: Int {
-    if sample < from_sample { identical(@at(sample), (old self).at(sample)) }
-  }
-
-  // It lasts until a change that was scheduled for later, which still happens.
-  claim every sample: Int {
-    if sample > from_sample {
-      is_superseded = (old @changes).any(change => from_sample < change.from_sample <= sample)
-      identical(@at(sample), if is_superseded { (old self).at(sample) } else { old value })
-    }
-  }
+  claim @adds(old self, from_sample, old value)
 
   started = @started_by(from_sample)
   if started > 0 and @changes[started - 1].from_sample == from_sample {
@@ -54,11 +42,35 @@ pub fn Timeline.schedule(edit self, from_sample: Int, take value: T) {
   }
 }
 
+// Whether this is `before` with one more value. That's in force at its sample, and never early. It
+// lasts until a change that was scheduled for later, which still happens.
+pub spec fn Timeline.adds(self, before: Timeline<T>, from_sample: Int, value: T) -> Bool {
+  every sample: Int {
+    is_in_force = sample >= from_sample and not before.changes_after(from_sample, sample)
+    identical(@at(sample), if is_in_force { value } else { before.at(sample) })
+      and @changes_at(sample) == (sample == from_sample or before.changes_at(sample))
+  }
+}
+
+// Whether this has the same values as `before` from a sample on, and the same changes after it.
+pub spec fn Timeline.continues(self, before: Timeline<T>, from_sample: Int) -> Bool {
+  every sample: Int {
+    (sample < from_sample or identical(@at(sample), before.at(sample)))
+      and (sample <= from_sample or @changes_at(sample) == before.changes_at(sample))
+  }
+}
+
+spec fn Timeline.changes_at(self, sample: Int) -> Bool {
+  any change in @changes { change.from_sample == sample }
+}
+
+spec fn Timeline.changes_after(self, start: Int, last: Int) -> Bool {
+  any change in @changes { start < change.from_sample <= last }
+}
+
 // Drops the values that are only in force before a sample.
 pub fn Timeline.forget_before(edit self, sample: Int) {
-  claim every later: Int {
-    if later >= sample { identical(@at(later), (old self).at(later)) }
-  }
+  claim @continues(old self, sample)
 
   started = @started_by(sample)
   if started > 0 {
