@@ -8,6 +8,9 @@ pub module
 
 part src/answer, src/dividing, src/laws
 
+must not panic
+must terminate
+
 import parallel
 import ./src/batch { Batch, Span, are_in_order, span_of }
 import ./src/blanking { are_zero_where_flagged }
@@ -220,7 +223,11 @@ fn Corrector.check_not_passed(self, sample: Int) fails Problem {
   if sample < @next_sample { fail :too_late(sample, @next_sample) }
 }
 
-fn Block.end(self) -> Int { @first_sample + @length }
+fn Block.end(self) -> Int {
+  require @first_sample <= Int.max_value() - @length
+
+  @first_sample + @length
+}
 
 inline fn resize<T: Plain>(edit items: List<T>, size: Size, filler: T) {
   // A new list of zeros isn't written to, so every core can later bring in its own pages.

@@ -38,7 +38,11 @@ pub fn uncalibrated(channels: Size) -> Table {
 }
 
 pub spec fn is_allowed(entry: Entry) -> Bool {
-  if entry is :gain(re, im) { 0.0 < re.hypot(im) < F64.infinity() } else { true }
+  if entry is :gain(re, im) {
+    0.0 < re.hypot(im) < F64.infinity() and phase_of(im.atan2(re) / tau) is not none
+  } else {
+    true
+  }
 }
 
 pub fn table_of(entries: [Entry]) -> Table fails Problem {
@@ -74,5 +78,5 @@ pub fn table_of(entries: [Entry]) -> Table fails Problem {
 fn Gain.of(re: F64, im: F64) -> Gain? {
   amplitude = re.hypot(im)
   if not amplitude.is_finite() or amplitude == 0.0 { return none }
-  Gain { amplitude, phase: phase_of(im.atan2(re) / tau) }
+  Gain { amplitude, phase: try phase_of(im.atan2(re) / tau) }
 }

@@ -7,6 +7,7 @@ type Lookup = one_window | window_per_group | listed
 
 simd fn apply_any_piece(samples: [Sample], weight: Weight, edit out: [Rounded], edit tally: Tally) {
   require samples.size <= piece_size, out.size == samples.size
+  proved require tally.has_room_for(samples.size)
 
   claim is_plain_output(out, samples, weight)
   claim tally.adds(old tally, samples, weight), tally.count == old tally.count
@@ -82,6 +83,7 @@ inline fn apply_clipping(
 ) {
   require samples.size <= piece_size, out.size == samples.size
   proved require lookup.suits(weight, phasors, samples.size)
+  proved require tally.has_room_for(samples.size)
 
   claim is_plain_output(out, samples, weight)
   claim tally.adds(old tally, samples, weight), tally.count == old tally.count

@@ -46,10 +46,10 @@ pub fn Cables.undelayed(antennas: Size) -> Cables {
 
 pub spec fn has_finite_phases(setup: Setup, delay: Delay) -> Bool {
   per_sample = delay.drift / setup.samples_per_second
-  (setup.first_channel_hz * delay.seconds).is_finite()
-    and (setup.channel_width_hz * delay.seconds).is_finite()
-    and (setup.first_channel_hz * per_sample).is_finite()
-    and (setup.channel_width_hz * per_sample).is_finite()
+  phase_of(setup.first_channel_hz * delay.seconds) is not none
+    and phase_of(setup.channel_width_hz * delay.seconds) is not none
+    and phase_of(setup.first_channel_hz * per_sample) is not none
+    and phase_of(setup.channel_width_hz * per_sample) is not none
 }
 
 pub fn Cables.of(setup: Setup, from_sample: Int, delays: [Delay]) -> Cables fails Problem {
@@ -72,6 +72,7 @@ pub fn Cables.of(setup: Setup, from_sample: Int, delays: [Delay]) -> Cables fail
 // Returns an antenna's cable as it is at a later sample.
 pub fn Cables.at(self, antenna: Int, sample: Int) -> Cable {
   require sample >= @from_sample
+  proved require antenna >= 0, @covers(antenna + 1, sample)
 
   claim every channel: Size {
     every n: Size {
@@ -99,9 +100,10 @@ fn Cable.of(setup: Setup, delay: Delay) -> Cable? {
 }
 
 fn Slope.of(setup: Setup, seconds: F64) -> Slope? {
-  (first, per_channel) = (setup.first_channel_hz * seconds, setup.channel_width_hz * seconds)
-  if not (first.is_finite() and per_channel.is_finite()) { return none }
-  Slope { first: phase_of(first), per_channel: phase_of(per_channel) }
+  Slope {
+    first: try phase_of(setup.first_channel_hz * seconds),
+    per_channel: try phase_of(setup.channel_width_hz * seconds),
+  }
 }
 
 pub inline fn Slope.at(self, channel: Size) -> Phase { @first +% @per_channel *% u64(channel) }

@@ -136,15 +136,17 @@ inline fn Corrector.correct_batch(
 // Cuts a block wherever a new calibration or a new set of delays starts.
 fn Corrector.spans(self, block: Block) -> List<Span> {
   from self
+  require block.first_sample <= Int.max_value() - block.length
 
   claim terminates
   claim @are_spans_of(block, result)
 
+  end = block.end()
   var spans = List<Span>(), sample = block.first_sample
-  while sample < block.end() {
-    decreases block.end() - sample
+  while sample < end {
+    decreases end - sample
 
-    until = @cables.steady_until(sample, @calibration.steady_until(sample, block.end()))
+    until = @cables.steady_until(sample, @calibration.steady_until(sample, end))
     spans.push(Span {
       start: sample - block.first_sample,
       end: until - block.first_sample,

@@ -56,6 +56,7 @@ const halvings: [i16; 14] = [16384, 8192, 4096, 2048, 1024, 512, 256, 128, 64, 3
 // Writes each sample times its weight to `out`, and adds the run to `tally`.
 pub inline fn apply(samples: [Sample], weight: Weight, edit out: [Rounded], edit tally: Tally) {
   require out.size == samples.size
+  proved require tally.has_room_for(samples.size), tally.count + samples.size <= Size.largest()
 
   claim is_plain_output(out, samples, weight)
   claim tally.adds(old tally, samples, weight), tally.count == old tally.count + samples.size
@@ -80,8 +81,13 @@ pub spec fn Tally.adds(self, before: Tally, samples: [Sample], weight: Weight) -
     and @power == before.power + plain.total_power(samples)
 }
 
+pub spec fn Tally.has_room_for(self, samples: Int) -> Bool {
+  @clipped + samples <= Size.largest() and @power + (samples << 32) <= Size.largest() << 32
+}
+
 simd fn apply_in_pieces(samples: [Sample], weight: Weight, edit out: [Rounded], edit tally: Tally) {
   require out.size == samples.size
+  proved require tally.has_room_for(samples.size)
 
   claim is_plain_output(out, samples, weight)
   claim tally.adds(old tally, samples, weight), tally.count == old tally.count
@@ -92,6 +98,7 @@ simd fn apply_in_pieces(samples: [Sample], weight: Weight, edit out: [Rounded], 
     invariant tally.clipped
       == old tally.clipped + plain.clips(plain.products(samples, weight)[..start])
     invariant tally.power == old tally.power + plain.total_power(samples[..start])
+    invariant tally.has_room_for(samples.size - start)
 
     end = piece_end(samples.size, start)
     proof piece_has_same_products(samples, weight, start, end)
@@ -110,6 +117,7 @@ inline fn piece_end(size: Size, start: Size) -> Size {
 
 inline fn apply_piece(samples: [Sample], weight: Weight, edit out: [Rounded], edit tally: Tally) {
   require samples.size <= piece_size, out.size == samples.size
+  proved require tally.has_room_for(samples.size)
 
   claim is_plain_output(out, samples, weight)
   claim tally.adds(old tally, samples, weight), tally.count == old tally.count

@@ -102,4 +102,8 @@ pub spec fn power(sample: Sample) -> Int {
   Int(sample.re) * sample.re + Int(sample.im) * sample.im
 }
 
-pub spec fn total_power(samples: [Sample]) -> Int { samples.sum(sample => power(sample)) }
+pub spec fn total_power(samples: [Sample]) -> Int {
+  claim 0 <= result <= samples.size << 31
+
+  samples.sum(sample => power(sample))
+}

@@ -33,11 +33,16 @@ pub fn Setup.check(self) fails Problem {
 }
 
 // The size of a list that has an item for each channel of each antenna.
-pub fn Setup.all_channels(self) -> Size { @antennas * @channels }
+pub fn Setup.all_channels(self) -> Size {
+  require 0 <= @antennas * @channels <= Size.largest()
+
+  @antennas * @channels
+}
 
 // Where such a list has a channel's item.
 pub fn Setup.index(self, antenna: Int, channel: Int) -> Size {
   require 0 <= antenna < @antennas, 0 <= channel < @channels
+  require @antennas * @channels <= Size.largest()
 
   antenna * @channels + channel
 }

@@ -73,14 +73,14 @@ pub inline fn Magnitude.of(factor: F64) -> Magnitude {
   Magnitude { mantissa: i16(mantissa), shift }
 }
 
-// Converts a number of turns, and drops the whole ones.
-pub fn phase_of(turns: F64) -> Phase {
-  require turns.is_finite()
+// Converts a number of turns, and drops the whole ones. It's none if the number isn't finite.
+pub fn phase_of(turns: F64) -> Phase? {
+  tested claim (result is not none) == turns.is_finite()
 
   // Taking off the nearest whole number, and not the floor, keeps every bit of a tiny negative
   // drift.
   fraction = turns - turns.round()
-  halved = fraction.ldexp(63).round().to_int() else panic("the fraction is at most a half")
+  halved = try fraction.ldexp(63).round().to_int()
   u64.wrap(halved) *% 2
 }
 

@@ -50,3 +50,15 @@ test "a magnitude of any size is the one that frexp gives" (digits: u64) {
     expect Magnitude.of(factor) == plain_magnitude(factor)
   }
 }
+
+test "a finite number of turns has a phase, however large or small" (digits: u64) {
+  for exponent in -1074..1024 {
+    for part in [1.0, -1.5, 1.0 + F64(digits >> 12).ldexp(-52)] {
+      expect phase_of(part.ldexp(exponent)) is not none
+    }
+  }
+}
+
+test "a number of turns that isn't finite has no phase" {
+  expect phase_of(each(F64.nan(), F64.infinity(), -F64.infinity())) is none
+}
