@@ -21,8 +21,13 @@ pub data Tally {
   clipped: Int = 0,
 
   // The sum of re^2 + im^2, over the samples as they came in.
-  power: i128 = 0,
+  power: TotalPower = 0,
 }
+
+// One sample's power fits in 32 bits.
+const most_power = i128(Size.largest()) << 32
+
+type TotalPower = i128 where 0 <= it <= most_power
 
 pub spec fn tally_of(outcomes: [Outcome]) -> Tally {
   opaque
@@ -82,7 +87,7 @@ pub spec fn Tally.adds(self, before: Tally, samples: [Sample], weight: Weight) -
 }
 
 pub spec fn Tally.has_room_for(self, samples: Int) -> Bool {
-  @clipped + samples <= Size.largest() and @power + (samples << 32) <= Size.largest() << 32
+  @clipped + samples <= Size.largest() and @power + (samples << 32) <= most_power
 }
 
 simd fn apply_in_pieces(samples: [Sample], weight: Weight, edit out: [Rounded], edit tally: Tally) {
