@@ -8,8 +8,7 @@ fn Corrector.correct_batches(self, block: Block, scales: [F64], edit out: Correc
   require block.length > 0
   proved require @accepts(block, scales), out.samples.size == block.samples.size
   proved require out.clipped.size == scales.size, out.next_scales.size == scales.size
-  proved require not is_new
-    or every i in 0..out.samples.size { out.samples[i] == zero and not out.flags[i] }
+  proved require not is_new or are_unwritten(out.samples, out.flags, 0)
 
   claim @is_answer(block, scales, out)
 
@@ -22,8 +21,7 @@ fn Corrector.correct_batches(self, block: Block, scales: [F64], edit out: Correc
   samples_each: Size = size * block.length
   parallel.each_index(scales.size.ceil_div(size), number => {
     invariant are_zero_where_flagged(samples, flags)
-    invariant not is_new
-      or every i in number * samples_each..samples.size { samples[i] == zero and not flags[i] }
+    invariant not is_new or are_unwritten(samples, flags, number * samples_each)
     invariant every at in 0..min(number * samples_each, flags.size) {
       @is_sample_right(block, scales, at, samples[at], flags[at])
     }
@@ -32,6 +30,8 @@ fn Corrector.correct_batches(self, block: Block, scales: [F64], edit out: Correc
       @is_channel_right(block, scales, index, clip_counts[index], next_scales[index])
     }
 
+    proof batch_is_inside(number, size, scales.size, block.length)
+    proof chunk_keeps_the_rules(samples, flags, number, samples_each)
     @correct_batch(
       block,
       scales,
@@ -81,7 +81,7 @@ inline fn Corrector.correct_batch(
     next_scales.size == clip_counts.size
   proved require samples.size == clip_counts.size * block.length,
     are_zero_where_flagged(samples, flags)
-  proved require not is_new or every i in 0..samples.size { samples[i] == zero and not flags[i] }
+  proved require not is_new or are_unwritten(samples, flags, 0)
 
   claim are_zero_where_flagged(samples, flags)
   claim every at in 0..flags.size {
@@ -131,6 +131,10 @@ inline fn Corrector.correct_batch(
   for i, edit count in clip_counts { count = tallies[i].clipped }
   next_amplitudes = @calibration.at(block.end()).amplitudes.chunk_up_to(number, size)
   recommend(@setup.level, tallies, next_amplitudes, channels.scales, edit next_scales)
+}
+
+spec fn are_unwritten(samples: [Rounded], flags: [Bool], start: Int) -> Bool {
+  every i in start..samples.size { samples[i] == zero and not flags[i] }
 }
 
 // Cuts a block wherever a new calibration or a new set of delays starts.
@@ -208,4 +212,21 @@ proof fn Corrector.sample_is_at(
   prove (index * block.length + i) % block.length == i
 
   unfold @is_sample_right(block, scales, index * block.length + i, rounded, flag)
+}
+
+proof fn batch_is_inside(number: Int, size: Int, channels: Size, length: Int) {
+  require size > 0, length > 0, 0 <= number < channels.ceil_div(size)
+
+  claim number <= number * size < channels <= channels * length
+  claim number * (size * length) + min(size, channels - number * size) * length
+    == min((number + 1) * (size * length), channels * length)
+}
+
+proof fn chunk_keeps_the_rules(samples: [Rounded], flags: [Bool], number: Size, size: Size) {
+  require size > 0, number * size <= samples.size, are_zero_where_flagged(samples, flags)
+
+  claim are_zero_where_flagged(samples.chunk_up_to(number, size), flags.chunk_up_to(number, size))
+  claim if are_unwritten(samples, flags, number * size) {
+    are_unwritten(samples.chunk_up_to(number, size), flags.chunk_up_to(number, size), 0)
+  }
 }
