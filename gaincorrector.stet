@@ -85,6 +85,17 @@ pub type Corrector {
 pub fn Corrector.new(setup: Setup) -> Corrector fails Problem {
   claim succeeds == (setup.check() succeeds)
   claim if succeeds { identical(result.setup, setup) and result.next_sample == 0 }
+  claim if succeeds {
+    every sample: Int {
+      gains = result.calibration.at(sample)
+      every index in 0..setup.antennas * setup.channels {
+        gains.amplitudes[index] == 1.0
+          and gains.phases[index] == 0
+          and result.cables.at(sample).phase(index / setup.channels, index % setup.channels, sample)
+            == 0
+      }
+    }
+  }
 
   setup.check()
   Corrector {

@@ -94,6 +94,15 @@ test "an impossible setup is refused" {
   expect field_refused(Setup { ..pair, level: each(0.0, 127.5, bad) }) == :level
 }
 
+test "a setup's index is the place that a channel has in a block's lists" {
+  setup = Setup { ..pair, antennas: 2, channels: 3 }
+  var corrector = Corrector.new(setup)
+  corrector.schedule_delays(0, [Delay { seconds: 0.0 }, Delay { seconds: quarter }])
+  corrected = corrector.correct(block_at(0, real([100; 6]), [false; 6]), [1.0; 6])
+  expect corrected.parts().find((0, 100)) == setup.index(antenna: 1, channel: 0)
+  expect corrected.parts().find((0, -100)) == setup.index(antenna: 1, channel: 2)
+}
+
 // Returns Gaussian noise, with this root mean square in each part.
 fn noise(edit rng: random.Rng, count: Size, rms: F64) -> List<Sample> {
   List.filled_by(count, _ => Sample {

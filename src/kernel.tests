@@ -122,3 +122,12 @@ test "a piece whose very last sample has a new angle isn't taken for steady" {
   (out, _) = applied(samples, weight)
   expect out[254] == Rounded { re: 120, im: 0 } and out[255] == Rounded { re: 120, im: 1 }
 }
+
+// The claims would all hold if every piece took the slow path.
+test "an ordinary piece takes the quick path, whether or not its angle moves" {
+  var out = List.filled(256, Rounded { re: 0, im: 0 })
+  drift = each(u64(0), one_angle / 100)
+  weight = Weight { ..times(0.02), drift }
+  expect has_one_angle(weight, 256) == (drift == 0)
+  expect apply_usual_piece(ring(256, 6000.0), weight, edit out) is not none
+}

@@ -20,6 +20,20 @@ pub spec fn blanked() -> Outcome {
 }
 
 pub spec fn corrected(sample: Sample, magnitude: Magnitude, phase: u64) -> Outcome {
+  spec unrounded = times(sample, factor(magnitude.mantissa, phase))
+
+  // It never wraps: neither part changes its sign, or is -128.
+  claim result.rounded.re * unrounded.re.sign() >= 0, result.rounded.im * unrounded.im.sign() >= 0
+  claim result.rounded.re > -128, result.rounded.im > -128
+
+  // It's within half a step unless it counts as a clip, and then it's as strong as it can be.
+  claim if result.is_clipped {
+    Int(result.rounded.re).abs() == 127 or Int(result.rounded.im).abs() == 127
+  } else {
+    is_nearest(result.rounded.re, unrounded.re, magnitude.shift)
+      and is_nearest(result.rounded.im, unrounded.im, magnitude.shift)
+  }
+
   exact = product(sample, magnitude, phase)
   Outcome {
     rounded: exact.clipped(),
@@ -27,6 +41,10 @@ pub spec fn corrected(sample: Sample, magnitude: Magnitude, phase: u64) -> Outco
     is_clipped: exact.is_too_strong(),
     power: u32(power(sample)),
   }
+}
+
+spec fn is_nearest(steps: Int, n: Int, shift: Shift) -> Bool {
+  2 * ((steps << shift) - n).abs() <= 1 << shift
 }
 
 // What becomes of a run's sample `n`. A run with no weight is blanked.
@@ -80,6 +98,8 @@ pub spec fn Complex.shifted(self, shift: Shift) -> Complex {
 
 // n / 2^shift, to the nearest whole number. A tie rounds away from zero.
 pub spec fn shift_rounding(n: Int, shift: Shift) -> Int {
+  claim is_nearest(result, n, shift), result * n.sign() >= 0 by { cases shift }
+
   steps = (n.abs() + (1 << (shift - 1))) / (1 << shift)
   if n < 0 { -steps } else { steps }
 }
