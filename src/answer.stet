@@ -61,6 +61,7 @@ spec fn Corrector.tally(self, block: Block, scales: [F64], index: Int) -> kernel
   tally_of(@outcomes(block, scales, index))
 }
 
+// Its scale is for the gain that's in force just after the block.
 spec fn Corrector.is_channel_right(
   self,
   block: Block,

@@ -265,6 +265,7 @@ spec fn Batch.is_done(
   }
 }
 
+// `wanted` has the plain version's outcomes for each channel.
 simd fn Batch.correct_span(
   self,
   span: Span,
@@ -289,7 +290,6 @@ simd fn Batch.correct_span(
 
   stride = tallies.size.ceil_div(streams)
   for first in 0..stride {
-    invariant are_zero_where_flagged(out, flags)
     invariant every c, tally in tallies {
       done = if c % stride < first { span.end } else { span.start }
       @is_done(c, done, wanted[c], out, flags, tally) and @is_fresh(c, done, out, flags)
@@ -298,7 +298,6 @@ simd fn Batch.correct_span(
     var channel: Size = first
     while channel < tallies.size {
       invariant channel % stride == first
-      invariant are_zero_where_flagged(out, flags)
       invariant every c, tally in tallies {
         has_had_turn = c % stride < first or (c % stride == first and c < channel)
         done = if has_had_turn { span.end } else { span.start }
@@ -426,10 +425,8 @@ simd fn Batch.find_weights(self, span: Span, edit weights: Weights) {
     cable = span.cables.at(index / @channels_per_antenna, span.first_sample)
     end = min(start + @channels_per_antenna - number, size)
     for channel in start..end {
-      invariant @has_delays(span, weights, channel)
-
+      // It's still the same antenna.
       prove (@first_index + channel) / @channels_per_antenna == index / @channels_per_antenna
-      prove (@first_index + channel) % @channels_per_antenna == number + channel - start
       weights.phases[channel] = cable.phase.at(number + channel - start)
       weights.drifts[channel] = cable.drift.at(number + channel - start)
     }

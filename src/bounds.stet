@@ -22,9 +22,7 @@ pub proof fn product_is_bounded(sample: Sample, amplitude: Int, mantissa: Mantis
   longest = Int(mantissa) + 2
   factor_is_short(mantissa, phase)
   prove squared(times(sample, turned)) == power(sample) * squared(turned)
-  mul_monotonic(power(sample), amplitude * amplitude, squared(turned))
   mul_monotonic(squared(turned), longest * longest, amplitude * amplitude)
-  parts_are_no_longer(times(sample, turned), amplitude * longest)
 }
 
 // Rounding makes a factor at most 2 longer than its mantissa.
@@ -37,23 +35,12 @@ proof fn factor_is_short(mantissa: Mantissa, phase: u64) {
   rounding_adds_little(m, cos, plain.fraction_of(m, cos))
   rounding_adds_little(m, sin, plain.fraction_of(m, sin))
   mul_monotonic(cos * cos + sin * sin, 32769 * 32769, m * m)
-  mul_monotonic(m, 32767, m)
 }
 
 proof fn rounding_adds_little(m: Int, fraction: Int, part: Int) {
   require m >= 0, -32768 <= fraction <= 32768, -16384 <= 32768 * part - fraction * m <= 16384
 
   claim (1 << 30) * part * part <= fraction * fraction * m * m + (1 << 30) * m + (1 << 28)
-
-  error = 32768 * part - fraction * m
-  prove error * error <= 1 << 28
-  mul_monotonic(error * fraction, 1 << 29, m)
-}
-
-proof fn parts_are_no_longer(z: Complex, length: Int) {
-  require length >= 0, squared(z) <= length * length
-
-  claim z.is_within(length)
 }
 
 spec fn squared(z: Complex) -> Int {

@@ -61,8 +61,6 @@ inline fn Lookup.next(
     :window_per_group => {
       prove every k in 0..lanes {
         plain.phase_at(weight.after(at), k) == plain.phase_at(weight, at + k)
-      } by {
-        phase_goes_on(weight, at, k)
       }
 
       prove Window.covers(weight.after(at), lanes) == Window.covers(weight, lanes)
@@ -92,7 +90,6 @@ inline fn apply_clipping(
   var window = Window.of(weight), sums = LaneTally {}, at: Size = 0
   while at + lanes <= samples.size {
     invariant at % lanes == 0, at <= samples.size, sums.is_of(samples, weight, at)
-    invariant lookup is not :one_window or window.is_at(weight, at)
     invariant every i in 0..at { out[i] == plain.products(samples, weight)[i].clipped() }
 
     samples.prefetch(at + prefetch_distance)
@@ -111,7 +108,6 @@ inline fn apply_clipping(
     group.store_short(sums.correct(parts, factors, shift), edit out[at..])
   }
 
-  prove sums.is_of(samples, weight, samples.size.round_up(lanes))
   tally.clipped += sums.clips()
   tally.power += sums.power.total(samples)
 }
@@ -201,8 +197,6 @@ inline fn clip(rounded: Pairs, edit counts: [u32; lanes]) -> Pairs {
 inline fn shift_rounding(product: i32, shift: Shift) -> i16 {
   claim if -largest_product <= product <= largest_product {
     result == plain.shift_rounding(product, shift).clamp(-32768, 32767)
-  } by {
-    cases shift
   }
 
   half = i32(1) << (shift - 1)

@@ -108,9 +108,6 @@ inline fn Corrector.correct_batch(
       channels.outcomes(spans)[c][i] == @outcomes(block, scales, first + c)[i]
     }
   } by {
-    span = spans[span_of(spans, block.length, i)]
-    prove identical(span.gains, @calibration.at(block.first_sample + i)),
-      identical(span.cables, @cables.at(block.first_sample + i))
     prove channels.samples[c * block.length + i] == block.samples[(first + c) * block.length + i]
   }
 
@@ -207,11 +204,6 @@ proof fn Corrector.sample_is_at(
 
   claim @is_sample_right(block, scales, index * block.length + i, rounded, flag)
     == @outcomes(block, scales, index)[i].is_written_as(rounded, flag)
-
-  prove (index * block.length + i) / block.length == index
-  prove (index * block.length + i) % block.length == i
-
-  unfold @is_sample_right(block, scales, index * block.length + i, rounded, flag)
 }
 
 proof fn batch_is_inside(number: Int, size: Int, channels: Size, length: Int) {

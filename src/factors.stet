@@ -123,7 +123,6 @@ pub inline fn has_one_angle(weight: Weight, count: Size) -> Bool {
   } by {
     (turn, last_turn) = (Int.wrap(weight.drift) * n, Int.wrap(weight.drift) * (count - 1))
     prove plain.phase_at(weight, n) == weight.phase +% u64.wrap(turn)
-    prove weight.after(count - 1).phase == weight.phase +% u64.wrap(last_turn)
     angle_lies_between(weight.phase, turn, last_turn)
   }
 

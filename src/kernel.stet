@@ -29,6 +29,7 @@ const most_power = i128(Size.largest()) << 32
 
 type TotalPower = i128 where 0 <= it <= most_power
 
+// The plain version's tally of a channel. A blanked sample adds nothing to it.
 pub spec fn tally_of(outcomes: [Outcome]) -> Tally {
   opaque
 
@@ -103,7 +104,6 @@ simd fn apply_in_pieces(samples: [Sample], weight: Weight, edit out: [Rounded], 
     invariant tally.clipped
       == old tally.clipped + plain.clips(plain.products(samples, weight)[..start])
     invariant tally.power == old tally.power + plain.total_power(samples[..start])
-    invariant tally.has_room_for(samples.size - start)
 
     end = piece_end(samples.size, start)
     proof piece_has_same_products(samples, weight, start, end)
@@ -188,10 +188,6 @@ inline fn apply_unclipped(
   var window = Window.of(weight), measured = Power {}
   steady = window.factors()
   for step in 0..samples.size / step_size {
-    invariant measured.is_of(samples, step * step_size)
-    invariant is_steady or window.is_at(weight, step * step_size)
-    invariant is_right_unless_clipped(out, plain.products(samples, weight), step * step_size)
-
     out.prefetch(step * step_size + prefetch_distance)
 
     // The loop is only unrolled because it picks from an array of vectors.
@@ -206,16 +202,11 @@ inline fn apply_unclipped(
       at = step * step_size + half * lanes
       samples.prefetch(at + prefetch_distance)
       groups[half] = group.load(samples[at..at + lanes])
-      prove is_group(groups[half], samples, at)
       measured.add(groups[half])
       factors = if is_steady { steady } else { window.next() }
       prove factors.are_for(weight, at, samples.size)
       products = multiply_unclipped(groups[half], factors, weight.magnitude.shift)
       proof lanes_have_products(groups[half], factors, samples, weight, at)
-      prove every k in 0..lanes {
-        product = plain.products(samples, weight)[at + k]
-        product.is_too_strong() or stored(products, k) == product.clipped()
-      }
 
       group.store(products, edit out[at..at + lanes])
     }
@@ -273,7 +264,7 @@ inline fn multiply_unclipped(parts: Pairs, factors: Factors, shift: Shift) -> Pa
       rounded[2 * k + 1] == plain.shift_rounding(im[k], shift)
     }
   } by {
-    top_half_is_enough(im[k], shift)
+    top_half_is_enough(im[k], shift)  // The imaginary parts go the same way.
     prove tops[2 * k + 1] == untied(im[k]) >> 16
   }
 

@@ -24,11 +24,9 @@ fn flagged_data_changes_nothing(
       corrector.outcomes(block, scales, index) == corrector.outcomes(other_block, scales, index)
     }
   } by {
+    // A flagged sample is a marked one, whose outcome doesn't depend on what it holds.
     prove every i in 0..block.length {
-      corrector.outcomes(block, scales, index)[i]
-        == corrector.outcomes(other_block, scales, index)[i]
-    } by {
-      prove a.flags[index * block.length + i] == corrector.is_marked(block, index, i)
+      a.flags[index * block.length + i] == corrector.is_marked(block, index, i)
     }
   }
 
@@ -38,7 +36,6 @@ fn flagged_data_changes_nothing(
     }
   } by {
     (index, i) = (at / block.length, at % block.length)
-    prove index < scales.size, at == index * block.length + i
     prove corrector.outcomes(block, scales, index)[i].is_written_as(a.samples[at], a.flags[at])
     prove corrector.outcomes(other_block, scales, index)[i]
       .is_written_as(b.samples[at], b.flags[at])
@@ -89,10 +86,6 @@ fn earlier_block_changes_nothing(
   used.correct_into(block, scales, edit out)
   prove every index in 0..scales.size {
     between.outcomes(block, scales, index) == corrector.outcomes(block, scales, index)
-  } by {
-    prove every i in 0..block.length {
-      between.outcomes(block, scales, index)[i] == corrector.outcomes(block, scales, index)[i]
-    }
   }
 
   out

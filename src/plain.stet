@@ -1,7 +1,7 @@
 // The plain fixed-point version of a sample's arithmetic, which the vector code is proved to match.
 //
 // It's only for proofs, so its numbers are exact and none of them wraps, apart from a phase. It
-// shares the table of the unit circle with the vector code, and has to share nothing else.
+// shares the table of the unit circle with the vector code, and must call none of its functions.
 
 import ./group { Rounded, Sample }
 import ./weight { Magnitude, Shift, Weight, circle }

@@ -79,7 +79,6 @@ simd fn strong_total(samples: [Sample]) -> Int {
     invariant are_within(highs, 0xffff, number * lanes), are_within(lows, 0xffff, number * lanes)
 
     parts = load(samples[number * lanes..number * lanes + lanes])
-    proof group_adds_its_power(parts, samples, number * lanes)
     add_halves(parts, edit highs, edit lows)
   }
 

@@ -7,7 +7,6 @@ proof fn short_turn_is_in_window(weight: Weight, n: Int) {
 
   turn = Int.wrap(weight.drift) * n
   prove place(weight, n) == first_place(weight) +% u64.wrap(turn) *% magnification
-  prove plain.phase_at(weight, n) == weight.phase +% u64.wrap(turn)
   place_picks_angle(weight, turn)
   circle_repeats(lowest_angle(weight) + Int(place(weight, n) >> 60))
 }

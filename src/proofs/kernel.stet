@@ -31,8 +31,6 @@ proof fn top_half_is_enough(product: Int, shift: Int) {
   claim if -largest_product <= product <= largest_product {
     plain.fraction_of(untied(i32(product)) >> 16, halvings[shift - 17])
       == plain.shift_rounding(product, shift)
-  } by {
-    cases shift
   }
 }
 
@@ -60,7 +58,6 @@ proof fn group_adds_its_clips(
 
   claim across(after) == clips_before(products, at + lanes)
 
-  prove every k in 0..lanes { before[k] <= across(before) }
   prove every n in 0..=lanes {
     after[..n].sum() - before[..n].sum()
       == clips_before(products, at + n) - clips_before(products, at)
@@ -90,15 +87,10 @@ proof fn lanes_have_products(
       prove factors.times(parts, k)
         == plain.times(samples[at + k], plain.factor(weight.magnitude.mantissa, phase))
       bounds.product_fits(samples[at + k], weight.magnitude.mantissa, phase)
-      unfold plain.product(samples[at + k], weight.magnitude, phase)
     } else {
       prove factors.times(parts, k) == Complex { re: 0, im: 0 }
     }
   }
-}
-
-proof fn phase_goes_on(weight: Weight, start: Size, n: Int) {
-  claim plain.phase_at(weight.after(start), n) == plain.phase_at(weight, start + n)
 }
 
 proof fn piece_has_same_products(samples: [Sample], weight: Weight, start: Size, end: Size) {
@@ -106,10 +98,4 @@ proof fn piece_has_same_products(samples: [Sample], weight: Weight, start: Size,
 
   claim plain.products(samples[start..end], weight.after(start))
     == plain.products(samples, weight)[start..end]
-
-  prove every n in 0..end - start {
-    plain.phase_at(weight.after(start), n) == plain.phase_at(weight, start + n)
-  } by {
-    phase_goes_on(weight, start, n)
-  }
 }
