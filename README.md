@@ -56,15 +56,26 @@ With AVX-512, memory's bandwidth sets the speed. The run peaks at about 935 MiB,
 examples/benchmark.stet times single blocks with nothing blanked, for any number of channels.
 
 ## What's proved, and what's tested
-Proved of `correct_into` (which `correct` calls) and of scheduling, for every call that returns:
-- A table or a set of delays that's accepted is in force at its stated sample, and changes what's in force at no earlier one. A block is cut into spans that pair each sample with the table and the delays in force at its own number. Applying them is only tested.
-- A block is accepted just when its lists are the right size, its scales are finite and above zero, and its sample numbers are in order and in range. A refused block, table or set of delays changes nothing.
+The *plain version* is a sample-by-sample definition of the answer, in exact whole numbers: [src/answer.stet](src/answer.stet) and [src/plain.stet](src/plain.stet).
 
-Only tested:
-- A sample is flagged just when its block marks its channel, or the table in force at its sample number does. A flagged sample is exactly zero.
-- Flagged samples don't influence a scale. A channel that's flagged for a whole block keeps its scale, and has no clips.
-- The SIMD output, the flags, the clipping counts and the scales exactly match a plain fixed-point version (test/support), both a lane at a time and with the real instructions on several cores.
-- The arithmetic undoes a gain and a delay, even after twelve hours of drift, and it makes no difference where the stream is cut into blocks.
+Proved of `correct` and `correct_into`, for every input, whether the result is new or used again:
+- Every sample, flag, clipping count and recommended scale is the plain version's. Each sample gets its own channel's gain and its own antenna's delay, from the table and the delays in force at its sample number.
+- A sample is flagged just when its block marks its channel, or the table in force at its number does. A flagged sample is exactly zero, in any `Corrected`.
+- What a flagged sample held changes nothing that's returned, even if a table blanks its channel for only part of the block. A channel that's flagged for a whole block has no clips, and keeps its scale.
+- A sample never wraps. Each part is its fixed-point product to within half a step, or else it's cut to ±127 on its own side of zero, and the sample counts as a clip.
+- At the same scales and marks, a sample and its flag come out the same wherever the stream is cut, and an earlier block changes no later answer ([src/laws.stet](src/laws.stet)).
+- A block is accepted just when its lists are the right size, its scales are finite and above zero, and its sample numbers are in order and in range. `next_sample` then ends up just after it, and the recommended scales are finite and above zero too. A refused block changes nothing.
+
+Proved of scheduling:
+- A table or a set of delays is in force from its stated sample until the next one's, and changes nothing else. Before the first, every gain is 1 and every delay is 0.
+- It's accepted just when it has the right size, isn't late, has no gain whose magnitude is zero or isn't finite, and each of its gains or delays converts to a phase. A refused one changes nothing.
+
+It's also proved that every call ends, and that none panics, so `stet add` has no panic, guard or loop to report. It proves that again for you, which takes most of a minute. Memory can still run out. `Setup.index` and `Setup.all_channels` have requirements, such as an antenna that exists, which are checked at run time unless your code proves them.
+
+The proofs stop where floats become fixed-point numbers, since the plain version uses the package's own conversions. They also stop at the source code. So these are only tested, most of them against a second plain version (test/support) that calls none of the package's code:
+- A gain, a scale and a delay become the right magnitude and phase, and every finite number of turns has a phase. The table of 4,096 angles has the right sines and cosines.
+- The real vector instructions, at two widths and on several cores, give the same answers.
+- The arithmetic undoes a gain and a delay, even after twelve hours of drift, and a recommended scale brings noise to the level.
 - A signal of a twentieth of a step survives the rounding.
-
-Some indexes and sums aren't proved to be in range. They're checked at run time, and would panic.
+- An impossible setup is refused, and each refusal names the right problem.
+- An ordinary piece of a channel takes the quick path.
