@@ -10,7 +10,9 @@ type Change<T: Owned> { from_sample: Int, value: T }
 pub type Timeline<T: Owned> {
   // What's in force until the first of the changes.
   current: T,
-  changes: List<Change<T>> = [],
+
+  // A whole observation's changes may be waiting, so taking the first mustn't move the rest.
+  changes: Deque<Change<T>> = Deque(),
 }
   claim every i in 0..@changes.size {
     every j in 0..i { @changes[j].from_sample < @changes[i].from_sample }
@@ -50,8 +52,20 @@ pub fn Timeline.schedule(edit self, from_sample: Int, take value: T) {
   started = @started_by(from_sample)
   if started > 0 and @changes[started - 1].from_sample == from_sample {
     @changes[started - 1].value = value
+    prove every i in 0..@changes.size { @changes[i].from_sample == (old @changes)[i].from_sample }
+    prove @adds(old self, from_sample, old value)
   } else {
     @changes.insert(started, Change { from_sample, value })
+    prove every i in 0..started { identical(@changes[i], (old @changes)[i]) }
+    prove every i in started..old @changes.size { identical(@changes[i + 1], (old @changes)[i]) }
+    prove @changes[started].from_sample == from_sample
+    prove every sample: Int {
+      @started_by(sample) == (old self).started_by(sample) + Int(sample >= from_sample)
+    }
+
+    prove every sample: Int {
+      @changes_at(sample) == (sample == from_sample or (old self).changes_at(sample))
+    }
   }
 }
 
@@ -84,16 +98,31 @@ spec fn Timeline.changes_after(self, start: Int, last: Int) -> Bool {
 // Drops the values that are only in force before a sample.
 pub fn Timeline.forget_before(edit self, sample: Int) {
   claim @continues(old self, sample)
+  claim every earlier: Int { earlier > sample or identical(@at(earlier), @at(sample)) }
 
   // It drops every change that has started, and does no work for those that are still waiting.
   claim every change in @changes { change.from_sample > sample }
   claim cost.steps() <= search_steps + 4 * (old @changes.size - @changes.size)
 
-  started = @started_by(sample)
-  if started > 0 {
-    swap(edit @current, edit @changes[started - 1].value)
-    @changes.remove_range(0, started)
+  while @changes.size > 0 and @changes[0].from_sample <= sample {
+    invariant @continues(old self, sample)
+    decreases @changes.size
+
+    @start_next()
   }
+}
+
+// Makes the first change's value the current one.
+fn Timeline.start_next(edit self) {
+  require @changes.size > 0
+
+  claim @changes.size == old @changes.size - 1
+  claim @continues(old self, (old @changes)[0].from_sample)
+
+  Change { value, .. } = @changes.pop_front() else never
+  @current = value
+  prove every i in 0..@changes.size { identical(@changes[i], (old @changes)[i + 1]) }
+  prove every i in 1..old @changes.size { identical(@changes[i - 1], (old @changes)[i]) }
 }
 
 // Returns how many of the changes start at or before a sample.
@@ -101,5 +130,5 @@ fn Timeline.started_by(self, sample: Int) -> Int {
   claim 0 <= result <= @changes.size
   claim every i in 0..@changes.size { (i < result) == (@changes[i].from_sample <= sample) }
 
-  @changes.partition_point(change => change.from_sample <= sample)
+  @changes.size.partition_point(i => @changes[i].from_sample <= sample)
 }
