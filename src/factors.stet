@@ -122,6 +122,8 @@ pub inline fn has_one_angle(weight: Weight, count: Size) -> Bool {
     }
   } by {
     (turn, last_turn) = (Int.wrap(weight.drift) * n, Int.wrap(weight.drift) * (count - 1))
+
+    // A sample's phase is part of the way from the first one's to the last one's.
     prove plain.phase_at(weight, n) == weight.phase +% u64.wrap(turn)
     angle_lies_between(weight.phase, turn, last_turn)
   }

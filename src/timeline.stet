@@ -53,19 +53,11 @@ pub fn Timeline.schedule(edit self, from_sample: Int, take value: T) {
   if started > 0 and @changes[started - 1].from_sample == from_sample {
     @changes[started - 1].value = value
     prove every i in 0..@changes.size { @changes[i].from_sample == (old @changes)[i].from_sample }
-    prove @adds(old self, from_sample, old value)
   } else {
     @changes.insert(started, Change { from_sample, value })
     prove every i in 0..started { identical(@changes[i], (old @changes)[i]) }
     prove every i in started..old @changes.size { identical(@changes[i + 1], (old @changes)[i]) }
     prove @changes[started].from_sample == from_sample
-    prove every sample: Int {
-      @started_by(sample) == (old self).started_by(sample) + Int(sample >= from_sample)
-    }
-
-    prove every sample: Int {
-      @changes_at(sample) == (sample == from_sample or (old self).changes_at(sample))
-    }
   }
 }
 
@@ -105,7 +97,6 @@ pub fn Timeline.forget_before(edit self, sample: Int) {
   claim cost.steps() <= search_steps + 4 * (old @changes.size - @changes.size)
 
   while @changes.size > 0 and @changes[0].from_sample <= sample {
-    invariant @continues(old self, sample)
     decreases @changes.size
 
     @start_next()
@@ -122,7 +113,6 @@ fn Timeline.start_next(edit self) {
   Change { value, .. } = @changes.pop_front() else never
   @current = value
   prove every i in 0..@changes.size { identical(@changes[i], (old @changes)[i + 1]) }
-  prove every i in 1..old @changes.size { identical(@changes[i - 1], (old @changes)[i]) }
 }
 
 // Returns how many of the changes start at or before a sample.

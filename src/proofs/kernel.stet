@@ -88,6 +88,7 @@ proof fn lanes_have_products(
         == plain.times(samples[at + k], plain.factor(weight.magnitude.mantissa, phase))
       bounds.product_fits(samples[at + k], weight.magnitude.mantissa, phase)
     } else {
+      // A lane past the end of the run is padding.
       prove factors.times(parts, k) == Complex { re: 0, im: 0 }
     }
   }
