@@ -265,3 +265,13 @@ test "delays that are late, too many or not finite are refused, and change nothi
   expect corrector.schedule_delays(1, [Delay { ..good, drift: bad }]) fails :bad_delay(0)
   expect corrector.correct(block_at(1, real([1, 2])), unscaled).real_parts() == [1, 2]
 }
+
+// No answer would show that they were kept, but a whole observation's tables would fill the memory.
+test "a table and delays are dropped once a block has passed their last sample" {
+  var corrector = Corrector.new(pair)
+  corrector.schedule_calibration(1, gains([2.0, 3.0]))
+  corrector.schedule_delays(1, [Delay { seconds: quarter }])
+  _ = corrector.correct(block_at(0, real([1, 2])), unscaled)
+  expect corrector.calibration.at(0).amplitudes == [2.0, 3.0]
+  expect corrector.cables.at(0) == corrector.cables.at(1)
+}
