@@ -34,6 +34,10 @@ pub spec fn corrected(sample: Sample, magnitude: Magnitude, phase: u64) -> Outco
       and is_nearest(result.rounded.im, unrounded.im, magnitude.shift)
   }
 
+  // Clipping one part doesn't disturb the other.
+  claim is_nearest_or_cut(result.rounded.re, unrounded.re, magnitude.shift)
+  claim is_nearest_or_cut(result.rounded.im, unrounded.im, magnitude.shift)
+
   exact = product(sample, magnitude, phase)
   Outcome {
     rounded: exact.clipped(),
@@ -45,6 +49,10 @@ pub spec fn corrected(sample: Sample, magnitude: Magnitude, phase: u64) -> Outco
 
 spec fn is_nearest(steps: Int, n: Int, shift: Shift) -> Bool {
   2 * ((steps << shift) - n).abs() <= 1 << shift
+}
+
+spec fn is_nearest_or_cut(steps: Int, n: Int, shift: Shift) -> Bool {
+  is_nearest(steps, n, shift) or (steps == 127 * n.sign() and n.abs() > 127 << shift)
 }
 
 // What becomes of a run's sample `n`. A run with no weight is blanked.
