@@ -8,7 +8,10 @@ SPEC.md is a brief. These are the choices that its owner is likeliest to want an
 - **Who marks interference?** The caller does, for a channel of one antenna: in a block, for that block, or in a calibration table, for as long as the table is in force. The package doesn't detect it.
 - **Does correcting a delay move samples in time?** No, it turns each channel's phase. A delay that's a sizable part of the time between two samples has to be taken out before the signal is split into channels.
 - **What if a calibration arrives after its sample has been corrected?** It's refused, since it could only start at some other sample than the stated one.
-- **Which gain is a recommended scale for?** The one that's scheduled for the sample just after the block. So a table that starts there changes none of this block's samples, but does change its recommendation. Otherwise the first block under each new table would be at the wrong level.
+- **Which gain is a recommended scale for?** The one that's scheduled for the sample just after the block. So a table that starts there changes none of this block's samples, but does change its recommendation. Otherwise the first block under each new table would be at the wrong level. A table that starts any later in the next block isn't allowed for, so a large change of gain there clips or erases the rest of that block (REVIEWS.md, question 1).
+- **Should a channel keep its scale whenever it's blanked?** It does, even if its gain changes meanwhile. One that a table blanks at the start of every block never gets a new scale (REVIEWS.md, questions 2 and 3).
+- **Should a caller be told when a scale erases a channel?** It isn't, and any level above zero is accepted (REVIEWS.md, question 4).
+- **Should there be a limit on a gap?** There's none, so one block with a wild sample number makes every real one after it too late (REVIEWS.md, question 5).
 
 ## Rules that must always hold
 1. A blanked sample is exactly zero and always carries its flag, and no other sample is flagged.
@@ -16,15 +19,16 @@ SPEC.md is a brief. These are the choices that its owner is likeliest to want an
 3. Flagged data never influences a scale.
 4. SIMD output matches a plain fixed-point version exactly, however the stream is cut into blocks.
 5. A sample that's too strong is clipped and counted. It never wraps around.
-6. A signal far fainter than one output step survives the rounding.
+6. A signal far fainter than one output step survives the rounding, at a scale that brings the noise to the default level.
 7. A call that's refused changes nothing.
 
 ## Other rules
 - A gain of zero is refused, since it would blank a channel without a flag. So is a gain, a scale or a delay that isn't finite.
 - A table or a set of delays lasts until the next one starts. They may be scheduled in any order, and a second for the same sample replaces the first.
 - A drift is counted from its delay's own sample, and goes on through gaps between blocks.
-- A tie rounds away from zero, so that rounding gives the antennas no common offset.
+- A tie in the fixed-point product rounds away from zero, so that rounding gives the antennas no common offset.
 - A sample counts as one clip, even if both of its parts were clipped.
-- A phase is rounded to one of 4,096 angles, and scale × gain is cut to 15 bits. That product acts as 16,383.5 if it's larger, which clips every sample but zero.
+- A phase is rounded to one of 4,096 angles, and scale × gain is cut to 15 bits, or fewer if it's under 2^-16. That product acts as 16,383.5 if it's larger, which clips every sample but zero.
+- A sine or cosine of +1 acts as 32,767/32,768. So a sample of 1 at a scale of 1.5 falls just short of a tie, and becomes 1.
 - A recommended scale comes from one block alone, with no smoothing, so a short block gives a rough one. The package never applies it by itself.
 - A channel keeps its scale if it was silent or wholly flagged, if a table blanks it at the sample after the block, or if the new scale wouldn't be a finite number above zero.

@@ -39,6 +39,8 @@ fn main() {
 
 Each sample is multiplied by `scale × gain × exp(2πi × frequency × delay)`, rounded, and clipped to ±127. A recommended scale brings each part of a sample to a root mean square of `Setup.level`, which is 16 unless you set it. Noise then spans many steps, so a signal far smaller than one step survives in the average, and it almost never clips.
 
+A recommendation allows only for the table that's in force just after its block. So start a table that changes gains greatly on a block's edge, and schedule it before you correct the block that ends there. Otherwise up to one block is at the wrong level: it's clipped, or rounded to zeros that no flag or count shows.
+
 In a loop, call `correct_into`, which uses the last result's memory again, and is about three times as fast on large blocks. [gaincorrector.stet](gaincorrector.stet) has the whole interface, and [NOTES.md](NOTES.md) the finer rules.
 
 ## Demo
@@ -52,6 +54,8 @@ Two dishes watch a faint source, which appears when their calibration starts in 
 That times 200 blocks of MeerKAT's size: 128 inputs of 4,096 channels, with 256 samples in each. The delays drift, 12% of the channels are blanked, and new delays and tables start in the middle of blocks. A four-core Xeon takes about 5 seconds with AVX-512, which is 5 to 6 billion samples a second, and about 7.5 seconds with AVX2. One input makes 0.856 billion a second, so that's enough for six inputs, or four.
 
 With AVX-512, memory's bandwidth sets the speed. The run peaks at about 935 MiB, of which 896 MiB is one block's samples, corrected samples and flags. A level so high that most channels clip takes up to twice as long.
+
+You can schedule a whole observation ahead without slowing its blocks. Go in order, or in reverse: 100,000 sets of delays then take a few hundredths of a second to schedule, and about 5 seconds if they're shuffled.
 
 examples/benchmark.stet times single blocks with nothing blanked, for any number of channels.
 
@@ -69,13 +73,15 @@ Proved of `correct` and `correct_into`, for every input, whether the result is n
 Proved of scheduling:
 - A table or a set of delays is in force from its stated sample until the next one's, and changes nothing else. Before the first, every gain is 1 and every delay is 0.
 - It's accepted just when it has the right size, isn't late, has no gain whose magnitude is zero or isn't finite, and each of its gains or delays converts to a phase. A refused one changes nothing.
+- However many are waiting, it takes few steps to find the one in force, to drop one that has passed, or to add one before or after all the others.
 
-It's also proved that every call ends, and that none panics, so `stet add` has no panic, guard or loop to report. It proves that again for you, which takes most of a minute. Memory can still run out. `Setup.index` and `Setup.all_channels` have requirements, such as an antenna that exists, which are checked at run time unless your code proves them.
+It's also proved that every call ends, and that none panics, so `stet add` has no panic, guard or loop to report. It proves that again for you, which takes about a minute. Memory can still run out. `Setup.index` and `Setup.all_channels` have requirements, such as an antenna that exists, which are checked at run time unless your code proves them.
 
 The proofs stop where floats become fixed-point numbers, since the plain version uses the package's own conversions. They also stop at the source code. So these are only tested, most of them against a second plain version (test/support) that calls none of the package's code:
 - A gain, a scale and a delay become the right magnitude and phase, and every finite number of turns has a phase. The table of 4,096 angles has the right sines and cosines.
 - The real vector instructions, at two widths and on several cores, give the same answers.
 - The arithmetic undoes a gain and a delay, even after twelve hours of drift, and a recommended scale brings noise to the level.
-- A signal of a twentieth of a step survives the rounding.
+- At the default level, a signal of a twentieth of a step survives the rounding.
 - An impossible setup is refused, and each refusal names the right problem.
 - An ordinary piece of a channel takes the quick path.
+- A block frees the tables and delays that it has passed, and isn't slowed by those that are waiting.

@@ -54,8 +54,8 @@ pub type Corrected {
   // For each channel, how many of its samples were clipped.
   pub readonly clipped: List<Int> = [],
 
-  // For each channel, the scale that's recommended for the next block. A channel that was silent or
-  // wholly flagged keeps the scale that it had.
+  // For each channel, the scale that's recommended for the next block. A channel keeps the scale
+  // that it had if it was silent or wholly flagged, or if a table blanks it just after the block.
   pub readonly next_scales: List<F64> = [],
 }
   // A flagged sample is zero, which `correct_into` counts on when it uses a result again.

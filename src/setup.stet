@@ -20,6 +20,7 @@ pub data Setup {
 
   // The root mean square, in output steps, that the recommended scales aim to give each part of a
   // sample. At 16, rounding adds 0.03% to the power of noise, and clipping starts at 8 sigma.
+  // Faint signals are lost to rounding below about 0.5, and to clipping above about 50.
   level: F64 = 16.0,
 }
 
