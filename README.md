@@ -73,7 +73,6 @@ Proved of `correct` and `correct_into`, for every input, whether the result is n
 Proved of scheduling:
 - A table or a set of delays is in force from its stated sample until the next one's, and changes nothing else. Before the first, every gain is 1 and every delay is 0.
 - It's accepted just when it has the right size, isn't late, has no gain whose magnitude is zero or isn't finite, and each of its gains or delays converts to a phase. A refused one changes nothing.
-- However many are waiting, it takes few steps to find the one in force, to drop one that has passed, or to add one before or after all the others.
 
 It's also proved that every call ends, and that none panics, so `stet add` has no panic, guard or loop to report. It proves that again for you, which takes about a minute. Memory can still run out. `Setup.index` and `Setup.all_channels` have requirements, such as an antenna that exists, which are checked at run time unless your code proves them.
 

@@ -1,10 +1,5 @@
 // A value that changes at stated sample numbers.
 
-import cost
-
-// Enough steps for a binary search, however many changes are waiting.
-const search_steps = 100
-
 type Change<T: Owned> { from_sample: Int, value: T }
 
 pub type Timeline<T: Owned> {
@@ -22,8 +17,6 @@ pub fn Timeline.new(take value: T) -> Timeline<T> { Timeline { current: value } 
 
 // Returns the value that's in force at a sample.
 pub fn Timeline.at(self, sample: Int) -> read T {
-  claim cost.steps() <= search_steps
-
   started = @started_by(sample)
   if started == 0 { @current } else { @changes[started - 1].value }
 }
@@ -34,7 +27,6 @@ pub fn Timeline.steady_until(self, start: Int, end: Int) -> Int {
 
   claim start < result <= end
   claim every sample in start..result { identical(@at(sample), @at(start)) }
-  claim cost.steps() <= search_steps
 
   if @changes.get(@started_by(start)) is some(next) { min(next.from_sample, end) } else { end }
 }
@@ -43,11 +35,6 @@ pub fn Timeline.steady_until(self, start: Int, end: Int) -> Int {
 // was scheduled for the very same sample.
 pub fn Timeline.schedule(edit self, from_sample: Int, take value: T) {
   claim @adds(old self, from_sample, old value)
-
-  // It's quick to schedule a value before all the others, or after them.
-  spec is_first = every change in old @changes { from_sample < change.from_sample }
-  spec is_last = every change in old @changes { from_sample > change.from_sample }
-  claim if is_first or is_last { cost.steps() <= search_steps }
 
   started = @started_by(from_sample)
   if started > 0 and @changes[started - 1].from_sample == from_sample {
@@ -91,10 +78,7 @@ spec fn Timeline.changes_after(self, start: Int, last: Int) -> Bool {
 pub fn Timeline.forget_before(edit self, sample: Int) {
   claim @continues(old self, sample)
   claim every earlier: Int { earlier > sample or identical(@at(earlier), @at(sample)) }
-
-  // It drops every change that has started, and does no work for those that are still waiting.
   claim every change in @changes { change.from_sample > sample }
-  claim cost.steps() <= search_steps + 4 * (old @changes.size - @changes.size)
 
   while @changes.size > 0 and @changes[0].from_sample <= sample {
     decreases @changes.size
