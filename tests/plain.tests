@@ -15,3 +15,7 @@ test "blocks of several batches give the plain version's answers" {
 test "an ordinary stream gives the plain version's answers" {
   expect trial.agrees_in_a_stream(each(0..6), channels: 2, length: 256)
 }
+
+test "crowded tables give the plain version's answers" (calls: List<trial.Call>) {
+  expect trial.agrees_on_calls(calls)
+}

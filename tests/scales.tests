@@ -53,3 +53,46 @@ test "a channel that's blanked at the start of every block stops clipping" {
   expect second.clipped == [0]
   expect recommends(second, 0.02)
 }
+
+// What's scheduled for one sample. A gain is 10 to a power.
+type Power = Int where -3 <= it <= 3
+type Event = nothing | blanking | new_gain(Power)
+
+// A block of four samples.
+data Period { events: [Event; 4], is_marked: Bool, is_silent: Bool }
+
+fn scheduled_for(periods: [Period]) -> Corrector {
+  var tables = List<(Int, Entry)>()
+  for number, period in periods {
+    for i, event in period.events {
+      match event {
+        :nothing => {}
+        :blanking => tables.push((4 * number + i, blank))
+        :new_gain(power) => tables.push((4 * number + i, gain((10.0).powi(power))))
+      }
+    }
+  }
+
+  scheduled(tables)
+}
+
+// This goes by the samples that come out, and not by any rule for the scales. Only a gain that's
+// new since a block's first sample is excused.
+test "a tone that's been measured is neither clipped nor erased" (periods: List<Period>) {
+  var corrector = scheduled_for(periods), scale = 1.0, power = 0, is_measured = false
+  for number, period in periods {
+    sample = if period.is_silent { Sample { re: 0, im: 0 } } else { tone }
+    out = observe(edit corrector, 4 * number, scale, period.is_marked, sample, length: 4)
+    var first_power = power, has_tone = false
+    for i, event in period.events {
+      if event is :new_gain(next) { power = next }
+      if i == 0 { first_power = power }
+      if out.flags[i] or period.is_silent { continue }
+      if is_measured and power == first_power { expect out.samples[i] == both_parts(16) }
+      has_tone = true
+    }
+
+    is_measured = has_tone
+    scale = out.next_scales[0]
+  }
+}

@@ -50,8 +50,9 @@ pub fn PlainCorrector.correct(self, block: Block, scales: [F64]) -> Answer {
     }
 
     var next_scale = scale
-    if power > 0 and @entry(index, block.first_sample + block.length) is :gain(re, im) {
-      next_scale = @setup.level / ((F64(power) / F64(2 * measured)).sqrt() * re.hypot(im))
+    next_gain = @last_gain(index, block.first_sample + block.length)
+    if power > 0 {
+      next_scale = @setup.level / ((F64(power) / F64(2 * measured)).sqrt() * next_gain)
     }
 
     answer.clipped.push(clipped)
@@ -63,6 +64,17 @@ pub fn PlainCorrector.correct(self, block: Block, scales: [F64]) -> Answer {
 
 fn PlainCorrector.entry(self, index: Int, sample: Int) -> Entry {
   if in_force(@tables, sample) is some(i) { @tables[i].1[index] } else { :gain(1.0, 0.0) }
+}
+
+// The magnitude of a channel's gain in the latest table, up to a sample, that doesn't blank it.
+fn PlainCorrector.last_gain(self, index: Int, sample: Int) -> F64 {
+  var last = sample
+  while in_force(@tables, last) is some(i) {
+    if @tables[i].1[index] is :gain(re, im) { return re.hypot(im) }
+    last = @tables[i].0 - 1
+  }
+
+  1.0
 }
 
 fn PlainCorrector.delay_phase(self, index: Int, sample: Int) -> i128 {

@@ -51,6 +51,48 @@ pub fn agrees(seed: Int, channels: Int, block_length: Int) -> Bool {
   true
 }
 
+// What a caller does next. A table's start, and a gap, are counted from `next_sample`.
+type Few = Int where 0 <= it <= 3
+pub type Call = calibrate(ahead: Few, gains: [Few; 2]) | correct(gap: Few, length: Few, mark: Bool)
+
+// Like `agrees`, for two channels whose tables crowd together: they replace each other, fall on a
+// block's edge and pass within a gap. A gain of 0 stands for blanking.
+pub fn agrees_on_calls(calls: [Call]) -> Bool {
+  setup = Setup {
+    antennas: 1,
+    channels: 2,
+    first_channel_hz: 1e9,
+    channel_width_hz: 1e6,
+    samples_per_second: 1e6,
+  }
+
+  var corrector = Corrector.new(setup), plain = PlainCorrector { setup }
+  scales = [0.01, 0.03]
+  for call in calls {
+    match call {
+      :calibrate(ahead, gains) => {
+        entries = gains.map(re => if re == 0 { :interference } else { Entry.gain(F64(re), 1.0) })
+        corrector.schedule_calibration(corrector.next_sample + ahead, entries)
+        plain.tables.push((corrector.next_sample + ahead, entries))
+      }
+      :correct(gap, length, mark) => {
+        block = Block {
+          first_sample: corrector.next_sample + gap,
+          length,
+          samples: List.filled(2 * length, Sample { re: 300, im: -400 }),
+          interference: [mark, false],
+        }
+
+        if not plain.correct(block, scales).matches(corrector.correct(block, scales)) {
+          return false
+        }
+      }
+    }
+  }
+
+  true
+}
+
 // Like `agrees`, for an ordinary observation: blocks of one length, slow drift and moving marks.
 // That takes the corrector's quickest paths, which extreme numbers seldom reach.
 pub fn agrees_in_a_stream(seed: Int, channels: Int, length: Int) -> Bool {
