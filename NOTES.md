@@ -8,8 +8,8 @@ SPEC.md is a brief. These are the choices that its owner is likeliest to want an
 - **Who marks interference?** The caller does, for a channel of one antenna: in a block, for that block, or in a calibration table, for as long as the table is in force. The package doesn't detect it.
 - **Does correcting a delay move samples in time?** No, it turns each channel's phase. A delay that's a sizable part of the time between two samples has to be taken out before the signal is split into channels.
 - **What if a calibration arrives after its sample has been corrected?** It's refused, since it could only start at some other sample than the stated one.
-- **Which gain is a recommended scale for?** The one that's scheduled for the sample just after the block. So a table that starts there changes none of this block's samples, but does change its recommendation. Otherwise the first block under each new table would be at the wrong level. A table that starts any later in the next block isn't allowed for, so a large change of gain there clips or erases the rest of that block (REVIEWS.md, question 1).
-- **Should a channel keep its scale whenever it's blanked?** It does, even if its gain changes meanwhile. One that a table blanks at the start of every block never gets a new scale (REVIEWS.md, questions 2 and 3).
+- **Which gain is a recommended scale for?** The last gain at the sample just after the block. So a table that starts there changes none of this block's samples, but does change its recommendation. Otherwise the first block under each new table would be at the wrong level. A table that starts any later in the next block isn't allowed for, so a large change of gain there clips or erases the rest of that block (REVIEWS.md, question 1).
+- **Should a channel keep its scale when it's wholly flagged?** It does, even if its gain changes meanwhile (REVIEWS.md, question 3).
 - **Should a caller be told when a scale erases a channel?** It isn't, and any level above zero is accepted (REVIEWS.md, question 4).
 - **Should there be a limit on a gap?** There's none, so one block with a wild sample number makes every real one after it too late (REVIEWS.md, question 5).
 
@@ -31,4 +31,6 @@ SPEC.md is a brief. These are the choices that its owner is likeliest to want an
 - A phase is rounded to one of 4,096 angles, and scale × gain is cut to 15 bits, or fewer if it's under 2^-16. That product acts as 16,383.5 if it's larger, which clips every sample but zero.
 - A sine or cosine of +1 acts as 32,767/32,768. So a sample of 1 at a scale of 1.5 falls just short of a tie, and becomes 1.
 - A recommended scale comes from one block alone, with no smoothing, so a short block gives a rough one. The package never applies it by itself.
-- A channel keeps its scale if it was silent or wholly flagged, if a table blanks it at the sample after the block, or if the new scale wouldn't be a finite number above zero.
+- A channel's *last gain* at a sample is its gain in the latest table, starting at or before that sample, that doesn't blank it. It's 1 if there's no such table. A table counts even if it was in force only during a gap, or only while blocks marked the channel. One that was replaced doesn't count.
+- If a channel has an unflagged sample in the block that isn't (0, 0), its recommendation is for its last gain at the sample just after the block, even if a table blanks it there.
+- A channel keeps its scale if it was silent or wholly flagged, or if the new scale wouldn't be a finite number above zero.

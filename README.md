@@ -33,7 +33,7 @@ fn main() {
   Console.print("{corrected.clipped}")  // [0, 0]
 
   // Pass these as the next block's scales, and keep them if you'll want the true strengths back.
-  Console.print("{corrected.next_scales.map(x => x.to_fixed(3)).join(" ")}")  // 0.028 0.100
+  Console.print("{corrected.next_scales.map(x => x.to_fixed(3)).join(" ")}")  // 0.028 0.028
 }
 ```
 

@@ -18,6 +18,7 @@ import ./src/calibration { Table, blanks }
 import ./src/delay { Cables }
 import ./src/group { zero }
 import ./src/kernel { tally_of }
+import ./src/last_gains { LastGains }
 import ./src/level { find_bad_scale, plain_recommendation, recommend }
 import ./src/plain { Outcome }
 import ./src/problem { check_size }
@@ -54,8 +55,9 @@ pub type Corrected {
   // For each channel, how many of its samples were clipped.
   pub readonly clipped: List<Int> = [],
 
-  // For each channel, the scale that's recommended for the next block. A channel keeps the scale
-  // that it had if it was silent or wholly flagged, or if a table blanks it just after the block.
+  // For each channel, the scale that's recommended for the next block. It's for the channel's last
+  // gain at the sample just after this block: the one in the latest table that doesn't blank it.
+  // A channel keeps the scale that it had if it was silent or wholly flagged.
   pub readonly next_scales: List<F64> = [],
 }
   // A flagged sample is zero, which `correct_into` counts on when it uses a result again.
@@ -70,6 +72,7 @@ pub type Corrector {
   // The earliest sample at which a block, a calibration or a set of delays can start.
   pub readonly next_sample: Int = 0,
   calibration: Timeline<Table>,
+  last_gains: LastGains,
   cables: Timeline<Cables>,
 }
   claim @setup.antennas > 0, @setup.channels > 0, @next_sample >= 0
@@ -77,6 +80,7 @@ pub type Corrector {
     @calibration.at(sample).amplitudes.size == @setup.antennas * @setup.channels
       and @calibration.at(sample).is_valid()
   }
+  claim @last_gains.sample == @next_sample, @last_gains.is_up_to_date(@calibration)
   claim every sample: Int {
     sample < @next_sample or @cables.at(sample).covers(@setup.antennas, sample)
   }
@@ -91,6 +95,7 @@ pub fn Corrector.new(setup: Setup) -> Corrector fails Problem {
       every index in 0..setup.antennas * setup.channels {
         gains.amplitudes[index] == 1.0
           and gains.phases[index] == 0
+          and result.last_gains.before[index] == 1.0
           and result.cables.at(sample).phase(index / setup.channels, index % setup.channels, sample)
             == 0
       }
@@ -101,6 +106,7 @@ pub fn Corrector.new(setup: Setup) -> Corrector fails Problem {
   Corrector {
     setup,
     calibration: Timeline.new(calibration.uncalibrated(setup.all_channels())),
+    last_gains: LastGains.new(setup.all_channels()),
     cables: Timeline.new(Cables.undelayed(setup.antennas)),
   }
 }
@@ -113,7 +119,14 @@ pub fn Corrector.schedule_calibration(edit self, from_sample: Int, entries: [Ent
     == (entries.size == @setup.antennas * @setup.channels
       and from_sample >= @next_sample
       and entries.all(entry => calibration.is_allowed(entry)))
-  claim identical(self, Corrector { ..old self, calibration: @calibration })
+  claim identical(self, Corrector {
+    ..old self,
+    calibration: @calibration,
+    last_gains: @last_gains,
+  })
+
+  // So a table that's replaced leaves nothing behind, to count as a last gain.
+  claim identical(@last_gains.before, old @last_gains.before)
 
   // The table is in force from its own sample until the next one's, with the right marks.
   claim if succeeds {
@@ -128,7 +141,9 @@ pub fn Corrector.schedule_calibration(edit self, from_sample: Int, entries: [Ent
 
   check_size(:entries, entries.size, @setup.all_channels())
   @check_not_passed(from_sample)
-  @calibration.schedule(from_sample, calibration.table_of(entries))
+  table = calibration.table_of(entries)
+  if from_sample == @next_sample { @last_gains.start(table) }
+  @calibration.schedule(from_sample, table)
 }
 
 // Like `schedule_calibration`, with a delay for each antenna.
@@ -203,6 +218,7 @@ pub fn Corrector.correct_into(edit self, block: Block, scales: [F64], edit out: 
 
   @check(block, scales)
 
+  at_end = @last_gains.moved_to(@calibration, block.end())
   is_new = out.samples.is_empty()
   resize(edit out.samples, block.samples.size, zero)
   resize(edit out.flags, block.samples.size, false)
@@ -212,10 +228,11 @@ pub fn Corrector.correct_into(edit self, block: Block, scales: [F64], edit out: 
     out.clipped.fill(0)
     out.next_scales.copy_from(scales)
   } else {
-    @correct_batches(block, scales, edit out, is_new)
+    @correct_batches(block, scales, at_end.now, edit out, is_new)
   }
 
   @next_sample = block.end()
+  @last_gains = at_end
   @calibration.forget_before(@next_sample)
   @cables.forget_before(@next_sample)
 }

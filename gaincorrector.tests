@@ -188,7 +188,7 @@ test "a recommended scale allows for the table that the next block starts with" 
   corrector.schedule_calibration(1, [:gain(0.0, 4.0), :interference])
   corrected = corrector.correct(block_at(0, [Sample { re: 8, im: 8 }; 2]), unscaled)
   expect corrected.real_parts() == [8, 8]
-  expect corrected.next_scales == [0.5, 1.0]
+  expect corrected.next_scales == [0.5, 2.0]
 }
 
 test "a table that's late, short or has a bad gain is refused, and changes nothing" {

@@ -61,7 +61,12 @@ spec fn Corrector.tally(self, block: Block, scales: [F64], index: Int) -> kernel
   tally_of(@outcomes(block, scales, index))
 }
 
-// Its scale is for the gain that's in force just after the block.
+// The magnitude of a channel's gain in the latest table, up to a sample, that doesn't blank it.
+spec fn Corrector.last_gain(self, index: Int, sample: Int) -> F64 {
+  @last_gains.amplitude(@calibration, index, sample)
+}
+
+// Its scale is for its last gain at the sample just after the block.
 spec fn Corrector.is_channel_right(
   self,
   block: Block,
@@ -71,7 +76,7 @@ spec fn Corrector.is_channel_right(
   next_scale: F64,
 ) -> Bool {
   tally = @tally(block, scales, index)
-  next_amplitude = @calibration.at(block.first_sample + block.length).amplitudes[index]
+  next_amplitude = @last_gain(index, block.first_sample + block.length)
   clipped == tally.clipped
     and identical(
       next_scale,
@@ -84,5 +89,6 @@ spec fn Corrector.follows(self, before: Corrector, block: Block) -> Bool {
   @next_sample == block.first_sample + block.length
     and identical(@setup, before.setup)
     and @calibration.continues(before.calibration, @next_sample)
+    and @last_gains.follows(before.last_gains, before.calibration)
     and @cables.continues(before.cables, @next_sample)
 }

@@ -4,9 +4,17 @@
 part of gaincorrector
 
 // The result's lists already have their sizes. If it's new, they hold only zeros.
-fn Corrector.correct_batches(self, block: Block, scales: [F64], edit out: Corrected, is_new: Bool) {
+fn Corrector.correct_batches(
+  self,
+  block: Block,
+  scales: [F64],
+  next_gains: [F64],
+  edit out: Corrected,
+  is_new: Bool,
+) {
   require block.length > 0
   proved require @accepts(block, scales), out.samples.size == block.samples.size
+  proved require @are_last_gains(next_gains, block.first_sample + block.length)
   proved require out.clipped.size == scales.size, out.next_scales.size == scales.size
   proved require not is_new or are_unwritten(out.samples, out.flags, 0)
 
@@ -35,6 +43,7 @@ fn Corrector.correct_batches(self, block: Block, scales: [F64], edit out: Correc
     @correct_batch(
       block,
       scales,
+      next_gains,
       spans,
       number,
       size,
@@ -62,6 +71,7 @@ inline fn Corrector.correct_batch(
   self,
   block: Block,
   scales: [F64],
+  next_gains: [F64],
   spans: [Span],
   number: Size,
   size: Size,
@@ -73,6 +83,7 @@ inline fn Corrector.correct_batch(
 ) {
   spec first = number * size
   proved require @accepts(block, scales),
+    @are_last_gains(next_gains, block.first_sample + block.length),
     @are_spans_of(block, spans),
     block.length > 0,
     1 <= size <= batch.max_channels,
@@ -126,8 +137,13 @@ inline fn Corrector.correct_batch(
   }
 
   for i, edit count in clip_counts { count = tallies[i].clipped }
-  next_amplitudes = @calibration.at(block.end()).amplitudes.chunk_up_to(number, size)
+  next_amplitudes = next_gains.chunk_up_to(number, size)
   recommend(@setup.level, tallies, next_amplitudes, channels.scales, edit next_scales)
+}
+
+spec fn Corrector.are_last_gains(self, amplitudes: [F64], sample: Int) -> Bool {
+  amplitudes.size == @setup.antennas * @setup.channels
+    and every index, amplitude in amplitudes { identical(amplitude, @last_gain(index, sample)) }
 }
 
 spec fn are_unwritten(samples: [Rounded], flags: [Bool], start: Int) -> Bool {

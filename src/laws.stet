@@ -88,5 +88,14 @@ fn earlier_block_changes_nothing(
     between.outcomes(block, scales, index) == corrector.outcomes(block, scales, index)
   }
 
+  spec end = block.first_sample + block.length
+  prove every index in 0..scales.size {
+    identical(between.last_gain(index, end), corrector.last_gain(index, end))
+  } by {
+    between.last_gains.outlives(
+      between.calibration, corrector.last_gains, corrector.calibration, index, end,
+    )
+  }
+
   out
 }

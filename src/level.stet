@@ -13,7 +13,7 @@ pub simd fn find_bad_scale(scales: [F64]) -> Int? {
 // rounded, so one block is enough to recover from a scale that clipped or erased them all.
 //
 // A channel keeps its scale if there is no such scale. That includes one that was silent or wholly
-// flagged, or is about to be blanked, since each of those divides by zero.
+// flagged, since each of those divides by zero.
 pub simd fn recommend(
   level: F64,
   tallies: [Tally],

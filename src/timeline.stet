@@ -28,7 +28,19 @@ pub fn Timeline.steady_until(self, start: Int, end: Int) -> Int {
   claim start < result <= end
   claim every sample in start..result { identical(@at(sample), @at(start)) }
 
-  if @changes.get(@started_by(start)) is some(next) { min(next.from_sample, end) } else { end }
+  min(@next_change(start) else end, end)
+}
+
+// Returns the first sample after `start` at which the value changes.
+pub fn Timeline.next_change(self, start: Int) -> Int? {
+  claim if result is some(next) { start < next }
+  claim every sample: Int {
+    sample < start
+      or (result is some(next) and next <= sample)
+      or identical(@at(sample), @at(start))
+  }
+
+  @changes.get(@started_by(start))?.from_sample
 }
 
 // Puts a value in force from a sample until the next change after it. It replaces any value that
