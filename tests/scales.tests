@@ -54,6 +54,13 @@ test "a channel that's blanked at the start of every block stops clipping" {
   expect recommends(second, 0.02)
 }
 
+test "a marked channel's scale follows a change of gain" (junk: Sample) {
+  var corrector = scheduled([(8, gain(0.004))])
+  marked = observe(edit corrector, 0, 0.04, is_marked: true, sample: junk)
+  expect recommends(marked, 10.0)
+  expect observe(edit corrector, 8, marked.next_scales[0]).samples == [both_parts(16); 8]
+}
+
 // What's scheduled for one sample. A gain is 10 to a power.
 type Power = Int where -3 <= it <= 3
 type Event = nothing | blanking | new_gain(Power)
