@@ -90,16 +90,44 @@ test "a tone that's been measured is neither clipped nor erased" (periods: List<
   for number, period in periods {
     sample = if period.is_silent { Sample { re: 0, im: 0 } } else { tone }
     out = observe(edit corrector, 4 * number, scale, period.is_marked, sample, length: 4)
-    var first_power = power, has_tone = false
+    var first_power = power
     for i, event in period.events {
       if event is :new_gain(next) { power = next }
       if i == 0 { first_power = power }
       if out.flags[i] or period.is_silent { continue }
       if is_measured and power == first_power { expect out.samples[i] == both_parts(16) }
-      has_tone = true
     }
 
-    is_measured = has_tone
+    if out.flags.has(false) and not period.is_silent { is_measured = true }
     scale = out.next_scales[0]
+  }
+}
+
+// These reach both ends of a float's range, where a product or a ratio of two of them doesn't fit.
+type Exponent = Int where -1074 <= it <= 1023
+data Positive { exponent: Exponent, fraction: u8 }
+
+fn Positive.value(self) -> F64 { (1.0 + F64(@fraction) / 257.0).ldexp(@exponent) }
+
+// This checks the product by logarithms, which can't overflow.
+test "with nothing to measure, scale times gain is kept whenever a scale can keep it" (
+  given: Positive,
+  from_gain: Positive,
+  to_gain: Positive,
+  is_marked: Bool,
+) {
+  (scale, from, to) = (given.value(), from_gain.value(), to_gain.value())
+  var corrector = scheduled([(0, gain(from)), (8, gain(-to))])
+  sample = if is_marked { tone } else { Sample { re: 0, im: 0 } }
+  next = observe(edit corrector, 0, scale, is_marked, sample).next_scales[0]
+  wanted = scale.log2() + from.log2() - to.log2()
+  if from == to or wanted > 1024.0 + 1e-11 or wanted < -1075.0 - 1e-11 {
+    expect next == scale
+  } else if -1022.0 <= wanted < 1024.0 - 1e-11 {
+    expect (next.log2() - wanted).abs() < 1e-11
+  } else if -1075.0 + 1e-11 < wanted < -1022.0 {
+    // Numbers this small are whole multiples of 2^-1074.
+    steps = (wanted + 1074.0).exp2()
+    expect (next.ldexp(1074) - steps).abs() <= 0.5 + 1e-11 * steps
   }
 }

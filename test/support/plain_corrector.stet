@@ -50,9 +50,13 @@ pub fn PlainCorrector.correct(self, block: Block, scales: [F64]) -> Answer {
     }
 
     var next_scale = scale
+    first_gain = @last_gain(index, block.first_sample)
     next_gain = @last_gain(index, block.first_sample + block.length)
     if power > 0 {
       next_scale = @setup.level / ((F64(power) / F64(2 * measured)).sqrt() * next_gain)
+    } else if first_gain != next_gain {
+      ((a, x), (b, y), (c, z)) = (scale.frexp(), first_gain.frexp(), next_gain.frexp())
+      next_scale = (a * b / c).ldexp(x + y - z)
     }
 
     answer.clipped.push(clipped)
