@@ -9,7 +9,6 @@ SPEC.md is a brief. These are the choices that its owner is likeliest to want an
 - **Does correcting a delay move samples in time?** No, it turns each channel's phase. A delay that's a sizable part of the time between two samples has to be taken out before the signal is split into channels.
 - **What if a calibration arrives after its sample has been corrected?** It's refused, since it could only start at some other sample than the stated one.
 - **Which gain is a recommended scale for?** The last gain at the sample just after the block. So a table that starts there changes none of this block's samples, but does change its recommendation. Otherwise the first block under each new table would be at the wrong level. A table that starts any later in the next block isn't allowed for, so a large change of gain there clips or erases the rest of that block (REVIEWS.md, question 1).
-- **Should a channel keep its scale when it's wholly flagged?** It does, even if its gain changes meanwhile (REVIEWS.md, question 3).
 - **Should a caller be told when a scale erases a channel?** It isn't, and any level above zero is accepted (REVIEWS.md, question 4).
 - **Should there be a limit on a gap?** There's none, so one block with a wild sample number makes every real one after it too late (REVIEWS.md, question 5).
 
@@ -21,6 +20,7 @@ SPEC.md is a brief. These are the choices that its owner is likeliest to want an
 5. A sample that's too strong is clipped and counted. It never wraps around.
 6. A signal far fainter than one output step survives the rounding, at a scale that brings the noise to the default level.
 7. A call that's refused changes nothing.
+8. When a channel has nothing to measure, its recommended scale keeps scale × last gain as it was, to within rounding, unless no finite scale above zero can.
 
 ## Other rules
 - A gain of zero is refused, since it would blank a channel without a flag. So is a gain, a scale or a delay that isn't finite.
@@ -33,4 +33,5 @@ SPEC.md is a brief. These are the choices that its owner is likeliest to want an
 - A recommended scale comes from one block alone, with no smoothing, so a short block gives a rough one. The package never applies it by itself.
 - A channel's *last gain* at a sample is its gain in the latest table, starting at or before that sample, that doesn't blank it. It's 1 if there's no such table. A table counts even if it was in force only during a gap, or only while blocks marked the channel. One that was replaced doesn't count.
 - If a channel has an unflagged sample in the block that isn't (0, 0), its recommendation is for its last gain at the sample just after the block, even if a table blanks it there.
-- A channel keeps its scale if it was silent or wholly flagged, or if the new scale wouldn't be a finite number above zero.
+- Otherwise it was silent or wholly flagged. Its recommendation is the scale that it was given, times the magnitude of its last gain at the block's first sample, over that of its last gain at the sample just after the block. If those are equal, as for an empty block, it's exactly the scale that was given.
+- In either case, if the result wouldn't be a finite number above zero, it's the scale that was given.

@@ -65,7 +65,7 @@ The *plain version* is a sample-by-sample definition of the answer, in exact who
 Proved of `correct` and `correct_into`, for every input, whether the result is new or used again:
 - Every sample, flag, clipping count and recommended scale is the plain version's. Each sample gets its own channel's gain and its own antenna's delay, from the table and the delays in force at its sample number.
 - A sample is flagged just when its block marks its channel, or the table in force at its number does. A flagged sample is exactly zero, in any `Corrected`.
-- What a flagged sample held changes nothing that's returned, even if a table blanks its channel for only part of the block. A channel that's flagged for a whole block has no clips, and keeps its scale.
+- What a flagged sample held changes nothing that's returned, even if a table blanks its channel for only part of the block. A channel that's flagged for a whole block has no clips.
 - A sample never wraps. Each part is its fixed-point product to within half a step, or else it's cut to ±127 on its own side of zero, and the sample counts as a clip.
 - At the same scales and marks, a sample and its flag come out the same wherever the stream is cut, and an earlier block changes no later answer ([src/laws.stet](src/laws.stet)).
 - A block is accepted just when its lists are the right size, its scales are finite and above zero, and its sample numbers are in order and in range. `next_sample` then ends up just after it, and the recommended scales are finite and above zero too. A refused block changes nothing.

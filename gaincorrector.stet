@@ -19,7 +19,7 @@ import ./src/delay { Cables }
 import ./src/group { zero }
 import ./src/kernel { tally_of }
 import ./src/last_gains { LastGains }
-import ./src/level { find_bad_scale, plain_recommendation, recommend }
+import ./src/level { Gains, find_bad_scale, kept_scale, plain_recommendation, recommend }
 import ./src/plain { Outcome }
 import ./src/problem { check_size }
 import ./src/setup
@@ -57,7 +57,7 @@ pub type Corrected {
 
   // For each channel, the scale that's recommended for the next block. It's for the channel's last
   // gain at the sample just after this block: the one in the latest table that doesn't blank it.
-  // A channel keeps the scale that it had if it was silent or wholly flagged.
+  // A channel that was silent or wholly flagged keeps scale * last gain as it was.
   pub readonly next_scales: List<F64> = [],
 }
   // A flagged sample is zero, which `correct_into` counts on when it uses a result again.
@@ -197,12 +197,10 @@ pub fn Corrector.correct_into(edit self, block: Block, scales: [F64], edit out: 
     }
   }
 
-  // A channel that's wholly flagged has no clips, and keeps its scale.
+  // A channel that's wholly flagged has no clips.
   claim if succeeds {
     every index in 0..scales.size {
-      if out.flags.chunk(index, block.length).all(flag => flag) {
-        out.clipped[index] == 0 and identical(out.next_scales[index], scales[index])
-      }
+      if out.flags.chunk(index, block.length).all(flag => flag) { out.clipped[index] == 0 }
     }
   } by {
     prove every i in 0..block.length {
@@ -213,12 +211,28 @@ pub fn Corrector.correct_into(edit self, block: Block, scales: [F64], edit out: 
     prove every outcome in (old self).outcomes(block, scales, index) { outcome == plain.blanked() }
   }
 
+  // A channel that's silent or wholly flagged keeps scale * last gain.
+  claim if succeeds {
+    every index in 0..scales.size {
+      start_gain = (old self).last_gain(index, block.first_sample)
+      end_gain = (old self).last_gain(index, block.first_sample + block.length)
+      if (old self).has_nothing_to_measure(block, index) {
+        identical(out.next_scales[index], kept_scale(scales[index], start_gain, end_gain))
+      }
+    }
+  } by {
+    prove every outcome in (old self).outcomes(block, scales, index) { outcome.power == 0 }
+  }
+
   // A recommended scale is never one that the next block would be refused for.
   claim if succeeds { out.next_scales.all(scale => 0.0 < scale < F64.infinity()) }
 
   @check(block, scales)
 
-  at_end = @last_gains.moved_to(@calibration, block.end())
+  at_start = @last_gains.moved_to(@calibration, block.first_sample)
+  at_end = at_start.moved_to(@calibration, block.end())
+  proof at_end.follows_through(at_start, @last_gains, @calibration)
+
   is_new = out.samples.is_empty()
   resize(edit out.samples, block.samples.size, zero)
   resize(edit out.flags, block.samples.size, false)
@@ -228,7 +242,8 @@ pub fn Corrector.correct_into(edit self, block: Block, scales: [F64], edit out: 
     out.clipped.fill(0)
     out.next_scales.copy_from(scales)
   } else {
-    @correct_batches(block, scales, at_end.now, edit out, is_new)
+    gains = Gains { at_start: at_start.now, at_end: at_end.now }
+    @correct_batches(block, scales, gains, edit out, is_new)
   }
 
   @next_sample = block.end()

@@ -46,6 +46,14 @@ spec fn Corrector.is_marked(self, block: Block, index: Int, i: Int) -> Bool {
   block.interference[index] or blanks(@calibration.at(block.first_sample + i).amplitudes[index])
 }
 
+// Whether all of a channel's samples are flagged or (0, 0).
+spec fn Corrector.has_nothing_to_measure(self, block: Block, index: Int) -> Bool {
+  every i in 0..block.length {
+    @is_marked(block, index, i)
+      or block.samples[index * block.length + i] == Sample { re: 0, im: 0 }
+  }
+}
+
 spec fn Corrector.outcomes(self, block: Block, scales: [F64], index: Int) -> List<Outcome> {
   opaque
 
@@ -66,7 +74,7 @@ spec fn Corrector.last_gain(self, index: Int, sample: Int) -> F64 {
   @last_gains.amplitude(@calibration, index, sample)
 }
 
-// Its scale is for its last gain at the sample just after the block.
+// Its scale goes by its last gains at the block's first sample, and at the sample just after it.
 spec fn Corrector.is_channel_right(
   self,
   block: Block,
@@ -76,11 +84,12 @@ spec fn Corrector.is_channel_right(
   next_scale: F64,
 ) -> Bool {
   tally = @tally(block, scales, index)
-  next_amplitude = @last_gain(index, block.first_sample + block.length)
+  start_gain = @last_gain(index, block.first_sample)
+  end_gain = @last_gain(index, block.first_sample + block.length)
   clipped == tally.clipped
     and identical(
       next_scale,
-      plain_recommendation(@setup.level, tally, next_amplitude, scales[index]),
+      plain_recommendation(@setup.level, tally, start_gain, end_gain, scales[index]),
     )
 }
 

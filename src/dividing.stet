@@ -8,13 +8,13 @@ fn Corrector.correct_batches(
   self,
   block: Block,
   scales: [F64],
-  next_gains: [F64],
+  gains: Gains,
   edit out: Corrected,
   is_new: Bool,
 ) {
   require block.length > 0
   proved require @accepts(block, scales), out.samples.size == block.samples.size
-  proved require @are_last_gains(next_gains, block.first_sample + block.length)
+  proved require @are_gains_of(block, gains)
   proved require out.clipped.size == scales.size, out.next_scales.size == scales.size
   proved require not is_new or are_unwritten(out.samples, out.flags, 0)
 
@@ -43,7 +43,7 @@ fn Corrector.correct_batches(
     @correct_batch(
       block,
       scales,
-      next_gains,
+      gains,
       spans,
       number,
       size,
@@ -71,7 +71,7 @@ inline fn Corrector.correct_batch(
   self,
   block: Block,
   scales: [F64],
-  next_gains: [F64],
+  gains: Gains,
   spans: [Span],
   number: Size,
   size: Size,
@@ -83,7 +83,7 @@ inline fn Corrector.correct_batch(
 ) {
   spec first = number * size
   proved require @accepts(block, scales),
-    @are_last_gains(next_gains, block.first_sample + block.length),
+    @are_gains_of(block, gains),
     @are_spans_of(block, spans),
     block.length > 0,
     1 <= size <= batch.max_channels,
@@ -137,13 +137,20 @@ inline fn Corrector.correct_batch(
   }
 
   for i, edit count in clip_counts { count = tallies[i].clipped }
-  next_amplitudes = next_gains.chunk_up_to(number, size)
-  recommend(@setup.level, tallies, next_amplitudes, channels.scales, edit next_scales)
+  own_gains = Gains {
+    at_start: gains.at_start.chunk_up_to(number, size),
+    at_end: gains.at_end.chunk_up_to(number, size),
+  }
+
+  recommend(@setup.level, tallies, own_gains, channels.scales, edit next_scales)
 }
 
-spec fn Corrector.are_last_gains(self, amplitudes: [F64], sample: Int) -> Bool {
-  amplitudes.size == @setup.antennas * @setup.channels
-    and every index, amplitude in amplitudes { identical(amplitude, @last_gain(index, sample)) }
+spec fn Corrector.are_gains_of(self, block: Block, gains: Gains) -> Bool {
+  channels = @setup.antennas * @setup.channels
+  gains.at_start.size == channels and gains.at_end.size == channels and every index in 0..channels {
+    identical(gains.at_start[index], @last_gain(index, block.first_sample))
+      and identical(gains.at_end[index], @last_gain(index, block.first_sample + block.length))
+  }
 }
 
 spec fn are_unwritten(samples: [Rounded], flags: [Bool], start: Int) -> Bool {

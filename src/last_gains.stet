@@ -94,20 +94,36 @@ pub spec fn LastGains.follows(self, earlier: LastGains, tables: Timeline<Table>)
     }
 }
 
+// Two moves come to the same as one.
+pub proof fn LastGains.follows_through(
+  self,
+  between: LastGains,
+  earlier: LastGains,
+  tables: Timeline<Table>,
+) {
+  require @follows(between, tables), between.follows(earlier, tables), @sample <= Int.max_value()
+
+  claim @follows(earlier, tables)
+
+  between.outlives(tables, earlier, tables, @sample - 1)
+  between.outlives(tables, earlier, tables, @sample)
+}
+
 // Freeing the tables that have passed changes no later last gain.
 pub proof fn LastGains.outlives(
   self,
   kept: Timeline<Table>,
   earlier: LastGains,
   tables: Timeline<Table>,
-  index: Int,
   sample: Int,
 ) {
   require @follows(earlier, tables), @fits(kept), kept.continues(tables, @sample)
-  require 0 <= index < @before.size, @sample - 1 <= sample <= Int.max_value()
+  require @sample - 1 <= sample <= Int.max_value()
   decreases sample + 1
 
-  claim identical(@amplitude(kept, index, sample), earlier.amplitude(tables, index, sample))
+  claim every index in 0..@before.size {
+    identical(@amplitude(kept, index, sample), earlier.amplitude(tables, index, sample))
+  }
 
-  if sample >= @sample { @outlives(kept, earlier, tables, index, sample - 1) }
+  if sample >= @sample { @outlives(kept, earlier, tables, sample - 1) }
 }

@@ -88,14 +88,8 @@ fn earlier_block_changes_nothing(
     between.outcomes(block, scales, index) == corrector.outcomes(block, scales, index)
   }
 
-  spec end = block.first_sample + block.length
-  prove every index in 0..scales.size {
-    identical(between.last_gain(index, end), corrector.last_gain(index, end))
-  } by {
-    between.last_gains.outlives(
-      between.calibration, corrector.last_gains, corrector.calibration, index, end,
-    )
-  }
-
+  spec (kept, tables) = (between.calibration, corrector.calibration)
+  proof between.last_gains.outlives(kept, corrector.last_gains, tables, block.first_sample)
+  proof between.last_gains.outlives(kept, corrector.last_gains, tables, block.end())
   out
 }

@@ -8,29 +8,32 @@ pub simd fn find_bad_scale(scales: [F64]) -> Int? {
   scales.find_where(scale => not is_scale(scale))
 }
 
+// Some channels' last gains, at a block's first sample and at the sample just after it.
+pub data Gains { at_start: [F64], at_end: [F64] }
+
 // Gives each channel the scale that would bring each part of its tallied samples to a root mean
-// square of `level`, once they're multiplied by its amplitude. They were measured before they were
-// rounded, so one block is enough to recover from a scale that clipped or erased them all.
+// square of `level`, once they're multiplied by its gain at the end. They were measured before they
+// were rounded, so one block is enough to recover from a scale that clipped or erased them all.
 //
-// A channel keeps its scale if there is no such scale. That includes one that was silent or wholly
-// flagged, since each of those divides by zero.
+// A channel that was silent or wholly flagged keeps scale * gain instead. Either kind keeps its
+// scale if the new one wouldn't be a finite number above zero.
 pub simd fn recommend(
   level: F64,
   tallies: [Tally],
-  amplitudes: [F64],
+  gains: Gains,
   scales: [F64],
   edit next_scales: [F64],
 ) {
   require tallies.size == scales.size,
-    amplitudes.size == scales.size,
+    gains.at_start.size == scales.size,
+    gains.at_end.size == scales.size,
     next_scales.size == scales.size
 
   claim every i in 0..scales.size {
-    identical(next_scales[i], plain_recommendation(level, tallies[i], amplitudes[i], scales[i]))
-  }
-
-  claim every i in 0..scales.size {
-    if tallies[i] == Tally {} { identical(next_scales[i], scales[i]) }
+    identical(
+      next_scales[i],
+      plain_recommendation(level, tallies[i], gains.at_start[i], gains.at_end[i], scales[i]),
+    )
   }
 
   // `next_scales` holds the mean squares at first, so that the second loop can be vectorized.
@@ -40,18 +43,66 @@ pub simd fn recommend(
     next_scales[i] = power / (2.0 * F64(tally.count))
   }
 
+  // A channel with nothing to measure divides by zero here, and so keeps its scale.
+  var has_new_gain = false
   for i in 0..scales.size {
-    scale = level / (next_scales[i].sqrt() * amplitudes[i])
+    invariant has_new_gain or every j in 0..i { gains.at_start[j] == gains.at_end[j] }
+    invariant every j in 0..i {
+      identical(
+        next_scales[j],
+        plain_recommendation(level, tallies[j], gains.at_start[j], gains.at_end[j], scales[j]),
+      )
+        or (tallies[j].power == 0
+          and gains.at_start[j] != gains.at_end[j]
+          and identical(next_scales[j], scales[j]))
+    }
+
+    invariant every j in i..scales.size {
+      identical(next_scales[j], F64(tallies[j].power) / (2.0 * F64(tallies[j].count)))
+    }
+
+    scale = level / (next_scales[i].sqrt() * gains.at_end[i])
     next_scales[i] = if is_scale(scale) { scale } else { scales[i] }
+    has_new_gain |= gains.at_start[i] != gains.at_end[i]
+  }
+
+  if not has_new_gain { return }
+  for i, tally in tallies {
+    if tally.power == 0 and gains.at_start[i] != gains.at_end[i] {
+      scale = times_ratio(scales[i], gains.at_start[i], gains.at_end[i])
+      if is_scale(scale) { next_scales[i] = scale }
+    }
   }
 }
 
-pub spec fn plain_recommendation(level: F64, tally: Tally, amplitude: F64, scale: F64) -> F64 {
+// Returns x * numerator / denominator. The exponents are added up apart, since a product or a ratio
+// of two of them can overflow or vanish when the answer doesn't.
+fn times_ratio(x: F64, numerator: F64, denominator: F64) -> F64 {
+  (x_digits, x_exponent) = x.frexp()
+  (top_digits, top_exponent) = numerator.frexp()
+  (bottom_digits, bottom_exponent) = denominator.frexp()
+  (x_digits * top_digits / bottom_digits).ldexp(x_exponent + top_exponent - bottom_exponent)
+}
+
+pub spec fn plain_recommendation(
+  level: F64,
+  tally: Tally,
+  start_gain: F64,
+  end_gain: F64,
+  scale: F64,
+) -> F64 {
   opaque
 
-  claim if tally == Tally {} { identical(result, scale) }
+  claim if tally.power == 0 { identical(result, kept_scale(scale, start_gain, end_gain)) }
   claim identical(result, scale) or 0.0 < result < F64.infinity()
 
-  wanted = level / ((F64(tally.power) / (2.0 * F64(tally.count))).sqrt() * amplitude)
+  if tally.power == 0 { return kept_scale(scale, start_gain, end_gain) }
+  wanted = level / ((F64(tally.power) / (2.0 * F64(tally.count))).sqrt() * end_gain)
+  if 0.0 < wanted < F64.infinity() { wanted } else { scale }
+}
+
+// The scale that keeps scale * gain as it was.
+pub spec fn kept_scale(scale: F64, start_gain: F64, end_gain: F64) -> F64 {
+  wanted = if start_gain == end_gain { scale } else { times_ratio(scale, start_gain, end_gain) }
   if 0.0 < wanted < F64.infinity() { wanted } else { scale }
 }

@@ -11,6 +11,7 @@ const one_channel = Setup {
 }
 
 const tone = Sample { re: 400, im: 400 }
+const silence = Sample { re: 0, im: 0 }
 const blank = Entry.interference
 
 fn gain(re: F64) -> Entry { :gain(re, 0.0) }
@@ -61,6 +62,60 @@ test "a marked channel's scale follows a change of gain" (junk: Sample) {
   expect observe(edit corrector, 8, marked.next_scales[0]).samples == [both_parts(16); 8]
 }
 
+test "a scale follows the gain that ends a long blanking" {
+  var corrector = scheduled([(0, gain(2.0)), (8, blank), (24, :gain(0.0, 0.5))]), scale = 0.02
+  for (first_sample, wanted) in [(0, 0.02), (8, 0.02), (16, 0.08)] {
+    corrected = observe(edit corrector, first_sample, scale)
+    expect recommends(corrected, wanted)
+    scale = corrected.next_scales[0]
+  }
+
+  expect observe(edit corrector, 24, scale).samples == [Rounded { re: -16, im: 16 }; 8]
+}
+
+test "a silent channel's scale follows a gain that came and went within its block" {
+  var corrector = scheduled([(3, gain(4.0)), (6, blank)])
+  expect recommends(observe(edit corrector, 0, 0.04, sample: silence), 0.01)
+}
+
+test "a table that passed within a gap counts, and one that was replaced doesn't" {
+  var corrector =
+    scheduled([(10, gain(4.0)), (12, blank), (14, gain(8.0)), (14, blank), (28, gain(1.0))])
+  corrected = observe(edit corrector, 20, 0.01)
+  expect corrected.flags == [true; 8]
+  expect recommends(corrected, 0.04)
+}
+
+test "a table can still be replaced after it has set a recommendation" {
+  var corrector = scheduled([(0, gain(2.0)), (8, gain(8.0))])
+  expect recommends(observe(edit corrector, 0, 0.02), 0.005)
+  corrector.schedule_calibration(8, [blank])
+  corrector.schedule_calibration(12, [gain(4.0)])
+  expect recommends(observe(edit corrector, 8, 0.02, is_marked: true), 0.01)
+}
+
+test "the last gain is 1 until a table gives another" {
+  var corrector = scheduled([(0, blank), (8, gain(4.0))])
+  expect recommends(observe(edit corrector, 0, 0.04), 0.01)
+}
+
+test "a last gain outlasts a gap of any length" {
+  end = Int.max_value()
+  var corrector = scheduled([(5, gain(4.0)), (1 << 60, blank), (end, gain(2.0))])
+  expect recommends(observe(edit corrector, end - 8, 0.01), 0.02)
+}
+
+test "a gain of the same magnitude leaves a scale exactly as it was" {
+  var corrector = scheduled([(0, gain(3.0)), (8, gain(-3.0))])
+  expect observe(edit corrector, 0, 0.1, is_marked: true).next_scales == [0.1]
+  expect observe(edit corrector, 8, 0.1, length: 0).next_scales == [0.1]
+}
+
+test "a scale stays as it was if no finite one can follow the gain" {
+  var corrector = scheduled([(8, gain(1e-100))])
+  expect observe(edit corrector, 0, 1e300, is_marked: true).next_scales == [1e300]
+}
+
 // What's scheduled for one sample. A gain is 10 to a power.
 type Power = Int where -3 <= it <= 3
 type Event = nothing | blanking | new_gain(Power)
@@ -88,7 +143,7 @@ fn scheduled_for(periods: [Period]) -> Corrector {
 test "a tone that's been measured is neither clipped nor erased" (periods: List<Period>) {
   var corrector = scheduled_for(periods), scale = 1.0, power = 0, is_measured = false
   for number, period in periods {
-    sample = if period.is_silent { Sample { re: 0, im: 0 } } else { tone }
+    sample = if period.is_silent { silence } else { tone }
     out = observe(edit corrector, 4 * number, scale, period.is_marked, sample, length: 4)
     var first_power = power
     for i, event in period.events {
@@ -118,7 +173,7 @@ test "with nothing to measure, scale times gain is kept whenever a scale can kee
 ) {
   (scale, from, to) = (given.value(), from_gain.value(), to_gain.value())
   var corrector = scheduled([(0, gain(from)), (8, gain(-to))])
-  sample = if is_marked { tone } else { Sample { re: 0, im: 0 } }
+  sample = if is_marked { tone } else { silence }
   next = observe(edit corrector, 0, scale, is_marked, sample).next_scales[0]
   wanted = scale.log2() + from.log2() - to.log2()
   if from == to or wanted > 1024.0 + 1e-11 or wanted < -1075.0 - 1e-11 {
