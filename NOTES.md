@@ -21,6 +21,7 @@ SPEC.md is a brief. These are the choices that its owner is likeliest to want an
 6. A signal far fainter than one output step survives the rounding, at a scale that brings the noise to the default level.
 7. A call that's refused changes nothing.
 8. When a channel has nothing to measure, its recommended scale keeps scale × last gain as it was, to within rounding, unless no finite scale above zero can.
+9. A table that starts later than the sample just after a block changes nothing that's returned for that block.
 
 ## Other rules
 - A gain of zero is refused, since it would blank a channel without a flag. So is a gain, a scale or a delay that isn't finite.

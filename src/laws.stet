@@ -93,3 +93,33 @@ fn earlier_block_changes_nothing(
   proof between.last_gains.outlives(kept, corrector.last_gains, tables, block.end())
   out
 }
+
+// A table that starts later than the sample just after a block changes nothing that's returned.
+fn later_table_changes_nothing(
+  corrector: Corrector,
+  from_sample: Int,
+  entries: [Entry],
+  block: Block,
+  scales: [F64],
+) -> Corrected fails Problem {
+  spec end = block.first_sample + block.length
+  claim if succeeds and from_sample > end { corrector.is_answer(block, scales, result) }
+
+  var one = copy corrector
+  one.schedule_calibration(from_sample, entries)
+  spec scheduled = one
+  out = one.correct(block, scales)
+  prove every index in 0..scales.size {
+    from_sample <= end
+      or scheduled.outcomes(block, scales, index) == corrector.outcomes(block, scales, index)
+  }
+
+  prove every index in 0..scales.size {
+    every sample in corrector.next_sample..=end {
+      from_sample <= end
+        or identical(scheduled.last_gain(index, sample), corrector.last_gain(index, sample))
+    }
+  }
+
+  out
+}

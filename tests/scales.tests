@@ -116,6 +116,12 @@ test "a scale stays as it was if no finite one can follow the gain" {
   expect observe(edit corrector, 0, 1e300, is_marked: true).next_scales == [1e300]
 }
 
+test "a table that starts inside the next block isn't allowed for" {
+  (is_marked, entry) = (each(false, true), each(blank, gain(0.004)))
+  var without = scheduled([(8, gain(2.0))]), later = scheduled([(8, gain(2.0)), (9, entry)])
+  expect observe(edit later, 0, 0.04, is_marked) == observe(edit without, 0, 0.04, is_marked)
+}
+
 // What's scheduled for one sample. A gain is 10 to a power.
 type Power = Int where -3 <= it <= 3
 type Event = nothing | blanking | new_gain(Power)
