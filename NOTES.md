@@ -9,7 +9,6 @@ SPEC.md is a brief. These are the choices that its owner is likeliest to want an
 - **Does correcting a delay move samples in time?** No, it turns each channel's phase. A delay that's a sizable part of the time between two samples has to be taken out before the signal is split into channels.
 - **What if a calibration arrives after its sample has been corrected?** It's refused, since it could only start at some other sample than the stated one.
 - **Which gain is a recommended scale for?** The last gain at the sample just after the block. So a table that starts there changes none of this block's samples, but does change its recommendation. Otherwise the first block under each new table would be at the wrong level. A table that starts any later in the next block isn't allowed for, so a large change of gain there clips or erases the rest of that block (REVIEWS.md, question 1).
-- **Should a caller be told when a scale erases a channel?** It isn't, and any level above zero is accepted (REVIEWS.md, question 4).
 - **Should there be a limit on a gap?** There's none, so one block with a wild sample number makes every real one after it too late (REVIEWS.md, question 5).
 
 ## Rules that must always hold
@@ -24,6 +23,7 @@ SPEC.md is a brief. These are the choices that its owner is likeliest to want an
 9. A table that starts later than the sample just after a block changes nothing that's returned for that block.
 
 ## Other rules
+- A level below 0.5 is refused, since it loses faint signals and nothing shows it. So is one above 127. Samples that round to zero aren't counted.
 - A gain of zero is refused, since it would blank a channel without a flag. So is a gain, a scale or a delay that isn't finite.
 - A table or a set of delays lasts until the next one starts. They may be scheduled in any order, and a second for the same sample replaces the first.
 - A drift is counted from its delay's own sample, and goes on through gaps between blocks.

@@ -37,7 +37,7 @@ fn main() {
 }
 ```
 
-Each sample is multiplied by `scale × gain × exp(2πi × frequency × delay)`, rounded, and clipped to ±127. A recommended scale brings each part of a sample to a root mean square of `Setup.level`, which is 16 unless you set it. Noise then spans many steps, so a signal far smaller than one step survives in the average, and it almost never clips.
+Each sample is multiplied by `scale × gain × exp(2πi × frequency × delay)`, rounded, and clipped to ±127. A recommended scale brings each part of a sample to a root mean square of `Setup.level`, which can be from 0.5 to 127, and is 16 unless you set it. At 16, noise spans many steps, so a signal far smaller than one step survives in the average, and it almost never clips.
 
 A recommendation allows only for the table that's in force just after its block. So start a table that changes gains greatly on a block's edge, and schedule it before you correct the block that ends there. Otherwise up to one block is at the wrong level: it's clipped, or rounded to zeros that no flag or count shows.
 

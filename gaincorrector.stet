@@ -88,6 +88,7 @@ pub type Corrector {
 // Every gain is 1 and every delay is 0, until others are scheduled.
 pub fn Corrector.new(setup: Setup) -> Corrector fails Problem {
   claim succeeds == (setup.check() succeeds)
+  claim if succeeds { 0.5 <= setup.level <= 127.0 }
   claim if succeeds { identical(result.setup, setup) and result.next_sample == 0 }
   claim if succeeds {
     every sample: Int {

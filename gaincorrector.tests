@@ -94,6 +94,11 @@ test "an impossible setup is refused" {
   expect field_refused(Setup { ..pair, level: each(0.0, 127.5, bad) }) == :level
 }
 
+test "a level that would lose faint signals is refused" {
+  expect field_refused(Setup { ..pair, level: each(0.1, 0.49) }) == :level
+  expect field_refused(Setup { ..pair, level: each(0.5, 127.0) }) is none
+}
+
 test "a setup's index is the place that a channel has in a block's lists" {
   setup = Setup { ..pair, antennas: 2, channels: 3 }
   var corrector = Corrector.new(setup)

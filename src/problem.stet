@@ -6,7 +6,7 @@ pub table SetupField | requirement: Str {
   first_channel_hz   | "finite"
   channel_width_hz   | "finite"
   samples_per_second | "finite and above 0"
-  level              | "above 0, and at most 127"
+  level              | "at least 0.5, and at most 127"
 }
 
 // The lists that a caller provides.

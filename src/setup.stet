@@ -3,6 +3,9 @@
 import ./kernel { largest_part }
 import ./problem { Problem }
 
+// Below this, rounding loses faint signals, and no flag or count shows it.
+const least_level = 0.5
+
 pub data Setup {
   // Count each polarization of a dish as an antenna of its own.
   antennas: Int,
@@ -20,7 +23,7 @@ pub data Setup {
 
   // The root mean square, in output steps, that the recommended scales aim to give each part of a
   // sample. At 16, rounding adds 0.03% to the power of noise, and clipping starts at 8 sigma.
-  // Faint signals are lost to rounding below about 0.5, and to clipping above about 50.
+  // It can be from 0.5 to 127, but faint signals are lost to clipping above about 50.
   level: F64 = 16.0,
 }
 
@@ -30,7 +33,7 @@ pub fn Setup.check(self) fails Problem {
   if not @first_channel_hz.is_finite() { fail :bad_setup(:first_channel_hz) }
   if not @channel_width_hz.is_finite() { fail :bad_setup(:channel_width_hz) }
   if not (0.0 < @samples_per_second < F64.infinity()) { fail :bad_setup(:samples_per_second) }
-  if not (0.0 < @level <= F64(largest_part)) { fail :bad_setup(:level) }
+  if not (least_level <= @level <= F64(largest_part)) { fail :bad_setup(:level) }
 }
 
 // The size of a list that has an item for each channel of each antenna.
