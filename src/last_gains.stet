@@ -71,7 +71,9 @@ pub fn LastGains.moved_to(self, tables: Timeline<Table>, end: Int) -> LastGains 
     decreases end - gains.sample
 
     gains.before = gains.now
-    if tables.next_change(gains.sample) is some(next) and next <= end {
+
+    // The lower bound always holds. With it, `stet add` can see that the loop ends.
+    if tables.next_change(gains.sample) is some(next) and gains.sample < next <= end {
       gains.sample = next
       gains.start(tables.at(next))
     } else {
