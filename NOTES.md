@@ -1,15 +1,7 @@
 # Notes
 
 ## Open questions
-SPEC.md is a brief. These are the choices that its owner is likeliest to want another way.
-
-- **What is a sample number?** It counts a channel's samples in time, so every channel of every antenna has a sample 0, a sample 1 and so on. It isn't a count of the digitizer's ticks.
-- **Is a table's gain the error, or its correction?** The correction: the channel is multiplied by it. A caller who has measured an antenna's response gives its reciprocal.
-- **Who marks interference?** The caller does, for a channel of one antenna: in a block, for that block, or in a calibration table, for as long as the table is in force. The package doesn't detect it.
-- **Does correcting a delay move samples in time?** No, it turns each channel's phase. A delay that's a sizable part of the time between two samples has to be taken out before the signal is split into channels.
-- **What if a calibration arrives after its sample has been corrected?** It's refused, since it could only start at some other sample than the stated one.
-- **Which gain is a recommended scale for?** The last gain at the sample just after the block. So a table that starts there changes none of this block's samples, but does change its recommendation. Otherwise the first block under each new table would be at the wrong level. A table that starts any later in the next block isn't allowed for, so a large change of gain there clips or erases the rest of that block (REVIEWS.md, question 1).
-- **Should there be a limit on a gap?** There's none, so one block with a wild sample number makes every real one after it too late (REVIEWS.md, question 5).
+There are none.
 
 ## Rules that must always hold
 1. A blanked sample is exactly zero and always carries its flag, and no other sample is flagged.
@@ -23,15 +15,21 @@ SPEC.md is a brief. These are the choices that its owner is likeliest to want an
 9. A table that starts later than the sample just after a block changes nothing that's returned for that block.
 
 ## Other rules
+- A sample number counts a channel's samples in time, so every channel of every antenna has a sample 0, a sample 1 and so on. It isn't a count of the digitizer's ticks.
+- A table's gain is the correction, and not the error: the channel is multiplied by it. A caller who has measured an antenna's response gives its reciprocal.
+- The caller marks interference, for a channel of one antenna: in a block, for that block, or in a calibration table, for as long as the table is in force. The package doesn't detect it.
+- Correcting a delay turns each channel's phase, and doesn't move samples in time. A delay that's a sizable part of the time between two samples has to be taken out before the signal is split into channels.
+- A calibration that arrives after its sample has been corrected is refused, since it could only start at some other sample than the stated one.
 - A level below 0.5 is refused, since it loses faint signals and nothing shows it. So is one above 127. Samples that round to zero aren't counted.
 - A gain of zero is refused, since it would blank a channel without a flag. So is a gain, a scale or a delay that isn't finite.
 - A table or a set of delays lasts until the next one starts. They may be scheduled in any order, and a second for the same sample replaces the first.
+- A gap between blocks has no limit.
 - A drift is counted from its delay's own sample, and goes on through gaps between blocks.
 - A tie in the fixed-point product rounds away from zero, so that rounding gives the antennas no common offset.
 - A sample counts as one clip, even if both of its parts were clipped.
 - A phase is rounded to one of 4,096 angles, and scale × gain is cut to 15 bits, or fewer if it's under 2^-16. That product acts as 16,383.5 if it's larger, which clips every sample but zero.
 - A sine or cosine of +1 acts as 32,767/32,768. So a sample of 1 at a scale of 1.5 falls just short of a tie, and becomes 1.
-- A recommended scale comes from one block alone, with no smoothing, so a short block gives a rough one. The package never applies it by itself.
+- A channel has one scale for a block. A recommended scale is measured from one block alone, with no smoothing, so a short block gives a rough one. The package never applies it by itself.
 - A channel's *last gain* at a sample is its gain in the latest table, starting at or before that sample, that doesn't blank it. It's 1 if there's no such table. A table counts even if it was in force only during a gap, or only while blocks marked the channel. One that was replaced doesn't count.
 - If a channel has an unflagged sample in the block that isn't (0, 0), its recommendation is for its last gain at the sample just after the block, even if a table blanks it there.
 - Otherwise it was silent or wholly flagged. Its recommendation is the scale that it was given, times the magnitude of its last gain at the block's first sample, over that of its last gain at the sample just after the block. If those are equal, as for an empty block, it's exactly the scale that was given.

@@ -33,13 +33,27 @@ fn main() {
   Console.print("{corrected.clipped}")  // [0, 0]
 
   // Pass these as the next block's scales, and keep them if you'll want the true strengths back.
-  Console.print("{corrected.next_scales.map(x => x.to_fixed(3)).join(" ")}")  // 0.028 0.028
+  Console.print("{corrected.next_scales.map(x => x.to_fixed(3)).join(" ")}")  // 0.028 0.057
 }
 ```
 
 Each sample is multiplied by `scale × gain × exp(2πi × frequency × delay)`, rounded, and clipped to ±127. A recommended scale brings each part of a sample to a root mean square of `Setup.level`, which can be from 0.5 to 127, and is 16 unless you set it. At 16, noise spans many steps, so a signal far smaller than one step survives in the average, and it almost never clips.
 
-A recommendation allows only for the table that's in force just after its block. So start a table that changes gains greatly on a block's edge, and schedule it before you correct the block that ends there. Otherwise up to one block is at the wrong level: it's clipped, or rounded to zeros that no flag or count shows.
+A recommendation is for the channel's *last gain* at the sample just after the block: its gain in the latest table that doesn't blank it, or 1 if there's none. A channel that was silent or wholly flagged has nothing to measure, so its recommendation keeps scale × last gain as it was at the block's first sample.
+
+A recommendation doesn't allow for a table that starts later than the sample just after its block, whether in the next block or in a gap. So start a table that changes gains greatly on a block's edge, and schedule it before you correct the block that ends there. Otherwise the channel is at the wrong level until a block has measured it again: it's clipped, or rounded to zeros that no flag or count shows.
+
+A gap between blocks has no limit, and **a wild sample number can't be undone**. After one block that's far ahead, even an empty one, every real block is refused as too late, all that was scheduled before it has passed, and you need a new corrector. So if a number could be corrupt, check it against `next_sample` first. That starts at 0, so allow for where your stream begins.
+
+```stet
+// The longest gap that your stream can really have, in samples.
+const longest_gap = 10_000_000
+
+fn is_plausible(corrector: Corrector, block: Block) -> Bool {
+  block.first_sample >= corrector.next_sample
+    and block.first_sample - corrector.next_sample <= longest_gap
+}
+```
 
 In a loop, call `correct_into`, which uses the last result's memory again, and is about three times as fast on large blocks. [gaincorrector.stet](gaincorrector.stet) has the whole interface, and [NOTES.md](NOTES.md) the finer rules.
 
@@ -53,7 +67,7 @@ Two dishes watch a faint source, which appears when their calibration starts in 
 
 That times 200 blocks of MeerKAT's size: 128 inputs of 4,096 channels, with 256 samples in each. The delays drift, 12% of the channels are blanked, and new delays and tables start in the middle of blocks. A four-core Xeon takes about 5 seconds with AVX-512, which is 5 to 6 billion samples a second, and about 7.5 seconds with AVX2. One input makes 0.856 billion a second, so that's enough for six inputs, or four.
 
-With AVX-512, memory's bandwidth sets the speed. The run peaks at about 935 MiB, of which 896 MiB is one block's samples, corrected samples and flags. A level so high that most channels clip takes up to twice as long.
+With AVX-512, memory's bandwidth sets the speed. The run peaks at about 940 MiB, of which 896 MiB is one block's samples, corrected samples and flags. A level so high that most channels clip takes up to twice as long.
 
 You can schedule a whole observation ahead without slowing its blocks. Go in order, or in reverse: 100,000 sets of delays then take a few hundredths of a second to schedule, and about 5 seconds if they're shuffled.
 
@@ -66,20 +80,23 @@ Proved of `correct` and `correct_into`, for every input, whether the result is n
 - Every sample, flag, clipping count and recommended scale is the plain version's. Each sample gets its own channel's gain and its own antenna's delay, from the table and the delays in force at its sample number.
 - A sample is flagged just when its block marks its channel, or the table in force at its number does. A flagged sample is exactly zero, in any `Corrected`.
 - What a flagged sample held changes nothing that's returned, even if a table blanks its channel for only part of the block. A channel that's flagged for a whole block has no clips.
+- A recommendation goes by the channel's last gains, even if their tables passed in a gap or have been freed, and never by a table that was replaced. A table that starts later than the sample just after a block changes nothing that's returned for it.
+- A channel that's silent or wholly flagged gets exactly the scale that it was given, if its last gain has the same magnitude at the block's first sample and just after the block. Otherwise that scale is multiplied by the ratio of the two, unless the result isn't finite and above zero. That multiplication is only tested.
 - A sample never wraps. Each part is its fixed-point product to within half a step, or else it's cut to ±127 on its own side of zero, and the sample counts as a clip.
 - At the same scales and marks, a sample and its flag come out the same wherever the stream is cut, and an earlier block changes no later answer ([src/laws.stet](src/laws.stet)).
 - A block is accepted just when its lists are the right size, its scales are finite and above zero, and its sample numbers are in order and in range. `next_sample` then ends up just after it, and the recommended scales are finite and above zero too. A refused block changes nothing.
 
 Proved of scheduling:
-- A table or a set of delays is in force from its stated sample until the next one's, and changes nothing else. Before the first, every gain is 1 and every delay is 0.
+- A table or a set of delays is in force from its stated sample until the next one's, and changes nothing else but the last gains that come from it. Before the first, every gain is 1 and every delay is 0.
 - It's accepted just when it has the right size, isn't late, has no gain whose magnitude is zero or isn't finite, and each of its gains or delays converts to a phase. A refused one changes nothing.
 
-It's also proved that every call ends, and that none panics, so `stet add` has no panic, guard or loop to report. It proves that again for you, which takes about a minute. Memory can still run out. `Setup.index` and `Setup.all_channels` have requirements, such as an antenna that exists, which are checked at run time unless your code proves them.
+It's also proved that no level outside 0.5 to 127 is accepted, that every call ends, and that none panics, so `stet add` has no panic, guard or loop to report. It proves that again for you, which takes about a minute. Memory can still run out. `Setup.index` and `Setup.all_channels` have requirements, such as an antenna that exists, which are checked at run time unless your code proves them.
 
 The proofs stop where floats become fixed-point numbers, since the plain version uses the package's own conversions. They also stop at the source code. So these are only tested, most of them against a second plain version (test/support) that calls none of the package's code:
 - A gain, a scale and a delay become the right magnitude and phase, and every finite number of turns has a phase. The table of 4,096 angles has the right sines and cosines.
 - The real vector instructions, at two widths and on several cores, give the same answers.
 - The arithmetic undoes a gain and a delay, even after twelve hours of drift, and a recommended scale brings noise to the level.
+- With nothing to measure, scale × last gain is kept to within rounding, across a float's whole range. A steady tone that's been measured stays at the level, through blanking, silence and the changes of gain that a recommendation allows for.
 - At the default level, a signal of a twentieth of a step survives the rounding.
 - An impossible setup is refused, and each refusal names the right problem.
 - An ordinary piece of a channel takes the quick path.

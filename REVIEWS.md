@@ -14,7 +14,7 @@ These were tried from a separate project that added the package with `stet add`.
 - **Two things weren't checked, and now are:** that old tables are freed, and that clipping one part of a sample leaves the other right. The code did both.
 
 ### Questions for the owner
-SPEC.md doesn't settle these, so the code is unchanged. The examples use blocks of 256 samples of noise with a root mean square of 900, and pass each recommended scale to the next block.
+The owner has since answered all five, and NOTES.md has the rules that now hold. The examples use blocks of 256 samples of noise with a root mean square of 900, and pass each recommended scale to the next block.
 
 1. **Should a recommendation allow for a table that starts inside the next block?** With a gain of 0.004 from sample 256, the second block is at level 16. From sample 257, its other 255 samples are all zero, with no flag or clip. With a gain of 20, 225 of them clip. The block after that is right again. The alternative is to change the scale at the table's own sample, so that a channel could have several scales in a block.
 2. **Should a channel get a scale if a table blanks it just after the block?** If tables blank the first 4 samples of every block, as they might for a pulse in step with the blocks, a first guess of 1.0 is kept for ever, and 245 of the other 252 samples clip in every block. The alternative is to recommend a scale for the last gain that the channel had. The reviewer would choose that.
