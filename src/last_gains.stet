@@ -67,6 +67,7 @@ pub fn LastGains.moved_to(self, tables: Timeline<Table>, end: Int) -> LastGains 
 
   var gains = copy self
   while gains.sample < end {
+    // Each pass gives what looking back from its own sample would.
     invariant gains.sample <= end, gains.is_up_to_date(tables), gains.follows(self, tables)
     decreases end - gains.sample
 
@@ -108,7 +109,6 @@ pub proof fn LastGains.follows_through(
   claim @follows(earlier, tables)
 
   between.outlives(tables, earlier, tables, @sample - 1)
-  between.outlives(tables, earlier, tables, @sample)
 }
 
 // Freeing the tables that have passed changes no later last gain.
