@@ -4,20 +4,25 @@
 There are none.
 
 ## Rules that must always hold
-1. A blanked sample is exactly zero and always carries its flag, and no other sample is flagged.
+1. A sample is flagged just when it's marked, or is a spike or in a spike's hold, and then it's exactly zero. At the same scales, marks and limits, that's so wherever the stream is cut.
 2. New calibration takes effect at its stated sample number, and at no other. So does a new set of delays.
-3. Flagged data never influences a scale.
-4. SIMD output matches a plain fixed-point version exactly, however the stream is cut into blocks.
-5. A sample that's too strong is clipped and counted. It never wraps around.
+3. Flagged data never influences a scale or a limit. What a marked sample holds changes nothing. Of a burst sample, only whether it's a spike matters.
+4. SIMD output matches a plain fixed-point version exactly, with its counts and limits, however the stream is cut into blocks.
+5. An unflagged sample that's too strong is clipped and counted. It never wraps around.
 6. A signal far fainter than one output step survives the rounding, at a scale that brings the noise to the default level.
-7. A call that's refused changes nothing.
+7. A call that's refused changes nothing, not even a hold.
 8. When a channel has nothing to measure, its recommended scale keeps scale × last gain as it was, to within rounding, unless no finite scale above zero can.
 9. A table that starts later than the sample just after a block changes nothing that's returned for that block.
 
 ## Other rules
 - A sample number counts a channel's samples in time, so every channel of every antenna has a sample 0, a sample 1 and so on. It isn't a count of the digitizer's ticks.
 - A table's gain is the correction, and not the error: the channel is multiplied by it. A caller who has measured an antenna's response gives its reciprocal.
-- The caller marks interference, for a channel of one antenna: in a block, for that block, or in a calibration table, for as long as the table is in force. The package doesn't detect it.
+- The caller marks interference, for a channel of one antenna: in a block, for that block, or in a calibration table, for as long as the table is in force. Such a sample is *marked*.
+- A sample's *power* is re² + im² as it arrives, before any gain, delay or scale. A block may have a *limit* for each channel, a whole number from 1 to 2^31. A limit out of range refuses the block, even if its channel is marked. So does the wrong number of limits, and an empty list is a wrong number.
+- A *spike* is an unmarked sample whose power is strictly above its channel's limit. A block without limits has no spikes.
+- A spike at sample n blanks and flags samples n to n + *hold* of its own antenna's channel. A spike inside a hold starts it afresh. A hold goes by sample number, so it runs on through gaps, marks and new tables, and into later blocks, even those without limits.
+- The setup's hold is from 0 to 100,000, and is 0 unless set. Its *factor* is from 4 to 1,000, and is 16 unless set. Any other refuses the setup.
+- Every result counts each channel's *kept* samples, which are unflagged, and its *burst* samples, which are flagged but not marked. No flagged sample is a clip, or is measured.
 - Correcting a delay turns each channel's phase, and doesn't move samples in time. A delay that's a sizable part of the time between two samples has to be taken out before the signal is split into channels.
 - A calibration that arrives after its sample has been corrected is refused, since it could only start at some other sample than the stated one.
 - A level below 0.5 is refused, since it loses faint signals and nothing shows it. So is one above 127. Samples that round to zero aren't counted.
@@ -34,3 +39,5 @@ There are none.
 - If a channel has an unflagged sample in the block that isn't (0, 0), its recommendation is for its last gain at the sample just after the block, even if a table blanks it there.
 - Otherwise it was silent or wholly flagged. Its recommendation is the scale that it was given, times the magnitude of its last gain at the block's first sample, over that of its last gain at the sample just after the block. If those are equal, as for an empty block, it's exactly the scale that was given.
 - In either case, if the result wouldn't be a finite number above zero, it's the scale that was given.
+- A block that was given limits returns a recommended limit for each channel, which the package never applies by itself. Any other block returns an empty list.
+- If the channel has an unflagged sample that isn't (0, 0), that limit is the factor times the mean power of all its unflagged samples, exactly, rounded up. Otherwise it's four times the limit that was given if the channel has a spike in this block, and the limit that was given if it hasn't. It's 2^31 if it would be more.
