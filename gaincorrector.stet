@@ -55,6 +55,9 @@ pub type Corrected {
   // For each channel, how many of its samples were clipped.
   pub readonly clipped: List<Int> = [],
 
+  // For each channel, how many of its samples are unflagged, for a correlator's weights.
+  pub readonly kept: List<Int> = [],
+
   // For each channel, the scale that's recommended for the next block. It's for the channel's last
   // gain at the sample just after this block: the one in the latest table that doesn't blank it.
   // A channel that was silent or wholly flagged keeps scale * last gain as it was.
@@ -238,9 +241,11 @@ pub fn Corrector.correct_into(edit self, block: Block, scales: [F64], edit out: 
   resize(edit out.samples, block.samples.size, zero)
   resize(edit out.flags, block.samples.size, false)
   resize(edit out.clipped, scales.size, 0)
+  resize(edit out.kept, scales.size, 0)
   resize(edit out.next_scales, scales.size, 0.0)
   if block.length == 0 {
     out.clipped.fill(0)
+    out.kept.fill(0)
     out.next_scales.copy_from(scales)
   } else {
     gains = Gains { at_start: at_start.now, at_end: at_end.now }

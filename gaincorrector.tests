@@ -36,6 +36,13 @@ test "a marked channel is zero and flagged, and a sample that's merely zero isn'
   expect corrected.clipped == [0, 0]
 }
 
+test "a channel's unflagged samples count as kept, even if they're zero or clipped" {
+  var corrector = Corrector.new(pair)
+  corrector.schedule_calibration(2, [:gain(1.0, 0.0), :interference])
+  expect corrector.correct(block_at(0, real([0, 900, 5, 5, 5, 5])), unscaled).kept == [3, 2]
+  expect corrector.correct(block_at(3, real([5, 5]), [true, false]), unscaled).kept == [0, 0]
+}
+
 test "nothing is left over from a result that's used again" {
   var corrector = Corrector.new(pair)
   var out = corrector.correct(block_at(0, real([900; 6]), [false, true]), unscaled)

@@ -16,6 +16,7 @@ fn Corrector.correct_batches(
   proved require @accepts(block, scales), out.samples.size == block.samples.size
   proved require @are_gains_of(block, gains)
   proved require out.clipped.size == scales.size, out.next_scales.size == scales.size
+  proved require out.kept.size == scales.size
   proved require not is_new or are_unwritten(out.samples, out.flags, 0)
 
   claim @is_answer(block, scales, out)
@@ -24,6 +25,7 @@ fn Corrector.correct_batches(
   edit samples = out.samples[..]
   edit flags = out.flags[..]
   edit clip_counts = out.clipped[..]
+  edit kept_counts = out.kept[..]
   edit next_scales = out.next_scales[..]
   size = batch.size_for(block.samples.size, block.length)
   samples_each: Size = size * block.length
@@ -51,6 +53,7 @@ fn Corrector.correct_batches(
       edit samples.chunk_up_to(number, samples_each),
       edit flags.chunk_up_to(number, samples_each),
       edit clip_counts.chunk_up_to(number, size),
+      edit kept_counts.chunk_up_to(number, size),
       edit next_scales.chunk_up_to(number, size),
     )
   })
@@ -79,6 +82,7 @@ inline fn Corrector.correct_batch(
   edit samples: [Rounded],
   edit flags: [Bool],
   edit clip_counts: [Int],
+  edit kept_counts: [Int],
   edit next_scales: [F64],
 ) {
   spec first = number * size
@@ -89,6 +93,7 @@ inline fn Corrector.correct_batch(
     1 <= size <= batch.max_channels,
     first < scales.size
   proved require clip_counts.size == min(size, scales.size - first),
+    kept_counts.size == clip_counts.size,
     next_scales.size == clip_counts.size
   proved require samples.size == clip_counts.size * block.length,
     are_zero_where_flagged(samples, flags)
@@ -137,6 +142,7 @@ inline fn Corrector.correct_batch(
   }
 
   for i, edit count in clip_counts { count = tallies[i].clipped }
+  for i, edit count in kept_counts { count = tallies[i].count }
   own_gains = Gains {
     at_start: gains.at_start.chunk_up_to(number, size),
     at_end: gains.at_end.chunk_up_to(number, size),

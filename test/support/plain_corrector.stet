@@ -17,6 +17,7 @@ pub data Answer {
   samples: List<Rounded> = [],
   flags: List<Bool> = [],
   clipped: List<Int> = [],
+  kept: List<Int> = [],
   next_scales: List<F64> = [],
 }
 
@@ -24,6 +25,7 @@ pub fn Answer.matches(self, corrected: Corrected) -> Bool {
   @samples == corrected.samples
     and @flags == corrected.flags
     and @clipped == corrected.clipped
+    and @kept == corrected.kept
     and @next_scales == corrected.next_scales
 }
 
@@ -60,6 +62,7 @@ pub fn PlainCorrector.correct(self, block: Block, scales: [F64]) -> Answer {
     }
 
     answer.clipped.push(clipped)
+    answer.kept.push(measured)
     answer.next_scales.push(if 0.0 < next_scale < F64.infinity() { next_scale } else { scale })
   }
 
