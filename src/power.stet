@@ -108,7 +108,7 @@ inline fn add_halves(parts: Pairs, edit highs: [u32; lanes], edit lows: [u32; la
   }
 }
 
-inline fn powers_of(parts: Pairs) -> [u32; lanes] {
+pub inline fn powers_of(parts: Pairs) -> [u32; lanes] {
   claim every k in 0..lanes { result[k] == plain.power(in_lane(parts, k)) }
   claim across(result) == group_power(parts)
 
