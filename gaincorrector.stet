@@ -14,6 +14,7 @@ must terminate
 import parallel
 import ./src/batch { Batch, Span, are_in_order, span_of }
 import ./src/blanking { are_zero_where_flagged }
+import ./src/bursts { Watch, find_bad_limit, no_spike }
 import ./src/calibration { Table, blanks }
 import ./src/delay { Cables }
 import ./src/group { zero }
@@ -45,6 +46,10 @@ pub data Block {
 
   // For each channel, whether to blank it for the whole of this block.
   interference: [Bool],
+
+  // For each channel, the most power that a sample may have, from 1 to 2^31. Its power is
+  // re^2 + im^2, as it arrives. An unmarked sample with more is a spike, and is blanked.
+  limits: [Int]? = none,
 }
 
 pub type Corrected {
@@ -57,6 +62,9 @@ pub type Corrected {
 
   // For each channel, how many of its samples are unflagged, for a correlator's weights.
   pub readonly kept: List<Int> = [],
+
+  // For each channel, how many of its samples are flagged, though no block or table marked them.
+  pub readonly burst: List<Int> = [],
 
   // For each channel, the scale that's recommended for the next block. It's for the channel's last
   // gain at the sample just after this block: the one in the latest table that doesn't blank it.
@@ -242,10 +250,12 @@ pub fn Corrector.correct_into(edit self, block: Block, scales: [F64], edit out: 
   resize(edit out.flags, block.samples.size, false)
   resize(edit out.clipped, scales.size, 0)
   resize(edit out.kept, scales.size, 0)
+  resize(edit out.burst, scales.size, 0)
   resize(edit out.next_scales, scales.size, 0.0)
   if block.length == 0 {
     out.clipped.fill(0)
     out.kept.fill(0)
+    out.burst.fill(0)
     out.next_scales.copy_from(scales)
   } else {
     gains = Gains { at_start: at_start.now, at_end: at_end.now }
@@ -264,6 +274,11 @@ fn Corrector.check(self, block: Block, scales: [F64]) fails Problem {
   check_size(:interference, block.interference.size, channels)
   check_size(:scales, scales.size, channels)
   if find_bad_scale(scales) is some(index) { fail :bad_scale(index) }
+  if block.limits is some(limits) {
+    check_size(:limits, limits.size, channels)
+    if find_bad_limit(limits) is some(index) { fail :bad_limit(index) }
+  }
+
   @check_not_passed(block.first_sample)
   if block.first_sample > Int.max_value() - block.length { fail :out_of_sample_numbers }
 }

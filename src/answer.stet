@@ -8,6 +8,9 @@ spec fn Corrector.accepts(self, block: Block, scales: [F64]) -> Bool {
     and block.interference.size == channels
     and scales.size == channels
     and scales.all(scale => 0.0 < scale < F64.infinity())
+    and (if block.limits is some(limits) {
+      limits.size == channels and limits.all(limit => 1 <= limit <= 1 << 31)
+    })
     and @next_sample <= block.first_sample <= Int.max_value() - block.length
 }
 

@@ -5,6 +5,7 @@
 part proofs/batch
 
 import ./blanking { are_zero_where_flagged }
+import ./bursts { Watch }
 import ./calibration { Table, blanks }
 import ./delay { Cables }
 import ./factors { Window }
@@ -94,8 +95,15 @@ pub fn size_for(block_samples: Size, length: Size) -> Size {
   (samples / length).clamp(1, max_channels)
 }
 
-// Returns a tally of each channel's unflagged samples.
-pub fn Batch.correct(self, spans: [Span], edit out: [Rounded], edit flags: [Bool]) -> List<Tally> {
+// Returns a tally of each channel's unflagged samples. Each channel has a watch, unless none of
+// them can have a burst.
+pub fn Batch.correct(
+  self,
+  spans: [Span],
+  edit out: [Rounded],
+  edit flags: [Bool],
+  edit watches: [Watch],
+) -> List<Tally> {
   proved require @accepts(spans), out.size == @samples.size, @can_overwrite(0, out, flags)
 
   claim result.size == @scales.size
@@ -146,7 +154,15 @@ pub fn Batch.correct(self, spans: [Span], edit out: [Rounded], edit flags: [Bool
         == @phase(c, span, i - span.start)
     }
 
-    @correct_span(span, weights, edit out, edit flags, edit tallies, proof_only(@outcomes(spans)))
+    @correct_span(
+      span,
+      weights,
+      edit out,
+      edit flags,
+      edit tallies,
+      edit watches,
+      proof_only(@outcomes(spans)),
+    )
   }
 
   prove every n in 0..spans.size {
@@ -273,6 +289,7 @@ simd fn Batch.correct_span(
   edit out: [Rounded],
   edit flags: [Bool],
   edit tallies: [Tally],
+  edit watches: [Watch],
   wanted: ProofOnly<List<List<Outcome>>>,
 ) {
   require span.start <= span.end, tallies.size <= max_channels
@@ -305,17 +322,59 @@ simd fn Batch.correct_span(
       }
 
       if channel + 1 < tallies.size { @prefetch(channel + 1, span, weights, out, flags) }
-      @correct_run(
-        channel,
-        span,
-        weights.at(channel),
-        edit out,
-        edit flags,
-        edit tallies[channel],
-        proof_only(wanted[channel]),
-      )
+      if watches.is_empty() or weights.is_blanked[channel] {
+        @correct_run(
+          channel,
+          span,
+          weights.at(channel),
+          edit out,
+          edit flags,
+          edit tallies[channel],
+          proof_only(wanted[channel]),
+        )
+      } else {
+        @correct_around_bursts(
+          channel,
+          span,
+          weights.unless_blanked(channel),
+          edit out,
+          edit flags,
+          edit tallies[channel],
+          edit watches[channel],
+          proof_only(wanted[channel]),
+        )
+      }
+
       channel += stride
     }
+  }
+}
+
+// Cuts an unmarked channel's span into runs, which are bursts and clear samples by turns.
+simd fn Batch.correct_around_bursts(
+  self,
+  channel: Size,
+  span: Span,
+  weight: Weight,
+  edit out: [Rounded],
+  edit flags: [Bool],
+  edit tally: Tally,
+  edit watch: Watch,
+  wanted: ProofOnly<List<Outcome>>,
+) {
+  samples = @samples.chunk(channel, @length)[..span.end]
+  var at = span.start
+  while at < span.end {
+    clear = watch.pass_burst(samples, at)
+    if at < clear {
+      burst = Span { ..span, start: at, end: clear }
+      @correct_run(channel, burst, none, edit out, edit flags, edit tally, wanted)
+    }
+
+    at = watch.next_spike(samples, clear)
+    run = Span { ..span, start: clear, end: at }
+    rest = weight.after(clear - span.start)
+    @correct_run(channel, run, rest, edit out, edit flags, edit tally, wanted)
   }
 }
 

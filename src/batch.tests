@@ -23,7 +23,8 @@ test "every channel gets its turn in each span, however the batch divides into p
   // A used result is flagged in stretches that don't line up with the channels.
   var flags = List.filled_by(channels * length, i => not is_result_new and i / 100 % 2 == 0)
   var out = flags.map(flag => Rounded { re: if flag or is_result_new { 0 } else { 9 }, im: 0 })
-  tallies = batch.correct(spans, edit out, edit flags)
+  var watches = List<Watch>()
+  tallies = batch.correct(spans, edit out, edit flags, edit watches)
   for channel, tally in tallies {
     count = if channel % 3 == 1 { 0 } else if channel % 2 == 0 { cut } else { length }
     expect tally == Tally { count, clipped: 0, power: count * 250_000 }

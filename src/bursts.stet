@@ -11,6 +11,10 @@ pub const longest_hold = 100_000
 // What stands for the number of a channel's last spike, until it has had one.
 pub const no_spike = Int.min_value()
 
+pub simd fn find_bad_limit(limits: [Int]) -> Int? {
+  limits.find_where(limit => limit < 1 or limit > largest_limit)
+}
+
 // Follows one channel through a block. Its methods take the channel's samples from the block's
 // first, and those from `start` on have to be unmarked.
 pub data Watch {

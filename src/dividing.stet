@@ -16,7 +16,7 @@ fn Corrector.correct_batches(
   proved require @accepts(block, scales), out.samples.size == block.samples.size
   proved require @are_gains_of(block, gains)
   proved require out.clipped.size == scales.size, out.next_scales.size == scales.size
-  proved require out.kept.size == scales.size
+  proved require out.kept.size == scales.size, out.burst.size == scales.size
   proved require not is_new or are_unwritten(out.samples, out.flags, 0)
 
   claim @is_answer(block, scales, out)
@@ -26,6 +26,7 @@ fn Corrector.correct_batches(
   edit flags = out.flags[..]
   edit clip_counts = out.clipped[..]
   edit kept_counts = out.kept[..]
+  edit burst_counts = out.burst[..]
   edit next_scales = out.next_scales[..]
   size = batch.size_for(block.samples.size, block.length)
   samples_each: Size = size * block.length
@@ -54,6 +55,7 @@ fn Corrector.correct_batches(
       edit flags.chunk_up_to(number, samples_each),
       edit clip_counts.chunk_up_to(number, size),
       edit kept_counts.chunk_up_to(number, size),
+      edit burst_counts.chunk_up_to(number, size),
       edit next_scales.chunk_up_to(number, size),
     )
   })
@@ -83,6 +85,7 @@ inline fn Corrector.correct_batch(
   edit flags: [Bool],
   edit clip_counts: [Int],
   edit kept_counts: [Int],
+  edit burst_counts: [Int],
   edit next_scales: [F64],
 ) {
   spec first = number * size
@@ -94,6 +97,7 @@ inline fn Corrector.correct_batch(
     first < scales.size
   proved require clip_counts.size == min(size, scales.size - first),
     kept_counts.size == clip_counts.size,
+    burst_counts.size == clip_counts.size,
     next_scales.size == clip_counts.size
   proved require samples.size == clip_counts.size * block.length,
     are_zero_where_flagged(samples, flags)
@@ -118,7 +122,8 @@ inline fn Corrector.correct_batch(
     is_result_new: is_new,
   }
 
-  tallies = channels.correct(spans, edit samples, edit flags)
+  var watches = @watches(block, channels.first_index, channels.scales.size)
+  tallies = channels.correct(spans, edit samples, edit flags, edit watches)
   prove every c in 0..tallies.size {
     every i in 0..block.length {
       channels.outcomes(spans)[c][i] == @outcomes(block, scales, first + c)[i]
@@ -143,12 +148,25 @@ inline fn Corrector.correct_batch(
 
   for i, edit count in clip_counts { count = tallies[i].clipped }
   for i, edit count in kept_counts { count = tallies[i].count }
+  burst_counts.fill(0)
+  for i, watch in watches { burst_counts[i] = watch.burst }
   own_gains = Gains {
     at_start: gains.at_start.chunk_up_to(number, size),
     at_end: gains.at_end.chunk_up_to(number, size),
   }
 
   recommend(@setup.level, tallies, own_gains, channels.scales, edit next_scales)
+}
+
+// Returns a watch for each of a batch's channels, or an empty list if there can be no burst.
+fn Corrector.watches(self, block: Block, first: Size, count: Size) -> List<Watch> {
+  limits = block.limits else return []
+  List.filled_by(count, c => Watch {
+    first_sample: block.first_sample,
+    hold: 0,
+    limit: u32(limits[first + c]),
+    last_spike: no_spike,
+  })
 }
 
 spec fn Corrector.are_gains_of(self, block: Block, gains: Gains) -> Bool {

@@ -10,7 +10,7 @@ pub table SetupField | requirement: Str {
 }
 
 // The lists that a caller provides.
-pub type ListName = samples | interference | scales | entries | delays
+pub type ListName = samples | interference | scales | entries | delays | limits
 
 pub type Problem =
   | bad_setup(SetupField)
@@ -21,6 +21,7 @@ pub type Problem =
   // The samples before `next_sample` have already been corrected, or skipped.
   | too_late(sample: Int, next_sample: Int)
   | out_of_sample_numbers
+  | bad_limit(index: Int)
 
 Problem is Shown {
   fn text(self) -> Text {
@@ -32,6 +33,7 @@ Problem is Shown {
       :bad_delay(antenna) => "antenna {antenna}'s delay doesn't give a finite phase"
       :too_late(sample, next_sample) => "sample {sample} has passed: the next is {next_sample}"
       :out_of_sample_numbers => "the block ends after the largest sample number"
+      :bad_limit(index) => "limit {index} isn't from 1 to 2^31"
     }
   }
 }

@@ -18,6 +18,7 @@ pub data Answer {
   flags: List<Bool> = [],
   clipped: List<Int> = [],
   kept: List<Int> = [],
+  burst: List<Int> = [],
   next_scales: List<F64> = [],
 }
 
@@ -26,17 +27,22 @@ pub fn Answer.matches(self, corrected: Corrected) -> Bool {
     and @flags == corrected.flags
     and @clipped == corrected.clipped
     and @kept == corrected.kept
+    and @burst == corrected.burst
     and @next_scales == corrected.next_scales
 }
 
 pub fn PlainCorrector.correct(self, block: Block, scales: [F64]) -> Answer {
   var answer = Answer {}
   for index, scale in scales {
-    var clipped = 0, measured = 0, power = 0
+    var clipped = 0, measured = 0, burst = 0, power = 0
     for i in 0..block.length {
       input = block.samples[index * block.length + i]
       sample = block.first_sample + i
-      if not block.interference[index] and @entry(index, sample) is :gain(re, im) {
+      own_power = Int(input.re).pow(2) + Int(input.im).pow(2)
+      entry = @entry(index, sample)
+      is_marked = block.interference[index] or entry is :interference
+      is_spike = not is_marked and block.limits is some(limits) and own_power > limits[index]
+      if not is_marked and not is_spike and entry is :gain(re, im) {
         (mantissa, shift) = mantissa_and_shift(re.hypot(im) * scale)
         phase = u64.wrap(fixed(im.atan2(re) / tau) + @delay_phase(index, sample))
         product = plain_sample.multiply(input.re, input.im, mantissa, shift, phase)
@@ -44,10 +50,11 @@ pub fn PlainCorrector.correct(self, block: Block, scales: [F64]) -> Answer {
         answer.flags.push(false)
         clipped += Int(product.is_clipped)
         measured += 1
-        power += Int(input.re).pow(2) + Int(input.im).pow(2)
+        power += own_power
       } else {
         answer.samples.push(Rounded { re: 0, im: 0 })
         answer.flags.push(true)
+        burst += Int(not is_marked)
       }
     }
 
@@ -63,6 +70,7 @@ pub fn PlainCorrector.correct(self, block: Block, scales: [F64]) -> Answer {
 
     answer.clipped.push(clipped)
     answer.kept.push(measured)
+    answer.burst.push(burst)
     answer.next_scales.push(if 0.0 < next_scale < F64.infinity() { next_scale } else { scale })
   }
 
