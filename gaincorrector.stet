@@ -14,7 +14,7 @@ must terminate
 import parallel
 import ./src/batch { Batch, Span, are_in_order, span_of }
 import ./src/blanking { are_zero_where_flagged }
-import ./src/bursts { Watch, find_bad_limit, no_spike }
+import ./src/bursts { Watch, find_bad_limit, largest_limit, no_spike }
 import ./src/calibration { Table, blanks }
 import ./src/delay { Cables }
 import ./src/group { zero }
@@ -48,7 +48,8 @@ pub data Block {
   interference: [Bool],
 
   // For each channel, the most power that a sample may have, from 1 to 2^31. Its power is
-  // re^2 + im^2, as it arrives. An unmarked sample with more is a spike, and is blanked.
+  // re^2 + im^2, as it arrives. An unmarked sample with more is a spike, which is blanked
+  // along with the setup's hold of samples after it.
   limits: [Int]? = none,
 }
 
@@ -85,8 +86,14 @@ pub type Corrector {
   calibration: Timeline<Table>,
   last_gains: LastGains,
   cables: Timeline<Cables>,
+
+  // For each channel, the number of its latest spike, whose hold may reach into later blocks.
+  last_spikes: List<Int>,
 }
   claim @setup.antennas > 0, @setup.channels > 0, @next_sample >= 0
+  claim 0 <= @setup.hold <= 100_000
+  claim @last_spikes.size == @setup.antennas * @setup.channels
+  claim every spike in @last_spikes { spike < @next_sample }
   claim every sample: Int {
     @calibration.at(sample).amplitudes.size == @setup.antennas * @setup.channels
       and @calibration.at(sample).is_valid()
@@ -120,6 +127,7 @@ pub fn Corrector.new(setup: Setup) -> Corrector fails Problem {
     calibration: Timeline.new(calibration.uncalibrated(setup.all_channels())),
     last_gains: LastGains.new(setup.all_channels()),
     cables: Timeline.new(Cables.undelayed(setup.antennas)),
+    last_spikes: List.filled(setup.all_channels(), no_spike),
   }
 }
 
@@ -259,7 +267,8 @@ pub fn Corrector.correct_into(edit self, block: Block, scales: [F64], edit out: 
     out.next_scales.copy_from(scales)
   } else {
     gains = Gains { at_start: at_start.now, at_end: at_end.now }
-    @correct_batches(block, scales, gains, edit out, is_new)
+    last_spikes = @correct_batches(block, scales, gains, edit out, is_new)
+    if block.limits is not none { @last_spikes = last_spikes }
   }
 
   @next_sample = block.end()

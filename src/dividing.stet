@@ -3,7 +3,8 @@
 
 part of gaincorrector
 
-// The result's lists already have their sizes. If it's new, they hold only zeros.
+// The result's lists already have their sizes. If it's new, they hold only zeros. Returns each
+// channel's last spike, or an empty list if the block has no limits, and so can't change them.
 fn Corrector.correct_batches(
   self,
   block: Block,
@@ -11,7 +12,7 @@ fn Corrector.correct_batches(
   gains: Gains,
   edit out: Corrected,
   is_new: Bool,
-) {
+) -> List<Int> {
   require block.length > 0
   proved require @accepts(block, scales), out.samples.size == block.samples.size
   proved require @are_gains_of(block, gains)
@@ -28,6 +29,7 @@ fn Corrector.correct_batches(
   edit kept_counts = out.kept[..]
   edit burst_counts = out.burst[..]
   edit next_scales = out.next_scales[..]
+  var last_spikes = List.filled(block.limits?.size else 0, 0)
   size = batch.size_for(block.samples.size, block.length)
   samples_each: Size = size * block.length
   parallel.each_index(scales.size.ceil_div(size), number => {
@@ -43,7 +45,7 @@ fn Corrector.correct_batches(
 
     proof batch_is_inside(number, size, scales.size, block.length)
     proof chunk_keeps_the_rules(samples, flags, number, samples_each)
-    @correct_batch(
+    watches = @correct_batch(
       block,
       scales,
       gains,
@@ -58,6 +60,10 @@ fn Corrector.correct_batches(
       edit burst_counts.chunk_up_to(number, size),
       edit next_scales.chunk_up_to(number, size),
     )
+
+    if block.limits is not none {
+      for c, edit spike in last_spikes.chunk_up_to(number, size) { spike = watches[c].last_spike }
+    }
   })
 
   prove every index in 0..scales.size {
@@ -69,6 +75,8 @@ fn Corrector.correct_batches(
     at = index * block.length + i
     @sample_is_at(block, scales, index, i, samples[at], flags[at])
   }
+
+  last_spikes
 }
 
 // Corrects one of a block's batches of `size` channels, given just its part of the result's lists.
@@ -87,7 +95,7 @@ inline fn Corrector.correct_batch(
   edit kept_counts: [Int],
   edit burst_counts: [Int],
   edit next_scales: [F64],
-) {
+) -> List<Watch> {
   spec first = number * size
   proved require @accepts(block, scales),
     @are_gains_of(block, gains),
@@ -156,16 +164,17 @@ inline fn Corrector.correct_batch(
   }
 
   recommend(@setup.level, tallies, own_gains, channels.scales, edit next_scales)
+  watches
 }
 
 // Returns a watch for each of a batch's channels, or an empty list if there can be no burst.
 fn Corrector.watches(self, block: Block, first: Size, count: Size) -> List<Watch> {
-  limits = block.limits else return []
+  if block.limits is none and @setup.hold == 0 { return [] }
   List.filled_by(count, c => Watch {
     first_sample: block.first_sample,
-    hold: 0,
-    limit: u32(limits[first + c]),
-    last_spike: no_spike,
+    hold: @setup.hold,
+    limit: if block.limits is some(limits) { u32(limits[first + c]) } else { largest_limit },
+    last_spike: @last_spikes[first + c],
   })
 }
 

@@ -1,5 +1,6 @@
 // What stays the same for a whole observation.
 
+import ./bursts { longest_hold }
 import ./kernel { largest_part }
 import ./problem { Problem }
 
@@ -25,6 +26,9 @@ pub data Setup {
   // sample. At 16, rounding adds 0.03% to the power of noise, and clipping starts at 8 sigma.
   // It can be from 0.5 to 127, but faint signals are lost to clipping above about 50.
   level: F64 = 16.0,
+
+  // How many samples are blanked after a spike, from 0 to 100,000.
+  hold: Int = 0,
 }
 
 pub fn Setup.check(self) fails Problem {
@@ -34,6 +38,7 @@ pub fn Setup.check(self) fails Problem {
   if not @channel_width_hz.is_finite() { fail :bad_setup(:channel_width_hz) }
   if not (0.0 < @samples_per_second < F64.infinity()) { fail :bad_setup(:samples_per_second) }
   if not (least_level <= @level <= F64(largest_part)) { fail :bad_setup(:level) }
+  if not (0 <= @hold <= longest_hold) { fail :bad_setup(:hold) }
 }
 
 // The size of a list that has an item for each channel of each antenna.

@@ -88,3 +88,64 @@ test "a limit out of range is refused, and so is the wrong number of them" {
   )
   expect corrector.next_sample == 0
 }
+
+test "a spike in a hold starts it afresh, in its own antenna's channel alone" {
+  (antennas, channels) = each((1, 2), (2, 1))
+  var corrector = Corrector.new(Setup { ..one_channel, antennas, channels, hold: 2 })
+  out = observe(edit corrector, 0, strong_at([1, 3]) + strong_at([]), [100, 100])
+  expect flagged(out) == [1, 2, 3, 4, 5]
+  expect out.kept == [3, 8] and out.burst == [5, 0]
+  expect recommends(out, 4.0)
+}
+
+test "a hold runs on through gaps and empty blocks, into a block without limits" {
+  var corrector = Corrector.new(Setup { ..one_channel, hold: 4 })
+  expect flagged(observe(edit corrector, 0, strong_at([6]), [100])) == [6, 7]
+  if each(false, true) { _ = observe(edit corrector, 8, []) }
+
+  (first_sample, held) = each((8, 3), (10, 1), (11, 0))
+  out = observe(edit corrector, first_sample, strong_at([]))
+  expect flagged(out) == List.filled_by(held, i => i)
+  expect out.kept == [8 - held] and out.burst == [held]
+}
+
+test "a hold runs on through a table's mark, and a marked sample doesn't start it afresh" {
+  var corrector = Corrector.new(Setup { ..one_channel, hold: 3 })
+  corrector.schedule_calibration(2, [:interference])
+  corrector.schedule_calibration(4, [:gain(10.0, 0.0)])
+  out = observe(edit corrector, 0, strong_at([1, 3]), [100])
+  expect flagged(out) == [1, 2, 3, 4] and out.samples[5..] == [both_parts(40); 3]
+  expect out.kept == [4] and out.burst == [2]
+  expect recommends(out, 0.4)
+}
+
+test "a marked block has no spikes" {
+  var corrector = Corrector.new(Setup { ..one_channel, hold: 3 })
+  out = observe(edit corrector, 0, [strong; 8], [100], is_marked: true)
+  expect out.kept == [0] and out.burst == [0] and out.next_scales == [1.0]
+  expect flagged(observe(edit corrector, 8, strong_at([]), [100])).is_empty()
+}
+
+test "the longest hold ends at its own sample, even among the last sample numbers" {
+  var corrector = Corrector.new(Setup { ..one_channel, hold: 100_000 })
+  first_sample = each(0, Int.max_value() - 100_008)
+  _ = observe(edit corrector, first_sample, strong_at([1]), [100])
+  out = observe(edit corrector, first_sample + 100_000, strong_at([6]), [100])
+  expect flagged(out) == [0, 1, 6, 7]
+}
+
+test "a hold out of range is refused" {
+  expect Corrector.new(Setup { ..one_channel, hold: each(-1, 100_001) }) fails :bad_setup(:hold)
+  _ = Corrector.new(Setup { ..one_channel, hold: each(0, 100_000) })
+}
+
+test "a refused block starts no hold" {
+  var corrector = Corrector.new(Setup { ..one_channel, hold: 4 })
+  samples = strong_at([7])
+  expect observe(edit corrector, 0, samples, [0]) fails :bad_limit(0)
+  expect observe(edit corrector, 0, samples, [(1 << 31) + 1]) fails :bad_limit(0)
+  expect observe(edit corrector, 0, samples, [100, 100]) fails :wrong_size(:limits, 2, 1)
+  expect observe(edit corrector, 0, samples, [100], scale: 0.0) fails :bad_scale(0)
+  expect observe(edit corrector, 0, strong_at([]), [100]).kept == [8]
+  expect observe(edit corrector, 8, strong_at([]), [100]).kept == [8]
+}

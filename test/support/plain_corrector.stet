@@ -11,6 +11,9 @@ pub data PlainCorrector {
   // Each with its first sample, in the order that they were scheduled.
   tables: List<(Int, List<Entry>)> = [],
   delays: List<(Int, List<Delay>)> = [],
+
+  // For each channel that has had a spike, the last sample that's held.
+  held_through: Map<Int, i128> = Map(),
 }
 
 pub data Answer {
@@ -31,7 +34,7 @@ pub fn Answer.matches(self, corrected: Corrected) -> Bool {
     and @next_scales == corrected.next_scales
 }
 
-pub fn PlainCorrector.correct(self, block: Block, scales: [F64]) -> Answer {
+pub fn PlainCorrector.correct(edit self, block: Block, scales: [F64]) -> Answer {
   var answer = Answer {}
   for index, scale in scales {
     var clipped = 0, measured = 0, burst = 0, power = 0
@@ -42,7 +45,9 @@ pub fn PlainCorrector.correct(self, block: Block, scales: [F64]) -> Answer {
       entry = @entry(index, sample)
       is_marked = block.interference[index] or entry is :interference
       is_spike = not is_marked and block.limits is some(limits) and own_power > limits[index]
-      if not is_marked and not is_spike and entry is :gain(re, im) {
+      if is_spike { @held_through[index] = i128(sample) + @setup.hold }
+      is_held = @held_through.get(index) is some(last) and sample <= last
+      if not is_marked and not is_held and entry is :gain(re, im) {
         (mantissa, shift) = mantissa_and_shift(re.hypot(im) * scale)
         phase = u64.wrap(fixed(im.atan2(re) / tau) + @delay_phase(index, sample))
         product = plain_sample.multiply(input.re, input.im, mantissa, shift, phase)
