@@ -18,9 +18,10 @@ import ./src/bursts { Watch, find_bad_limit, largest_limit, no_spike }
 import ./src/calibration { Table, blanks }
 import ./src/delay { Cables }
 import ./src/group { zero }
-import ./src/kernel { tally_of }
+import ./src/kernel { Tally, tally_of }
 import ./src/last_gains { LastGains }
 import ./src/level { Gains, find_bad_scale, kept_scale, plain_recommendation, recommend }
+import ./src/limit { recommend_limit }
 import ./src/plain { Outcome }
 import ./src/problem { check_size }
 import ./src/setup
@@ -71,6 +72,10 @@ pub type Corrected {
   // gain at the sample just after this block: the one in the latest table that doesn't blank it.
   // A channel that was silent or wholly flagged keeps scale * last gain as it was.
   pub readonly next_scales: List<F64> = [],
+
+  // For each channel, the limit that's recommended for the next block. It's empty if this block had
+  // no limits.
+  pub readonly next_limits: List<Int> = [],
 }
   // A flagged sample is zero, which `correct_into` counts on when it uses a result again.
   claim are_zero_where_flagged(@samples, @flags)
@@ -91,7 +96,7 @@ pub type Corrector {
   last_spikes: List<Int>,
 }
   claim @setup.antennas > 0, @setup.channels > 0, @next_sample >= 0
-  claim 0 <= @setup.hold <= 100_000
+  claim 0 <= @setup.hold <= 100_000, 4 <= @setup.factor <= 1000
   claim @last_spikes.size == @setup.antennas * @setup.channels
   claim every spike in @last_spikes { spike < @next_sample }
   claim every sample: Int {
@@ -260,11 +265,13 @@ pub fn Corrector.correct_into(edit self, block: Block, scales: [F64], edit out: 
   resize(edit out.kept, scales.size, 0)
   resize(edit out.burst, scales.size, 0)
   resize(edit out.next_scales, scales.size, 0.0)
+  resize(edit out.next_limits, block.limits?.size else 0, 0)
   if block.length == 0 {
     out.clipped.fill(0)
     out.kept.fill(0)
     out.burst.fill(0)
     out.next_scales.copy_from(scales)
+    if block.limits is some(limits) { out.next_limits.copy_from(limits) }
   } else {
     gains = Gains { at_start: at_start.now, at_end: at_end.now }
     last_spikes = @correct_batches(block, scales, gains, edit out, is_new)

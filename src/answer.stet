@@ -68,7 +68,7 @@ spec fn Corrector.outcomes(self, block: Block, scales: [F64], index: Int) -> Lis
   range_list(0, block.length).map(i => @outcome(block, scales, index, i))
 }
 
-spec fn Corrector.tally(self, block: Block, scales: [F64], index: Int) -> kernel.Tally {
+spec fn Corrector.tally(self, block: Block, scales: [F64], index: Int) -> Tally {
   tally_of(@outcomes(block, scales, index))
 }
 

@@ -29,6 +29,7 @@ fn Corrector.correct_batches(
   edit kept_counts = out.kept[..]
   edit burst_counts = out.burst[..]
   edit next_scales = out.next_scales[..]
+  edit next_limits = out.next_limits[..]
   var last_spikes = List.filled(block.limits?.size else 0, 0)
   size = batch.size_for(block.samples.size, block.length)
   samples_each: Size = size * block.length
@@ -45,7 +46,7 @@ fn Corrector.correct_batches(
 
     proof batch_is_inside(number, size, scales.size, block.length)
     proof chunk_keeps_the_rules(samples, flags, number, samples_each)
-    watches = @correct_batch(
+    (tallies, watches) = @correct_batch(
       block,
       scales,
       gains,
@@ -63,6 +64,9 @@ fn Corrector.correct_batches(
 
     if block.limits is not none {
       for c, edit spike in last_spikes.chunk_up_to(number, size) { spike = watches[c].last_spike }
+      for c, edit next in next_limits.chunk_up_to(number, size) {
+        next = recommend_limit(@setup.factor, tallies[c], watches[c])
+      }
     }
   })
 
@@ -95,7 +99,7 @@ inline fn Corrector.correct_batch(
   edit kept_counts: [Int],
   edit burst_counts: [Int],
   edit next_scales: [F64],
-) -> List<Watch> {
+) -> (List<Tally>, List<Watch>) {
   spec first = number * size
   proved require @accepts(block, scales),
     @are_gains_of(block, gains),
@@ -164,7 +168,7 @@ inline fn Corrector.correct_batch(
   }
 
   recommend(@setup.level, tallies, own_gains, channels.scales, edit next_scales)
-  watches
+  (tallies, watches)
 }
 
 // Returns a watch for each of a batch's channels, or an empty list if there can be no burst.

@@ -7,6 +7,9 @@ import ./problem { Problem }
 // Below this, rounding loses faint signals, and no flag or count shows it.
 const least_level = 0.5
 
+const least_factor = 4
+const largest_factor = 1000
+
 pub data Setup {
   // Count each polarization of a dish as an antenna of its own.
   antennas: Int,
@@ -29,6 +32,10 @@ pub data Setup {
 
   // How many samples are blanked after a spike, from 0 to 100,000.
   hold: Int = 0,
+
+  // How many times a channel's mean power its recommended limit is, from 4 to 1,000. At 16, about
+  // one sample of Gaussian noise in nine million is a spike. At 4, a few in a hundred are.
+  factor: Int = 16,
 }
 
 pub fn Setup.check(self) fails Problem {
@@ -39,6 +46,7 @@ pub fn Setup.check(self) fails Problem {
   if not (0.0 < @samples_per_second < F64.infinity()) { fail :bad_setup(:samples_per_second) }
   if not (least_level <= @level <= F64(largest_part)) { fail :bad_setup(:level) }
   if not (0 <= @hold <= longest_hold) { fail :bad_setup(:hold) }
+  if not (least_factor <= @factor <= largest_factor) { fail :bad_setup(:factor) }
 }
 
 // The size of a list that has an item for each channel of each antenna.

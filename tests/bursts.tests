@@ -57,21 +57,22 @@ test "a spike is blanked, and isn't clipped or measured" {
   out = observe(edit corrector, 0, strong_at([2]), [32])
   expect flagged(out) == [2] and out.samples.count(x => x == both_parts(4)) == 7
   expect out.kept == [7] and out.burst == [1] and out.clipped == [0]
-  expect recommends(out, 4.0)
+  expect recommends(out, 4.0) and out.next_limits == [512]
 }
 
-test "a block without limits has no spikes" {
+test "a block without limits has no spikes, and recommends no limit" {
   var corrector = Corrector.new(one_channel)
   out = observe(edit corrector, 0, strong_at([2]))
   expect flagged(out).is_empty() and out.samples[2] == both_parts(127)
   expect out.kept == [8] and out.burst == [0] and out.clipped == [1]
+  expect out.next_limits.is_empty()
 }
 
-test "no sample is above the largest limit" {
-  var corrector = Corrector.new(one_channel)
-  samples = [Sample { re: -32768, im: -32768 }; 8]
-  expect observe(edit corrector, 0, samples, [1 << 31]).kept == [8]
-  expect observe(edit corrector, 8, samples, [(1 << 31) - 1]).burst == [8]
+test "no sample is above the largest limit, and no larger one is recommended" {
+  var corrector = Corrector.new(Setup { ..one_channel, factor: 5 })
+  (limit, burst) = each((1 << 31, 0), ((1 << 31) - 1, 8))
+  out = observe(edit corrector, 0, [Sample { re: -32768, im: -32768 }; 8], [limit])
+  expect out.kept == [8 - burst] and out.burst == [burst] and out.next_limits == [1 << 31]
 }
 
 test "a limit out of range is refused, and so is the wrong number of them" {
@@ -95,7 +96,7 @@ test "a spike in a hold starts it afresh, in its own antenna's channel alone" {
   out = observe(edit corrector, 0, strong_at([1, 3]) + strong_at([]), [100, 100])
   expect flagged(out) == [1, 2, 3, 4, 5]
   expect out.kept == [3, 8] and out.burst == [5, 0]
-  expect recommends(out, 4.0)
+  expect recommends(out, 4.0) and out.next_limits == [512, 512]
 }
 
 test "a hold runs on through gaps and empty blocks, into a block without limits" {
@@ -116,13 +117,14 @@ test "a hold runs on through a table's mark, and a marked sample doesn't start i
   out = observe(edit corrector, 0, strong_at([1, 3]), [100])
   expect flagged(out) == [1, 2, 3, 4] and out.samples[5..] == [both_parts(40); 3]
   expect out.kept == [4] and out.burst == [2]
-  expect recommends(out, 0.4)
+  expect recommends(out, 0.4) and out.next_limits == [512]
 }
 
 test "a marked block has no spikes" {
   var corrector = Corrector.new(Setup { ..one_channel, hold: 3 })
   out = observe(edit corrector, 0, [strong; 8], [100], is_marked: true)
   expect out.kept == [0] and out.burst == [0] and out.next_scales == [1.0]
+  expect out.next_limits == [100]
   expect flagged(observe(edit corrector, 8, strong_at([]), [100])).is_empty()
 }
 
@@ -148,4 +150,54 @@ test "a refused block starts no hold" {
   expect observe(edit corrector, 0, samples, [100], scale: 0.0) fails :bad_scale(0)
   expect observe(edit corrector, 0, strong_at([]), [100]).kept == [8]
   expect observe(edit corrector, 8, strong_at([]), [100]).kept == [8]
+}
+
+test "a factor out of range is refused" {
+  expect Corrector.new(Setup { ..one_channel, factor: each(3, 1001) }) fails :bad_setup(:factor)
+  _ = Corrector.new(Setup { ..one_channel, factor: each(4, 1000) })
+}
+
+test "a recommended limit is rounded up, and silence leaves it as it was" {
+  var corrector = Corrector.new(Setup { ..one_channel, factor: 5 })
+  (one, silence) = (Sample { re: 1, im: 0 }, Sample { re: 0, im: 0 })
+  expect observe(edit corrector, 0, [one, one, silence], [100]).next_limits == [4]
+
+  silent = observe(edit corrector, 8, [silence; 8], [100])
+  expect silent.kept == [8] and silent.next_limits == [100]
+  expect observe(edit corrector, 16, [], [100]).next_limits == [100]
+}
+
+test "a lasting rise is blanked only until the limit has grown past it" {
+  var corrector = Corrector.new(one_channel), scale = 0.1, limit = 20_000
+  for (first_sample, wanted) in [(0, 80_000), (8, 320_000)] {
+    out = observe(edit corrector, first_sample, [strong; 8], [limit], scale)
+    expect out.burst == [8] and out.next_scales == [0.1] and out.next_limits == [wanted]
+    (scale, limit) = (out.next_scales[0], out.next_limits[0])
+  }
+
+  last = observe(edit corrector, 16, [strong; 8], [limit], scale)
+  expect last.samples == [Rounded { re: 30, im: 40 }; 8] and last.next_limits == [4_000_000]
+}
+
+test "a block that's wholly held keeps its limit, and its scale follows the gain" {
+  var corrector = Corrector.new(Setup { ..one_channel, hold: 10 })
+  corrector.schedule_calibration(16, [:gain(2.0, 0.0)])
+  first = observe(edit corrector, 0, strong_at([7]), [100])
+  expect recommends(first, 4.0) and first.next_limits == [512]
+
+  second = observe(edit corrector, 8, strong_at([]), first.next_limits, first.next_scales[0])
+  expect second.burst == [8] and recommends(second, 2.0) and second.next_limits == [512]
+
+  third = observe(edit corrector, 16, strong_at([]), second.next_limits, second.next_scales[0])
+  expect flagged(third) == [0, 1] and third.samples[2..] == [both_parts(16); 6]
+}
+
+test "a burst of 32 samples leaves the next block at the level" {
+  var corrector = Corrector.new(one_channel)
+  samples = List.filled_by(256, i => if 100 <= i < 132 { strong } else { weak })
+  first = observe(edit corrector, 0, samples, [512], 4.0)
+  expect first.burst == [32] and first.clipped == [0]
+
+  next = observe(edit corrector, 256, [weak; 256], first.next_limits, first.next_scales[0])
+  expect next.samples == [both_parts(16); 256]
 }

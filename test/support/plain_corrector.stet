@@ -23,6 +23,7 @@ pub data Answer {
   kept: List<Int> = [],
   burst: List<Int> = [],
   next_scales: List<F64> = [],
+  next_limits: List<Int> = [],
 }
 
 pub fn Answer.matches(self, corrected: Corrected) -> Bool {
@@ -32,12 +33,13 @@ pub fn Answer.matches(self, corrected: Corrected) -> Bool {
     and @kept == corrected.kept
     and @burst == corrected.burst
     and @next_scales == corrected.next_scales
+    and @next_limits == corrected.next_limits
 }
 
 pub fn PlainCorrector.correct(edit self, block: Block, scales: [F64]) -> Answer {
   var answer = Answer {}
   for index, scale in scales {
-    var clipped = 0, measured = 0, burst = 0, power = 0
+    var clipped = 0, measured = 0, burst = 0, power = 0, has_spike = false
     for i in 0..block.length {
       input = block.samples[index * block.length + i]
       sample = block.first_sample + i
@@ -46,6 +48,7 @@ pub fn PlainCorrector.correct(edit self, block: Block, scales: [F64]) -> Answer 
       is_marked = block.interference[index] or entry is :interference
       is_spike = not is_marked and block.limits is some(limits) and own_power > limits[index]
       if is_spike { @held_through[index] = i128(sample) + @setup.hold }
+      has_spike |= is_spike
       is_held = @held_through.get(index) is some(last) and sample <= last
       if not is_marked and not is_held and entry is :gain(re, im) {
         (mantissa, shift) = mantissa_and_shift(re.hypot(im) * scale)
@@ -77,6 +80,11 @@ pub fn PlainCorrector.correct(edit self, block: Block, scales: [F64]) -> Answer 
     answer.kept.push(measured)
     answer.burst.push(burst)
     answer.next_scales.push(if 0.0 < next_scale < F64.infinity() { next_scale } else { scale })
+    if block.limits is some(limits) {
+      var next_limit = if has_spike { 4 * limits[index] } else { limits[index] }
+      if power > 0 { next_limit = (@setup.factor * power).ceil_div(measured) }
+      answer.next_limits.push(min(next_limit, 1 << 31))
+    }
   }
 
   answer
