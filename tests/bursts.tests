@@ -201,3 +201,62 @@ test "a burst of 32 samples leaves the next block at the level" {
   next = observe(edit corrector, 256, [weak; 256], first.next_limits, first.next_scales[0])
   expect next.samples == [both_parts(16); 256]
 }
+
+type Hold = Int where 0 <= it <= 6
+
+// One sample of a stream. A table marks it or not, and a block may end just before it.
+data Tick { is_strong: Bool, is_marked: Bool, is_cut: Bool, junk: Sample }
+
+fn corrector_for(ticks: [Tick], hold: Hold) -> Corrector {
+  var corrector = Corrector.new(Setup { ..one_channel, hold })
+  for n, tick in ticks {
+    corrector.schedule_calibration(n, [
+      if tick.is_marked { :interference } else { :gain(1.0, 0.0) },
+    ])
+  }
+
+  corrector
+}
+
+fn samples_of(ticks: [Tick]) -> List<Sample> {
+  ticks.map(tick => if tick.is_strong { strong } else { weak })
+}
+
+test "the flags are the marks, the spikes and their holds, wherever the stream is cut" (
+  ticks: List<Tick>,
+  hold: Hold,
+) {
+  var corrector = corrector_for(ticks, hold), start = 0, flags = List<Bool>()
+  for end in 0..=ticks.size {
+    if end < ticks.size and not ticks[end].is_cut { continue }
+    flags.extend(observe(edit corrector, start, samples_of(ticks[start..end]), [100]).flags)
+    start = end
+  }
+
+  for n, tick in ticks {
+    is_held = ticks[max(0, n - hold)..n + 1].any(near => near.is_strong and not near.is_marked)
+    expect flags[n] == (tick.is_marked or is_held)
+  }
+}
+
+test "only whether a flagged sample is a spike matters, in its block and the next" (
+  ticks: List<Tick>,
+  hold: Hold,
+) {
+  var one = corrector_for(ticks, hold), other = copy one, samples = samples_of(ticks)
+  out = observe(edit one, 0, samples, [100])
+  for n in flagged(out) {
+    Tick { is_strong, is_marked, junk, .. } = ticks[n]
+    small = Sample { re: junk.re % 8, im: junk.im % 8 }
+    samples[n] = if is_marked {
+      junk
+    } else if is_strong {
+      Sample { ..junk, im: 11 }
+    } else {
+      small
+    }
+  }
+
+  expect observe(edit other, 0, samples, [100]) == out
+  expect observe(edit other, ticks.size, [weak; 8]) == observe(edit one, ticks.size, [weak; 8])
+}

@@ -19,3 +19,15 @@ test "an ordinary stream gives the plain version's answers" {
 test "crowded tables give the plain version's answers" (calls: List<trial.Call>) {
   expect trial.agrees_on_calls(calls)
 }
+
+test "short blocks with bursts give the plain version's answers" (seed: u32) {
+  expect trial.agrees_on_bursts(seed, channels: 2, block_length: 6)
+}
+
+test "long blocks with bursts give the plain version's answers" {
+  expect trial.agrees_on_bursts(each(0..16), channels: 2, block_length: 300)
+}
+
+test "several batches with bursts give the plain version's answers" {
+  expect trial.agrees_on_bursts(each(0..4), channels: 400, block_length: 2)
+}

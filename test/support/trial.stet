@@ -142,6 +142,70 @@ pub fn agrees_in_a_stream(seed: Int, channels: Int, length: Int) -> Bool {
   true
 }
 
+// Like `agrees`, for noise with bursts in it. Most blocks get the limits that were recommended, and
+// tables, gaps and marks fall within the holds.
+pub fn agrees_on_bursts(seed: Int, channels: Int, block_length: Int) -> Bool {
+  var rng = random.new(seed)
+  setup = Setup {
+    antennas: rng.between(1, 2),
+    channels: rng.between(1, channels),
+    first_channel_hz: 1e9,
+    channel_width_hz: 1e6,
+    samples_per_second: 1e6,
+    hold: [0, 1, rng.below(40), rng.below(2 * block_length), 100_000][rng.below(5)],
+    factor: [4, 16, 16, rng.between(4, 1000)][rng.below(4)],
+  }
+
+  count = setup.all_channels()
+  var corrector = Corrector.new(setup), plain = PlainCorrector { setup }, out = Corrected.new()
+  var scales = List.filled(count, 0.01), limits = List.filled(count, 1 << rng.between(0, 31))
+  rms = 0.3 * (10_000.0).pow(rng.float())
+  for _ in 0..8 {
+    soon = corrector.next_sample + rng.below(2 * block_length)
+    if rng.below(3) == 0 {
+      entries = List.filled_by(count, _ => any_entry(edit rng))
+      corrector.schedule_calibration(soon, entries)
+      plain.tables.push((soon, entries))
+    } else if rng.below(3) == 0 {
+      delays = List.filled_by(setup.antennas, _ => any_delay(edit rng))
+      corrector.schedule_delays(soon, delays)
+      plain.delays.push((soon, delays))
+    }
+
+    length = if rng.below(2) == 0 { block_length } else { rng.between(0, block_length) }
+    samples = noise_with_bursts(edit rng, count, length, rms)
+    gap = if rng.below(3) == 0 { rng.below(setup.hold + 2) } else { 0 }
+    block = Block {
+      first_sample: corrector.next_sample + gap,
+      length,
+      samples,
+      interference: List.filled_by(count, _ => rng.below(8) == 0),
+      limits: if rng.below(4) == 0 { none } else { limits[..] },
+    }
+
+    corrector.correct_into(block, scales, edit out)
+    if not plain.correct(block, scales).matches(out) { return false }
+    scales = out.next_scales
+    if not out.next_limits.is_empty() { limits = out.next_limits }
+  }
+
+  true
+}
+
+fn noise_with_bursts(edit rng: Rng, channels: Size, length: Size, rms: F64) -> List<Sample> {
+  var samples = List<Sample>()
+  for _ in 0..channels {
+    start = rng.below(2 * length + 1)
+    end = start + rng.between(1, 1 + length / rng.between(1, 16))
+    for i in 0..length {
+      strength = if start <= i < end { 8.0 * rms } else { rms }
+      samples.push(Sample { re: noise(edit rng, strength), im: noise(edit rng, strength) })
+    }
+  }
+
+  samples
+}
+
 fn noise(edit rng: Rng, rms: F64) -> i16 { i16((rms * rng.normal()).to_int_clamped(-32768, 32767)) }
 
 // Mostly within a few powers of ten of 1, and sometimes near the ends of a float's range.
