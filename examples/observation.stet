@@ -1,7 +1,10 @@
 // Times a whole observation by 64 dishes of two polarizations, in which the delays drift, the
 // interference moves, and new delays and tables start in the middle of blocks.
 //
-//     observation [BLOCKS [CHANNELS [LENGTH [DRIFT [LEVEL]]]]]
+//     observation [BLOCKS [CHANNELS [LENGTH [DRIFT [LEVEL [BURST [HOLD]]]]]]]
+//
+// If BURST is given, the blocks have limits, and one channel in a hundred has a burst of that many
+// samples in every block.
 //
 // It prints a checksum of the answers, for comparing builds, and logs the time.
 
@@ -12,6 +15,7 @@ const antennas = 128
 const band_hz = 856e6
 const blocks_per_delays = 10
 const blocks_per_table = 50
+const noise_power = 546_000
 
 // The parts of the band that every table blanks, in hundredths.
 const blanked_bands = [(9, 12), (36, 40), (80, 83)]
@@ -20,7 +24,7 @@ type Usage {}
 
 Usage is Shown {
   fn text(self) -> Text {
-    "usage: observation [BLOCKS [CHANNELS [LENGTH [DRIFT [LEVEL]]]]]"
+    "usage: observation [BLOCKS [CHANNELS [LENGTH [DRIFT [LEVEL [BURST [HOLD]]]]]]]"
   }
 }
 
@@ -31,6 +35,11 @@ fn main() {
   length = (args.get(2) else "256").to_int() else fail Usage {}
   drift = (args.get(3) else "2e-9").to_float() else fail Usage {}
   level = (args.get(4) else "16").to_float() else fail Usage {}
+  has_limits = args.size > 5
+  burst = (args.get(5) else "0").to_int() else fail Usage {}
+  hold = (args.get(6) else "0").to_int() else fail Usage {}
+  if not (0 <= burst <= length) { fail Usage {} }
+
   width = band_hz / F64(channels)
   setup = Setup {
     antennas,
@@ -39,6 +48,7 @@ fn main() {
     channel_width_hz: width,
     samples_per_second: width,
     level,
+    hold,
   }
 
   var corrector = Corrector.new(setup), corrected = Corrected.new(), rng = random.new(1)
@@ -46,7 +56,11 @@ fn main() {
   var interference = List.filled(setup.all_channels(), false)
 
   // Every block has the same samples, since making them takes far longer than correcting them.
-  samples = List.filled_by(setup.all_channels() * length, _ => noise(edit rng))
+  var samples = List.filled_by(setup.all_channels() * length, _ => noise(edit rng))
+  if has_limits { add_bursts(edit rng, edit samples, length, burst) }
+
+  // A burst that's in the first block would be measured, and then missed, at the largest limit.
+  var limits = List.filled(setup.all_channels(), 16 * noise_power)
 
   start = Clock.monotonic()
   for number in 0..blocks {
@@ -63,9 +77,17 @@ fn main() {
     interference.fill(false)
     for _ in 0..interference.size / 50 { interference[rng.below(interference.size)] = true }
 
-    block = Block { first_sample, length, samples, interference }
+    block = Block {
+      first_sample,
+      length,
+      samples,
+      interference,
+      limits: if has_limits { limits[..] } else { none },
+    }
+
     corrector.correct_into(block, scales, edit corrected)
     scales = corrected.next_scales
+    if has_limits { limits = corrected.next_limits }
     for _ in 0..16 {
       add_channel(edit checksum, corrected, rng.below(scales.size), length)
     }
@@ -86,6 +108,16 @@ fn noise(edit rng: Rng) -> Sample {
 fn bell_shaped(bits: u32) -> i16 {
   [a, b, c, d] = bits.le_bytes()
   i16(3 * (Int(a) - Int(b)) + 4 * (Int(c) - Int(d)))
+}
+
+// A burst is noise with a hundred times the power, so most of its samples are spikes.
+fn add_bursts(edit rng: Rng, edit samples: [Sample], length: Size, burst: Size) {
+  for at in 0..samples.size by 100 * length {
+    start = at + rng.between(0, length - burst)
+    for edit sample in samples[start..start + burst] {
+      sample = Sample { re: 10 * sample.re, im: 10 * sample.im }
+    }
+  }
 }
 
 fn new_delays(edit rng: Rng, drift: F64) -> List<Delay> {
