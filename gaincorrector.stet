@@ -310,6 +310,8 @@ fn Block.end(self) -> Int {
 }
 
 inline fn resize<T: Plain>(edit items: List<T>, size: Size, filler: T) {
+  if items.size == size { return }
+
   // A new list of zeros isn't written to, so every core can later bring in its own pages.
   if items.is_empty() {
     items = List.filled(size, filler)

@@ -20,6 +20,10 @@ pub const max_channels = 256
 // memory faster from several places at once than from one.
 const streams = 4
 
+// No more samples than this are searched for a spike before they're corrected, so that they're
+// still in the cache.
+const longest_search = 512
+
 // The samples from `start` up to `end` in each of a block's channels, which share one calibration
 // and one set of delays.
 pub data Span {
@@ -97,7 +101,7 @@ pub fn size_for(block_samples: Size, length: Size) -> Size {
 
 // Returns a tally of each channel's unflagged samples. Each channel has a watch, unless none of
 // them can have a burst.
-pub fn Batch.correct(
+pub simd fn Batch.correct(
   self,
   spans: [Span],
   edit out: [Rounded],
@@ -154,15 +158,13 @@ pub fn Batch.correct(
         == @phase(c, span, i - span.start)
     }
 
-    @correct_span(
-      span,
-      weights,
-      edit out,
-      edit flags,
-      edit tallies,
-      edit watches,
-      proof_only(@outcomes(spans)),
-    )
+    // Each gets its own copy of the loop, since the search for bursts would take registers from it.
+    wanted: ProofOnly<List<List<Outcome>>> = proof_only(@outcomes(spans))
+    if watches.is_empty() {
+      @correct_span(span, weights, edit out, edit flags, edit tallies, edit watches, false, wanted)
+    } else {
+      @correct_span(span, weights, edit out, edit flags, edit tallies, edit watches, true, wanted)
+    }
   }
 
   prove every n in 0..spans.size {
@@ -282,7 +284,7 @@ spec fn Batch.is_done(
 }
 
 // `wanted` has the plain version's outcomes for each channel.
-simd fn Batch.correct_span(
+inline fn Batch.correct_span(
   self,
   span: Span,
   weights: Weights,
@@ -290,6 +292,7 @@ simd fn Batch.correct_span(
   edit flags: [Bool],
   edit tallies: [Tally],
   edit watches: [Watch],
+  has_watches: Bool,
   wanted: ProofOnly<List<List<Outcome>>>,
 ) {
   require span.start <= span.end, tallies.size <= max_channels
@@ -322,7 +325,9 @@ simd fn Batch.correct_span(
       }
 
       if channel + 1 < tallies.size { @prefetch(channel + 1, span, weights, out, flags) }
-      if watches.is_empty() or weights.is_blanked[channel] {
+      if not has_watches
+          or weights.is_blanked[channel]
+          or @is_one_run(channel, span, watches[channel]) {
         @correct_run(
           channel,
           span,
@@ -350,6 +355,12 @@ simd fn Batch.correct_span(
   }
 }
 
+// Nearly every channel is clear of bursts, and this saves it a call.
+inline fn Batch.is_one_run(self, channel: Size, span: Span, watch: Watch) -> Bool {
+  span.end - span.start <= longest_search
+    and watch.is_clear(@samples.chunk(channel, @length)[..span.end], span.start)
+}
+
 // Cuts an unmarked channel's span into runs, which are bursts and clear samples by turns.
 simd fn Batch.correct_around_bursts(
   self,
@@ -371,7 +382,7 @@ simd fn Batch.correct_around_bursts(
       @correct_run(channel, burst, none, edit out, edit flags, edit tally, wanted)
     }
 
-    at = watch.next_spike(samples, clear)
+    at = watch.next_spike(samples[..min(clear + longest_search, span.end)], clear)
     run = Span { ..span, start: clear, end: at }
     rest = weight.after(clear - span.start)
     @correct_run(channel, run, rest, edit out, edit flags, edit tally, wanted)

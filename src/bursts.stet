@@ -29,6 +29,13 @@ pub data Watch {
   burst: Size = 0,
 }
 
+// Whether none of the samples from `start` on is a burst sample.
+pub inline fn Watch.is_clear(self, samples: [Sample], start: Size) -> Bool {
+  require start <= samples.size
+
+  @hold_end() <= start and @next_spike(samples, start) == samples.size
+}
+
 // Passes the burst at `start`, and returns where it ends. That's `start` itself if there's none.
 pub inline fn Watch.pass_burst(edit self, samples: [Sample], start: Size) -> Size {
   require start <= samples.size

@@ -30,7 +30,7 @@ fn Corrector.correct_batches(
   edit burst_counts = out.burst[..]
   edit next_scales = out.next_scales[..]
   edit next_limits = out.next_limits[..]
-  var last_spikes = List.filled(block.limits?.size else 0, 0)
+  var last_spikes = if block.limits is none { List<Int>() } else { List.filled(scales.size, 0) }
   size = batch.size_for(block.samples.size, block.length)
   samples_each: Size = size * block.length
   parallel.each_index(scales.size.ceil_div(size), number => {
@@ -63,9 +63,11 @@ fn Corrector.correct_batches(
     )
 
     if block.limits is not none {
-      for c, edit spike in last_spikes.chunk_up_to(number, size) { spike = watches[c].last_spike }
-      for c, edit next in next_limits.chunk_up_to(number, size) {
-        next = recommend_limit(@setup.factor, tallies[c], watches[c])
+      edit own_spikes = last_spikes.chunk_up_to(number, size)
+      edit own_limits = next_limits.chunk_up_to(number, size)
+      for c, watch in watches {
+        own_spikes[c] = watch.last_spike
+        own_limits[c] = recommend_limit(@setup.factor, tallies[c], watch)
       }
     }
   })
@@ -134,6 +136,15 @@ inline fn Corrector.correct_batch(
     is_result_new: is_new,
   }
 
+  // These are only needed at the end, when there would be no work to do while memory fetched them.
+  for c in 0..clip_counts.size by 8 {
+    clip_counts.prefetch(c)
+    kept_counts.prefetch(c)
+    burst_counts.prefetch(c)
+    next_scales.prefetch(c)
+    gains.at_end.prefetch(number * size + c)
+  }
+
   var watches = @watches(block, channels.first_index, channels.scales.size)
   tallies = channels.correct(spans, edit samples, edit flags, edit watches)
   prove every c in 0..tallies.size {
@@ -158,10 +169,14 @@ inline fn Corrector.correct_batch(
     @sample_is_at(block, scales, first + c, i, samples[at], flags[at])
   }
 
-  for i, edit count in clip_counts { count = tallies[i].clipped }
-  for i, edit count in kept_counts { count = tallies[i].count }
-  burst_counts.fill(0)
-  for i, watch in watches { burst_counts[i] = watch.burst }
+  for c, tally in tallies {
+    clip_counts[c] = tally.clipped
+    kept_counts[c] = tally.count
+  }
+
+  if watches.is_empty() { burst_counts.fill(0) }
+  for c, watch in watches { burst_counts[c] = watch.burst }
+
   own_gains = Gains {
     at_start: gains.at_start.chunk_up_to(number, size),
     at_end: gains.at_end.chunk_up_to(number, size),
@@ -172,7 +187,7 @@ inline fn Corrector.correct_batch(
 }
 
 // Returns a watch for each of a batch's channels, or an empty list if there can be no burst.
-fn Corrector.watches(self, block: Block, first: Size, count: Size) -> List<Watch> {
+inline fn Corrector.watches(self, block: Block, first: Size, count: Size) -> List<Watch> {
   if block.limits is none and @setup.hold == 0 { return [] }
   List.filled_by(count, c => Watch {
     first_sample: block.first_sample,

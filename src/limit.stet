@@ -10,7 +10,9 @@ const growth = 4
 // The tally and the watch are a channel's, at the end of a block.
 pub inline fn recommend_limit(factor: Int, tally: Tally, watch: Watch) -> Int {
   wanted = if tally.power > 0 {
-    (factor * tally.power + tally.count - 1) / tally.count
+    // Both give the same number, but an Int is much quicker to divide.
+    total = factor * tally.power + tally.count - 1
+    if Int.of(total) is some(small) { i128(small / tally.count) } else { total / tally.count }
   } else if watch.last_spike >= watch.first_sample {
     growth * i128(watch.limit)
   } else {
