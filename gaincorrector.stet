@@ -26,6 +26,7 @@ import ./src/plain { Outcome }
 import ./src/problem { check_size }
 import ./src/setup
 import ./src/timeline { Timeline }
+import ./src/track { Track }
 
 pub type Setup = setup.Setup
 pub type Sample = group.Sample

@@ -49,6 +49,32 @@ spec fn Corrector.is_marked(self, block: Block, index: Int, i: Int) -> Bool {
   block.interference[index] or blanks(@calibration.at(block.first_sample + i).amplitudes[index])
 }
 
+// What decides which of a channel's samples are spikes, and which are held.
+spec fn Corrector.track(self, block: Block, scales: [F64], index: Int) -> Track {
+  opaque
+
+  require @accepts(block, scales), 0 <= index < scales.size
+
+  claim result.first_sample == block.first_sample, result.hold == @setup.hold
+  claim result.limit == block.limit(index), result.earlier_spike == @last_spikes[index]
+  claim result.samples.size == block.length, result.marks.size == block.length
+  claim every i in 0..block.length { result.samples[i] == block.samples[index * block.length + i] }
+  claim every i in 0..block.length { result.marks[i] == @is_marked(block, index, i) }
+
+  Track {
+    first_sample: block.first_sample,
+    samples: range_list(0, block.length).map(i => block.samples[index * block.length + i]),
+    marks: range_list(0, block.length).map(i => @is_marked(block, index, i)),
+    limit: block.limit(index),
+    hold: @setup.hold,
+    earlier_spike: @last_spikes[index],
+  }
+}
+
+spec fn Block.limit(self, index: Int) -> Int? {
+  if @limits is some(limits) { limits[index] } else { none }
+}
+
 // Whether all of a channel's samples are flagged or (0, 0).
 spec fn Corrector.has_nothing_to_measure(self, block: Block, index: Int) -> Bool {
   every i in 0..block.length {

@@ -5,13 +5,14 @@
 part proofs/batch
 
 import ./blanking { are_zero_where_flagged }
-import ./bursts { Watch }
+import ./bursts { Watch, is_unmarked }
 import ./calibration { Table, blanks }
 import ./delay { Cables }
 import ./factors { Window }
 import ./group { Rounded, Sample, zero }
 import ./kernel { Tally, tally_of }
 import ./plain { Outcome }
+import ./track { Track }
 import ./weight { Magnitude, Mantissa, Phase, Shift, Weight }
 
 pub const max_channels = 256
@@ -77,6 +78,9 @@ pub data Batch {
   // A new result is all zeros, with no flags. Reading its pages before they're written would make
   // the system bring each one in twice.
   is_result_new: Bool,
+
+  // The plain version's view of each channel, which says which of its samples are held.
+  tracks: ProofOnly<List<Track>>,
 }
 
 // Each channel's weight in a span. A loop is only vectorized if each field has an array of its own.
@@ -109,13 +113,15 @@ pub simd fn Batch.correct(
   edit watches: [Watch],
 ) -> List<Tally> {
   proved require @accepts(spans), out.size == @samples.size, @can_overwrite(0, out, flags)
+  proved require @are_enough(watches), every c, watch in watches { watch.is_at(@tracks[c], 0) }
 
   claim result.size == @scales.size
+  claim every c, watch in watches { watch.is_at(@tracks[c], @length) }
 
-  // A sample is flagged just when it's marked, and then it's zero.
+  // A sample is flagged just when it's marked or held, and then it's zero.
   claim every span in spans {
     every channel in 0..@scales.size {
-      every i in span.start..span.end { flags[@place(channel, i)] == @is_marked(channel, span) }
+      every i in span.start..span.end { flags[@place(channel, i)] == @is_flagged(channel, i, span) }
     }
   }
 
@@ -141,6 +147,7 @@ pub simd fn Batch.correct(
   for number, span in spans {
     invariant tallies.size == @scales.size
     invariant @can_overwrite(reach(spans, number), out, flags)
+    invariant every c, watch in watches { watch.is_at(@tracks[c], reach(spans, number)) }
     invariant every channel, tally in tallies {
       @is_done(channel, reach(spans, number), @outcomes(spans)[channel], out, flags, tally)
     }
@@ -150,7 +157,11 @@ pub simd fn Batch.correct(
     prove every c in 0..@scales.size {
       every i in span.start..span.end {
         @outcomes(spans)[c][i]
-          == plain.outcome(@samples[@place(c, i)], weights.at(c), i - span.start)
+          == if @tracks[c].is_held(i) {
+            plain.blanked()
+          } else {
+            plain.outcome(@samples[@place(c, i)], weights.at(c), i - span.start)
+          }
       }
     } by {
       prove @outcomes(spans)[c][i] == @outcome(c, i, span)
@@ -170,7 +181,7 @@ pub simd fn Batch.correct(
   prove every n in 0..spans.size {
     every channel in 0..@scales.size {
       every i in spans[n].start..spans[n].end {
-        flags[@place(channel, i)] == @is_marked(channel, spans[n])
+        flags[@place(channel, i)] == @is_flagged(channel, i, spans[n])
       }
     }
   } by {
@@ -201,12 +212,16 @@ pub spec fn Batch.outcomes(self, spans: [Span]) -> List<List<Outcome>> {
 }
 
 pub spec fn Batch.outcome(self, channel: Int, i: Int, span: Span) -> Outcome {
-  if @is_marked(channel, span) { return plain.blanked() }
+  if @is_flagged(channel, i, span) { return plain.blanked() }
   plain.corrected(
     @samples[@place(channel, i)],
     @magnitude(channel, span),
     @phase(channel, span, i - span.start),
   )
+}
+
+spec fn Batch.is_flagged(self, channel: Int, i: Int, span: Span) -> Bool {
+  @is_marked(channel, span) or @tracks[channel].is_held(i)
 }
 
 spec fn Batch.is_marked(self, channel: Int, span: Span) -> Bool {
@@ -234,7 +249,33 @@ spec fn Batch.delay_phase(self, channel: Int, span: Span, n: Int) -> Phase {
 }
 
 pub spec fn Batch.accepts(self, spans: [Span]) -> Bool {
-  @is_valid() and are_in_order(spans, @length) and every span in spans { @fits(span) }
+  @is_valid()
+    and are_in_order(spans, @length)
+    and (every span in spans { @fits(span) })
+    and every span in spans { @has_marks_of(span) }
+}
+
+// Whether each channel has a watch, or else none of them needs one.
+pub spec fn Batch.are_enough(self, watches: [Watch]) -> Bool {
+  if watches.is_empty() {
+    every track in @tracks {
+      every i in 0..@length { not track.is_held(i) }
+    }
+  } else {
+    watches.size == @scales.size
+  }
+}
+
+spec fn Batch.has_marks_of(self, span: Span) -> Bool {
+  every c in 0..@scales.size {
+    every i in span.start..span.end { @tracks[c].marks[i] == @is_marked(c, span) }
+  }
+}
+
+spec fn Batch.has_track(self, channel: Int) -> Bool {
+  @tracks[channel].marks.size == @length
+    and @tracks[channel].samples.size == @length
+    and every i in 0..@length { @tracks[channel].samples[i] == @samples[@place(channel, i)] }
 }
 
 spec fn Batch.is_valid(self) -> Bool {
@@ -242,6 +283,8 @@ spec fn Batch.is_valid(self) -> Bool {
     and @scales.size <= max_channels
     and @samples.size == @scales.size * @length
     and @channels_per_antenna > 0
+    and @tracks.size == @scales.size
+    and (every c in 0..@scales.size { @has_track(c) })
     and every scale in @scales { 0.0 < scale < F64.infinity() }
 }
 
@@ -302,10 +345,16 @@ inline fn Batch.correct_span(
     wanted.size == @scales.size,
     span.end <= @length
   proved require @can_overwrite(span.start, out, flags)
-  proved require every c in 0..tallies.size { @is_weight_for(c, span, weights.at(c), wanted[c]) }
+  proved require every c in 0..tallies.size {
+    @is_weight_unless_held(c, span, weights.at(c), wanted[c])
+  }
+
+  proved require has_watches == not watches.is_empty(), @are_enough(watches)
+  proved require every c, watch in watches { watch.is_at(@tracks[c], span.start) }
   proved require every c, tally in tallies { @is_done(c, span.start, wanted[c], out, flags, tally) }
 
   claim @can_overwrite(span.end, out, flags)
+  claim every c, watch in watches { watch.is_at(@tracks[c], span.end) }
   claim every c, tally in tallies { @is_done(c, span.end, wanted[c], out, flags, tally) }
 
   stride = tallies.size.ceil_div(streams)
@@ -313,6 +362,10 @@ inline fn Batch.correct_span(
     invariant every c, tally in tallies {
       done = if c % stride < first { span.end } else { span.start }
       @is_done(c, done, wanted[c], out, flags, tally) and @is_fresh(c, done, out, flags)
+    }
+
+    invariant every c, watch in watches {
+      watch.is_at(@tracks[c], if c % stride < first { span.end } else { span.start })
     }
 
     var channel: Size = first
@@ -324,10 +377,24 @@ inline fn Batch.correct_span(
         @is_done(c, done, wanted[c], out, flags, tally) and @is_fresh(c, done, out, flags)
       }
 
+      invariant every c, watch in watches {
+        has_had_turn = c % stride < first or (c % stride == first and c < channel)
+        watch.is_at(@tracks[c], if has_had_turn { span.end } else { span.start })
+      }
+
       if channel + 1 < tallies.size { @prefetch(channel + 1, span, weights, out, flags) }
-      if not has_watches
-          or weights.is_blanked[channel]
-          or @is_one_run(channel, span, watches[channel]) {
+      if has_watches {
+        @correct_watched(
+          channel,
+          span,
+          weights.at(channel),
+          edit out,
+          edit flags,
+          edit tallies[channel],
+          edit watches[channel],
+          proof_only(wanted[channel]),
+        )
+      } else {
         @correct_run(
           channel,
           span,
@@ -337,17 +404,6 @@ inline fn Batch.correct_span(
           edit tallies[channel],
           proof_only(wanted[channel]),
         )
-      } else {
-        @correct_around_bursts(
-          channel,
-          span,
-          weights.unless_blanked(channel),
-          edit out,
-          edit flags,
-          edit tallies[channel],
-          edit watches[channel],
-          proof_only(wanted[channel]),
-        )
       }
 
       channel += stride
@@ -355,10 +411,52 @@ inline fn Batch.correct_span(
   }
 }
 
-// Nearly every channel is clear of bursts, and this saves it a call.
-inline fn Batch.is_one_run(self, channel: Size, span: Span, watch: Watch) -> Bool {
-  span.end - span.start <= longest_search
-    and watch.is_clear(@samples.chunk(channel, @length)[..span.end], span.start)
+// Nearly every channel is clear of bursts, or marked, and then its span is a single run.
+inline fn Batch.correct_watched(
+  self,
+  channel: Size,
+  span: Span,
+  weighting: Weight?,
+  edit out: [Rounded],
+  edit flags: [Bool],
+  edit tally: Tally,
+  edit watch: Watch,
+  wanted: ProofOnly<List<Outcome>>,
+) {
+  proved require @is_valid(), out.size == @samples.size
+  proved require channel < @scales.size, span.start <= span.end <= @length
+  proved require are_zero_where_flagged(out, flags), @is_fresh(channel, span.start, out, flags)
+  proved require @is_weight_unless_held(channel, span, weighting, wanted)
+  proved require @is_done(channel, span.start, wanted, out, flags, tally),
+    watch.is_at(@tracks[channel], span.start)
+
+  claim are_zero_where_flagged(out, flags), @is_fresh(channel, span.end, out, flags)
+  claim @is_done(channel, span.end, wanted, out, flags, tally),
+    watch.is_at(@tracks[channel], span.end)
+  claim @changes_only(channel, out, flags, old out, old flags)
+
+  if weighting is some(weight) {
+    samples = @samples.chunk(channel, @length)[..span.end]
+    if span.end - span.start > longest_search or not watch.is_clear(samples, span.start) {
+      @correct_around_bursts(
+        channel,
+        span,
+        weight,
+        edit out,
+        edit flags,
+        edit tally,
+        edit watch,
+        wanted,
+      )
+      return
+    }
+
+    proof watch.gap_is_clear(@tracks[channel], samples, span.start)
+  } else {
+    proof watch.nothing_is_counted(@tracks[channel], span.start, span.end)
+  }
+
+  @correct_run(channel, span, weighting, edit out, edit flags, edit tally, wanted)
 }
 
 // Cuts an unmarked channel's span into runs, which are bursts and clear samples by turns.
@@ -373,18 +471,44 @@ simd fn Batch.correct_around_bursts(
   edit watch: Watch,
   wanted: ProofOnly<List<Outcome>>,
 ) {
+  proved require @is_valid(), out.size == @samples.size
+  proved require channel < @scales.size, span.start <= span.end <= @length
+  proved require are_zero_where_flagged(out, flags), @is_fresh(channel, span.start, out, flags)
+  proved require @is_weight_unless_held(channel, span, weight, wanted)
+  proved require @is_done(channel, span.start, wanted, out, flags, tally),
+    watch.is_at(@tracks[channel], span.start)
+
+  claim are_zero_where_flagged(out, flags), @is_fresh(channel, span.end, out, flags)
+  claim @is_done(channel, span.end, wanted, out, flags, tally),
+    watch.is_at(@tracks[channel], span.end)
+  claim @changes_only(channel, out, flags, old out, old flags)
+
   samples = @samples.chunk(channel, @length)[..span.end]
+  prove is_unmarked(@tracks[channel], samples, span.start)
   var at = span.start
   while at < span.end {
+    invariant span.start <= at <= span.end, watch.is_at(@tracks[channel], at)
+    invariant are_zero_where_flagged(out, flags), @is_fresh(channel, at, out, flags)
+    invariant @is_done(channel, at, wanted, out, flags, tally)
+    invariant @changes_only(channel, out, flags, old out, old flags)
+    decreases span.end - at
+
+    spec before = watch
     clear = watch.pass_burst(samples, at)
+    proof watch.burst_is_held(before, @tracks[channel], samples, at, clear)
     if at < clear {
       burst = Span { ..span, start: at, end: clear }
       @correct_run(channel, burst, none, edit out, edit flags, edit tally, wanted)
     }
 
     at = watch.next_spike(samples[..min(clear + longest_search, span.end)], clear)
+    proof watch.gap_is_clear(@tracks[channel], samples[..at], clear)
     run = Span { ..span, start: clear, end: at }
     rest = weight.after(clear - span.start)
+    prove every i in clear..at {
+      plain.phase_at(rest, i - clear) == plain.phase_at(weight, i - span.start)
+    }
+
     @correct_run(channel, run, rest, edit out, edit flags, edit tally, wanted)
   }
 }
@@ -407,12 +531,7 @@ inline fn Batch.correct_run(
 
   claim are_zero_where_flagged(out, flags), @is_fresh(channel, span.end, out, flags)
   claim @is_done(channel, span.end, wanted, out, flags, tally)
-  claim every c in 0..@scales.size {
-    every i in 0..@length {
-      at = @place(c, i)
-      c == channel or (out[at] == (old out)[at] and flags[at] == (old flags)[at])
-    }
-  }
+  claim @changes_only(channel, out, flags, old out, old flags)
 
   base: Size = channel * @length
   (start, end) = (base + span.start, base + span.end)

@@ -9,6 +9,7 @@ test "every channel gets its turn in each span, however the batch divides into p
     marks: List.filled_by(channels, channel => channel % 3 == 1),
     scales: List.filled(channels, 0.1),
     is_result_new,
+    tracks: proof_only([]),
   }
 
   // The second table blanks the batch's even channels.

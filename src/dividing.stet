@@ -134,6 +134,7 @@ inline fn Corrector.correct_batch(
     marks: block.interference.chunk_up_to(number, size),
     scales: scales.chunk_up_to(number, size),
     is_result_new: is_new,
+    tracks: proof_only(range_list(0, clip_counts.size).map(c => @track(block, scales, first + c))),
   }
 
   // These are only needed at the end, when there would be no work to do while memory fetched them.

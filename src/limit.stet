@@ -9,6 +9,10 @@ const growth = 4
 
 // The tally and the watch are a channel's, at the end of a block.
 pub inline fn recommend_limit(factor: Int, tally: Tally, watch: Watch) -> Int {
+  proved require 4 <= factor <= 1000, tally.count > 0 or tally.power == 0
+
+  claim result == plain_limit(factor, tally, watch.last_spike >= watch.first_sample, watch.limit)
+
   wanted = if tally.power > 0 {
     // Both give the same number, but an Int is much quicker to divide.
     total = factor * tally.power + tally.count - 1
@@ -20,4 +24,23 @@ pub inline fn recommend_limit(factor: Int, tally: Tally, watch: Watch) -> Int {
   }
 
   Int(min(wanted, largest_limit))
+}
+
+pub spec fn plain_limit(factor: Int, tally: Tally, has_spike: Bool, limit: Int) -> Int {
+  opaque
+
+  claim if factor >= 1 and limit >= 1 { 1 <= result <= 1 << 31 }
+
+  // A channel with a spike and nothing to measure always gets more room, if there is any.
+  claim if has_spike and tally.power == 0 and 1 <= limit < 1 << 31 { result > limit }
+
+  wanted = if tally.count > 0 and tally.power > 0 {
+    (factor * Int(tally.power)).ceil_div(tally.count)
+  } else if has_spike {
+    4 * limit
+  } else {
+    limit
+  }
+
+  min(wanted, 1 << 31)
 }

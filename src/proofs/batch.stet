@@ -13,6 +13,42 @@ spec fn Batch.is_weight_for(
   }
 }
 
+// The same, for the samples that aren't held. The weight is none just if they're marked.
+spec fn Batch.is_weight_unless_held(
+  self,
+  channel: Int,
+  span: Span,
+  weighting: Weight?,
+  wanted: [Outcome],
+) -> Bool {
+  wanted.size == @length and every i in span.start..span.end {
+    @tracks[channel].marks[i] == (weighting is none)
+      and wanted[i]
+        == if @tracks[channel].is_held(i) {
+          plain.blanked()
+        } else {
+          plain.outcome(@samples[@place(channel, i)], weighting, i - span.start)
+        }
+  }
+}
+
+// Whether every other channel's part of the result is as it was.
+spec fn Batch.changes_only(
+  self,
+  channel: Int,
+  out: [Rounded],
+  flags: [Bool],
+  old_out: [Rounded],
+  old_flags: [Bool],
+) -> Bool {
+  every c in 0..@scales.size {
+    every i in 0..@length {
+      at = @place(c, i)
+      c == channel or (out[at] == old_out[at] and flags[at] == old_flags[at])
+    }
+  }
+}
+
 // Whether the first `count` channels have the phases that undo their delays.
 spec fn Batch.has_delays(self, span: Span, weights: Weights, count: Int) -> Bool {
   every c in 0..count {
