@@ -21,7 +21,7 @@ import ./src/group { zero }
 import ./src/kernel { Tally, tally_of }
 import ./src/last_gains { LastGains }
 import ./src/level { Gains, find_bad_scale, kept_scale, plain_recommendation, recommend }
-import ./src/limit { recommend_limit }
+import ./src/limit { plain_limit, recommend_limit }
 import ./src/plain { Outcome }
 import ./src/problem { check_size }
 import ./src/setup
@@ -113,6 +113,11 @@ pub type Corrector {
 pub fn Corrector.new(setup: Setup) -> Corrector fails Problem {
   claim succeeds == (setup.check() succeeds)
   claim if succeeds { 0.5 <= setup.level <= 127.0 }
+  claim if succeeds { 0 <= setup.hold <= 100_000 and 4 <= setup.factor <= 1000 }
+  claim if succeeds {
+    every spike in result.last_spikes { spike + setup.hold < 0 }
+  }
+
   claim if succeeds { identical(result.setup, setup) and result.next_sample == 0 }
   claim if succeeds {
     every sample: Int {
@@ -195,7 +200,7 @@ pub fn Corrector.correct(edit self, block: Block, scales: [F64]) -> Corrected fa
   claim succeeds == (old self).accepts(block, scales)
   claim if fails { identical(self, old self) }
   claim if succeeds {
-    (old self).is_answer(block, scales, result) and @follows(old self, block)
+    (old self).is_answer(block, scales, result) and @follows(old self, block, scales)
   }
 
   var corrected = Corrected.new()
@@ -209,15 +214,16 @@ pub fn Corrector.correct_into(edit self, block: Block, scales: [F64], edit out: 
   claim succeeds == (old self).accepts(block, scales)
   claim if fails { identical(self, old self) and identical(out, old out) }
   claim if succeeds {
-    (old self).is_answer(block, scales, out) and @follows(old self, block)
+    (old self).is_answer(block, scales, out) and @follows(old self, block, scales)
   }
 
-  // A sample is flagged just when it's marked, and then it's zero.
+  // A sample is flagged just when it's marked, or is a spike or in a spike's hold, and then it's
+  // zero.
   claim if succeeds {
     every index in 0..scales.size {
       every i in 0..block.length {
         flag = out.flags.chunk(index, block.length)[i]
-        flag == (old self).is_marked(block, index, i)
+        flag == (old self).is_flagged(block, scales, index, i)
           and (not flag or out.samples.chunk(index, block.length)[i] == zero)
       }
     }
@@ -242,7 +248,7 @@ pub fn Corrector.correct_into(edit self, block: Block, scales: [F64], edit out: 
     every index in 0..scales.size {
       start_gain = (old self).last_gain(index, block.first_sample)
       end_gain = (old self).last_gain(index, block.first_sample + block.length)
-      if (old self).has_nothing_to_measure(block, index) {
+      if (old self).has_nothing_to_measure(block, scales, index) {
         identical(out.next_scales[index], kept_scale(scales[index], start_gain, end_gain))
       }
     }
@@ -250,8 +256,9 @@ pub fn Corrector.correct_into(edit self, block: Block, scales: [F64], edit out: 
     prove every outcome in (old self).outcomes(block, scales, index) { outcome.power == 0 }
   }
 
-  // A recommended scale is never one that the next block would be refused for.
+  // A recommended scale or limit is never one that the next block would be refused for.
   claim if succeeds { out.next_scales.all(scale => 0.0 < scale < F64.infinity()) }
+  claim if succeeds { out.next_limits.all(next => 1 <= next <= 1 << 31) }
 
   @check(block, scales)
 

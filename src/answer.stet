@@ -14,12 +14,19 @@ spec fn Corrector.accepts(self, block: Block, scales: [F64]) -> Bool {
     and @next_sample <= block.first_sample <= Int.max_value() - block.length
 }
 
-// Whether a result is the plain version's, in every sample, flag, clipping count and scale.
+// Whether a result is the plain version's, in every sample, flag, count, scale and limit.
 spec fn Corrector.is_answer(self, block: Block, scales: [F64], out: Corrected) -> Bool {
   out.samples.size == block.samples.size
     and out.flags.size == block.samples.size
     and out.clipped.size == scales.size
+    and out.kept.size == scales.size
+    and out.burst.size == scales.size
     and out.next_scales.size == scales.size
+    and out.next_limits.size == (if block.limits is none { 0 } else { scales.size })
+    and (every index, next in out.next_limits { next == @next_limit(block, scales, index) })
+    and (every index in 0..scales.size {
+      @are_counts_right(block, scales, index, out.kept[index], out.burst[index])
+    })
     and every index in 0..scales.size {
       @is_channel_right(block, scales, index, out.clipped[index], out.next_scales[index])
         and every i in 0..block.length {
@@ -33,7 +40,7 @@ spec fn Corrector.is_answer(self, block: Block, scales: [F64], out: Corrected) -
 spec fn Corrector.outcome(self, block: Block, scales: [F64], index: Int, i: Int) -> Outcome {
   require @accepts(block, scales), 0 <= index < scales.size, 0 <= i < block.length
 
-  if @is_marked(block, index, i) { return plain.blanked() }
+  if @is_flagged(block, scales, index, i) { return plain.blanked() }
   sample = block.first_sample + i
   gains = @calibration.at(sample)
   delay_phase = @cables.at(sample).phase(index / @setup.channels, index % @setup.channels, sample)
@@ -42,6 +49,10 @@ spec fn Corrector.outcome(self, block: Block, scales: [F64], index: Int, i: Int)
     gains.magnitude(index, scales[index]),
     gains.phases[index] +% u64.wrap(delay_phase),
   )
+}
+
+spec fn Corrector.is_flagged(self, block: Block, scales: [F64], index: Int, i: Int) -> Bool {
+  @is_marked(block, index, i) or @track(block, scales, index).is_held(i)
 }
 
 // Whether a block, or the table that's in force, marks a channel's sample `i` as interference.
@@ -76,9 +87,9 @@ spec fn Block.limit(self, index: Int) -> Int? {
 }
 
 // Whether all of a channel's samples are flagged or (0, 0).
-spec fn Corrector.has_nothing_to_measure(self, block: Block, index: Int) -> Bool {
+spec fn Corrector.has_nothing_to_measure(self, block: Block, scales: [F64], index: Int) -> Bool {
   every i in 0..block.length {
-    @is_marked(block, index, i)
+    @is_flagged(block, scales, index, i)
       or block.samples[index * block.length + i] == Sample { re: 0, im: 0 }
   }
 }
@@ -122,11 +133,42 @@ spec fn Corrector.is_channel_right(
     )
 }
 
+spec fn Corrector.are_counts_right(
+  self,
+  block: Block,
+  scales: [F64],
+  index: Int,
+  kept: Int,
+  burst: Int,
+) -> Bool {
+  kept == @tally(block, scales, index).count
+    and burst == @track(block, scales, index).burst_count(block.length)
+}
+
+spec fn Corrector.next_limit(self, block: Block, scales: [F64], index: Int) -> Int {
+  opaque
+
+  require @accepts(block, scales), 0 <= index < scales.size, block.limits is not none
+
+  claim 1 <= result <= 1 << 31
+
+  has_spike = @track(block, scales, index).has_spike()
+  plain_limit(@setup.factor, @tally(block, scales, index), has_spike, block.limit(index) else never)
+}
+
+// Whether these are the numbers of each channel's latest spike, at the end of a block.
+spec fn Corrector.are_last_spikes(self, block: Block, scales: [F64], spikes: [Int]) -> Bool {
+  spikes.size == scales.size and every index, spike in spikes {
+    spike == @track(block, scales, index).last_spike(block.length)
+  }
+}
+
 // The corrector has moved to the end of a block, and what was scheduled from there on still stands.
-spec fn Corrector.follows(self, before: Corrector, block: Block) -> Bool {
+spec fn Corrector.follows(self, before: Corrector, block: Block, scales: [F64]) -> Bool {
   @next_sample == block.first_sample + block.length
     and identical(@setup, before.setup)
     and @calibration.continues(before.calibration, @next_sample)
     and @last_gains.follows(before.last_gains, before.calibration)
+    and before.are_last_spikes(block, scales, @last_spikes)
     and @cables.continues(before.cables, @next_sample)
 }

@@ -18,9 +18,11 @@ fn Corrector.correct_batches(
   proved require @are_gains_of(block, gains)
   proved require out.clipped.size == scales.size, out.next_scales.size == scales.size
   proved require out.kept.size == scales.size, out.burst.size == scales.size
+  proved require out.next_limits.size == if block.limits is none { 0 } else { scales.size }
   proved require not is_new or are_unwritten(out.samples, out.flags, 0)
 
   claim @is_answer(block, scales, out)
+  claim block.limits is none or @are_last_spikes(block, scales, result)
 
   spans = @spans(block)
   edit samples = out.samples[..]
@@ -44,8 +46,24 @@ fn Corrector.correct_batches(
       @is_channel_right(block, scales, index, clip_counts[index], next_scales[index])
     }
 
+    invariant every index in 0..min(number * size, scales.size) {
+      @are_counts_right(block, scales, index, kept_counts[index], burst_counts[index])
+    }
+
+    invariant every index in 0..min(number * size, next_limits.size) {
+      next_limits[index] == @next_limit(block, scales, index)
+        and last_spikes[index] == @track(block, scales, index).last_spike(block.length)
+    }
+
     proof batch_is_inside(number, size, scales.size, block.length)
     proof chunk_keeps_the_rules(samples, flags, number, samples_each)
+    prove not is_new or are_unwritten(samples, flags, number * samples_each)
+    prove not is_new
+      or are_unwritten(
+        samples.chunk_up_to(number, samples_each),
+        flags.chunk_up_to(number, samples_each),
+        0,
+      )
     (tallies, watches) = @correct_batch(
       block,
       scales,
@@ -63,12 +81,15 @@ fn Corrector.correct_batches(
     )
 
     if block.limits is not none {
-      edit own_spikes = last_spikes.chunk_up_to(number, size)
-      edit own_limits = next_limits.chunk_up_to(number, size)
-      for c, watch in watches {
-        own_spikes[c] = watch.last_spike
-        own_limits[c] = recommend_limit(@setup.factor, tallies[c], watch)
-      }
+      @look_ahead(
+        block,
+        scales,
+        number * size,
+        tallies,
+        watches,
+        edit next_limits.chunk_up_to(number, size),
+        edit last_spikes.chunk_up_to(number, size),
+      )
     }
   })
 
@@ -126,16 +147,12 @@ inline fn Corrector.correct_batch(
     @is_channel_right(block, scales, first + c, clip_counts[c], next_scales[c])
   }
 
-  channels = Batch {
-    first_index: number * size,
-    channels_per_antenna: @setup.channels,
-    length: block.length,
-    samples: block.samples.chunk_up_to(number, size * block.length),
-    marks: block.interference.chunk_up_to(number, size),
-    scales: scales.chunk_up_to(number, size),
-    is_result_new: is_new,
-    tracks: proof_only(range_list(0, clip_counts.size).map(c => @track(block, scales, first + c))),
+  claim every c in 0..clip_counts.size {
+    @are_counts_right(block, scales, first + c, kept_counts[c], burst_counts[c])
   }
+
+  claim result.0.size == clip_counts.size
+  claim block.limits is none or @are_findings(block, scales, first, result.0, result.1)
 
   // These are only needed at the end, when there would be no work to do while memory fetched them.
   for c in 0..clip_counts.size by 8 {
@@ -146,16 +163,9 @@ inline fn Corrector.correct_batch(
     gains.at_end.prefetch(number * size + c)
   }
 
-  var watches = @watches(block, channels.first_index, channels.scales.size)
+  channels = @batch(block, scales, spans, number, size, is_new)
+  var watches = @watches(block, scales, channels.first_index, channels.scales.size)
   tallies = channels.correct(spans, edit samples, edit flags, edit watches)
-  prove every c in 0..tallies.size {
-    every i in 0..block.length {
-      channels.outcomes(spans)[c][i] == @outcomes(block, scales, first + c)[i]
-    }
-  } by {
-    prove channels.samples[c * block.length + i] == block.samples[(first + c) * block.length + i]
-  }
-
   prove every c in 0..tallies.size { tallies[c] == @tally(block, scales, first + c) } by {
     prove channels.outcomes(spans)[c][..block.length] == @outcomes(block, scales, first + c)
   }
@@ -187,8 +197,86 @@ inline fn Corrector.correct_batch(
   (tallies, watches)
 }
 
+inline fn Corrector.batch(
+  self,
+  block: Block,
+  scales: [F64],
+  spans: [Span],
+  number: Size,
+  size: Size,
+  is_new: Bool,
+) -> Batch {
+  from block, scales
+  spec first = number * size
+  spec count = min(size, scales.size - first)
+  proved require @accepts(block, scales), @are_spans_of(block, spans), block.length > 0
+  proved require 1 <= size <= batch.max_channels, first < scales.size
+
+  claim result.first_index == first, result.length == block.length, result.is_result_new == is_new
+  claim result.scales.size == count,
+    every c in 0..count { identical(result.scales[c], scales[first + c]) }
+  claim result.accepts(spans)
+  claim every c in 0..count { result.tracks[c] == @track(block, scales, first + c) }
+  claim every c in 0..count {
+    every i in 0..block.length {
+      result.outcomes(spans)[c][i] == @outcomes(block, scales, first + c)[i]
+    }
+  }
+
+  channels = Batch {
+    first_index: number * size,
+    channels_per_antenna: @setup.channels,
+    length: block.length,
+    samples: block.samples.chunk_up_to(number, size * block.length),
+    marks: block.interference.chunk_up_to(number, size),
+    scales: scales.chunk_up_to(number, size),
+    is_result_new: is_new,
+    tracks: proof_only(
+      range_list(0, count)
+        .map(c => track_in(block, spans, first + c, @setup.hold, @last_spikes[first + c]))
+    ),
+  }
+
+  prove every c in 0..count {
+    every i in 0..block.length {
+      channels.samples[c * block.length + i] == block.samples[(first + c) * block.length + i]
+    }
+  }
+
+  prove every c in 0..count { channels.tracks[c] == @track(block, scales, first + c) } by {
+    @spans_give_track(block, scales, spans, first + c)
+  }
+
+  prove every span in spans {
+    identical(span.gains, @calibration.at(span.first_sample))
+      and identical(span.cables, @cables.at(span.first_sample))
+  }
+
+  prove channels.accepts(spans)
+  channels
+}
+
 // Returns a watch for each of a batch's channels, or an empty list if there can be no burst.
-inline fn Corrector.watches(self, block: Block, first: Size, count: Size) -> List<Watch> {
+inline fn Corrector.watches(
+  self,
+  block: Block,
+  scales: [F64],
+  first: Size,
+  count: Size,
+) -> List<Watch> {
+  proved require @accepts(block, scales), first + count <= scales.size, count > 0
+
+  claim result.size == count or (result.is_empty() and block.limits is none)
+  claim every c, watch in result { watch.is_at(@track(block, scales, first + c), 0) }
+  claim every index in first..first + count {
+    if result.is_empty() {
+      @track(block, scales, index).burst_count(block.length) == 0
+        and every i in 0..block.length { not @track(block, scales, index).is_held(i) }
+    }
+  } by {
+    @track(block, scales, index).has_no_bursts()
+  }
+
   if block.limits is none and @setup.hold == 0 { return [] }
   List.filled_by(count, c => Watch {
     first_sample: block.first_sample,
@@ -198,12 +286,90 @@ inline fn Corrector.watches(self, block: Block, first: Size, count: Size) -> Lis
   })
 }
 
+// Gives each of a batch's channels what the next block needs of a block that had limits.
+inline fn Corrector.look_ahead(
+  self,
+  block: Block,
+  scales: [F64],
+  first: Size,
+  tallies: [Tally],
+  watches: [Watch],
+  edit next_limits: [Int],
+  edit last_spikes: [Int],
+) {
+  proved require @accepts(block, scales),
+    block.limits is not none,
+    first + tallies.size <= scales.size
+  proved require @are_findings(block, scales, first, tallies, watches)
+  proved require next_limits.size == tallies.size, last_spikes.size == tallies.size
+
+  claim every c in 0..tallies.size {
+    next_limits[c] == @next_limit(block, scales, first + c)
+      and last_spikes[c] == @track(block, scales, first + c).last_spike(block.length)
+  }
+
+  for c, watch in watches {
+    proof @track(block, scales, first + c).last_spike_is_last(block.length)
+    prove (watch.last_spike >= watch.first_sample) == @track(block, scales, first + c).has_spike()
+    proof @power_is_counted(block, scales, first + c)
+    next_limits[c] = recommend_limit(@setup.factor, tallies[c], watch)
+    last_spikes[c] = watch.last_spike
+  }
+}
+
+// Whether these are a batch's tallies and watches, at the end of a block.
+spec fn Corrector.are_findings(
+  self,
+  block: Block,
+  scales: [F64],
+  first: Int,
+  tallies: [Tally],
+  watches: [Watch],
+) -> Bool {
+  watches.size == tallies.size and every c in 0..tallies.size {
+    tallies[c] == @tally(block, scales, first + c)
+      and watches[c].is_at(@track(block, scales, first + c), block.length)
+  }
+}
+
 spec fn Corrector.are_gains_of(self, block: Block, gains: Gains) -> Bool {
   channels = @setup.antennas * @setup.channels
   gains.at_start.size == channels and gains.at_end.size == channels and every index in 0..channels {
     identical(gains.at_start[index], @last_gain(index, block.first_sample))
       and identical(gains.at_end[index], @last_gain(index, block.first_sample + block.length))
   }
+}
+
+// This is `Corrector.track`, with its marks taken from the spans. A `proof_only` can't call that
+// itself, since it reads the timeline.
+spec fn track_in(block: Block, spans: [Span], index: Int, hold: Int, earlier_spike: Int) -> Track {
+  opaque
+
+  Track {
+    first_sample: block.first_sample,
+    samples: range_list(0, block.length).map(i => block.samples[index * block.length + i]),
+    marks: range_list(0, block.length).map(i => {
+      block.interference[index]
+        or blanks(spans[span_of(spans, block.length, i)].gains.amplitudes[index])
+    }),
+    limit: block.limit(index),
+    hold,
+    earlier_spike,
+  }
+}
+
+proof fn Corrector.spans_give_track(self, block: Block, scales: [F64], spans: [Span], index: Int) {
+  require @accepts(block, scales), @are_spans_of(block, spans), 0 <= index < scales.size
+
+  spec found = track_in(block, spans, index, @setup.hold, @last_spikes[index])
+  claim found == @track(block, scales, index)
+
+  prove every i in 0..block.length {
+    identical(spans[span_of(spans, block.length, i)].gains, @calibration.at(block.first_sample + i))
+  }
+
+  prove found.samples == @track(block, scales, index).samples
+  prove found.marks == @track(block, scales, index).marks
 }
 
 spec fn are_unwritten(samples: [Rounded], flags: [Bool], start: Int) -> Bool {
@@ -280,6 +446,17 @@ proof fn Corrector.sample_is_at(
 
   claim @is_sample_right(block, scales, index * block.length + i, rounded, flag)
     == @outcomes(block, scales, index)[i].is_written_as(rounded, flag)
+}
+
+proof fn Corrector.power_is_counted(self, block: Block, scales: [F64], index: Int) {
+  require @accepts(block, scales), 0 <= index < scales.size
+
+  claim @tally(block, scales, index).count > 0 or @tally(block, scales, index).power == 0
+
+  outcomes = @outcomes(block, scales, index)
+  if outcomes.all(outcome => outcome.is_flagged) {
+    prove every outcome in outcomes { outcome.power == 0 }
+  }
 }
 
 proof fn batch_is_inside(number: Int, size: Int, channels: Size, length: Int) {

@@ -66,6 +66,9 @@ pub spec fn Track.burst_count(self, count: Int) -> Int {
 pub spec fn Track.last_spike(self, count: Int) -> Int {
   opaque
 
+  claim if @earlier_spike < @first_sample { result < @first_sample + max(count, 0) }
+  claim if @limit is none or count == 0 { result == @earlier_spike }
+
   if count <= 0 { return @earlier_spike }
   if @is_spike(count - 1) { @first_sample + count - 1 } else { @last_spike(count - 1) }
 }
@@ -83,4 +86,12 @@ pub proof fn Track.last_spike_is_last(self, count: Int) {
   claim @is_last_spike(@last_spike(count), count)
 
   if count > 0 { @last_spike_is_last(count - 1) }
+}
+
+pub proof fn Track.has_no_bursts(self) {
+  require @is_valid(), @limit is none, @hold == 0
+
+  claim @burst_count(@marks.size) == 0, every i in 0..@marks.size { not @is_held(i) }
+
+  prove every is_burst in @bursts() { not is_burst }
 }
