@@ -280,6 +280,8 @@ pub fn Corrector.correct_into(edit self, block: Block, scales: [F64], edit out: 
     out.burst.fill(0)
     out.next_scales.copy_from(scales)
     if block.limits is some(limits) { out.next_limits.copy_from(limits) }
+    proof @empty_block_keeps_all(block, scales)
+    prove @is_answer(block, scales, out)
   } else {
     gains = Gains { at_start: at_start.now, at_end: at_end.now }
     last_spikes = @correct_batches(block, scales, gains, edit out, is_new)

@@ -448,6 +448,16 @@ proof fn Corrector.sample_is_at(
     == @outcomes(block, scales, index)[i].is_written_as(rounded, flag)
 }
 
+proof fn Corrector.empty_block_keeps_all(self, block: Block, scales: [F64]) {
+  require @accepts(block, scales), block.length == 0
+
+  claim every index in 0..scales.size {
+    @is_channel_right(block, scales, index, 0, scales[index])
+      and @are_counts_right(block, scales, index, 0, 0)
+      and (block.limits is none or block.limit(index) == @next_limit(block, scales, index))
+  }
+}
+
 proof fn Corrector.power_is_counted(self, block: Block, scales: [F64], index: Int) {
   require @accepts(block, scales), 0 <= index < scales.size
 

@@ -95,3 +95,74 @@ pub proof fn Track.has_no_bursts(self) {
 
   prove every is_burst in @bursts() { not is_burst }
 }
+
+// Whether two tracks have spikes at the same sample numbers, from `low` to `high`.
+pub spec fn Track.has_same_spikes(self, other: Track, low: Int, high: Int) -> Bool {
+  (every i in 0..@samples.size {
+    number = @first_sample + i
+    if low <= number <= high and @is_spike(i) { other.is_spike(number - other.first_sample) }
+  })
+    and every i in 0..other.samples.size {
+      number = other.first_sample + i
+      if low <= number <= high and other.is_spike(i) { @is_spike(number - @first_sample) }
+    }
+}
+
+// Only the spikes that are at most a hold before a sample decide whether it's held.
+pub proof fn Track.hold_goes_by_number(self, other: Track, number: Int) {
+  require @hold == other.hold, @earlier_spike == other.earlier_spike
+  require @has_same_spikes(other, number - @hold, number)
+
+  claim @is_held(number - @first_sample) == other.is_held(number - other.first_sample)
+}
+
+// Nothing of a track's samples matters to its bursts, but which of them are spikes. Nor does a
+// spike whose hold has ended.
+pub proof fn Track.spikes_decide(self, other: Track) {
+  require @is_valid(), other.is_valid()
+  require @first_sample == other.first_sample, @hold == other.hold, @marks == other.marks
+  require every i in 0..@samples.size { @is_spike(i) == other.is_spike(i) }
+  require @earlier_spike == other.earlier_spike
+    or max(@earlier_spike, other.earlier_spike) + @hold < @first_sample
+
+  spec size = @samples.size
+  claim every i in 0..size { @is_held(i) == other.is_held(i) }
+  claim @has_spike() == other.has_spike(), @burst_count(size) == other.burst_count(size)
+  claim @earlier_spike != other.earlier_spike or @last_spike(size) == other.last_spike(size)
+
+  prove every i in 0..size { @is_held(i) == other.is_held(i) }
+  prove @bursts() == other.bursts()
+  @last_spike_is_last(size)
+  other.last_spike_is_last(size)
+}
+
+// Whether a track has been cut in two, and the second part knows the first's last spike.
+pub spec fn Track.is_cut_into(self, head: Track, tail: Track) -> Bool {
+  cut = head.samples.size
+  @is_valid()
+    and head.is_valid()
+    and tail.is_valid()
+    and @samples.size == cut + tail.samples.size
+    and head.first_sample == @first_sample
+    and tail.first_sample == @first_sample + cut
+    and head.hold == @hold
+    and tail.hold == @hold
+    and head.earlier_spike == @earlier_spike
+    and tail.earlier_spike == head.last_spike(cut)
+    and (every i in 0..cut { head.is_spike(i) == @is_spike(i) })
+    and every i in cut..@samples.size { tail.is_spike(i - cut) == @is_spike(i) }
+}
+
+pub proof fn Track.cut_moves_no_hold(self, head: Track, tail: Track) {
+  require @is_cut_into(head, tail)
+
+  spec cut = head.samples.size
+  claim every i in 0..cut { head.is_held(i) == @is_held(i) }
+  claim every i in cut..@samples.size { tail.is_held(i - cut) == @is_held(i) }
+  claim tail.last_spike(tail.samples.size) == @last_spike(@samples.size)
+
+  head.last_spike_is_last(cut)
+  tail.last_spike_is_last(tail.samples.size)
+  @last_spike_is_last(@samples.size)
+  prove every j in 0..tail.samples.size { tail.is_spike(j) == @is_spike(cut + j) }
+}
