@@ -6,7 +6,7 @@
 
 pub module
 
-part src/answer, src/dividing, src/laws
+part src/answer, src/dividing, src/laws, src/promises
 
 must not panic
 must terminate
