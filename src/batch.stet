@@ -5,7 +5,7 @@
 part proofs/batch
 
 import ./blanking { are_zero_where_flagged }
-import ./bursts { Watch, is_unmarked }
+import ./bursts { Watch }
 import ./calibration { Table, blanks }
 import ./delay { Cables }
 import ./factors { Window }
@@ -359,13 +359,10 @@ inline fn Batch.correct_span(
 
   stride = tallies.size.ceil_div(streams)
   for first in 0..stride {
+    // Each part's first channels have had their turns, and the rest haven't started.
     invariant every c, tally in tallies {
       done = if c % stride < first { span.end } else { span.start }
       @is_done(c, done, wanted[c], out, flags, tally) and @is_fresh(c, done, out, flags)
-    }
-
-    invariant every c, watch in watches {
-      watch.is_at(@tracks[c], if c % stride < first { span.end } else { span.start })
     }
 
     var channel: Size = first
@@ -484,7 +481,6 @@ simd fn Batch.correct_around_bursts(
   claim @changes_only(channel, out, flags, old out, old flags)
 
   samples = @samples.chunk(channel, @length)[..span.end]
-  prove is_unmarked(@tracks[channel], samples, span.start)
   var at = span.start
   while at < span.end {
     invariant span.start <= at <= span.end, watch.is_at(@tracks[channel], at)

@@ -99,7 +99,7 @@ pub inline fn Watch.pass_burst(edit self, samples: [Sample], start: Size) -> Siz
 
   var at = start
   while at < samples.size {
-    invariant start <= at <= samples.size, @last_spike < @first_sample + at
+    // Every sample so far is held, and `last_spike` is the latest spike among them.
     invariant @has_passed(old self, samples, start, at), @burst == old @burst
     decreases samples.size - at
 
@@ -127,8 +127,6 @@ pub inline fn Watch.next_spike(self, samples: [Sample], start: Size) -> Size {
 
   var at = start
   while at + lanes <= samples.size {
-    invariant every i in start..at { plain.power(samples[i]) <= @limit }
-
     powers = powers_of(group.load(samples[at..at + lanes]))
     if masks.bitmask_x16(k => powers[k] > @limit) != 0 { break }
     at += lanes

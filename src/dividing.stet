@@ -166,9 +166,7 @@ inline fn Corrector.correct_batch(
   channels = @batch(block, scales, spans, number, size, is_new)
   var watches = @watches(block, scales, channels.first_index, channels.scales.size)
   tallies = channels.correct(spans, edit samples, edit flags, edit watches)
-  prove every c in 0..tallies.size { tallies[c] == @tally(block, scales, first + c) } by {
-    prove channels.outcomes(spans)[c][..block.length] == @outcomes(block, scales, first + c)
-  }
+  prove every c in 0..tallies.size { tallies[c] == @tally(block, scales, first + c) }
 
   prove every at in 0..flags.size {
     @is_sample_right(block, scales, first * block.length + at, samples[at], flags[at])
@@ -237,22 +235,13 @@ inline fn Corrector.batch(
     ),
   }
 
-  prove every c in 0..count {
-    every i in 0..block.length {
-      channels.samples[c * block.length + i] == block.samples[(first + c) * block.length + i]
-    }
-  }
-
-  prove every c in 0..count { channels.tracks[c] == @track(block, scales, first + c) } by {
-    @spans_give_track(block, scales, spans, first + c)
-  }
+  prove every c in 0..count { channels.tracks[c] == @track(block, scales, first + c) }
 
   prove every span in spans {
     identical(span.gains, @calibration.at(span.first_sample))
       and identical(span.cables, @cables.at(span.first_sample))
   }
 
-  prove channels.accepts(spans)
   channels
 }
 
@@ -356,20 +345,6 @@ spec fn track_in(block: Block, spans: [Span], index: Int, hold: Int, earlier_spi
     hold,
     earlier_spike,
   }
-}
-
-proof fn Corrector.spans_give_track(self, block: Block, scales: [F64], spans: [Span], index: Int) {
-  require @accepts(block, scales), @are_spans_of(block, spans), 0 <= index < scales.size
-
-  spec found = track_in(block, spans, index, @setup.hold, @last_spikes[index])
-  claim found == @track(block, scales, index)
-
-  prove every i in 0..block.length {
-    identical(spans[span_of(spans, block.length, i)].gains, @calibration.at(block.first_sample + i))
-  }
-
-  prove found.samples == @track(block, scales, index).samples
-  prove found.marks == @track(block, scales, index).marks
 }
 
 spec fn are_unwritten(samples: [Rounded], flags: [Bool], start: Int) -> Bool {

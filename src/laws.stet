@@ -352,5 +352,4 @@ proof fn Corrector.schedule_decides(
   (own, others) = (@track(block, scales, index), other.track(block, scales, index))
   prove own.marks == others.marks and own.samples == others.samples
   own.spikes_decide(others)
-  prove @outcomes(block, scales, index) == other.outcomes(block, scales, index)
 }

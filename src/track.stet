@@ -92,8 +92,6 @@ pub proof fn Track.has_no_bursts(self) {
   require @is_valid(), @limit is none, @hold == 0
 
   claim @burst_count(@marks.size) == 0, every i in 0..@marks.size { not @is_held(i) }
-
-  prove every is_burst in @bursts() { not is_burst }
 }
 
 // Whether two tracks have spikes at the same sample numbers, from `low` to `high`.
@@ -129,11 +127,6 @@ pub proof fn Track.spikes_decide(self, other: Track) {
   claim every i in 0..size { @is_held(i) == other.is_held(i) }
   claim @has_spike() == other.has_spike(), @burst_count(size) == other.burst_count(size)
   claim @earlier_spike != other.earlier_spike or @last_spike(size) == other.last_spike(size)
-
-  prove every i in 0..size { @is_held(i) == other.is_held(i) }
-  prove @bursts() == other.bursts()
-  @last_spike_is_last(size)
-  other.last_spike_is_last(size)
 }
 
 // Whether a track has been cut in two, and the second part knows the first's last spike.
@@ -162,7 +155,4 @@ pub proof fn Track.cut_moves_no_hold(self, head: Track, tail: Track) {
   claim tail.last_spike(tail.samples.size) == @last_spike(@samples.size)
 
   head.last_spike_is_last(cut)
-  tail.last_spike_is_last(tail.samples.size)
-  @last_spike_is_last(@samples.size)
-  prove every j in 0..tail.samples.size { tail.is_spike(j) == @is_spike(cut + j) }
 }

@@ -17,11 +17,8 @@ pub proof fn Watch.burst_is_held(
 
   track.last_spike_is_last(start)
   track.last_spike_is_last(end)
-  prove every i in start..end { track.is_spike(i) == (plain.power(samples[i]) > @limit) }
   prove every i in start..end { track.is_held(i) } by { prove before.holds(samples, start, i) }
   prove @last_spike == track.last_spike(end)
-  prove every is_burst in track.bursts()[start..end] { is_burst }
-  prove track.burst_count(end) == track.burst_count(start) + end - start
 }
 
 // No sample between the end of a hold and the next spike is held.
@@ -35,7 +32,6 @@ pub proof fn Watch.gap_is_clear(self, track: Track, samples: [Sample], start: In
   track.last_spike_is_last(start)
   prove every i in start..samples.size { not track.is_spike(i) }
   prove every i in start..samples.size { not track.is_held(i) }
-  @nothing_is_counted(track, start, samples.size)
 }
 
 // A watch has nothing to do for samples that are marked, or aren't held.
@@ -46,8 +42,5 @@ pub proof fn Watch.nothing_is_counted(self, track: Track, start: Int, end: Int) 
   claim @is_at(track, end)
 
   track.last_spike_is_last(start)
-  track.last_spike_is_last(end)
   prove every i in start..end { not track.is_spike(i) }
-  prove every is_burst in track.bursts()[start..end] { not is_burst }
-  prove track.burst_count(end) == track.burst_count(start)
 }
