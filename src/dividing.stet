@@ -348,6 +348,7 @@ spec fn track_in(block: Block, spans: [Span], index: Int, hold: Int, earlier_spi
 }
 
 spec fn are_unwritten(samples: [Rounded], flags: [Bool], start: Int) -> Bool {
+  opaque
   every i in start..samples.size { samples[i] == zero and not flags[i] }
 }
 
