@@ -202,6 +202,15 @@ test "a burst of 32 samples leaves the next block at the level" {
   expect next.samples == [both_parts(16); 256]
 }
 
+test "a train of pulses is missed if it was measured, and fills enough of the samples" {
+  var corrector = Corrector.new(one_channel)
+  (period, burst) = each((16, 0), (32, 8))
+  samples = List.filled_by(256, i => if i % period == 0 { strong } else { weak })
+  first = observe(edit corrector, 0, samples, [1 << 31])
+  expect first.burst == [0]
+  expect observe(edit corrector, 256, samples, first.next_limits).burst == [burst]
+}
+
 type Hold = Int where 0 <= it <= 6
 
 // One sample of a stream. A table marks it or not, and a block may end just before it.
