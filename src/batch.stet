@@ -490,22 +490,25 @@ simd fn Batch.correct_around_bursts(
     decreases span.end - at
 
     spec before = watch
-    clear = watch.pass_burst(samples, at)
-    proof watch.burst_is_held(before, @tracks[channel], samples, at, clear)
-    if at < clear {
-      burst = Span { ..span, start: at, end: clear }
+    start = at
+    at = watch.pass_burst(samples, start)
+    proof watch.burst_is_held(before, @tracks[channel], samples, start, at)
+    if at > start {
+      burst = Span { ..span, start, end: at }
       @correct_run(channel, burst, none, edit out, edit flags, edit tally, wanted)
+      continue
     }
 
-    at = watch.next_spike(samples[..min(clear + longest_search, span.end)], clear)
-    proof watch.gap_is_clear(@tracks[channel], samples[..at], clear)
-    run = Span { ..span, start: clear, end: at }
-    rest = weight.after(clear - span.start)
-    prove every i in clear..at {
-      plain.phase_at(rest, i - clear) == plain.phase_at(weight, i - span.start)
+    // There's no burst here, so this sample is clear.
+    at = watch.next_spike(samples[..min(start + longest_search, span.end)], start + 1)
+    proof watch.gap_is_clear(@tracks[channel], samples[..at], start)
+    clear = Span { ..span, start, end: at }
+    rest = weight.after(start - span.start)
+    prove every i in start..at {
+      plain.phase_at(rest, i - start) == plain.phase_at(weight, i - span.start)
     }
 
-    @correct_run(channel, run, rest, edit out, edit flags, edit tally, wanted)
+    @correct_run(channel, clear, rest, edit out, edit flags, edit tally, wanted)
   }
 }
 
