@@ -144,7 +144,7 @@ Proved of scheduling:
 - A table or a set of delays is in force from its stated sample until the next one's, and changes nothing else but the last gains that come from it. Before the first, every gain is 1 and every delay is 0.
 - It's accepted just when it has the right size, isn't late, has no gain whose magnitude is zero or isn't finite, and each of its gains or delays converts to a phase. A refused one changes nothing.
 
-It's also proved that no level, hold or factor that's out of range is accepted, that a new corrector holds nothing, that every call ends, and that none panics, so `stet add` has no panic, guard or loop to report. It proves that again for you, which takes about a minute. Memory can still run out. `Setup.index` and `Setup.all_channels` have requirements, such as an antenna that exists, which are checked at run time unless your code proves them.
+It's also proved that no level, hold or factor that's out of range is accepted, that a new corrector holds nothing, that every call ends, and that none panics. `stet add` tries to prove that again for you, which can take several minutes. If it reports a guard that it couldn't prove, `stet prove deps` checks the claims that rule it out. Memory can still run out. `Setup.index` and `Setup.all_channels` have requirements, such as an antenna that exists, which are checked at run time unless your code proves them.
 
 The proofs stop where floats become fixed-point numbers, since the plain version uses the package's own conversions. They also stop at the source code. So these are only tested, most of them against a second plain version (test/support) that calls none of the package's code:
 - A gain, a scale and a delay become the right magnitude and phase, and every finite number of turns has a phase. The table of 4,096 angles has the right sines and cosines.
