@@ -1,7 +1,7 @@
 # Notes
 
 ## Open questions
-There are none.
+- Does "within 3% of today's speed" cover very small blocks? It's taken to mean blocks of a real observation's size. The new counts add about 40 ns to a call, which is 15% for one channel of 8 samples, and 4% for 256 channels of 16.
 
 ## Rules that must always hold
 1. A sample is flagged just when it's marked, or is a spike or in a spike's hold, and then it's exactly zero. At the same scales, marks and limits, that's so wherever the stream is cut.
