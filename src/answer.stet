@@ -123,7 +123,6 @@ spec fn Corrector.is_channel_right(
   clipped: Int,
   next_scale: F64,
 ) -> Bool {
-  opaque
   tally = @tally(block, scales, index)
   start_gain = @last_gain(index, block.first_sample)
   end_gain = @last_gain(index, block.first_sample + block.length)
@@ -142,7 +141,6 @@ spec fn Corrector.are_counts_right(
   kept: Int,
   burst: Int,
 ) -> Bool {
-  opaque
   kept == @tally(block, scales, index).count
     and burst == @track(block, scales, index).burst_count(block.length)
 }

@@ -35,20 +35,6 @@ fn Corrector.correct_batches(
   var last_spikes = if block.limits is none { List<Int>() } else { List.filled(scales.size, 0) }
   size = batch.size_for(block.samples.size, block.length)
   samples_each: Size = size * block.length
-
-  // A pass can't count on the earlier ones for what it requires, so this is said of each
-  // beforehand.
-  prove every number in 0..scales.size.ceil_div(size) {
-    are_ready(
-      samples.chunk_up_to(number, samples_each),
-      flags.chunk_up_to(number, samples_each),
-      is_new,
-    )
-  } by {
-    batch_is_inside(number, size, scales.size, block.length)
-    chunk_keeps_the_rules(samples, flags, number, samples_each, is_new)
-  }
-
   parallel.each_index(scales.size.ceil_div(size), number => {
     invariant are_zero_where_flagged(samples, flags)
     invariant not is_new or are_unwritten(samples, flags, number * samples_each)
@@ -70,7 +56,14 @@ fn Corrector.correct_batches(
     }
 
     proof batch_is_inside(number, size, scales.size, block.length)
-    proof chunk_keeps_the_rules(samples, flags, number, samples_each, is_new)
+    proof chunk_keeps_the_rules(samples, flags, number, samples_each)
+    prove not is_new or are_unwritten(samples, flags, number * samples_each)
+    prove not is_new
+      or are_unwritten(
+        samples.chunk_up_to(number, samples_each),
+        flags.chunk_up_to(number, samples_each),
+        0,
+      )
     (tallies, watches) = @correct_batch(
       block,
       scales,
@@ -114,7 +107,7 @@ fn Corrector.correct_batches(
 }
 
 // Corrects one of a block's batches of `size` channels, given just its part of the result's lists.
-fn Corrector.correct_batch(
+inline fn Corrector.correct_batch(
   self,
   block: Block,
   scales: [F64],
@@ -141,8 +134,9 @@ fn Corrector.correct_batch(
     kept_counts.size == clip_counts.size,
     burst_counts.size == clip_counts.size,
     next_scales.size == clip_counts.size
-  proved require samples.size == clip_counts.size * block.length, flags.size == samples.size
-  proved require are_ready(samples, flags, is_new)
+  proved require samples.size == clip_counts.size * block.length,
+    are_zero_where_flagged(samples, flags)
+  proved require not is_new or are_unwritten(samples, flags, 0)
 
   claim are_zero_where_flagged(samples, flags)
   claim every at in 0..flags.size {
@@ -282,7 +276,7 @@ inline fn Corrector.watches(
 }
 
 // Gives each of a batch's channels what the next block needs of a block that had limits.
-fn Corrector.look_ahead(
+inline fn Corrector.look_ahead(
   self,
   block: Block,
   scales: [F64],
@@ -321,7 +315,6 @@ spec fn Corrector.are_findings(
   tallies: [Tally],
   watches: [Watch],
 ) -> Bool {
-  opaque
   watches.size == tallies.size and every c in 0..tallies.size {
     tallies[c] == @tally(block, scales, first + c)
       and watches[c].is_at(@track(block, scales, first + c), block.length)
@@ -329,7 +322,6 @@ spec fn Corrector.are_findings(
 }
 
 spec fn Corrector.are_gains_of(self, block: Block, gains: Gains) -> Bool {
-  opaque
   channels = @setup.antennas * @setup.channels
   gains.at_start.size == channels and gains.at_end.size == channels and every index in 0..channels {
     identical(gains.at_start[index], @last_gain(index, block.first_sample))
@@ -355,13 +347,8 @@ spec fn track_in(block: Block, spans: [Span], index: Int, hold: Int, earlier_spi
   }
 }
 
-// Whether a part of a result is as a batch's shortcuts expect.
-spec fn are_ready(samples: [Rounded], flags: [Bool], is_new: Bool) -> Bool {
-  opaque
-  are_zero_where_flagged(samples, flags) and (not is_new or are_unwritten(samples, flags, 0))
-}
-
 spec fn are_unwritten(samples: [Rounded], flags: [Bool], start: Int) -> Bool {
+  opaque
   every i in start..samples.size { samples[i] == zero and not flags[i] }
 }
 
@@ -396,7 +383,6 @@ fn Corrector.spans(self, block: Block) -> List<Span> {
 // The spans cover the block, and give each sample the calibration and the delays that are in force
 // at its own number.
 spec fn Corrector.are_spans_of(self, block: Block, spans: [Span]) -> Bool {
-  opaque
   are_in_order(spans, block.length) and every span in spans {
     span.first_sample == block.first_sample + span.start
       and every sample in span.first_sample..block.first_sample + span.end {
@@ -467,15 +453,11 @@ proof fn batch_is_inside(number: Int, size: Int, channels: Size, length: Int) {
     == min((number + 1) * (size * length), channels * length)
 }
 
-proof fn chunk_keeps_the_rules(
-  samples: [Rounded],
-  flags: [Bool],
-  number: Size,
-  size: Size,
-  is_new: Bool,
-) {
+proof fn chunk_keeps_the_rules(samples: [Rounded], flags: [Bool], number: Size, size: Size) {
   require size > 0, number * size <= samples.size, are_zero_where_flagged(samples, flags)
-  require not is_new or are_unwritten(samples, flags, number * size)
 
-  claim are_ready(samples.chunk_up_to(number, size), flags.chunk_up_to(number, size), is_new)
+  claim are_zero_where_flagged(samples.chunk_up_to(number, size), flags.chunk_up_to(number, size))
+  claim if are_unwritten(samples, flags, number * size) {
+    are_unwritten(samples.chunk_up_to(number, size), flags.chunk_up_to(number, size), 0)
+  }
 }
