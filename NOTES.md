@@ -1,7 +1,7 @@
 # Notes
 
 ## Open questions
-- Does "within 3% of today's speed" cover very small blocks? It's taken to mean blocks of a real observation's size. The new counts add about 40 ns to a call, which is 15% for one channel of 8 samples, and 4% for 256 channels of 16.
+- Should the tolerance cover a channel that has nothing to measure? Its ticket says "each channel", but a scale that stayed through a small change of gain would break rule 8, which the ticket doesn't name. Nothing is remembered between blocks, so those changes would add up for as long as the channel was blanked: ten of 10% would leave it 2.6 times too strong. So rule 8 is kept, and such a channel's scale follows every change of gain, at any tolerance.
 
 ## Rules that must always hold
 1. A sample is flagged just when it's marked, or is a spike or in a spike's hold, and then it's exactly zero. At the same scales, marks and limits, that's so wherever the stream is cut.
@@ -11,8 +11,10 @@
 5. An unflagged sample that's too strong is clipped and counted. It never wraps around.
 6. A signal far fainter than one output step survives the rounding, at a scale that brings the noise to the default level.
 7. A call that's refused changes nothing, not even a hold.
-8. When a channel has nothing to measure, its recommended scale keeps scale × last gain as it was, to within rounding, unless no finite scale above zero can.
+8. When a channel has nothing to measure, its recommended scale keeps scale × last gain as it was, to within rounding, unless no finite scale above zero can. That's so at any tolerance.
 9. A table that starts later than the sample just after a block changes nothing that's returned for that block.
+10. A recommended scale is either exactly the one that was given, or exactly the one for a tolerance of 0.
+11. At the same scales, marks and limits, the tolerance changes no sample, flag, count or recommended limit.
 
 ## Other rules
 - A sample number counts a channel's samples in time, so every channel of every antenna has a sample 0, a sample 1 and so on. It isn't a count of the digitizer's ticks.
@@ -21,7 +23,7 @@
 - A sample's *power* is re² + im² as it arrives, before any gain, delay or scale. A block may have a *limit* for each channel, a whole number from 1 to 2^31. A limit out of range refuses the block, even if its channel is marked. So does the wrong number of limits, and an empty list is a wrong number.
 - A *spike* is an unmarked sample whose power is strictly above its channel's limit. A block without limits has no spikes.
 - A spike at sample n blanks and flags samples n to n + *hold* of its own antenna's channel. A spike inside a hold starts it afresh. A hold goes by sample number, so it runs on through gaps, marks and new tables, and into later blocks, even those without limits.
-- The setup's hold is from 0 to 100,000, and is 0 unless set. Its *factor* is from 4 to 1,000, and is 16 unless set. Any other refuses the setup.
+- The setup's hold is from 0 to 100,000, and is 0 unless set. Its *factor* is from 4 to 1,000, and is 16 unless set. Its *tolerance* is from 0 to 1, and is 0 unless set. Any other refuses the setup.
 - Every result counts each channel's *kept* samples, which are unflagged, and its *burst* samples, which are flagged but not marked. No flagged sample is a clip, or is measured.
 - Correcting a delay turns each channel's phase, and doesn't move samples in time. A delay that's a sizable part of the time between two samples has to be taken out before the signal is split into channels.
 - A calibration that arrives after its sample has been corrected is refused, since it could only start at some other sample than the stated one.
@@ -36,8 +38,9 @@
 - A sine or cosine of +1 acts as 32,767/32,768. So a sample of 1 at a scale of 1.5 falls just short of a tie, and becomes 1.
 - A channel has one scale for a block. A recommended scale is measured from one block alone, with no smoothing, so a short block gives a rough one. The package never applies it by itself.
 - A channel's *last gain* at a sample is its gain in the latest table, starting at or before that sample, that doesn't blank it. It's 1 if there's no such table. A table counts even if it was in force only during a gap, or only while blocks marked the channel. One that was replaced doesn't count.
-- If a channel has an unflagged sample in the block that isn't (0, 0), its recommendation is for its last gain at the sample just after the block, even if a table blanks it there.
-- Otherwise it was silent or wholly flagged. Its recommendation is the scale that it was given, times the magnitude of its last gain at the block's first sample, over that of its last gain at the sample just after the block. If those are equal, as for an empty block, it's exactly the scale that was given.
+- If a channel has an unflagged sample in the block that isn't (0, 0), its recommendation is for its last gain at the sample just after the block, even if a table blanks it there. But if that scale is *close* to the one that was given, it's exactly the one that was given.
+- Two scales are close if neither is more than (1 + tolerance) times the other, so a tie is close. The sum and then the product are rounded as floats are. Each channel is judged alone, from this block alone.
+- A channel with no such sample was silent or wholly flagged. Its recommendation is the scale that it was given, times the magnitude of its last gain at the block's first sample, over that of its last gain at the sample just after the block. If those are equal, as for an empty block, it's exactly the scale that was given.
 - In either case, if the result wouldn't be a finite number above zero, it's the scale that was given.
 - A block that was given limits returns a recommended limit for each channel, which the package never applies by itself. Any other block returns an empty list.
 - If the channel has an unflagged sample that isn't (0, 0), that limit is the factor times the mean power of all its unflagged samples, exactly, rounded up. Otherwise it's four times the limit that was given if the channel has a spike in this block, and the limit that was given if it hasn't. It's 2^31 if it would be more.
