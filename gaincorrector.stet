@@ -71,7 +71,9 @@ pub type Corrected {
 
   // For each channel, the scale that's recommended for the next block. It's for the channel's last
   // gain at the sample just after this block: the one in the latest table that doesn't blank it.
-  // A channel that was silent or wholly flagged keeps scale * last gain as it was.
+  // If that's within the setup's tolerance of the scale that was given, it's the one that was
+  // given. A channel that was silent or wholly flagged keeps scale * last gain as it was, at any
+  // tolerance.
   pub readonly next_scales: List<F64> = [],
 
   // For each channel, the limit that's recommended for the next block. It's empty if this block had
@@ -112,7 +114,10 @@ pub type Corrector {
 // Every gain is 1 and every delay is 0, until others are scheduled.
 pub fn Corrector.new(setup: Setup) -> Corrector fails Problem {
   claim succeeds == (setup.check() succeeds)
-  claim if succeeds { 0.5 <= setup.level <= 127.0 }
+  claim if succeeds {
+    0.5 <= setup.level <= 127.0 and 0.0 <= setup.tolerance <= 1.0
+  }
+
   claim if succeeds { 0 <= setup.hold <= 100_000 and 4 <= setup.factor <= 1000 }
   claim if succeeds {
     every spike in result.last_spikes { spike + setup.hold < 0 }

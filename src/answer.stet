@@ -129,7 +129,14 @@ spec fn Corrector.is_channel_right(
   clipped == tally.clipped
     and identical(
       next_scale,
-      plain_recommendation(@setup.level, tally, start_gain, end_gain, scales[index]),
+      plain_recommendation(
+        @setup.level,
+        @setup.tolerance,
+        tally,
+        start_gain,
+        end_gain,
+        scales[index],
+      ),
     )
 }
 

@@ -191,7 +191,7 @@ inline fn Corrector.correct_batch(
     at_end: gains.at_end.chunk_up_to(number, size),
   }
 
-  recommend(@setup.level, tallies, own_gains, channels.scales, edit next_scales)
+  recommend(@setup.level, @setup.tolerance, tallies, own_gains, channels.scales, edit next_scales)
   (tallies, watches)
 }
 

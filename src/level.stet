@@ -4,6 +4,10 @@ import ./kernel { Tally }
 
 fn is_scale(x: F64) -> Bool { x.is_finite() and x > 0.0 }
 
+fn is_close(a: F64, b: F64, tolerance: F64) -> Bool {
+  a <= (1.0 + tolerance) * b and b <= (1.0 + tolerance) * a
+}
+
 pub simd fn find_bad_scale(scales: [F64]) -> Int? {
   scales.find_where(scale => not is_scale(scale))
 }
@@ -13,12 +17,15 @@ pub data Gains { at_start: [F64], at_end: [F64] }
 
 // Gives each channel the scale that would bring each part of its tallied samples to a root mean
 // square of `level`, once they're multiplied by its gain at the end. They were measured before they
-// were rounded, so one block is enough to recover from a scale that clipped or erased them all.
+// were rounded, so one block is enough to recover from a scale that clipped or erased them all. A
+// scale that's already close to that one stays as it is.
 //
-// A channel that was silent or wholly flagged keeps scale * gain instead. Either kind keeps its
-// scale if the new one wouldn't be a finite number above zero.
+// A channel that was silent or wholly flagged keeps scale * gain instead. That has no tolerance,
+// since small changes of gain would add up, with no measurement to notice them. Either kind keeps
+// its scale if the new one wouldn't be a finite number above zero.
 pub simd fn recommend(
   level: F64,
+  tolerance: F64,
   tallies: [Tally],
   gains: Gains,
   scales: [F64],
@@ -32,7 +39,14 @@ pub simd fn recommend(
   claim every i in 0..scales.size {
     identical(
       next_scales[i],
-      plain_recommendation(level, tallies[i], gains.at_start[i], gains.at_end[i], scales[i]),
+      plain_recommendation(
+        level,
+        tolerance,
+        tallies[i],
+        gains.at_start[i],
+        gains.at_end[i],
+        scales[i],
+      ),
     )
   }
 
@@ -50,7 +64,14 @@ pub simd fn recommend(
     invariant every j in 0..i {
       identical(
         next_scales[j],
-        plain_recommendation(level, tallies[j], gains.at_start[j], gains.at_end[j], scales[j]),
+        plain_recommendation(
+          level,
+          tolerance,
+          tallies[j],
+          gains.at_start[j],
+          gains.at_end[j],
+          scales[j],
+        ),
       )
         or (tallies[j].power == 0
           and gains.at_start[j] != gains.at_end[j]
@@ -62,7 +83,8 @@ pub simd fn recommend(
     }
 
     scale = level / (next_scales[i].sqrt() * gains.at_end[i])
-    next_scales[i] = if is_scale(scale) { scale } else { scales[i] }
+    is_worth_changing = is_scale(scale) and not is_close(scale, scales[i], tolerance)
+    next_scales[i] = if is_worth_changing { scale } else { scales[i] }
     has_new_gain |= gains.at_start[i] != gains.at_end[i]
   }
 
@@ -86,6 +108,7 @@ fn times_ratio(x: F64, numerator: F64, denominator: F64) -> F64 {
 
 pub spec fn plain_recommendation(
   level: F64,
+  tolerance: F64,
   tally: Tally,
   start_gain: F64,
   end_gain: F64,
@@ -98,7 +121,12 @@ pub spec fn plain_recommendation(
 
   if tally.power == 0 { return kept_scale(scale, start_gain, end_gain) }
   wanted = level / ((F64(tally.power) / (2.0 * F64(tally.count))).sqrt() * end_gain)
-  if 0.0 < wanted < F64.infinity() { wanted } else { scale }
+  if 0.0 < wanted < F64.infinity() and are_apart(wanted, scale, tolerance) { wanted } else { scale }
+}
+
+// Whether one of two scales is more than (1 + tolerance) times the other.
+pub spec fn are_apart(a: F64, b: F64, tolerance: F64) -> Bool {
+  not (a <= (1.0 + tolerance) * b and b <= (1.0 + tolerance) * a)
 }
 
 // The scale that keeps scale * gain as it was.

@@ -9,6 +9,7 @@ pub table SetupField | requirement: Str {
   level              | "at least 0.5, and at most 127"
   hold               | "at least 0, and at most 100,000"
   factor             | "at least 4, and at most 1,000"
+  tolerance          | "at least 0, and at most 1"
 }
 
 // The lists that a caller provides.

@@ -36,6 +36,10 @@ pub data Setup {
   // How many times a channel's mean power its recommended limit is, from 4 to 1,000. At 16, about
   // one sample of Gaussian noise in nine million is a spike. At 4, a few in a hundred are.
   factor: Int = 16,
+
+  // How far a measured channel's scale may be from the one for the level, and still be recommended
+  // again, from 0 to 1. It stays if neither is more than (1 + tolerance) times the other.
+  tolerance: F64 = 0.0,
 }
 
 pub fn Setup.check(self) fails Problem {
@@ -47,6 +51,7 @@ pub fn Setup.check(self) fails Problem {
   if not (least_level <= @level <= F64(largest_part)) { fail :bad_setup(:level) }
   if not (0 <= @hold <= longest_hold) { fail :bad_setup(:hold) }
   if not (least_factor <= @factor <= largest_factor) { fail :bad_setup(:factor) }
+  if not (0.0 <= @tolerance <= 1.0) { fail :bad_setup(:tolerance) }
 }
 
 // The size of a list that has an item for each channel of each antenna.

@@ -1,0 +1,137 @@
+// What a caller gets who sets a tolerance, so that a scale stays while it's close enough.
+
+import gaincorrector { Block, Corrected, Corrector, Rounded, Sample, Setup }
+
+const exact = Setup {
+  antennas: 1,
+  channels: 1,
+  first_channel_hz: 1e9,
+  channel_width_hz: 1e6,
+  samples_per_second: 1e6,
+}
+
+const tolerant = Setup { ..exact, tolerance: 0.25 }
+
+// Returns eight samples. A part of 4 reaches the level at a scale of 4.
+fn steady(part: i16) -> List<Sample> { List.filled(8, Sample { re: part, im: part }) }
+
+fn block_of(samples: [Sample], first_sample: Int = 0, marks: [Bool] = [false]) -> Block {
+  Block { first_sample, length: samples.size / marks.size, samples, interference: marks }
+}
+
+fn first_block(setup: Setup, scale: F64) -> Corrected {
+  var corrector = Corrector.new(setup)
+  corrector.correct(block_of(steady(4)), [scale])
+}
+
+fn stays(setup: Setup, scale: F64) -> Bool { first_block(setup, scale).next_scales == [scale] }
+
+fn recommends(out: Corrected, scale: F64) -> Bool {
+  (out.next_scales[0] / scale - 1.0).abs() < 1e-14
+}
+
+fn both_parts(steps: i8) -> Rounded { Rounded { re: steps, im: steps } }
+
+test "a scale that's close stays" {
+  (scale, steps) = each((3.5, 14), (4.0, 16), (4.5, 18))
+  expect stays(tolerant, scale)
+  expect first_block(tolerant, scale).samples == [both_parts(i8(steps)); 8]
+}
+
+test "a scale that isn't close is changed in full" {
+  expect recommends(first_block(tolerant, each(3.0, 5.5)), 4.0)
+}
+
+test "with no tolerance set, no other scale is close" {
+  expect recommends(first_block(exact, each(3.0, 3.5, 4.0, 4.5, 5.5)), 4.0)
+  expect first_block(exact, 4.0 + 4.0 * F64.epsilon()).next_scales == [4.0]
+}
+
+test "a tie is close, on either side" {
+  expect stays(tolerant, 5.0)
+  expect recommends(first_block(tolerant, 5.01), 4.0)
+
+  louder = Setup { ..tolerant, level: 20.0 }
+  expect stays(louder, 4.0)
+  expect recommends(first_block(louder, 3.99), 5.0)
+}
+
+test "a product that's rounded to a tie is close" {
+  // These floats are neighbors. 1.3 times either is a little under 4, and only one rounds up to it.
+  setup = Setup { ..exact, tolerance: 0.3 }
+  expect stays(setup, 3.0769230769230766)
+  expect first_block(setup, 3.076923076923076).next_scales == [4.0]
+}
+
+test "a product that overflows is more than any scale" {
+  var corrector = Corrector.new(Setup { ..exact, tolerance: 1.0 })
+  corrector.schedule_calibration(0, [:gain(4e-308, 0.0)])
+  expect corrector.correct(block_of(steady(4)), [1.5e308]).next_scales == [1.5e308]
+  expect recommends(corrector.correct(block_of(steady(4), 8), [4e307]), 1e308)
+}
+
+test "each channel is judged alone" {
+  var corrector =
+    Corrector.new(each(Setup { ..tolerant, channels: 2 }, Setup { ..tolerant, antennas: 2 }))
+  out = corrector.correct(block_of(steady(4) + steady(8), marks: [false, false]), [4.5, 4.5])
+  expect out.next_scales == [4.5, 2.0]
+}
+
+test "a slow rise moves the scale once it has added up" {
+  var corrector = Corrector.new(tolerant), scale = 0.16
+  for number, steps in [16, 18, 19, 21, 17] {
+    out = corrector.correct(block_of(steady(i16(100 + 10 * number)), 8 * number), [scale])
+    expect out.samples == [both_parts(i8(steps)); 8]
+    if number == 3 {
+      expect recommends(out, 16.0 / 130.0)
+    } else {
+      expect out.next_scales == [scale]
+    }
+
+    scale = out.next_scales[0]
+  }
+}
+
+test "a measured channel's scale stays through a small change of gain, and follows a large one" {
+  (gain, wanted) = each((1.1, 4.0), (2.0, 2.0))
+  var corrector = Corrector.new(tolerant)
+  corrector.schedule_calibration(8, [:gain(gain, 0.0)])
+  expect corrector.correct(block_of(steady(4)), [4.0]).next_scales == [wanted]
+}
+
+// Each of these changes is within the tolerance, and together they come to 2.6 times.
+test "with nothing to measure, a scale follows even small changes of gain" {
+  (samples, is_marked) = each((steady(4), true), (steady(0), false))
+  var corrector = Corrector.new(tolerant), scale = 4.0
+  for number in 0..10 {
+    gain = (1.1).powi(number + 1)
+    corrector.schedule_calibration(8 * (number + 1), [:gain(gain, 0.0)])
+    out = corrector.correct(block_of(samples, 8 * number, [is_marked]), [scale])
+    expect recommends(out, 4.0 / gain)
+    scale = out.next_scales[0]
+  }
+
+  expect corrector.correct(block_of(steady(4), 80), [scale]).samples == [both_parts(16); 8]
+}
+
+test "a scale stays through a burst, and the limit is recommended as ever" {
+  var corrector = Corrector.new(tolerant), samples = steady(4)
+  samples[2] = Sample { re: 300, im: 400 }
+  out = corrector.correct(Block { ..block_of(samples), limits: [100] }, [4.5])
+  expect out.flags == List.filled_by(8, i => i == 2)
+  expect out.samples == List.filled_by(8, i => both_parts(if i == 2 { 0 } else { 18 }))
+  expect out.kept == [7] and out.burst == [1]
+  expect out.next_scales == [4.5] and out.next_limits == [512]
+}
+
+test "a tolerance out of range is refused" {
+  bad = each(-0.01, 1.01, F64.infinity(), F64.nan())
+  expect Corrector.new(Setup { ..exact, tolerance: bad }) fails :bad_setup(:tolerance)
+  _ = Corrector.new(Setup { ..exact, tolerance: each(0.0, 1.0) })
+}
+
+test "at the largest tolerance, half and double are close" {
+  widest = Setup { ..exact, tolerance: 1.0 }
+  expect stays(widest, each(2.0, 8.0))
+  expect recommends(first_block(widest, each(1.9, 8.5)), 4.0)
+}
