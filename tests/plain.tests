@@ -17,7 +17,8 @@ test "an ordinary stream gives the plain version's answers" {
 }
 
 test "crowded tables give the plain version's answers" (calls: List<trial.Call>) {
-  expect trial.agrees_on_calls(calls)
+  expect trial.agrees_on_calls(calls, tolerance: 0.0)
+  expect trial.agrees_on_calls(calls, tolerance: 0.6)
 }
 
 test "short blocks with bursts give the plain version's answers" (seed: u32) {

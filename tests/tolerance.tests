@@ -1,6 +1,7 @@
 // What a caller gets who sets a tolerance, so that a scale stays while it's close enough.
 
 import gaincorrector { Block, Corrected, Corrector, Rounded, Sample, Setup }
+import random { Rng }
 
 const exact = Setup {
   antennas: 1,
@@ -134,4 +135,26 @@ test "at the largest tolerance, half and double are close" {
   widest = Setup { ..exact, tolerance: 1.0 }
   expect stays(widest, each(2.0, 8.0))
   expect recommends(first_block(widest, each(1.9, 8.5)), 4.0)
+}
+
+fn noise(edit rng: Rng) -> i16 { i16((900.0 * rng.normal()).to_int_clamped(-32768, 32767)) }
+
+// How many of 100 blocks of steady noise change a scale that starts out right.
+fn changes_in_noise(setup: Setup, length: Size) -> Int {
+  var corrector = Corrector.new(setup), rng = random.new(1), scale = 16.0 / 900.0, changes = 0
+  for number in 0..100 {
+    samples = List.filled_by(length, _ => Sample { re: noise(edit rng), im: noise(edit rng) })
+    next = corrector.correct(block_of(samples, number * length), [scale]).next_scales[0]
+    if next != scale { changes += 1 }
+    scale = next
+  }
+
+  changes
+}
+
+test "on steady noise, README.md's tolerance stills long blocks, and short ones need more" {
+  expect changes_in_noise(exact, 256) == 100
+  expect changes_in_noise(tolerant, 256) == 0
+  expect changes_in_noise(tolerant, 16) > 10
+  expect changes_in_noise(Setup { ..exact, tolerance: 1.0 }, 16) == 0
 }

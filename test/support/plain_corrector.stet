@@ -71,6 +71,8 @@ pub fn PlainCorrector.correct(edit self, block: Block, scales: [F64]) -> Answer 
     next_gain = @last_gain(index, block.first_sample + block.length)
     if power > 0 {
       next_scale = @setup.level / ((F64(power) / F64(2 * measured)).sqrt() * next_gain)
+      (smaller, larger) = (min(scale, next_scale), max(scale, next_scale))
+      if larger <= smaller * (1.0 + @setup.tolerance) { next_scale = scale }
     } else if first_gain != next_gain {
       ((a, x), (b, y), (c, z)) = (scale.frexp(), first_gain.frexp(), next_gain.frexp())
       next_scale = (a * b / c).ldexp(x + y - z)

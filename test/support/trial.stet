@@ -14,6 +14,7 @@ pub fn agrees(seed: Int, channels: Int, block_length: Int) -> Bool {
     channel_width_hz: 1e6 * rng.normal(),
     samples_per_second: 1e3 + 1e6 * rng.float(),
     level: 1.0 + 100.0 * rng.float(),
+    tolerance: any_tolerance(edit rng),
   }
 
   var corrector = Corrector.new(setup), plain = PlainCorrector { setup }, out = Corrected.new()
@@ -57,13 +58,14 @@ pub type Call = calibrate(ahead: Few, gains: [Few; 2]) | correct(gap: Few, lengt
 
 // Like `agrees`, for two channels whose tables crowd together: they replace each other, fall on a
 // block's edge and pass within a gap. A gain of 0 stands for blanking.
-pub fn agrees_on_calls(calls: [Call]) -> Bool {
+pub fn agrees_on_calls(calls: [Call], tolerance: F64) -> Bool {
   setup = Setup {
     antennas: 1,
     channels: 2,
     first_channel_hz: 1e9,
     channel_width_hz: 1e6,
     samples_per_second: 1e6,
+    tolerance,
   }
 
   var corrector = Corrector.new(setup), plain = PlainCorrector { setup }
@@ -104,6 +106,7 @@ pub fn agrees_in_a_stream(seed: Int, channels: Int, length: Int) -> Bool {
     channel_width_hz: 856e6 / F64(channels),
     samples_per_second: 856e6 / 4096.0,
     level: 16.0 + 24.0 * rng.float(),
+    tolerance: any_tolerance(edit rng),
   }
 
   var corrector = Corrector.new(setup), plain = PlainCorrector { setup }, out = Corrected.new()
@@ -154,6 +157,7 @@ pub fn agrees_on_bursts(seed: Int, channels: Int, block_length: Int) -> Bool {
     samples_per_second: 1e6,
     hold: [0, 1, rng.below(40), rng.below(2 * block_length), 100_000][rng.below(5)],
     factor: [4, 16, 16, rng.between(4, 1000)][rng.below(4)],
+    tolerance: any_tolerance(edit rng),
   }
 
   count = setup.all_channels()
@@ -211,6 +215,10 @@ fn noise(edit rng: Rng, rms: F64) -> i16 { i16((rms * rng.normal()).to_int_clamp
 // Mostly within a few powers of ten of 1, and sometimes near the ends of a float's range.
 fn any_size(edit rng: Rng) -> F64 {
   (10.0).pow(if rng.below(20) == 0 { 600.0 * (rng.float() - 0.5) } else { rng.normal() })
+}
+
+fn any_tolerance(edit rng: Rng) -> F64 {
+  [0.0, 0.0, 0.05 * rng.float(), rng.float(), 1.0][rng.below(5)]
 }
 
 fn any_entry(edit rng: Rng) -> Entry {
