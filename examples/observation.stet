@@ -1,10 +1,10 @@
 // Times a whole observation by 64 dishes of two polarizations, in which the delays drift, the
 // interference moves, and new delays and tables start in the middle of blocks.
 //
-//     observation [BLOCKS [CHANNELS [LENGTH [DRIFT [LEVEL [BURST [HOLD]]]]]]]
+//     observation [BLOCKS [CHANNELS [LENGTH [DRIFT [LEVEL [BURST [HOLD [TOLERANCE]]]]]]]]
 //
-// If BURST is given, the blocks have limits, and one channel in a hundred has a burst of that many
-// samples in every block.
+// If BURST is given, and isn't "none", the blocks have limits, and one channel in a hundred has a
+// burst of that many samples in every block.
 //
 // It prints a checksum of the answers, for comparing builds, and logs the time.
 
@@ -24,7 +24,7 @@ type Usage {}
 
 Usage is Shown {
   fn text(self) -> Text {
-    "usage: observation [BLOCKS [CHANNELS [LENGTH [DRIFT [LEVEL [BURST [HOLD]]]]]]]"
+    "usage: observation [BLOCKS [CHANNELS [LENGTH [DRIFT [LEVEL [BURST [HOLD [TOLERANCE]]]]]]]]"
   }
 }
 
@@ -35,9 +35,10 @@ fn main() {
   length = (args.get(2) else "256").to_int() else fail Usage {}
   drift = (args.get(3) else "2e-9").to_float() else fail Usage {}
   level = (args.get(4) else "16").to_float() else fail Usage {}
-  has_limits = args.size > 5
-  burst = (args.get(5) else "0").to_int() else fail Usage {}
+  has_limits = args.size > 5 and args[5] != "none"
+  burst = if has_limits { args[5].to_int() else fail Usage {} } else { 0 }
   hold = (args.get(6) else "0").to_int() else fail Usage {}
+  tolerance = (args.get(7) else "0").to_float() else fail Usage {}
   if not (0 <= burst <= length) { fail Usage {} }
 
   width = band_hz / F64(channels)
@@ -49,6 +50,7 @@ fn main() {
     samples_per_second: width,
     level,
     hold,
+    tolerance,
   }
 
   var corrector = Corrector.new(setup), corrected = Corrected.new(), rng = random.new(1)
