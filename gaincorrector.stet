@@ -6,7 +6,7 @@
 
 pub module
 
-part src/answer, src/dividing, src/laws, src/promises
+part src/answer, src/dividing, src/laws, src/promises, src/tolerance
 
 must not panic
 must terminate
@@ -20,7 +20,9 @@ import ./src/delay { Cables }
 import ./src/group { zero }
 import ./src/kernel { Tally, tally_of }
 import ./src/last_gains { LastGains }
-import ./src/level { Gains, find_bad_scale, kept_scale, plain_recommendation, recommend }
+import ./src/level {
+  Gains, are_apart, find_bad_scale, kept_scale, plain_recommendation, recommend, tolerance_decides,
+}
 import ./src/limit { plain_limit, recommend_limit }
 import ./src/plain { Outcome }
 import ./src/problem { check_size }
@@ -99,7 +101,7 @@ pub type Corrector {
   last_spikes: List<Int>,
 }
   claim @setup.antennas > 0, @setup.channels > 0, @next_sample >= 0
-  claim 0 <= @setup.hold <= 100_000, 4 <= @setup.factor <= 1000
+  claim 0 <= @setup.hold <= 100_000, 4 <= @setup.factor <= 1000, 0.0 <= @setup.tolerance <= 1.0
   claim @last_spikes.size == @setup.antennas * @setup.channels
   claim every spike in @last_spikes { spike < @next_sample }
   claim every sample: Int {

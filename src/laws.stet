@@ -337,7 +337,8 @@ proof fn Corrector.schedule_decides(
   scales: [F64],
   index: Int,
 ) {
-  require identical(@setup, other.setup), @accepts(block, scales), other.accepts(block, scales)
+  require identical(@setup, Setup { ..other.setup, tolerance: @setup.tolerance })
+  require @accepts(block, scales), other.accepts(block, scales)
   require 0 <= index < scales.size
   require every sample in block.first_sample..block.first_sample + block.length {
     identical(@calibration.at(sample), other.calibration.at(sample))

@@ -129,6 +129,36 @@ pub spec fn are_apart(a: F64, b: F64, tolerance: F64) -> Bool {
   not (a <= (1.0 + tolerance) * b and b <= (1.0 + tolerance) * a)
 }
 
+pub proof fn tolerance_decides(
+  level: F64,
+  tolerance: F64,
+  tally: Tally,
+  start_gain: F64,
+  end_gain: F64,
+  scale: F64,
+) {
+  require 0.0 <= tolerance <= 1.0, 0.0 < scale < F64.infinity()
+
+  spec exact = plain_recommendation(level, 0.0, tally, start_gain, end_gain, scale)
+  claim identical(
+    plain_recommendation(level, tolerance, tally, start_gain, end_gain, scale),
+    if tally.power == 0 or are_apart(exact, scale, tolerance) { exact } else { scale },
+  )
+
+  wanted = level / ((F64(tally.power) / (2.0 * F64(tally.count))).sqrt() * end_gain)
+  if tally.power != 0 and 0.0 < wanted < F64.infinity() {
+    only_equals_are_close_at_zero(wanted, scale)
+    prove identical(exact, wanted)
+  }
+}
+
+// So a tolerance of 0 changes no recommendation.
+proof fn only_equals_are_close_at_zero(a: F64, b: F64) {
+  require 0.0 < a < F64.infinity(), 0.0 < b < F64.infinity()
+
+  claim are_apart(a, b, 0.0) or identical(a, b)
+}
+
 // The scale that keeps scale * gain as it was.
 pub spec fn kept_scale(scale: F64, start_gain: F64, end_gain: F64) -> F64 {
   wanted = if start_gain == end_gain { scale } else { times_ratio(scale, start_gain, end_gain) }
