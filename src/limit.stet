@@ -7,9 +7,13 @@ import ./kernel { Tally }
 // lasting rise would blank its channel for ever.
 const growth = 4
 
+// With this range in a type, `stet add` can see that factor * power fits in an i128. It can't from
+// a `proved require`, and reports a guard that could panic.
+type Factor = Int where 4 <= it <= 1000
+
 // The tally and the watch are a channel's, at the end of a block.
-pub inline fn recommend_limit(factor: Int, tally: Tally, watch: Watch) -> Int {
-  proved require 4 <= factor <= 1000, tally.count > 0 or tally.power == 0
+pub inline fn recommend_limit(factor: Factor, tally: Tally, watch: Watch) -> Int {
+  proved require tally.count > 0 or tally.power == 0
 
   claim result == plain_limit(factor, tally, watch.last_spike >= watch.first_sample, watch.limit)
 
