@@ -37,7 +37,7 @@ fn main() {
 }
 ```
 
-Each sample is multiplied by `scale × gain × exp(2πi × frequency × delay)`, rounded, and clipped to ±127. A recommended scale brings each part of a sample to a root mean square of `Setup.level`, which can be from 0.5 to 127, and is 16 unless you set it. At 16, noise spans many steps, so a signal far smaller than one step survives in the average, and it almost never clips.
+Each sample is multiplied by `scale × gain × exp(2πi × frequency × delay)`, rounded, and clipped to ±127. Unless you set a tolerance, a recommended scale brings each part of a sample to a root mean square of `Setup.level`, which can be from 0.5 to 127, and is 16 unless you set it. At 16, noise spans many steps, so a signal far smaller than one step survives in the average, and it almost never clips.
 
 A recommendation is for the channel's *last gain* at the sample just after the block: its gain in the latest table that doesn't blank it, or 1 if there's none. A channel that was silent or wholly flagged has nothing to measure, so its recommendation keeps scale × last gain as it was at the block's first sample.
 
@@ -56,6 +56,21 @@ fn is_plausible(corrector: Corrector, block: Block) -> Bool {
 ```
 
 In a loop, call `correct_into`, which uses the last result's memory again, and is about three times as fast on large blocks. [gaincorrector.stet](gaincorrector.stet) has the whole interface, and [NOTES.md](NOTES.md) the finer rules.
+
+## Leaving a scale alone
+To get the true strengths back, you have to log each change of scale. But a measurement of noise is itself noisy, so in blocks of 256 samples every scale changes in every block, by about 3%, to no purpose. `Setup.tolerance` stops that. It's from 0 to 1, and is 0 unless you set it. If neither the measured scale nor the one that you gave is more than (1 + tolerance) times the other, the recommendation is exactly the one that you gave, so `!=` finds the changes to log. Otherwise it's the measured one, in full.
+
+**For blocks of 256 samples, use `tolerance: 0.25`. Short blocks need a larger one,** since their measurements are rougher. This is how often a channel's scale changed on steady Gaussian noise, in 400,000 blocks:
+
+| Samples in a block | At 0.1 | At 0.25 | At 0.5 | At 1 |
+|-|-|-|-|-|
+| 256 | 3% | never | never | never |
+| 64 | 28% | 1% | never | never |
+| 16 | 59% | 21% | 2% | 0.02% |
+
+In return, a channel can sit that far from the level: from 12.8 to 20, at a level of 16 and a tolerance of 0.25. So leave room for that if your level is near either end of its range.
+
+The tolerance is only for a channel that was measured. One that was silent or wholly flagged still follows every change of gain, however small, since those could otherwise add up unseen.
 
 ## Blanking bursts
 Radar and aircraft beacons come in bursts that are too short to mark. To blank them, give a block a *limit* for each channel, from 1 to 2^31. An unmarked sample is a *spike* if its power, re² + im² as it arrives, is above its limit. It's blanked and flagged, and so are the `Setup.hold` samples after it, even if they're in a later block.
@@ -121,6 +136,10 @@ With limits, and a burst of 32 samples in one channel in a hundred, those blocks
 
     tmp/observation 200 4096 256 2e-9 16 32
 
+A tolerance makes no difference to the speed that can be measured.
+
+    tmp/observation 200 4096 256 2e-9 16 none 0 0.25
+
 You can schedule a whole observation ahead without slowing its blocks. Go in order, or in reverse: 100,000 sets of delays then take a few hundredths of a second to schedule, and about 5 seconds if they're shuffled.
 
 examples/benchmark.stet times single blocks with nothing blanked, for any number of channels.
@@ -135,6 +154,7 @@ Proved of `correct` and `correct_into`, for every input, whether the result is n
 - What a marked sample held changes nothing that's returned, and no hold, even if a table blanks its channel for only part of the block. Of a burst sample, only whether it's a spike matters. A channel that's flagged for a whole block has no clips.
 - A recommendation goes by the channel's last gains, even if their tables passed in a gap or have been freed, and never by a table that was replaced. A table that starts later than the sample just after a block changes nothing that's returned for it.
 - A channel that's silent or wholly flagged gets exactly the scale that it was given, if its last gain has the same magnitude at the block's first sample and just after the block. Otherwise that scale is multiplied by the ratio of the two, unless the result isn't finite and above zero. That multiplication is only tested.
+- A recommended scale is exactly the one that was given if its channel was measured and it's close to the one for a tolerance of 0. Otherwise it's exactly that one. For the same corrector and block, the tolerance changes no sample, flag, count, hold or recommended limit ([src/tolerance.stet](src/tolerance.stet)).
 - A recommended limit follows the rules in NOTES.md exactly, and there are none for a block without limits. A channel that had a spike and nothing to measure always gets a higher limit.
 - A sample never wraps. Each part is its fixed-point product to within half a step, or else it's cut to ±127 on its own side of zero, and the sample counts as a clip.
 - At the same scales, marks and limits, a block that's cut in two anywhere gives the same samples and flags, and leaves the same holds. An earlier block changes no later answer, unless one of its holds reaches that far ([src/laws.stet](src/laws.stet)).
@@ -144,14 +164,15 @@ Proved of scheduling:
 - A table or a set of delays is in force from its stated sample until the next one's, and changes nothing else but the last gains that come from it. Before the first, every gain is 1 and every delay is 0.
 - It's accepted just when it has the right size, isn't late, has no gain whose magnitude is zero or isn't finite, and each of its gains or delays converts to a phase. A refused one changes nothing.
 
-It's also proved that no level, hold or factor that's out of range is accepted, that a new corrector holds nothing, that every call ends, and that none panics. `stet add` tries to prove that again for you, which can take several minutes. If it reports a guard that it couldn't prove, `stet prove deps` checks the claims that rule it out. Memory can still run out. `Setup.index` and `Setup.all_channels` have requirements, such as an antenna that exists, which are checked at run time unless your code proves them.
+It's also proved that no level, hold, factor or tolerance that's out of range is accepted, that a new corrector holds nothing, that every call ends, and that none panics. `stet add` tries to prove that again for you, which can take several minutes. It should report no unproved guard, which slow/add.sh checks. Memory can still run out. `Setup.index` and `Setup.all_channels` have requirements, such as an antenna that exists, which are checked at run time unless your code proves them.
 
 The proofs stop where floats become fixed-point numbers, since the plain version uses the package's own conversions. They also stop at the source code. So these are only tested, most of them against a second plain version (test/support) that calls none of the package's code:
 - A gain, a scale and a delay become the right magnitude and phase, and every finite number of turns has a phase. The table of 4,096 angles has the right sines and cosines.
 - The real vector instructions, at two widths and on several cores, give the same answers.
 - The arithmetic undoes a gain and a delay, even after twelve hours of drift, and a recommended scale brings noise to the level.
-- With nothing to measure, scale × last gain is kept to within rounding, across a float's whole range. A steady tone that's been measured stays at the level, through blanking, silence and the changes of gain that a recommendation allows for.
+- With nothing to measure, scale × last gain is kept to within rounding, across a float's whole range. At a tolerance of 0, a steady tone that's been measured stays at the level, through blanking, silence and the changes of gain that a recommendation allows for.
 - At the default level, a signal of a twentieth of a step survives the rounding.
+- A tolerance changes nothing that's scheduled, and 0.25 stills the scales of steady noise in blocks of 256.
 - An impossible setup is refused, and each refusal names the right problem.
 - A burst leaves the next block at the level, and a steady train that's been measured is missed.
 - An ordinary piece of a channel takes the quick path.
