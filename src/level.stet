@@ -148,7 +148,6 @@ pub proof fn tolerance_decides(
   wanted = level / ((F64(tally.power) / (2.0 * F64(tally.count))).sqrt() * end_gain)
   if tally.power != 0 and 0.0 < wanted < F64.infinity() {
     only_equals_are_close_at_zero(wanted, scale)
-    prove identical(exact, wanted)
   }
 }
 

@@ -46,7 +46,6 @@ fn tolerance_only_keeps_scales(
       and one.last_spikes[index] == other.last_spikes[index]
   } by {
     corrector.schedule_decides(strict, block, scales, index)
-    prove corrector.track(block, scales, index) == strict.track(block, scales, index)
   }
 
   prove every at in 0..out.samples.size {
@@ -70,21 +69,6 @@ fn tolerance_only_keeps_scales(
     tally = corrector.tally(block, scales, index)
     start_gain = corrector.last_gain(index, block.first_sample)
     end_gain = corrector.last_gain(index, block.first_sample + block.length)
-    prove tally == strict.tally(block, scales, index)
-    prove corrector.is_channel_right(
-      block,
-      scales,
-      index,
-      out.clipped[index],
-      out.next_scales[index],
-    )
-    prove strict.is_channel_right(
-      block,
-      scales,
-      index,
-      exact.clipped[index],
-      exact.next_scales[index],
-    )
     tolerance_decides(
       corrector.setup.level,
       corrector.setup.tolerance,
@@ -120,7 +104,5 @@ proof fn Corrector.power_is_what_is_measured(self, block: Block, scales: [F64], 
   outcomes = @outcomes(block, scales, index)
   if @has_nothing_to_measure(block, scales, index) {
     prove every outcome in outcomes { outcome.power == 0 }
-  } else {
-    prove any i in 0..block.length { outcomes[i].power > 0 }
   }
 }
