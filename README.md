@@ -172,7 +172,7 @@ The proofs stop where floats become fixed-point numbers, since the plain version
 - The arithmetic undoes a gain and a delay, even after twelve hours of drift, and a recommended scale brings noise to the level.
 - With nothing to measure, scale × last gain is kept to within rounding, across a float's whole range. At a tolerance of 0, a steady tone that's been measured stays at the level, through blanking, silence and the changes of gain that a recommendation allows for.
 - At the default level, a signal of a twentieth of a step survives the rounding.
-- A tolerance changes nothing that's scheduled, and 0.25 stills the scales of steady noise in blocks of 256.
+- A tolerance doesn't change how a table or a delay is converted. At 0.25, steady noise in blocks of 256 keeps its scale.
 - An impossible setup is refused, and each refusal names the right problem.
 - A burst leaves the next block at the level, and a steady train that's been measured is missed.
 - An ordinary piece of a channel takes the quick path.
