@@ -21,3 +21,33 @@ The owner has since answered all five, and NOTES.md has the rules that now hold.
 3. **Should a kept scale follow a change of gain?** If a channel is marked for one block, and a gain of 0.004 starts on the next one's edge, that whole block is zero, with no flag. Unmarked, it's at level 16. The alternative is to keep scale × gain, which uses no flagged data.
 4. **Should an erased channel be reported, and a useless level refused?** Too high a scale shows in the clipping counts, but too low a one shows nowhere. That happens in 1 and 3, and in the block after a very strong burst that wasn't marked. Of a faint signal, a level of 0.5 keeps 99%, 0.3 keeps 67%, 0.1 keeps none, and 127 keeps 68%. The alternatives are a count of the samples that were rounded to zero, and a least level of 0.5.
 5. **Should a gap have a limit?** After one block at sample 2^60, even an empty one, every real block is refused, and all that was scheduled has passed. The caller has to make a new corrector. The alternative is a largest gap in `Setup`.
+
+## 2027-01-08: second review, after bursts and the tolerance
+
+### What was tried
+These were tried at ee77277, from separate projects that added the package with `stet add`.
+- 1.45 billion samples against a new model in floats, at both vector widths, with four correctors in tasks of their own. They had holds up to 100,000, spikes on a block's edges, silent and saturated channels, tolerances from 0 to 1, tables inside blocks, and sample numbers near the largest. Every sample, flag, count, scale and limit was right.
+- README.md's examples print what it says. Its table of tolerances holds, though the rarest case came to 0.05%, and not 0.02%. A tolerance costs no time at MeerKAT's size.
+- Blocks from one channel of 16 million samples to 4 million channels of one, with no spikes, half spikes and all spikes. None took over a quarter of a second.
+- Streams that pass on their recommendations, through lost data, a lasting rise, radar and gaps. Releasing a program that uses the package.
+
+### Bugs
+1. **A program that uses the package can't be released.**
+   - Input: run `stet new user tool empty`, and in it `stet add PATH telescope/gaincorrector`. Put README.md's first example in src/main.stet, and run `stet check --fix` and `stet release`.
+   - Right answer: a release, since SPEC.md asks for a package that other programs import.
+   - What happened: after about a minute, `release: FAILED: the claim at deps/telescope.gaincorrector/src/dividing.stet:139 isn't proved`, and nothing was built. The user's `stet prove` fails on the same line. That was so with a cold cache and a warm one, and for a second program.
+   - `stet add`, `stet build` and `stet prove deps` all pass there, and so does the package's own `stet release`, so neither the gate nor slow/add.sh would show it. It's older than the tolerance: a release fails at 66e7863 too, and at 0017955 on other lines.
+2. **A lasting rise can stay blanked without end, if some of a channel's samples are (0, 0),** as when lost packets are filled with zeros.
+   - Input: one channel, the default setup, and blocks of 4,096 samples whose first 512 are (0, 0). The rest are Gaussian noise, with a root mean square of 30 in each part for two blocks, and 1,200 from then on. Start at a limit of 2^31, and pass on each scale and limit.
+   - Right answer: the channel comes back, as it does after 3 blocks without the zeros. README.md says that "a lasting rise isn't blanked for ever", and the ticket on bursts gave that as the reason for raising a limit.
+   - What happened: for each of ten seeds, it was still blanked after 10,000 blocks, and had kept fewer than 1 in 5,000 of its real samples. The limit climbs and falls back, as in 36, 144, 576, 2,304, 80, 1, 4, while the noise's power is about 2,900,000. `burst` does show the loss.
+   - In blocks of 256 it took up to 68 blocks with 32 zeros, and up to 244 with 64 zeros. With 128 it took over 3,000, and five seeds of the ten were still blanked after 10,000. With a hold of 8, every run came back within 33 blocks.
+   - Each of those limits follows the formula in NOTES.md, so the formula and the promise disagree, and the owner should see whichever is changed.
+
+### Questions for the owner
+README.md or NOTES.md already names each of these gaps. The examples pass on each recommendation.
+
+1. **Should a tolerance be able to take a channel below the least level?** A level under 0.5 is refused, since it loses faint signals and nothing shows it. But at a level of 0.5, a scale at the low end of its tolerance stays. Of a faint signal, that keeps 91% at a tolerance of 0.25, and 45% at 1, against 98% at 0, with no flag or count. The alternative is to refuse a setup whose level / (1 + tolerance) is under 0.5. The reviewer would choose that.
+2. **Should a blanked channel's scale follow a gain that changed in a gap?** Noise of 900 is at the level in the block at 0, a gain of 0.004 starts at 300, and the blocks at 512 and 768 are marked. Both recommend the old scale, so all 256 samples of the block at 1,024 are zero, and count as kept. The alternative is to go by the last gain at the end of the previous block, and not at this one's first sample.
+3. **Should the tolerance cover a channel with nothing to measure?** This is NOTES.md's open question. In the ticket's case 5, with a gain of 1.1, a marked block recommends 3.64, and not 4. Even tables that change only the phase moved a marked channel's scale in 40 of 1,000 blocks, by rounding alone, and each of those is a change to log. The reviewer would keep the rule, since no data is lost by it.
+4. **Should a limit grow while a hold is joining pulses together?** Pulses of (30000, 0) come every 128 samples, in blocks of 256 of noise of 900. At a hold of 128, the limit grows past them, and one block in three has an unflagged pulse, at a level of about 11. At a hold of 8, the channel keeps over 90% of its samples, and has no such cycle. The alternative is to grow a limit only if most of the block's samples were spikes.
