@@ -145,35 +145,47 @@ You can schedule a whole observation ahead without slowing its blocks. Go in ord
 examples/benchmark.stet times single blocks with nothing blanked, for any number of channels.
 
 ## What's proved, and what's tested
-The *plain version* is a sample-by-sample definition of the answer, in exact whole numbers: [src/answer.stet](src/answer.stet), [src/track.stet](src/track.stet) and [src/plain.stet](src/plain.stet).
+The *plain version* defines the right answer a sample at a time, with no vectors. It's in [src/answer.stet](src/answer.stet), and the definitions that it uses. Its samples, counts and limits are exact whole numbers, and its scales are floats.
 
-Proved of `correct` and `correct_into`, for every input, whether the result is new or used again:
+These are proved of `correct` and `correct_into`, for every input, whether the result is new or used again.
+
+Samples and flags:
 - Every sample, flag, count, recommended scale and recommended limit is the plain version's. Each sample gets its own channel's gain and its own antenna's delay, from the table and the delays in force at its sample number.
-- A sample is flagged just when its block marks its channel, or the table in force at its number does, or it's a spike or in a spike's hold, from that block or an earlier one. No sample above its limit is left unflagged. A flagged sample is exactly zero, in any `Corrected`.
-- `kept` is the number of a channel's unflagged samples, and `burst` the number that are flagged but not marked.
-- What a marked sample held changes nothing that's returned, and no hold, even if a table blanks its channel for only part of the block. Of a burst sample, only whether it's a spike matters. A channel that's flagged for a whole block has no clips.
-- A recommendation goes by the channel's last gains, even if their tables passed in a gap or have been freed, and never by a table that was replaced. A table that starts later than the sample just after a block changes nothing that's returned for it.
-- A channel that's silent or wholly flagged gets exactly the scale that it was given, if its last gain has the same magnitude at the block's first sample and just after the block. Otherwise that scale is multiplied by the ratio of the two, unless the result isn't finite and above zero. That multiplication is only tested.
-- A recommended scale is exactly the one that was given if its channel was measured and it's close to the one for a tolerance of 0. Otherwise it's exactly that one. For the same corrector and block, the tolerance changes no sample, flag, count, hold or recommended limit ([src/tolerance.stet](src/tolerance.stet)).
-- A recommended limit follows the rules in NOTES.md exactly, and there are none for a block without limits. A channel that had a spike and nothing to measure always gets a higher limit.
+- A sample is flagged just when it's marked by its block or its table, or is a spike, or is in a spike's hold, even one from an earlier block. So no sample above its limit is left unflagged. A flagged sample is always exactly zero.
+- `kept` is the number of a channel's unflagged samples, and `burst` the number that are flagged but not marked. A channel that's flagged for a whole block has no clips.
+- A marked sample's value changes nothing that's returned, and no hold. Of a burst sample, only whether it's a spike matters.
 - A sample never wraps. Each part is its fixed-point product to within half a step, or else it's cut to ±127 on its own side of zero, and the sample counts as a clip.
-- At the same scales, marks and limits, a block that's cut in two anywhere gives the same samples and flags, and leaves the same holds. An earlier block changes no later answer, unless one of its holds reaches that far ([src/laws.stet](src/laws.stet)).
-- A block is accepted just when its lists are the right size, its scales are finite and above zero, any limits are from 1 to 2^31, and its sample numbers are in order and in range. `next_sample` then ends up just after it, and the recommended scales and limits are ones that would be accepted. A refused block changes nothing, not even a hold.
+- At the same scales, marks and limits, cutting a block in two changes no sample, flag or hold. And an earlier block changes a later one's answer only by a hold that reaches it.
 
-Proved of scheduling:
-- A table or a set of delays is in force from its stated sample until the next one's, and changes nothing else but the last gains that come from it. Before the first, every gain is 1 and every delay is 0.
+Scales and limits:
+- A measured channel's recommended scale is for its last gain just after the block, even if that gain's table passed in a gap. A table that was replaced never counts. One that starts later than the sample just after a block changes nothing that's returned for it.
+- A channel that's silent or wholly flagged gets exactly the scale that it was given, if its last gain has the same magnitude at the block's first sample and just after the block. So it doesn't follow a change of gain in a gap before the block. That it follows any other change is only tested.
+- With a tolerance, a measured channel gets exactly the scale that it was given, if that's close to the recommendation for a tolerance of 0. In every other case it gets exactly that recommendation.
+- At the same scales, marks and limits, the tolerance changes no sample, flag, count, hold or recommended limit.
+- A recommended limit follows the rules in NOTES.md exactly, and there are none for a block without limits. A channel that had a spike and nothing to measure always gets a higher limit. That covers one block, and doesn't prove that a lasting rise stops being blanked. It may not, if many of the channel's samples are (0, 0) ([REVIEWS.md](REVIEWS.md)).
+- A recommended scale or limit is never one that would be refused.
+
+Refusals:
+- A block is accepted just when its lists are the right size, its scales are finite and above zero, any limits are from 1 to 2^31, and its sample numbers are in order and in range. `next_sample` then ends up just after it.
+- A refused block changes nothing, not even a hold.
+
+These are proved of setting up and scheduling:
+- A setup is refused if its level, hold, factor or tolerance is out of range. In a new corrector, every gain is 1, every delay is 0, and no channel is in a hold.
+- A table or a set of delays is in force from its stated sample until the next one's. Scheduling it changes nothing else, apart from the last gains that a table gives.
 - It's accepted just when it has the right size, isn't late, has no gain whose magnitude is zero or isn't finite, and each of its gains or delays converts to a phase. A refused one changes nothing.
 
-It's also proved that no level, hold, factor or tolerance that's out of range is accepted, that a new corrector holds nothing, that every call ends, and that none panics. `stet add` tries to prove that again for you, which can take several minutes. It should report no unproved guard, which slow/add.sh checks. Memory can still run out. `Setup.index` and `Setup.all_channels` have requirements, such as an antenna that exists, which are checked at run time unless your code proves them.
+It's also proved that every call ends, and that none panics, though memory can still run out. The exceptions are `Setup.index` and `Setup.all_channels`, which panic if you break a requirement, as by naming an antenna that doesn't exist. `stet add` tries to prove again that calls end and don't panic, which can take several minutes. It should report no unproved guard, which slow/add.sh checks.
 
-The proofs stop where floats become fixed-point numbers, since the plain version uses the package's own conversions. They also stop at the source code. So these are only tested, most of them against a second plain version (test/support) that calls none of the package's code:
+**For now, `stet prove` and `stet release` fail in a program that corrects a block,** since they can't repeat one of the package's proofs there. `stet build` works, and `stet prove deps` proves all of the rules above. [REVIEWS.md](REVIEWS.md) has the details.
+
+The proofs stop where floats become fixed-point numbers, since the plain version uses the package's own conversions. They also stop at the source code, and don't cover what it's compiled to. So these are only tested, most of them against a second plain version (test/support) that calls none of the package's code:
 - A gain, a scale and a delay become the right magnitude and phase, and every finite number of turns has a phase. The table of 4,096 angles has the right sines and cosines.
 - The real vector instructions, at two widths and on several cores, give the same answers.
 - The arithmetic undoes a gain and a delay, even after twelve hours of drift, and a recommended scale brings noise to the level.
 - With nothing to measure, scale × last gain is kept to within rounding, across a float's whole range. At a tolerance of 0, a steady tone that's been measured stays at the level, through blanking, silence and the changes of gain that a recommendation allows for.
 - At the default level, a signal of a twentieth of a step survives the rounding.
 - A tolerance doesn't change how a table or a delay is converted. At 0.25, steady noise in blocks of 256 keeps its scale.
-- An impossible setup is refused, and each refusal names the right problem.
+- A good setup is accepted, one with impossible sizes or frequencies is refused, and each refusal names the right problem.
 - A burst leaves the next block at the level, and a steady train that's been measured is missed.
-- An ordinary piece of a channel takes the quick path.
+- Ordinary samples are corrected by the fastest loop.
 - A block frees the tables and delays that it has passed, and isn't slowed by those that are waiting.
