@@ -51,3 +51,35 @@ README.md or NOTES.md already names each of these gaps. The examples pass on eac
 2. **Should a blanked channel's scale follow a gain that changed in a gap?** Noise of 900 is at the level in the block at 0, a gain of 0.004 starts at 300, and the blocks at 512 and 768 are marked. Both recommend the old scale, so all 256 samples of the block at 1,024 are zero, and count as kept. The alternative is to go by the last gain at the end of the previous block, and not at this one's first sample.
 3. **Should the tolerance cover a channel with nothing to measure?** This is NOTES.md's open question. In the ticket's case 5, with a gain of 1.1, a marked block recommends 3.64, and not 4. Even tables that change only the phase moved a marked channel's scale in 40 of 1,000 blocks, by rounding alone, and each of those is a change to log. The reviewer would keep the rule, since no data is lost by it.
 4. **Should a limit grow while a hold is joining pulses together?** Pulses of (30000, 0) come every 128 samples, in blocks of 256 of noise of 900. At a hold of 128, the limit grows past them, and one block in three has an unflagged pulse, at a level of about 11. At a hold of 8, the channel keeps over 90% of its samples, and has no such cycle. The alternative is to grow a limit only if most of the block's samples were spikes.
+
+## 2027-01-08: third review, where the second didn't look
+
+### What was tried
+These were tried at c506775, from callers that weren't committed.
+- Two dishes' real voltages, sampled, put through a Fourier transform, corrected and correlated. Unlike the tests' tones, that input isn't made from the package's own formula.
+- What one pulse does to the clean blocks after it, for holds from 0 to 1,000, in 10,000 streams for each case.
+- Other builds. The observation's checksums were the same in development, small, JavaScript and Wasm builds, and on one core. Another stream's were the same through a Python wrapper, from eight threads and after a fork. An ARM build couldn't be made here.
+- 200,000 gains from 1e-300 to 1e300, each at its recommended scale, and a signal of a fiftieth of a step in noise from 1 to 8,000. Every gain came to the level at the right angle, and the signal was kept to within 2%.
+- Copies of a corrector and of a result, taken 100,000 times in mid-stream and then misused. The original's answers never changed. A million blocks, with replaced and refused tables, took no more memory than 10,000.
+- A new table at every sample, and adding or replacing delays while 800,000 sets were waiting. No case took over 2 seconds.
+- A caller's `stet test`, and `stet publish`. Both pass.
+- The cost of limits, as a median of five runs. With a burst in one channel in a hundred, MeerKAT's blocks took 33% longer here, where README.md says about a fifth, and the ticket on bursts allowed a third. Blocks of 128 and 513 samples took 37% and 38% longer, and those of 8,192 took 16% longer. A hold with no limits costs 11% to 30%, which README.md doesn't mention.
+
+### Bugs
+No new one was found. The code hasn't changed since the second review, so its two still stand.
+
+A caller's release failed again at src/dividing.stet:139. Whoever fixes that should also run `stet publish`, which passes, but warns that importers will have to prove the claims again. It names src/batch.stet:348, 426, 474 and 528. It also says that tests/plain.tests and src/kernel.tests won't run for the package's users.
+
+### Questions for the owner
+In both cases the answers follow the formulas in README.md and NOTES.md, so neither is counted as a bug.
+
+1. **Should a delay turn the other way in an upside-down band?** `Setup` says that the step "is negative if the band is upside down". That's right if the channels were only put in reverse order. But a band that the sampling or a lower sideband turned over is conjugated too, and then **the package doubles a delay's phase error, with no warning.**
+   - Input: two antennas see equal tones of random phase, at 1,712 MHz − k × 13.375 MHz for k from 1 to 63. The second is 0.1 ns late. Sample their real voltages at 1,712 MHz, and take bins 0 to 63 of a forward transform of 128 points as the channels. Set `first_channel_hz: 1712e6` and `channel_width_hz: -13.375e6`, and schedule delays of 0 and 0.1 ns.
+   - The real part of their correlation should be 1. It's 0.68 with no delay scheduled, and −0.04 with the true one. An upright band gives 1.00, and so does this one with both numbers negated, as `-1712e6` and `13.375e6`, which nothing tells a caller to do.
+   - The alternatives are to turn the other way when the step is negative, or to tell callers to negate both for a conjugated band. The reviewer would choose the second, since the first would break a band that's only reversed.
+2. **Should a scale or a limit be recommended from just a few samples?** NOTES.md warns that a short block gives a rough scale, but so does a long one in which a hold leaves little. Then a burst that was found and blanked still spoils a clean block, though README.md lists "a burst leaves the next block at the level" as tested.
+   - Input: one channel, a hold of 256, a tolerance of 0.25, and blocks of 256 samples of (400, 400), starting at a scale of 0.04 and a limit of 5,120,000. Sample 254 is (30000, 0), and sample 511 is (40, 40). That one is all that the second block keeps, so it recommends 0.4 and 51,200.
+   - If only scales are passed on, all 256 samples of the third block clip. If limits are too, three clean blocks are wholly blanked, and then all of the next one clips. The counts do show both.
+   - In Gaussian noise of 900, with both passed on, a pulse at that sample cost clean data beyond its hold in 30% of streams, and up to 2,254 samples. With the pulse anywhere, it was 0.9%, against 0.08% at holds of 0 to 128.
+   - Zero-filled lost packets do it with no hold. With no pulse, and all but 8 samples of the second block (0, 0), it recommends a limit of 160,000, and the whole third block is blanked.
+   - The alternative is to treat a channel as having nothing to measure if only a small share of its samples are unflagged and not (0, 0). That bears on the second review's bug 2, so the two are best decided together.
