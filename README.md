@@ -174,7 +174,7 @@ These are proved of setting up and scheduling:
 - A table or a set of delays is in force from its stated sample until the next one's. Scheduling it changes nothing else, apart from the last gains that a table gives.
 - It's accepted just when it has the right size, isn't late, has no gain whose magnitude is zero or isn't finite, and each of its gains or delays converts to a phase. A refused one changes nothing.
 
-It's also proved that every call ends, and that none panics, though memory can still run out. The exceptions are `Setup.index` and `Setup.all_channels`, which panic if you break a requirement, as by naming an antenna that doesn't exist. `stet add` tries to prove again that calls end and don't panic, which can take several minutes. It should report no unproved guard, which slow/add.sh checks.
+It's also proved that every call ends, and that none panics, though memory can still run out. The exceptions are `Setup.index` and `Setup.all_channels`, which panic if you break a requirement, as by naming an antenna that doesn't exist. `stet add` tries to prove again that calls end and don't panic, which can take several minutes. It should report no unproved guard, which slow/user.sh checks.
 
 **For now, `stet prove` and `stet release` fail in a program that corrects a block,** since they can't repeat one of the package's proofs there. `stet build` works, and `stet prove deps` proves all of the rules above. [REVIEWS.md](REVIEWS.md) has the details.
 
