@@ -56,3 +56,43 @@ END
 
 { printf 'must terminate\n\n'; example out.next_limits; } | start
 stet prove
+
+# This makes every call, knows nothing of the arguments, and relies on the package's claims.
+start <<'END'
+must only panic explicitly
+must terminate
+
+import telescope/gaincorrector { Block, Corrected, Corrector, Delay, Entry, Problem, Setup }
+
+fn observe(setup: Setup, entries: [Entry], delays: [Delay], block: Block, scales: [F64]) -> Corrected
+    fails Problem {
+  claim if succeeds { result.kept.size == scales.size and result.next_scales.all(x => x > 0.0) }
+
+  var corrector = Corrector.new(setup), out = Corrected.new()
+  corrector.schedule_calibration(block.first_sample, entries)
+  corrector.schedule_delays(block.first_sample, delays)
+  var twin = copy corrector
+  twin.correct_into(block, scales, edit out)
+  corrector.correct(block, out.next_scales)
+}
+
+fn main() {
+  setup = Setup {
+    antennas: 1,
+    channels: 1,
+    first_channel_hz: 1e9,
+    channel_width_hz: 1e6,
+    samples_per_second: 1e6,
+  }
+
+  block = Block { first_sample: 0, length: 0, samples: [], interference: [false] }
+  out = observe(setup, [:interference], [Delay { seconds: 0.0 }], block, [0.5])
+  Console.print("{setup.all_channels()} {setup.index(0, 0)} {out.next_scales}")
+}
+END
+release <<'END'
+1 0 [0.5]
+END
+
+# Whichever of the package's claims another program relies on, it has to be able to prove them.
+stet prove deps
