@@ -174,9 +174,9 @@ These are proved of setting up and scheduling:
 - A table or a set of delays is in force from its stated sample until the next one's. Scheduling it changes nothing else, apart from the last gains that a table gives.
 - It's accepted just when it has the right size, isn't late, has no gain whose magnitude is zero or isn't finite, and each of its gains or delays converts to a phase. A refused one changes nothing.
 
-It's also proved that every call ends, and that none panics, though memory can still run out. The exceptions are `Setup.index` and `Setup.all_channels`, which panic if you break a requirement, as by naming an antenna that doesn't exist. `stet add` tries to prove again that calls end and don't panic, which can take several minutes. It should report no unproved guard, which slow/user.sh checks.
+It's also proved that every call ends, and that none panics, though memory can still run out. The exceptions are `Setup.index` and `Setup.all_channels`, which panic if you break a requirement, as by naming an antenna that doesn't exist. `stet add` tries to prove again that calls end and don't panic, which can take several minutes. It should report no unproved guard.
 
-**For now, `stet prove` and `stet release` fail in a program that corrects a block,** since they can't repeat one of the package's proofs there. `stet build` works, and `stet prove deps` proves all of the rules above. [REVIEWS.md](REVIEWS.md) has the details.
+Your own `stet prove` or `stet release` repeats some of the package's proofs, which takes a few minutes the first time, and `stet prove deps` repeats them all. slow/user.sh checks those and `stet add`, in a new project with nothing cached. A program may have `must terminate` and `must only panic explicitly`. It can't have `must not panic` over a call that corrects a block, since Stet doesn't prove all of the package's guards again there.
 
 The proofs stop where floats become fixed-point numbers, since the plain version uses the package's own conversions. They also stop at the source code, and don't cover what it's compiled to. So these are only tested, most of them against a second plain version (test/support) that calls none of the package's code:
 - A gain, a scale and a delay become the right magnitude and phase, and every finite number of turns has a phase. The table of 4,096 angles has the right sines and cosines.

@@ -123,6 +123,10 @@ spec fn Corrector.is_channel_right(
   clipped: Int,
   next_scale: F64,
 ) -> Bool {
+  opaque
+
+  require @accepts(block, scales), 0 <= index < scales.size
+
   tally = @tally(block, scales, index)
   start_gain = @last_gain(index, block.first_sample)
   end_gain = @last_gain(index, block.first_sample + block.length)
@@ -148,6 +152,10 @@ spec fn Corrector.are_counts_right(
   kept: Int,
   burst: Int,
 ) -> Bool {
+  opaque
+
+  require @accepts(block, scales), 0 <= index < scales.size
+
   kept == @tally(block, scales, index).count
     and burst == @track(block, scales, index).burst_count(block.length)
 }

@@ -56,14 +56,6 @@ fn Corrector.correct_batches(
     }
 
     proof batch_is_inside(number, size, scales.size, block.length)
-    proof chunk_keeps_the_rules(samples, flags, number, samples_each)
-    prove not is_new or are_unwritten(samples, flags, number * samples_each)
-    prove not is_new
-      or are_unwritten(
-        samples.chunk_up_to(number, samples_each),
-        flags.chunk_up_to(number, samples_each),
-        0,
-      )
     (tallies, watches) = @correct_batch(
       block,
       scales,
@@ -221,6 +213,15 @@ inline fn Corrector.batch(
     }
   }
 
+  // A user's release proves this function again, with no saved proof. Without its steps, that takes
+  // a search so long that it can fail.
+  prove every span in spans {
+    identical(span.gains, @calibration.at(span.first_sample))
+      and identical(span.cables, @cables.at(span.first_sample))
+  }
+
+  prove every c in 0..count { block.has_channel(spans, first + c) }
+
   channels = Batch {
     first_index: number * size,
     channels_per_antenna: @setup.channels,
@@ -235,11 +236,26 @@ inline fn Corrector.batch(
     ),
   }
 
-  prove every c in 0..count { channels.tracks[c] == @track(block, scales, first + c) }
+  prove every c in 0..count { channels.tracks[c] == @track(block, scales, first + c) } by {
+    @spans_give_the_track(block, scales, spans, first + c)
+  }
 
-  prove every span in spans {
-    identical(span.gains, @calibration.at(span.first_sample))
-      and identical(span.cables, @cables.at(span.first_sample))
+  prove every c in 0..count {
+    every i in 0..block.length {
+      channels.samples[c * block.length + i] == block.samples[(first + c) * block.length + i]
+    }
+  }
+
+  prove channels.accepts(spans)
+  prove every c in 0..count {
+    every i in 0..block.length {
+      channels.outcomes(spans)[c][i] == @outcomes(block, scales, first + c)[i]
+    }
+  } by {
+    span = spans[span_of(spans, block.length, i)]
+    prove identical(span.gains, @calibration.at(block.first_sample + i))
+    prove identical(span.cables, @cables.at(block.first_sample + i))
+    prove channels.outcome(c, i, span) == @outcome(block, scales, first + c, i)
   }
 
   channels
@@ -334,6 +350,8 @@ spec fn Corrector.are_gains_of(self, block: Block, gains: Gains) -> Bool {
 spec fn track_in(block: Block, spans: [Span], index: Int, hold: Int, earlier_spike: Int) -> Track {
   opaque
 
+  require block.has_channel(spans, index)
+
   Track {
     first_sample: block.first_sample,
     samples: range_list(0, block.length).map(i => block.samples[index * block.length + i]),
@@ -347,8 +365,19 @@ spec fn track_in(block: Block, spans: [Span], index: Int, hold: Int, earlier_spi
   }
 }
 
-spec fn are_unwritten(samples: [Rounded], flags: [Bool], start: Int) -> Bool {
+// Whether a block and its spans have all that a channel's track is made from.
+spec fn Block.has_channel(self, spans: [Span], index: Int) -> Bool {
   opaque
+  are_in_order(spans, @length)
+    and 0 <= index < @interference.size
+    and @samples.size == @interference.size * @length
+    and (if @limits is some(limits) { index < limits.size })
+    and every span in spans { index < span.gains.amplitudes.size }
+}
+
+// This mustn't be opaque. A batch may run before the earlier ones, so the prover has to see that
+// the loop's invariant holds even if they're skipped.
+spec fn are_unwritten(samples: [Rounded], flags: [Bool], start: Int) -> Bool {
   every i in start..samples.size { samples[i] == zero and not flags[i] }
 }
 
@@ -409,6 +438,24 @@ spec fn Corrector.is_sample_right(
     and @outcomes(block, scales, at / block.length)[at % block.length].is_written_as(rounded, flag)
 }
 
+proof fn Corrector.spans_give_the_track(
+  self,
+  block: Block,
+  scales: [F64],
+  spans: [Span],
+  index: Int,
+) {
+  require @accepts(block, scales), @are_spans_of(block, spans), 0 <= index < scales.size
+  require block.has_channel(spans, index)
+
+  claim track_in(block, spans, index, @setup.hold, @last_spikes[index])
+    == @track(block, scales, index)
+
+  prove every i in 0..block.length {
+    identical(spans[span_of(spans, block.length, i)].gains, @calibration.at(block.first_sample + i))
+  }
+}
+
 proof fn Corrector.sample_is_at(
   self,
   block: Block,
@@ -451,13 +498,4 @@ proof fn batch_is_inside(number: Int, size: Int, channels: Size, length: Int) {
   claim number <= number * size < channels <= channels * length
   claim number * (size * length) + min(size, channels - number * size) * length
     == min((number + 1) * (size * length), channels * length)
-}
-
-proof fn chunk_keeps_the_rules(samples: [Rounded], flags: [Bool], number: Size, size: Size) {
-  require size > 0, number * size <= samples.size, are_zero_where_flagged(samples, flags)
-
-  claim are_zero_where_flagged(samples.chunk_up_to(number, size), flags.chunk_up_to(number, size))
-  claim if are_unwritten(samples, flags, number * size) {
-    are_unwritten(samples.chunk_up_to(number, size), flags.chunk_up_to(number, size), 0)
-  }
 }

@@ -28,7 +28,8 @@ pub fn Timeline.steady_until(self, start: Int, end: Int) -> Int {
   claim start < result <= end
   claim every sample in start..result { identical(@at(sample), @at(start)) }
 
-  min(@next_change(start) else end, end)
+  // The lower bound always holds. With it, a caller's `must terminate` needs none of these claims.
+  if @next_change(start) is some(next) and start < next < end { next } else { end }
 }
 
 // Returns the first sample after `start` at which the value changes.
