@@ -57,6 +57,17 @@ fn is_plausible(corrector: Corrector, block: Block) -> Bool {
 
 In a loop, call `correct_into`, which uses the last result's memory again, and is about three times as fast on large blocks. [gaincorrector.stet](gaincorrector.stet) has the whole interface, and [NOTES.md](NOTES.md) the finer rules.
 
+## Upside-down bands
+There are two kinds, and **the samples can't show which you have. The wrong signs double a delay's error, with no warning.** A band is *only reversed* if its channels were just listed from the highest frequency down. If its sampling turned it over, as in an even Nyquist zone, or it's a lower sideband, then it's *conjugated* too. For a conjugated band, negate both the first frequency and the step.
+
+| The band | Its channels' frequencies on the sky | `first_channel_hz` | `channel_width_hz` |
+|-|-|-|-|
+| Upright | Rise from 856 MHz by 13.375 MHz | `856e6` | `13.375e6` |
+| Only reversed | Fall from 1,712 MHz by 13.375 MHz | `1712e6` | `-13.375e6` |
+| Reversed and conjugated | Fall from 1,712 MHz by 13.375 MHz | `-1712e6` | `13.375e6` |
+
+A conjugated band that you've put back in rising order is still conjugated, so both of its numbers are negative. In every case, a late signal has a positive delay, and gains are for the samples as they arrive. A conjugated band comes out still conjugated.
+
 ## Leaving a scale alone
 To get the true strengths back, you have to log each change of scale. But a measurement of noise is itself noisy, so in blocks of 256 samples every scale changes in every block, by about 3%, to no purpose. `Setup.tolerance` stops that. It's from 0 to 1, and is 0 unless you set it. If neither the measured scale nor the one that you gave is more than (1 + tolerance) times the other, the recommendation is exactly the one that you gave, so `!=` finds the changes to log. Otherwise it's the measured one, in full.
 
@@ -182,6 +193,7 @@ The proofs stop where floats become fixed-point numbers, since the plain version
 - A gain, a scale and a delay become the right magnitude and phase, and every finite number of turns has a phase. The table of 4,096 angles has the right sines and cosines.
 - The real vector instructions, at two widths and on several cores, give the same answers.
 - The arithmetic undoes a gain and a delay, even after twelve hours of drift, and a recommended scale brings noise to the level.
+- The signs for each kind of upside-down band bring two antennas' sampled voltages into step.
 - With nothing to measure, scale × last gain is kept to within rounding, across a float's whole range. At a tolerance of 0, a steady tone that's been measured stays at the level, through blanking, silence and the changes of gain that a recommendation allows for.
 - At the default level, a signal of a twentieth of a step survives the rounding.
 - A tolerance doesn't change how a table or a delay is converted. At 0.25, steady noise in blocks of 256 keeps its scale.

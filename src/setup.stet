@@ -17,8 +17,11 @@ pub data Setup {
   // How many frequency channels each antenna has.
   channels: Int,
 
-  // The frequency at the center of channel 0, and the step from each channel to the next. The step
-  // is negative if the band is upside down.
+  // The frequency at the center of channel 0, and the step from each channel to the next. If the
+  // band is only reversed, give its highest frequency and a negative step. If its sampling or a
+  // lower sideband turned it over, it's conjugated too, so negate both: channels that fall from
+  // 1,712 MHz by 13.375 MHz are -1712e6 and 13.375e6. The samples can't show which kind a band is,
+  // and the wrong signs double a delay's error.
   first_channel_hz: F64,
   channel_width_hz: F64,
 

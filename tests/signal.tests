@@ -56,6 +56,86 @@ test "a delayed tone comes back into step across the band, even twelve hours on"
   expect corrected.samples.all(x => x == Rounded { re: 120, im: 0 })
 }
 
+test "a negative frequency turns a delay's phase the other way" {
+  (first_channel_hz, im) = each((1000e6, 40), (-1000e6, -40))
+  var corrector = Corrector.new(Setup { ..band, channels: 1, first_channel_hz })
+  corrector.schedule_delays(0, [Delay { seconds: 0.25e-9 }])
+  expect corrector.correct(block_at(0, 1, [Sample { re: 400, im: 0 }]), [0.1]).samples
+    == [Rounded { re: 0, im: i8(im) }]
+}
+
+// Samples an antenna's real voltage at 1,712 MHz, and returns bins 0 to 63 of a forward transform.
+// Each tone is a frequency and a phase.
+fn channels_of(tones: [(F64, F64)], late_by: F64) -> List<Sample> {
+  voltages = List.filled_by(128, n => {
+    var voltage = 0.0
+    for (hz, phase) in tones {
+      voltage += 10.0 * (tau * hz * (F64(n) / 1712e6 - late_by) + phase).cos()
+    }
+
+    voltage
+  })
+
+  List.filled_by(64, bin => {
+    var re = 0.0, im = 0.0
+    for n, voltage in voltages {
+      radians = -tau * F64(bin * n) / 128.0
+      (re, im) = (re + voltage * radians.cos(), im + voltage * radians.sin())
+    }
+
+    digitized(re, im)
+  })
+}
+
+// Returns the real part of two antennas' correlation, once the second's 0.1 ns is corrected. Their
+// tones are in bins 1 to 63, which step from `edge_hz` by `step_hz`.
+fn correlation(setup: Setup, edge_hz: F64, step_hz: F64, is_reversed: Bool) -> F64 {
+  var rng = random.new(1), samples = List<Sample>()
+  tones = List.filled_by(63, k => (edge_hz + F64(k + 1) * step_hz, tau * rng.float()))
+  for late_by in [0.0, 0.1e-9] {
+    channels = channels_of(tones, late_by)
+    samples.extend(if is_reversed { channels.reversed() } else { channels })
+  }
+
+  var corrector = Corrector.new(setup)
+  corrector.schedule_delays(0, [Delay { seconds: 0.0 }, Delay { seconds: 0.1e-9 }])
+  out = corrector.correct(block_at(0, 128, samples), [0.1; 128]).samples
+  (one, other) = (out[..64], out[64..])
+  dot(one, other) / (dot(one, one) * dot(other, other)).sqrt()
+}
+
+fn dot(one: [Rounded], other: [Rounded]) -> F64 {
+  var sum = 0
+  for i, x in one { sum += Int(x.re) * other[i].re + Int(x.im) * other[i].im }
+  F64(sum)
+}
+
+// These start from voltages, so they don't share the package's idea of which way a delay turns.
+test "README.md's signs bring each kind of band into step, and the opposite ones don't" {
+  // Sampling turns a band over and conjugates it, if it's just below the sampling rate.
+  upright = (0.0, 13.375e6)
+  turned_over = (1712e6, -13.375e6)
+  ((edge_hz, step_hz), is_reversed, first_hz, width_hz) = each(
+    (upright, false, 0.0, 13.375e6),
+    (upright, true, 842.625e6, -13.375e6),
+    (turned_over, false, -1712e6, 13.375e6),
+    (turned_over, true, -869.375e6, -13.375e6),
+  )
+
+  setup = Setup {
+    ..band,
+    antennas: 2,
+    channels: 64,
+    first_channel_hz: first_hz,
+    channel_width_hz: width_hz,
+  }
+
+  expect correlation(setup, edge_hz, step_hz, is_reversed) > 0.99
+
+  negated = Setup { ..setup, first_channel_hz: -first_hz, channel_width_hz: -width_hz }
+  expect correlation(negated, edge_hz, step_hz, is_reversed) < 0.9
+}
+
 // At the recommended level, a step of the output is a sixteenth of the noise.
 test "a signal of a twentieth of a step survives the rounding" {
   var corrector = Corrector.new(Setup { ..band, channels: 1 }), rng = random.new(7)
