@@ -131,6 +131,30 @@ test "a tolerance out of range is refused" {
   _ = Corrector.new(Setup { ..exact, tolerance: each(0.0, 1.0) })
 }
 
+fn refusal(level: F64, tolerance: F64) -> Text? {
+  _ = Corrector.new(Setup { ..exact, level, tolerance }) catch e { return "{e}" }
+  none
+}
+
+test "a level that's too low for its tolerance is refused" {
+  (level, tolerance) = each((0.5, 0.25), (0.62, 0.25), (0.99, 1.0))
+  expect refusal(level, tolerance) is some(why)
+    and why.contains("level is too low for the tolerance")
+}
+
+test "a level that just leaves room for its tolerance is accepted" {
+  // In the last, 1 + tolerance is rounded to 1.
+  (level, tolerance) = each((0.5, 0.0), (0.625, 0.25), (1.0, 1.0), (127.0, 1.0), (0.5, 1e-16))
+  expect refusal(level, tolerance) is none
+}
+
+test "a setup with another fault as well is refused for that one" {
+  low = Setup { ..exact, level: 0.5, tolerance: 1.0 }
+  expect Corrector.new(Setup { ..low, tolerance: 1.01 }) fails :bad_setup(:tolerance)
+  expect Corrector.new(Setup { ..low, level: 0.49 }) fails :bad_setup(:level)
+  expect Corrector.new(Setup { ..low, factor: 3 }) fails :bad_setup(:factor)
+}
+
 test "at the largest tolerance, half and double are close" {
   widest = Setup { ..exact, tolerance: 1.0 }
   expect stays(widest, each(2.0, 8.0))
