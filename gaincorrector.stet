@@ -120,6 +120,8 @@ pub fn Corrector.new(setup: Setup) -> Corrector fails Problem {
     0.5 <= setup.level <= 127.0 and 0.0 <= setup.tolerance <= 1.0
   }
 
+  // Even at the low end of its tolerance, a channel is at a level that keeps faint signals.
+  claim if succeeds { setup.level / (1.0 + setup.tolerance) >= 0.5 }
   claim if succeeds { 0 <= setup.hold <= 100_000 and 4 <= setup.factor <= 1000 }
   claim if succeeds {
     every spike in result.last_spikes { spike + setup.hold < 0 }

@@ -155,6 +155,22 @@ test "a setup with another fault as well is refused for that one" {
   expect Corrector.new(Setup { ..low, factor: 3 }) fails :bad_setup(:factor)
 }
 
+// These are small, so that many of them come near the least level.
+type Tenths = Int where 0 <= it <= 12
+
+test "no accepted setup leaves a measured channel under the least level" (
+  level: Tenths,
+  tolerance: Tenths,
+) {
+  setup = Setup { ..exact, level: F64(level) / 10.0, tolerance: F64(tolerance) / 10.0 }
+  if refusal(setup.level, setup.tolerance) is not none { return }
+
+  // Each part of a sample is 4, so it comes out at 4 times the scale.
+  for hundredths in 1..50 {
+    expect 4.0 * first_block(setup, F64(hundredths) / 400.0).next_scales[0] >= 0.5
+  }
+}
+
 test "at the largest tolerance, half and double are close" {
   widest = Setup { ..exact, tolerance: 1.0 }
   expect stays(widest, each(2.0, 8.0))
