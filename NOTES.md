@@ -27,7 +27,7 @@
 - Every result counts each channel's *kept* samples, which are unflagged, and its *burst* samples, which are flagged but not marked. No flagged sample is a clip, or is measured.
 - Correcting a delay turns each channel's phase, and doesn't move samples in time. A delay that's a sizable part of the time between two samples has to be taken out before the signal is split into channels.
 - A calibration that arrives after its sample has been corrected is refused, since it could only start at some other sample than the stated one.
-- A level below 0.5 is refused, since it loses faint signals and nothing shows it. So is one above 127. Samples that round to zero aren't counted.
+- A level below 0.5 is refused, since it loses faint signals and nothing shows it. So is one above 127. If nothing else is wrong with a setup, a level below 0.5 × (1 + tolerance) is refused as too low for the tolerance. That sum is rounded as floats are. Samples that round to zero aren't counted.
 - A gain of zero is refused, since it would blank a channel without a flag. So is a gain, a scale or a delay that isn't finite.
 - A table or a set of delays lasts until the next one starts. They may be scheduled in any order, and a second for the same sample replaces the first.
 - A gap between blocks has no limit.

@@ -79,7 +79,7 @@ To get the true strengths back, you have to log each change of scale. But a meas
 | 64 | 28% | 1% | never | never |
 | 16 | 59% | 21% | 2% | 0.02% |
 
-In return, a channel can sit that far from the level: from 12.8 to 20, at a level of 16 and a tolerance of 0.25. So leave room for that if your level is near either end of its range.
+In return, a channel can sit that far from the level: from 12.8 to 20, at a level of 16 and a tolerance of 0.25. So a level under 0.5 × (1 + tolerance) is refused, since faint signals would be lost unseen. Leave room for it yourself if your level is high enough to clip.
 
 The tolerance is only for a channel that was measured. One that was silent or wholly flagged still follows every change of gain, however small, since those could otherwise add up unseen.
 
@@ -181,7 +181,7 @@ Refusals:
 - A refused block changes nothing, not even a hold.
 
 These are proved of setting up and scheduling:
-- A setup is refused if its level, hold, factor or tolerance is out of range. In a new corrector, every gain is 1, every delay is 0, and no channel is in a hold.
+- A setup is refused if its level, hold, factor or tolerance is out of range, or if its level is under 0.5 × (1 + tolerance). In a new corrector, every gain is 1, every delay is 0, and no channel is in a hold.
 - A table or a set of delays is in force from its stated sample until the next one's. Scheduling it changes nothing else, apart from the last gains that a table gives.
 - It's accepted just when it has the right size, isn't late, has no gain whose magnitude is zero or isn't finite, and each of its gains or delays converts to a phase. A refused one changes nothing.
 
@@ -196,7 +196,7 @@ The proofs stop where floats become fixed-point numbers, since the plain version
 - The signs for each kind of upside-down band bring two antennas' sampled voltages into step.
 - With nothing to measure, scale × last gain is kept to within rounding, across a float's whole range. At a tolerance of 0, a steady tone that's been measured stays at the level, through blanking, silence and the changes of gain that a recommendation allows for.
 - At the default level, a signal of a twentieth of a step survives the rounding.
-- A tolerance doesn't change how a table or a delay is converted. At 0.25, steady noise in blocks of 256 keeps its scale.
+- A tolerance doesn't change how a table or a delay is converted. At 0.25, steady noise in blocks of 256 keeps its scale. No accepted tolerance leaves a measured channel under a level of 0.5.
 - A good setup is accepted, one with impossible sizes or frequencies is refused, and each refusal names the right problem.
 - A burst leaves the next block at the level, and a steady train that's been measured is missed.
 - Ordinary samples are corrected by the fastest loop.

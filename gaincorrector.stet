@@ -121,7 +121,7 @@ pub fn Corrector.new(setup: Setup) -> Corrector fails Problem {
   }
 
   // Even at the low end of its tolerance, a channel is at a level that keeps faint signals.
-  claim if succeeds { setup.level / (1.0 + setup.tolerance) >= 0.5 }
+  claim if succeeds { setup.level >= 0.5 * (1.0 + setup.tolerance) }
   claim if succeeds { 0 <= setup.hold <= 100_000 and 4 <= setup.factor <= 1000 }
   claim if succeeds {
     every spike in result.last_spikes { spike + setup.hold < 0 }

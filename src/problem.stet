@@ -25,6 +25,7 @@ pub type Problem =
   | too_late(sample: Int, next_sample: Int)
   | out_of_sample_numbers
   | bad_limit(index: Int)
+  | level_too_low_for_tolerance
 
 Problem is Shown {
   fn text(self) -> Text {
@@ -37,6 +38,9 @@ Problem is Shown {
       :too_late(sample, next_sample) => "sample {sample} has passed: the next is {next_sample}"
       :out_of_sample_numbers => "the block ends after the largest sample number"
       :bad_limit(index) => "limit {index} isn't from 1 to 2^31"
+      :level_too_low_for_tolerance => {
+        "the setup's level is too low for the tolerance: it must be at least 0.5 * (1 + tolerance)"
+      }
     }
   }
 }

@@ -41,7 +41,8 @@ pub data Setup {
   factor: Int = 16,
 
   // How far a measured channel's scale may be from the one for the level, and still be recommended
-  // again, from 0 to 1. It stays if neither is more than (1 + tolerance) times the other.
+  // again, from 0 to 1. It stays if neither is more than (1 + tolerance) times the other. So the
+  // level has to be at least 0.5 * (1 + tolerance).
   tolerance: F64 = 0.0,
 }
 
@@ -55,6 +56,7 @@ pub fn Setup.check(self) fails Problem {
   if not (0 <= @hold <= longest_hold) { fail :bad_setup(:hold) }
   if not (least_factor <= @factor <= largest_factor) { fail :bad_setup(:factor) }
   if not (0.0 <= @tolerance <= 1.0) { fail :bad_setup(:tolerance) }
+  if @level < least_level * (1.0 + @tolerance) { fail :level_too_low_for_tolerance }
 }
 
 // The size of a list that has an item for each channel of each antenna.
