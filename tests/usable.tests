@@ -1,0 +1,75 @@
+// What a caller gets when only some of a channel's samples are usable: unflagged, and not (0, 0).
+
+import gaincorrector { Block, Corrected, Corrector, Sample, Setup }
+import random { Rng }
+
+const one_channel = Setup {
+  antennas: 1,
+  channels: 1,
+  first_channel_hz: 1e9,
+  channel_width_hz: 1e6,
+  samples_per_second: 1e6,
+}
+
+const lost = Sample { re: 0, im: 0 }
+const tone = Sample { re: 400, im: 400 }
+
+// Corrects the next block.
+fn observe(edit corrector: Corrector, samples: [Sample], scale: F64, limits: [Int]?) -> Corrected {
+  first_sample = corrector.next_sample
+  block = Block { first_sample, length: samples.size, samples, interference: [false], limits }
+  corrector.correct(block, [scale])
+}
+
+fn recommends(out: Corrected, scale: F64) -> Bool {
+  (out.next_scales[0] / scale - 1.0).abs() < 1e-14
+}
+
+test "zeros are kept, and aren't measured" {
+  var corrector = Corrector.new(one_channel)
+  samples = List.filled_by(256, i => if i < 248 { lost } else { tone })
+  plain = observe(edit corrector, samples, 1.0, none)
+  expect plain.kept == [256] and recommends(plain, 0.04)
+
+  limited = observe(edit corrector, samples, 1.0, [5_120_000])
+  expect limited.kept == [256] and recommends(limited, 0.04) and limited.next_limits == [5_120_000]
+}
+
+test "the weakest sample that isn't zero is measured" {
+  var corrector = Corrector.new(Setup { ..one_channel, factor: 5 })
+  one = each(Sample { re: 1, im: 0 }, Sample { re: 0, im: -1 })
+  out = observe(edit corrector, [one, one, lost], 1.0, [100])
+  expect recommends(out, 16.0 * (2.0).sqrt()) and out.next_limits == [5]
+}
+
+test "a block of zeros leaves its scale and its limit" {
+  var corrector = Corrector.new(one_channel)
+  out = observe(edit corrector, [lost; 8], 0.3, [100])
+  expect out.kept == [8] and out.next_scales == [0.3] and out.next_limits == [100]
+}
+
+fn noise(edit rng: Rng, rms: F64) -> i16 {
+  i16((rms * rng.normal()).round().to_int_clamped(-32768, 32767))
+}
+
+test "a lasting rise comes back within eight blocks, though packets are being lost" {
+  (length, zeros) = each((4096, 512), (256, 128))
+  var corrector = Corrector.new(one_channel), rng = random.new(each(0..4))
+  var scale = 1.0, limit = 1 << 31, bursts = List<Int>()
+  for number in 0..10 {
+    rms = if number < 2 { 30.0 } else { 1200.0 }
+    samples = List.filled_by(length, i => {
+      if i < zeros {
+        lost
+      } else {
+        Sample { re: noise(edit rng, rms), im: noise(edit rng, rms) }
+      }
+    })
+
+    out = observe(edit corrector, samples, scale, [limit])
+    (scale, limit) = (out.next_scales[0], out.next_limits[0])
+    bursts.push(out.burst[0])
+  }
+
+  expect bursts[2] > 0 and bursts[2..].has(0)
+}
