@@ -6,7 +6,7 @@
 
 pub module
 
-part src/answer, src/dividing, src/laws, src/promises, src/tolerance
+part src/answer, src/dividing, src/laws, src/promises, src/tolerance, src/zeros
 
 must not panic
 must terminate

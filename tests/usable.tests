@@ -1,6 +1,6 @@
 // What a caller gets when only some of a channel's samples are usable: unflagged, and not (0, 0).
 
-import gaincorrector { Block, Corrected, Corrector, Sample, Setup }
+import gaincorrector { Block, Corrected, Corrector, Entry, Sample, Setup }
 import random { Rng }
 
 const one_channel = Setup {
@@ -72,4 +72,23 @@ test "a lasting rise comes back within eight blocks, though packets are being lo
   }
 
   expect bursts[2] > 0 and bursts[2..].has(0)
+}
+
+type Hold = Int where 0 <= it <= 6
+
+// One sample of a stream.
+data Tick { sample: Sample, is_lost: Bool }
+
+test "a lost sample counts for no more than a marked one" (ticks: List<Tick>, hold: Hold) {
+  var zeroed = Corrector.new(Setup { ..one_channel, hold }), marked = copy zeroed
+  samples = ticks.map(tick => if tick.is_lost { lost } else { tick.sample })
+  limit = each(100, 1 << 29, 1 << 31)
+  out = observe(edit zeroed, samples, 1.0, [limit])
+  for i, sample in samples {
+    entry = if sample == lost and not out.flags[i] { :interference } else { Entry.gain(1.0, 0.0) }
+    marked.schedule_calibration(i, [entry])
+  }
+
+  wanted = observe(edit marked, samples, 1.0, [limit])
+  expect out.next_scales == wanted.next_scales and out.next_limits == wanted.next_limits
 }

@@ -39,7 +39,7 @@ pub fn Answer.matches(self, corrected: Corrected) -> Bool {
 pub fn PlainCorrector.correct(edit self, block: Block, scales: [F64]) -> Answer {
   var answer = Answer {}
   for index, scale in scales {
-    var clipped = 0, measured = 0, burst = 0, power = 0, has_spike = false
+    var clipped = 0, kept = 0, usable = 0, burst = 0, power = 0, has_spike = false
     for i in 0..block.length {
       input = block.samples[index * block.length + i]
       sample = block.first_sample + i
@@ -57,7 +57,8 @@ pub fn PlainCorrector.correct(edit self, block: Block, scales: [F64]) -> Answer 
         answer.samples.push(Rounded { re: i8(product.re), im: i8(product.im) })
         answer.flags.push(false)
         clipped += Int(product.is_clipped)
-        measured += 1
+        kept += 1
+        usable += Int(input.re != 0 or input.im != 0)
         power += own_power
       } else {
         answer.samples.push(Rounded { re: 0, im: 0 })
@@ -69,8 +70,8 @@ pub fn PlainCorrector.correct(edit self, block: Block, scales: [F64]) -> Answer 
     var next_scale = scale
     first_gain = @last_gain(index, block.first_sample)
     next_gain = @last_gain(index, block.first_sample + block.length)
-    if power > 0 {
-      next_scale = @setup.level / ((F64(power) / F64(2 * measured)).sqrt() * next_gain)
+    if usable > 0 {
+      next_scale = @setup.level / ((F64(power) / F64(2 * usable)).sqrt() * next_gain)
       (smaller, larger) = (min(scale, next_scale), max(scale, next_scale))
       if larger <= smaller * (1.0 + @setup.tolerance) { next_scale = scale }
     } else if first_gain != next_gain {
@@ -79,12 +80,12 @@ pub fn PlainCorrector.correct(edit self, block: Block, scales: [F64]) -> Answer 
     }
 
     answer.clipped.push(clipped)
-    answer.kept.push(measured)
+    answer.kept.push(kept)
     answer.burst.push(burst)
     answer.next_scales.push(if 0.0 < next_scale < F64.infinity() { next_scale } else { scale })
     if block.limits is some(limits) {
       var next_limit = if has_spike { 4 * limits[index] } else { limits[index] }
-      if power > 0 { next_limit = (@setup.factor * power).ceil_div(measured) }
+      if usable > 0 { next_limit = (@setup.factor * power).ceil_div(usable) }
       answer.next_limits.push(min(next_limit, 1 << 31))
     }
   }

@@ -127,13 +127,16 @@ pub fn agrees_in_a_stream(seed: Int, channels: Int, length: Int) -> Bool {
       plain.tables.push((soon, entries))
     }
 
+    var samples = List.filled_by(setup.all_channels() * length, _ => Sample {
+      re: noise(edit rng, rms),
+      im: noise(edit rng, rms),
+    })
+
+    lose_packets(edit rng, edit samples, setup.all_channels(), length)
     block = Block {
       first_sample: number * length,
       length,
-      samples: List.filled_by(setup.all_channels() * length, _ => Sample {
-        re: noise(edit rng, rms),
-        im: noise(edit rng, rms),
-      }),
+      samples,
       interference: List.filled_by(setup.all_channels(), _ => rng.below(6) == 0),
     }
 
@@ -177,7 +180,8 @@ pub fn agrees_on_bursts(seed: Int, channels: Int, block_length: Int) -> Bool {
     }
 
     length = if rng.below(2) == 0 { block_length } else { rng.between(0, block_length) }
-    samples = noise_with_bursts(edit rng, count, length, rms)
+    var samples = noise_with_bursts(edit rng, count, length, rms)
+    lose_packets(edit rng, edit samples, count, length)
     gap = if rng.below(3) == 0 { rng.below(setup.hold + 2) } else { 0 }
     block = Block {
       first_sample: corrector.next_sample + gap,
@@ -208,6 +212,16 @@ fn noise_with_bursts(edit rng: Rng, channels: Size, length: Size, rms: F64) -> L
   }
 
   samples
+}
+
+// Fills a run of about one channel in four with zeros. It's often a single sample.
+fn lose_packets(edit rng: Rng, edit samples: [Sample], channels: Size, length: Size) {
+  for channel in 0..channels {
+    if length == 0 or rng.below(4) != 0 { continue }
+    start = rng.below(length)
+    end = if rng.below(2) == 0 { start + 1 } else { rng.between(start + 1, length) }
+    samples.chunk(channel, length)[start..end].fill(Sample { re: 0, im: 0 })
+  }
 }
 
 fn noise(edit rng: Rng, rms: F64) -> i16 { i16((rms * rng.normal()).to_int_clamped(-32768, 32767)) }
