@@ -39,6 +39,8 @@ fn main() {
 
 Each sample is multiplied by `scale × gain × exp(2πi × frequency × delay)`, rounded, and clipped to ±127. Unless you set a tolerance, a recommended scale brings each part of a sample to a root mean square of `Setup.level`, which can be from 0.5 to 127, and is 16 unless you set it. At 16, noise spans many steps, so a signal far smaller than one step survives in the average, and it almost never clips.
 
+Only *usable* samples are measured: those that are unflagged and aren't (0, 0). So you can fill lost packets with zeros, though they still count as kept. **Noise so weak that it's often (0, 0) comes out below the level,** since its own zeros are left out too. With a root mean square of 1 in each part, it's about 8% low, and at 0.5 it's about 27% low.
+
 A recommendation is for the channel's *last gain* at the sample just after the block: its gain in the latest table that doesn't blank it, or 1 if there's none. A channel that was silent or wholly flagged has nothing to measure, so its recommendation keeps scale × last gain as it was at the block's first sample.
 
 A recommendation doesn't allow for a table that starts later than the sample just after its block, whether in the next block or in a gap. So start a table that changes gains greatly on a block's edge, and schedule it before you correct the block that ends there. Otherwise the channel is at the wrong level until a block has measured it again: it's clipped, or rounded to zeros that no flag or count shows.
@@ -86,7 +88,7 @@ The tolerance is only for a channel that was measured. One that was silent or wh
 ## Blanking bursts
 Radar and aircraft beacons come in bursts that are too short to mark. To blank them, give a block a *limit* for each channel, from 1 to 2^31. An unmarked sample is a *spike* if its power, re² + im² as it arrives, is above its limit. It's blanked and flagged, and so are the `Setup.hold` samples after it, even if they're in a later block.
 
-A block with limits recommends the next ones: `Setup.factor` times each channel's mean unflagged power. The factor is 16 unless you set it. A channel that had a spike and nothing to measure gets four times its limit, so a lasting rise isn't blanked for ever. No power is above 2^31, so start there, and pass on both scales and limits:
+A block with limits recommends the next ones: `Setup.factor` times the mean power of each channel's usable samples. The factor is 16 unless you set it. A channel that had a spike and nothing to measure gets four times its limit, so a lasting rise isn't blanked for ever. No power is above 2^31, so start there, and pass on both scales and limits:
 
 ```stet
 import telescope/gaincorrector { Block, Corrected, Corrector, Sample, Setup }
@@ -173,7 +175,8 @@ Scales and limits:
 - A channel that's silent or wholly flagged gets exactly the scale that it was given, if its last gain has the same magnitude at the block's first sample and just after the block. So it doesn't follow a change of gain in a gap before the block. That it follows any other change is only tested.
 - With a tolerance, a measured channel gets exactly the scale that it was given, if that's close to the recommendation for a tolerance of 0. In every other case it gets exactly that recommendation.
 - At the same scales, marks and limits, the tolerance changes no sample, flag, count, hold or recommended limit.
-- A recommended limit follows the rules in NOTES.md exactly, and there are none for a block without limits. A channel that had a spike and nothing to measure always gets a higher limit. That covers one block, and doesn't prove that a lasting rise stops being blanked. It may not, if many of the channel's samples are (0, 0) ([REVIEWS.md](REVIEWS.md)).
+- An unflagged (0, 0) gives the same scale and limit as if a table had marked it, at the same last gains.
+- A recommended limit follows the rules in NOTES.md exactly, and there are none for a block without limits. A channel that had a spike and nothing to measure always gets a higher limit. That covers one block, and doesn't prove that a lasting rise stops being blanked.
 - A recommended scale or limit is never one that would be refused.
 
 Refusals:
@@ -198,6 +201,7 @@ The proofs stop where floats become fixed-point numbers, since the plain version
 - At the default level, a signal of a twentieth of a step survives the rounding.
 - A tolerance doesn't change how a table or a delay is converted. At 0.25, steady noise in blocks of 256 keeps its scale. No accepted tolerance leaves a measured channel under a level of 0.5.
 - A good setup is accepted, one with impossible sizes or frequencies is refused, and each refusal names the right problem.
+- A lasting rise in noise comes back within eight blocks, with an eighth of each block of 4,096 samples lost, or half of each block of 256.
 - A burst leaves the next block at the level, and a steady train that's been measured is missed.
 - Ordinary samples are corrected by the fastest loop.
 - A block frees the tables and delays that it has passed, and isn't slowed by those that are waiting.

@@ -101,10 +101,13 @@ inline fn apply_clipping(
     at += lanes
   }
 
+  // A short group is counted apart, since its padding would have the whole piece read again.
+  tally.usable += sums.power.usable(samples, at)
   if at < samples.size {
     parts = group.load_short(samples[at..])
     prove is_group(parts, samples, at)
     factors = lookup.next(weight, phasors, edit window, at)
+    tally.usable += power.usable_in(parts)
     group.store_short(sums.correct(parts, factors, shift), edit out[at..])
   }
 

@@ -484,10 +484,10 @@ proof fn Corrector.empty_block_keeps_all(self, block: Block, scales: [F64]) {
 proof fn Corrector.power_is_counted(self, block: Block, scales: [F64], index: Int) {
   require @accepts(block, scales), 0 <= index < scales.size
 
-  claim @tally(block, scales, index).count > 0 or @tally(block, scales, index).power == 0
+  claim @tally(block, scales, index).usable > 0 or @tally(block, scales, index).power == 0
 
   outcomes = @outcomes(block, scales, index)
-  if outcomes.all(outcome => outcome.is_flagged) {
+  if outcomes.count(outcome => outcome.power > 0) == 0 {
     prove every outcome in outcomes { outcome.power == 0 }
   }
 }

@@ -14,8 +14,11 @@ import ./weight { Magnitude, Phasor, Shift, Weight, circle, nearest_angle }
 pub const largest_part = 127
 
 pub data Tally {
-  // How many samples were measured.
+  // How many samples are unflagged.
   count: Size = 0,
+
+  // How many of those aren't (0, 0), as a lost packet's are.
+  usable: Size = 0,
 
   // How many samples had either part cut down to fit.
   clipped: Int = 0,
@@ -36,14 +39,17 @@ pub spec fn tally_of(outcomes: [Outcome]) -> Tally {
   require outcomes.size <= 1 << 56
 
   claim result.count == outcomes.count(outcome => not outcome.is_flagged)
+  claim result.usable == outcomes.count(outcome => outcome.power > 0)
   claim result.clipped == outcomes.count(outcome => outcome.is_clipped)
   claim result.power == outcomes.sum(outcome => Int(outcome.power))
   claim result.count <= outcomes.size,
+    result.usable <= outcomes.size,
     0 <= result.clipped <= outcomes.size,
     0 <= result.power <= outcomes.size << 32
 
   Tally {
     count: outcomes.count(outcome => not outcome.is_flagged),
+    usable: outcomes.count(outcome => outcome.power > 0),
     clipped: outcomes.count(outcome => outcome.is_clipped),
     power: i128(outcomes.sum(outcome => Int(outcome.power))),
   }
@@ -81,14 +87,17 @@ pub spec fn is_plain_output(out: [Rounded], samples: [Sample], weight: Weight) -
   every i in 0..samples.size { out[i] == plain.products(samples, weight)[i].clipped() }
 }
 
-// Whether a run's clips and power are what has been added since `before`.
+// Whether a run's clips, usable samples and power are what has been added since `before`.
 pub spec fn Tally.adds(self, before: Tally, samples: [Sample], weight: Weight) -> Bool {
   @clipped == before.clipped + plain.clips(plain.products(samples, weight))
+    and @usable == before.usable + plain.usable(samples)
     and @power == before.power + plain.total_power(samples)
 }
 
 pub spec fn Tally.has_room_for(self, samples: Int) -> Bool {
-  @clipped + samples <= Size.largest() and @power + (samples << 32) <= most_power
+  @clipped + samples <= Size.largest()
+    and @usable + samples <= Size.largest()
+    and @power + (samples << 32) <= most_power
 }
 
 simd fn apply_in_pieces(samples: [Sample], weight: Weight, edit out: [Rounded], edit tally: Tally) {
@@ -103,6 +112,7 @@ simd fn apply_in_pieces(samples: [Sample], weight: Weight, edit out: [Rounded], 
     invariant every i in 0..start { out[i] == plain.products(samples, weight)[i].clipped() }
     invariant tally.clipped
       == old tally.clipped + plain.clips(plain.products(samples, weight)[..start])
+    invariant tally.usable == old tally.usable + plain.usable(samples[..start])
     invariant tally.power == old tally.power + plain.total_power(samples[..start])
 
     end = piece_end(samples.size, start)
@@ -127,7 +137,8 @@ inline fn apply_piece(samples: [Sample], weight: Weight, edit out: [Rounded], ed
   claim is_plain_output(out, samples, weight)
   claim tally.adds(old tally, samples, weight), tally.count == old tally.count
 
-  if apply_usual_piece(samples, weight, edit out) is some(total) {
+  if apply_usual_piece(samples, weight, edit out) is some((usable, total)) {
+    tally.usable += usable
     tally.power += total
   } else {
     apply_any_piece(samples, weight, edit out, edit tally)
@@ -135,13 +146,19 @@ inline fn apply_piece(samples: [Sample], weight: Weight, edit out: [Rounded], ed
 }
 
 // In an ordinary observation, nearly every piece is scaled down, drifts slowly and can't clip. This
-// returns such a piece's power. For any other it returns none, and may have left junk in `out`.
-inline fn apply_usual_piece(samples: [Sample], weight: Weight, edit out: [Rounded]) -> Int? {
+// returns how many of such a piece's samples are usable, and their power. For any other it returns
+// none, and may have left junk in `out`.
+inline fn apply_usual_piece(
+  samples: [Sample],
+  weight: Weight,
+  edit out: [Rounded],
+) -> (Size, Int)? {
   require samples.size <= piece_size, out.size == samples.size
 
-  claim if result is some(total) {
+  claim if result is some((usable, total)) {
     is_plain_output(out, samples, weight)
       and plain.clips(plain.products(samples, weight)) == 0
+      and usable == plain.usable(samples)
       and total == plain.total_power(samples)
   }
 
@@ -165,7 +182,7 @@ inline fn apply_usual_piece(samples: [Sample], weight: Weight, edit out: [Rounde
     prove plain.power(group.padded_sample(samples, i)) <= limit
   }
 
-  measured.total(samples)
+  (measured.usable(samples, samples.size), measured.total(samples))
 }
 
 // Takes whole steps only. What it writes is right unless a sample should have been clipped.

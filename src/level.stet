@@ -15,7 +15,7 @@ pub simd fn find_bad_scale(scales: [F64]) -> Int? {
 // Some channels' last gains, at a block's first sample and at the sample just after it.
 pub data Gains { at_start: [F64], at_end: [F64] }
 
-// Gives each channel the scale that would bring each part of its tallied samples to a root mean
+// Gives each channel the scale that would bring each part of its usable samples to a root mean
 // square of `level`, once they're multiplied by its gain at the end. They were measured before they
 // were rounded, so one block is enough to recover from a scale that clipped or erased them all. A
 // scale that's already close to that one stays as it is.
@@ -54,7 +54,7 @@ pub simd fn recommend(
   for i, tally in tallies {
     // Both give the same number, but an Int is much quicker to convert.
     power = if Int.of(tally.power) is some(small) { F64(small) } else { F64(tally.power) }
-    next_scales[i] = power / (2.0 * F64(tally.count))
+    next_scales[i] = power / (2.0 * F64(tally.usable))
   }
 
   // A channel with nothing to measure divides by zero here, and so keeps its scale.
@@ -79,7 +79,7 @@ pub simd fn recommend(
     }
 
     invariant every j in i..scales.size {
-      identical(next_scales[j], F64(tallies[j].power) / (2.0 * F64(tallies[j].count)))
+      identical(next_scales[j], F64(tallies[j].power) / (2.0 * F64(tallies[j].usable)))
     }
 
     scale = level / (next_scales[i].sqrt() * gains.at_end[i])
@@ -120,7 +120,7 @@ pub spec fn plain_recommendation(
   claim identical(result, scale) or 0.0 < result < F64.infinity()
 
   if tally.power == 0 { return kept_scale(scale, start_gain, end_gain) }
-  wanted = level / ((F64(tally.power) / (2.0 * F64(tally.count))).sqrt() * end_gain)
+  wanted = level / ((F64(tally.power) / (2.0 * F64(tally.usable))).sqrt() * end_gain)
   if 0.0 < wanted < F64.infinity() and are_apart(wanted, scale, tolerance) { wanted } else { scale }
 }
 
@@ -145,7 +145,7 @@ pub proof fn tolerance_decides(
     if tally.power == 0 or are_apart(exact, scale, tolerance) { exact } else { scale },
   )
 
-  wanted = level / ((F64(tally.power) / (2.0 * F64(tally.count))).sqrt() * end_gain)
+  wanted = level / ((F64(tally.power) / (2.0 * F64(tally.usable))).sqrt() * end_gain)
   if tally.power != 0 and 0.0 < wanted < F64.infinity() {
     only_equals_are_close_at_zero(wanted, scale)
   }

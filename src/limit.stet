@@ -13,14 +13,14 @@ type Factor = Int where 4 <= it <= 1000
 
 // The tally and the watch are a channel's, at the end of a block.
 pub inline fn recommend_limit(factor: Factor, tally: Tally, watch: Watch) -> Int {
-  proved require tally.count > 0 or tally.power == 0
+  proved require tally.usable > 0 or tally.power == 0
 
   claim result == plain_limit(factor, tally, watch.last_spike >= watch.first_sample, watch.limit)
 
   wanted = if tally.power > 0 {
     // Both give the same number, but an Int is much quicker to divide.
-    total = factor * tally.power + tally.count - 1
-    if Int.of(total) is some(small) { i128(small / tally.count) } else { total / tally.count }
+    total = factor * tally.power + tally.usable - 1
+    if Int.of(total) is some(small) { i128(small / tally.usable) } else { total / tally.usable }
   } else if watch.last_spike >= watch.first_sample {
     growth * i128(watch.limit)
   } else {
@@ -38,8 +38,8 @@ pub spec fn plain_limit(factor: Int, tally: Tally, has_spike: Bool, limit: Int) 
   // A channel with a spike and nothing to measure always gets more room, if there is any.
   claim if has_spike and tally.power == 0 and 1 <= limit < 1 << 31 { result > limit }
 
-  wanted = if tally.count > 0 and tally.power > 0 {
-    (factor * Int(tally.power)).ceil_div(tally.count)
+  wanted = if tally.usable > 0 and tally.power > 0 {
+    (factor * Int(tally.power)).ceil_div(tally.usable)
   } else if has_spike {
     4 * limit
   } else {

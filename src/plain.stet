@@ -130,6 +130,9 @@ pub spec fn power(sample: Sample) -> Int {
   Int(sample.re) * sample.re + Int(sample.im) * sample.im
 }
 
+// How many samples aren't (0, 0).
+pub spec fn usable(samples: [Sample]) -> Int { samples.count(sample => power(sample) > 0) }
+
 pub spec fn total_power(samples: [Sample]) -> Int {
   claim 0 <= result <= samples.size << 31
 

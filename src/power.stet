@@ -9,12 +9,20 @@ import ./plain
 // A lane can add up its share of a piece in 32 bits, if no sample has more power than this.
 const most_in_narrow_sum = u32.max_value() / (piece_size / lanes)
 
-// For each lane, the sum of its samples' powers, which may have wrapped, and the largest of them.
-pub data Power { sums: [u32; lanes] = [0; lanes], peaks: [u32; lanes] = [0; lanes] }
+// For each lane, the sum of its samples' powers, which may have wrapped, and the largest and the
+// least of them.
+pub data Power {
+  sums: [u32; lanes] = [0; lanes],
+  peaks: [u32; lanes] = [0; lanes],
+  troughs: [u32; lanes] = [u32.max_value(); lanes],
+}
 
 // Whether this has measured a run's first `count` samples, which are whole groups.
 pub spec fn Power.is_of(self, samples: [Sample], count: Int) -> Bool {
   (every i in 0..count { plain.power(padded_sample(samples, i)) <= @peaks[i % lanes] })
+    and (every i in 0..count {
+      plain.power(padded_sample(samples, i)) >= @troughs[i % lanes]
+    })
     and (@is_above(most_in_narrow_sum)
       or (across(@sums) == power_before(samples, count)
         and are_within(@sums, most_in_narrow_sum, count)))
@@ -37,12 +45,14 @@ pub inline fn Power.add(edit self, parts: Pairs) {
   for k in 0..lanes {
     @sums[k] = @sums[k] +% powers[k]
     @peaks[k] = max(@peaks[k], powers[k])
+    @troughs[k] = min(@troughs[k], powers[k])
   }
 
   prove every k in 0..lanes {
     @sums[k] == (old @sums)[k] +% powers[k] and @peaks[k] == max((old @peaks)[k], powers[k])
   }
 
+  prove every k in 0..lanes { @troughs[k] == min((old @troughs)[k], powers[k]) }
   prove if are_within(old @sums, most_in_narrow_sum, piece_size - lanes)
       and not @is_above(most_in_narrow_sum) {
     across(@sums) == across(old @sums) + across(powers)
@@ -64,6 +74,33 @@ pub inline fn Power.total(self, samples: [Sample]) -> Int {
   claim if @is_of(samples, samples.size.round_up(lanes)) { result == plain.total_power(samples) }
 
   if @has_sample_above(most_in_narrow_sum) { strong_total(samples) } else { sum(@sums) }
+}
+
+// How many of a run's first `count` samples, which are those that were added, aren't (0, 0).
+// They're only read again if one is.
+pub inline fn Power.usable(self, samples: [Sample], count: Size) -> Size {
+  require count <= samples.size
+
+  claim result <= count
+  claim if @is_of(samples, count) { result == plain.usable(samples[..count]) }
+
+  if masks.bitmask_x16(k => @troughs[k] == 0) == 0 { count } else { count_usable(samples[..count]) }
+}
+
+// How many of a group's samples aren't (0, 0).
+pub inline fn usable_in(parts: Pairs) -> Size {
+  claim every samples: List<Sample> {
+    if samples.size <= lanes and is_group(parts, samples, 0) { result == plain.usable(samples) }
+  }
+
+  powers = powers_of(parts)
+  masks.bitmask_x16(k => powers[k] != 0).count_ones()
+}
+
+simd fn count_usable(samples: [Sample]) -> Size {
+  claim result <= samples.size, result == plain.usable(samples)
+
+  samples.count(sample => (sample.re | sample.im) != 0)
 }
 
 // Adds up the top and bottom halves of the powers separately, so that neither sum can wrap.

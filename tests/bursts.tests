@@ -160,7 +160,7 @@ test "a factor out of range is refused" {
 test "a recommended limit is rounded up, and silence leaves it as it was" {
   var corrector = Corrector.new(Setup { ..one_channel, factor: 5 })
   (one, silence) = (Sample { re: 1, im: 0 }, Sample { re: 0, im: 0 })
-  expect observe(edit corrector, 0, [one, one, silence], [100]).next_limits == [4]
+  expect observe(edit corrector, 0, [one, one, Sample { re: 1, im: 1 }], [100]).next_limits == [7]
 
   silent = observe(edit corrector, 8, [silence; 8], [100])
   expect silent.kept == [8] and silent.next_limits == [100]

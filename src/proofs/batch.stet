@@ -76,6 +76,7 @@ proof fn run_adds_to_tally(outcomes: [Outcome], start: Int, samples: [Sample], w
   if weighting is some(weight) {
     prove run.count(outcome => not outcome.is_flagged) == samples.size
     prove run.count(outcome => outcome.is_clipped) == plain.clips(plain.products(samples, weight))
+    prove run.count(outcome => outcome.power > 0) == plain.usable(samples)
     prove run.sum(outcome => Int(outcome.power)) == plain.total_power(samples)
   } else {
     prove every outcome in run { outcome == plain.blanked() }
