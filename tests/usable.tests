@@ -1,6 +1,6 @@
 // What a caller gets when only some of a channel's samples are usable: unflagged, and not (0, 0).
 
-import gaincorrector { Block, Corrected, Corrector, Entry, Sample, Setup }
+import gaincorrector { Block, Corrected, Corrector, Entry, Rounded, Sample, Setup }
 import random { Rng }
 
 const one_channel = Setup {
@@ -13,6 +13,7 @@ const one_channel = Setup {
 
 const lost = Sample { re: 0, im: 0 }
 const tone = Sample { re: 400, im: 400 }
+const pulse = Sample { re: 30000, im: 0 }
 
 // Corrects the next block.
 fn observe(edit corrector: Corrector, samples: [Sample], scale: F64, limits: [Int]?) -> Corrected {
@@ -91,4 +92,69 @@ test "a lost sample counts for no more than a marked one" (ticks: List<Tick>, ho
 
   wanted = observe(edit marked, samples, 1.0, [limit])
   expect out.next_scales == wanted.next_scales and out.next_limits == wanted.next_limits
+}
+
+test "a hold that leaves one weak sample doesn't ruin the clean blocks after it" {
+  var corrector = Corrector.new(Setup { ..one_channel, hold: 256, tolerance: 0.25 })
+  var samples = List.filled(768, tone), scale = 0.04, limit = 5_120_000
+  (samples[254], samples[511]) = (pulse, Sample { re: 40, im: 40 })
+  for number, kept in [254, 1, 256] {
+    out = observe(edit corrector, samples.chunk(number, 256), scale, [limit])
+    expect out.kept == [kept] and out.next_scales == [0.04] and out.next_limits == [5_120_000]
+    if number == 2 { expect out.samples == [Rounded { re: 16, im: 16 }; 256] }
+    (scale, limit) = (out.next_scales[0], out.next_limits[0])
+  }
+}
+
+const long_hold = Setup { ..one_channel, hold: 300 }
+
+// Their powers are 32 and 250,000.
+const weak = Sample { re: 4, im: 4 }
+const strong = Sample { re: 300, im: 400 }
+
+fn strong_at(place: Int, length: Size) -> List<Sample> {
+  List.filled_by(length, i => if i == place { strong } else { weak })
+}
+
+test "16 usable samples are enough to measure, and so is one for three burst samples" {
+  var corrector = Corrector.new(long_hold)
+  (place, length) = each((16, 256), (2, 8), (15, 60))
+  out = observe(edit corrector, strong_at(place, length), 1.0, [100])
+  expect recommends(out, 4.0) and out.next_limits == [512]
+}
+
+test "with any fewer, there's nothing to measure" {
+  var corrector = Corrector.new(long_hold)
+  (place, length) = each((15, 256), (1, 8), (15, 61))
+  out = observe(edit corrector, strong_at(place, length), 1.0, [100])
+  expect out.next_scales == [1.0] and out.next_limits == [400]
+}
+
+test "a zero doesn't make up the 16" {
+  var corrector = Corrector.new(long_hold), samples = strong_at(16, 256)
+  samples[0] = lost
+  out = observe(edit corrector, samples, 1.0, [100])
+  expect out.kept == [16] and out.next_scales == [1.0] and out.next_limits == [400]
+}
+
+test "with too few usable samples, a scale follows the gain at any tolerance" {
+  var corrector = Corrector.new(Setup { ..long_hold, tolerance: 0.25 })
+  corrector.schedule_calibration(8, [:gain(1.1, 0.0)])
+  out = observe(edit corrector, strong_at(1, 8), 1.0, [100])
+  expect recommends(out, 1.0 / 1.1) and out.next_limits == [400]
+}
+
+test "a hold can leave too few in a block without limits" {
+  var corrector = Corrector.new(Setup { ..one_channel, hold: 7 })
+  _ = observe(edit corrector, strong_at(7, 8), 1.0, [100])
+  out = observe(edit corrector, [weak; 8], 1.0, none)
+  expect out.kept == [1] and out.next_scales == [1.0]
+}
+
+test "one usable sample is measured if the rest are marked" {
+  var corrector = Corrector.new(one_channel)
+  corrector.schedule_calibration(0, [:interference])
+  corrector.schedule_calibration(255, [:gain(1.0, 0.0)])
+  out = observe(edit corrector, [weak; 256], 1.0, [100])
+  expect out.kept == [1] and out.burst == [0] and recommends(out, 4.0) and out.next_limits == [512]
 }
