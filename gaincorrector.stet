@@ -252,7 +252,7 @@ pub fn Corrector.correct_into(edit self, block: Block, scales: [F64], edit out: 
     prove every outcome in (old self).outcomes(block, scales, index) { outcome == plain.blanked() }
   }
 
-  // A channel that's silent or wholly flagged keeps scale * last gain.
+  // A channel with nothing to measure keeps scale * last gain.
   claim if succeeds {
     every index in 0..scales.size {
       start_gain = (old self).last_gain(index, block.first_sample)

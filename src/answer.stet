@@ -86,12 +86,21 @@ spec fn Block.limit(self, index: Int) -> Int? {
   if @limits is some(limits) { limits[index] } else { none }
 }
 
-// Whether all of a channel's samples are flagged or (0, 0).
+// Whether a channel has no usable sample, or so few among its burst samples that they'd mislead.
 spec fn Corrector.has_nothing_to_measure(self, block: Block, scales: [F64], index: Int) -> Bool {
-  every i in 0..block.length {
-    @is_flagged(block, scales, index, i)
-      or block.samples[index * block.length + i] == Sample { re: 0, im: 0 }
-  }
+  usable = @usable(block, scales, index).count(is_usable => is_usable)
+  usable == 0
+    or (usable < 16 and @track(block, scales, index).burst_count(block.length) > 3 * usable)
+}
+
+// For each of a channel's samples, whether it's unflagged and isn't (0, 0).
+spec fn Corrector.usable(self, block: Block, scales: [F64], index: Int) -> List<Bool> {
+  require @accepts(block, scales), 0 <= index < scales.size
+
+  range_list(0, block.length).map(i => {
+    not @is_flagged(block, scales, index, i)
+      and block.samples[index * block.length + i] != Sample { re: 0, im: 0 }
+  })
 }
 
 spec fn Corrector.outcomes(self, block: Block, scales: [F64], index: Int) -> List<Outcome> {

@@ -64,14 +64,18 @@ fn nothing_strong_is_kept(corrector: Corrector, block: Block, scales: [F64]) -> 
   out
 }
 
-// A channel that its limit has wholly blanked always gets a higher one.
+// A channel that its limit has left nothing to measure always gets a higher one. One that has
+// nothing for any other reason keeps its limit.
 fn a_rise_raises_the_limit(corrector: Corrector, block: Block, scales: [F64]) -> Corrected
     fails Problem {
   claim if succeeds and block.limits is some(limits) {
     every index, limit in limits {
-      if corrector.track(block, scales, index).has_spike()
-          and corrector.has_nothing_to_measure(block, scales, index) {
-        result.next_limits[index] > limit
+      if corrector.has_nothing_to_measure(block, scales, index) {
+        if corrector.track(block, scales, index).has_spike() {
+          result.next_limits[index] > limit
+        } else {
+          result.next_limits[index] == limit
+        }
       }
     }
   }

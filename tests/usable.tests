@@ -158,3 +158,21 @@ test "one usable sample is measured if the rest are marked" {
   out = observe(edit corrector, [weak; 256], 1.0, [100])
   expect out.kept == [1] and out.burst == [0] and recommends(out, 4.0) and out.next_limits == [512]
 }
+
+type Length = Int where 5 <= it <= 40
+type Place = Int where 0 <= it < 80
+
+// This goes by the samples that come out, and not by any rule for what's measured. The weak sample
+// is the first after the hold, and every place in a block is tried for it.
+test "a blanked pulse costs no clean sample outside its hold" (length: Length, place: Place) {
+  hold = each(0..length) + each(0, length)
+  var corrector = Corrector.new(Setup { ..one_channel, hold }), scale = 0.04, limit = 5_120_000
+  var samples = List.filled(((place + hold) / length + 3) * length, tone)
+  (samples[place], samples[place + hold + 1]) = (pulse, Sample { re: 40, im: 40 })
+  for number in 0..samples.size / length {
+    out = observe(edit corrector, samples.chunk(number, length), scale, [limit])
+    expect out.flags == List.filled_by(length, i => place <= number * length + i <= place + hold)
+    expect out.clipped == [0]
+    (scale, limit) = (out.next_scales[0], out.next_limits[0])
+  }
+}

@@ -67,10 +67,11 @@ pub fn PlainCorrector.correct(edit self, block: Block, scales: [F64]) -> Answer 
       }
     }
 
+    is_measured = usable >= 16 or (usable > 0 and burst <= 3 * usable)
     var next_scale = scale
     first_gain = @last_gain(index, block.first_sample)
     next_gain = @last_gain(index, block.first_sample + block.length)
-    if usable > 0 {
+    if is_measured {
       next_scale = @setup.level / ((F64(power) / F64(2 * usable)).sqrt() * next_gain)
       (smaller, larger) = (min(scale, next_scale), max(scale, next_scale))
       if larger <= smaller * (1.0 + @setup.tolerance) { next_scale = scale }
@@ -85,7 +86,7 @@ pub fn PlainCorrector.correct(edit self, block: Block, scales: [F64]) -> Answer 
     answer.next_scales.push(if 0.0 < next_scale < F64.infinity() { next_scale } else { scale })
     if block.limits is some(limits) {
       var next_limit = if has_spike { 4 * limits[index] } else { limits[index] }
-      if usable > 0 { next_limit = (@setup.factor * power).ceil_div(usable) }
+      if is_measured { next_limit = (@setup.factor * power).ceil_div(usable) }
       answer.next_limits.push(min(next_limit, 1 << 31))
     }
   }
