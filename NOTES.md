@@ -1,7 +1,7 @@
 # Notes
 
 ## Open questions
-- Should the tolerance cover a channel that has nothing to measure? Its ticket says "each channel", but a scale that stayed through a small change of gain would break rule 8, which the ticket doesn't name. Nothing is remembered between blocks, so those changes would add up for as long as the channel was blanked: ten of 10% would leave it 2.6 times too strong. So rule 8 is kept, and such a channel's scale follows every change of gain, at any tolerance.
+None.
 
 ## Rules that must always hold
 1. A sample is flagged just when it's marked, or is a spike or in a spike's hold, and then it's exactly zero. At the same scales, marks and limits, that's so wherever the stream is cut.
@@ -28,6 +28,7 @@
 - The setup's hold is from 0 to 100,000, and is 0 unless set. Its *factor* is from 4 to 1,000, and is 16 unless set. Its *tolerance* is from 0 to 1, and is 0 unless set. Any other refuses the setup.
 - Every result counts each channel's *kept* samples, which are unflagged, and its *burst* samples, which are flagged but not marked. No flagged sample is a clip.
 - A sample is *usable* if it's unflagged and isn't (0, 0). Scales and limits are measured from the mean power of a channel's usable samples alone. An unflagged (0, 0) still counts as kept.
+- A channel has *nothing to measure* if it has no usable sample in the block. It also has nothing if it has fewer than 16, and more than three burst samples for each usable one. Any other channel is *measured*.
 - Correcting a delay turns each channel's phase, and doesn't move samples in time. A delay that's a sizable part of the time between two samples has to be taken out before the signal is split into channels.
 - A calibration that arrives after its sample has been corrected is refused, since it could only start at some other sample than the stated one.
 - A level below 0.5 is refused, since it loses faint signals and nothing shows it. So is one above 127. If nothing else is wrong with a setup, a level below 0.5 × (1 + tolerance) is refused as too low for the tolerance. That sum is rounded as floats are. Samples that round to zero aren't counted.
@@ -41,9 +42,9 @@
 - A sine or cosine of +1 acts as 32,767/32,768. So a sample of 1 at a scale of 1.5 falls just short of a tie, and becomes 1.
 - A channel has one scale for a block. A recommended scale is measured from one block alone, with no smoothing, so a short block gives a rough one. The package never applies it by itself.
 - A channel's *last gain* at a sample is its gain in the latest table, starting at or before that sample, that doesn't blank it. It's 1 if there's no such table. A table counts even if it was in force only during a gap, or only while blocks marked the channel. One that was replaced doesn't count.
-- If a channel has a usable sample in the block, its recommendation is for its last gain at the sample just after the block, even if a table blanks it there. But if that scale is *close* to the one that was given, it's exactly the one that was given.
+- A measured channel's recommendation is for its last gain at the sample just after the block, even if a table blanks it there. But if that scale is *close* to the one that was given, it's exactly the one that was given.
 - Two scales are close if neither is more than (1 + tolerance) times the other, so a tie is close. The sum and then the product are rounded as floats are. Each channel is judged alone, from this block alone.
-- A channel with no such sample was silent or wholly flagged. Its recommendation is the scale that it was given, times the magnitude of its last gain at the block's first sample, over that of its last gain at the sample just after the block. If those are equal, as for an empty block, it's exactly the scale that was given.
+- With nothing to measure, a channel's recommendation is the scale that it was given, times the magnitude of its last gain at the block's first sample, over that of its last gain at the sample just after the block. If those are equal, as for an empty block, it's exactly the scale that was given.
 - In either case, if the result wouldn't be a finite number above zero, it's the scale that was given.
 - A block that was given limits returns a recommended limit for each channel, which the package never applies by itself. Any other block returns an empty list.
-- If the channel has a usable sample, that limit is the factor times the mean power of its usable samples, exactly, rounded up. Otherwise it's four times the limit that was given if the channel has a spike in this block, and the limit that was given if it hasn't. It's 2^31 if it would be more.
+- If the channel is measured, that limit is the factor times the mean power of its usable samples, exactly, rounded up. Otherwise it's four times the limit that was given if the channel has a spike in this block, and the limit that was given if it hasn't. It's 2^31 if it would be more.

@@ -74,8 +74,9 @@ pub type Corrected {
   // For each channel, the scale that's recommended for the next block. It's for the channel's last
   // gain at the sample just after this block: the one in the latest table that doesn't blank it.
   // If that's within the setup's tolerance of the scale that was given, it's the one that was
-  // given. A channel that was silent or wholly flagged keeps scale * last gain as it was, at any
-  // tolerance.
+  // given. Only usable samples are measured: those that are unflagged and aren't (0, 0). A channel
+  // has nothing to measure if it has none, or fewer than 16 and over three burst samples for each.
+  // Then it keeps scale * last gain as it was, at any tolerance.
   pub readonly next_scales: List<F64> = [],
 
   // For each channel, the limit that's recommended for the next block. It's empty if this block had
@@ -261,8 +262,6 @@ pub fn Corrector.correct_into(edit self, block: Block, scales: [F64], edit out: 
         identical(out.next_scales[index], kept_scale(scales[index], start_gain, end_gain))
       }
     }
-  } by {
-    prove every outcome in (old self).outcomes(block, scales, index) { outcome.power == 0 }
   }
 
   // A recommended scale or limit is never one that the next block would be refused for.

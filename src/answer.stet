@@ -88,19 +88,38 @@ spec fn Block.limit(self, index: Int) -> Int? {
 
 // Whether a channel has no usable sample, or so few among its burst samples that they'd mislead.
 spec fn Corrector.has_nothing_to_measure(self, block: Block, scales: [F64], index: Int) -> Bool {
-  usable = @usable(block, scales, index).count(is_usable => is_usable)
+  usable = @usable(block, scales, index)
   usable == 0
     or (usable < 16 and @track(block, scales, index).burst_count(block.length) > 3 * usable)
 }
 
-// For each of a channel's samples, whether it's unflagged and isn't (0, 0).
-spec fn Corrector.usable(self, block: Block, scales: [F64], index: Int) -> List<Bool> {
+// How many of a channel's samples are unflagged and aren't (0, 0).
+spec fn Corrector.usable(self, block: Block, scales: [F64], index: Int) -> Int {
+  opaque
+
   require @accepts(block, scales), 0 <= index < scales.size
 
-  range_list(0, block.length).map(i => {
+  claim result == @tally(block, scales, index).usable
+
+  are_usable = range_list(0, block.length).map(i => {
     not @is_flagged(block, scales, index, i)
       and block.samples[index * block.length + i] != Sample { re: 0, im: 0 }
   })
+
+  prove every i in 0..block.length {
+    are_usable[i] == (@outcomes(block, scales, index)[i].power > 0)
+  }
+
+  are_usable.count(is_usable => is_usable)
+}
+
+// What a channel's next scale and limit go by.
+spec fn Corrector.measurement(self, block: Block, scales: [F64], index: Int) -> Tally {
+  if @has_nothing_to_measure(block, scales, index) {
+    Tally {}
+  } else {
+    @tally(block, scales, index)
+  }
 }
 
 spec fn Corrector.outcomes(self, block: Block, scales: [F64], index: Int) -> List<Outcome> {
@@ -136,16 +155,15 @@ spec fn Corrector.is_channel_right(
 
   require @accepts(block, scales), 0 <= index < scales.size
 
-  tally = @tally(block, scales, index)
   start_gain = @last_gain(index, block.first_sample)
   end_gain = @last_gain(index, block.first_sample + block.length)
-  clipped == tally.clipped
+  clipped == @tally(block, scales, index).clipped
     and identical(
       next_scale,
       plain_recommendation(
         @setup.level,
         @setup.tolerance,
-        tally,
+        @measurement(block, scales, index),
         start_gain,
         end_gain,
         scales[index],
@@ -177,7 +195,8 @@ spec fn Corrector.next_limit(self, block: Block, scales: [F64], index: Int) -> I
   claim 1 <= result <= 1 << 31
 
   has_spike = @track(block, scales, index).has_spike()
-  plain_limit(@setup.factor, @tally(block, scales, index), has_spike, block.limit(index) else never)
+  measurement = @measurement(block, scales, index)
+  plain_limit(@setup.factor, measurement, has_spike, block.limit(index) else never)
 }
 
 // Whether these are the numbers of each channel's latest spike, at the end of a block.

@@ -12,6 +12,11 @@ import ./track { Track }
 pub const largest_limit = 1 << 31
 pub const longest_hold = 100_000
 
+// This many usable samples are worth measuring, however many burst samples there were. Fewer are
+// too, if there are at most `most_burst_per_usable` burst samples for each.
+const enough_usable = 16
+const most_burst_per_usable = 3
+
 pub type Hold = Int where 0 <= it <= longest_hold
 
 // What stands for the number of a channel's last spike, until it has had one.
@@ -134,6 +139,12 @@ pub inline fn Watch.next_spike(self, samples: [Sample], start: Size) -> Size {
 
   while at < samples.size and not is_above(samples[at], @limit) { at += 1 }
   at
+}
+
+// Whether a block's bursts have left so few usable samples that a weak one could set the next scale
+// and limit, and ruin the clean blocks that follow.
+pub inline fn Watch.has_left_too_few(self, usable: Size) -> Bool {
+  usable < enough_usable and @burst > most_burst_per_usable * usable
 }
 
 // How many of the block's samples the latest spike's hold reaches. The hold isn't added to a sample

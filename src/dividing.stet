@@ -99,6 +99,7 @@ fn Corrector.correct_batches(
 }
 
 // Corrects one of a block's batches of `size` channels, given just its part of the result's lists.
+// It returns each channel's tally, which is empty if there's nothing to measure, and its watch.
 inline fn Corrector.correct_batch(
   self,
   block: Block,
@@ -157,7 +158,7 @@ inline fn Corrector.correct_batch(
 
   channels = @batch(block, scales, spans, number, size, is_new)
   var watches = @watches(block, scales, channels.first_index, channels.scales.size)
-  tallies = channels.correct(spans, edit samples, edit flags, edit watches)
+  var tallies = channels.correct(spans, edit samples, edit flags, edit watches)
   prove every c in 0..tallies.size { tallies[c] == @tally(block, scales, first + c) }
 
   prove every at in 0..flags.size {
@@ -176,7 +177,10 @@ inline fn Corrector.correct_batch(
   }
 
   if watches.is_empty() { burst_counts.fill(0) }
-  for c, watch in watches { burst_counts[c] = watch.burst }
+  for c, watch in watches {
+    burst_counts[c] = watch.burst
+    if watch.has_left_too_few(tallies[c].usable) { tallies[c] = Tally {} }
+  }
 
   own_gains = Gains {
     at_start: gains.at_start.chunk_up_to(number, size),
@@ -316,13 +320,12 @@ inline fn Corrector.look_ahead(
   for c, watch in watches {
     proof @track(block, scales, first + c).last_spike_is_last(block.length)
     prove (watch.last_spike >= watch.first_sample) == @track(block, scales, first + c).has_spike()
-    proof @power_is_counted(block, scales, first + c)
     next_limits[c] = recommend_limit(@setup.factor, tallies[c], watch)
     last_spikes[c] = watch.last_spike
   }
 }
 
-// Whether these are a batch's tallies and watches, at the end of a block.
+// Whether these are a batch's measurements and watches, at the end of a block.
 spec fn Corrector.are_findings(
   self,
   block: Block,
@@ -332,7 +335,7 @@ spec fn Corrector.are_findings(
   watches: [Watch],
 ) -> Bool {
   watches.size == tallies.size and every c in 0..tallies.size {
-    tallies[c] == @tally(block, scales, first + c)
+    tallies[c] == @measurement(block, scales, first + c)
       and watches[c].is_at(@track(block, scales, first + c), block.length)
   }
 }
@@ -478,17 +481,6 @@ proof fn Corrector.empty_block_keeps_all(self, block: Block, scales: [F64]) {
     @is_channel_right(block, scales, index, 0, scales[index])
       and @are_counts_right(block, scales, index, 0, 0)
       and (block.limits is none or block.limit(index) == @next_limit(block, scales, index))
-  }
-}
-
-proof fn Corrector.power_is_counted(self, block: Block, scales: [F64], index: Int) {
-  require @accepts(block, scales), 0 <= index < scales.size
-
-  claim @tally(block, scales, index).usable > 0 or @tally(block, scales, index).power == 0
-
-  outcomes = @outcomes(block, scales, index)
-  if outcomes.count(outcome => outcome.power > 0) == 0 {
-    prove every outcome in outcomes { outcome.power == 0 }
   }
 }
 

@@ -42,6 +42,7 @@ pub spec fn tally_of(outcomes: [Outcome]) -> Tally {
   claim result.usable == outcomes.count(outcome => outcome.power > 0)
   claim result.clipped == outcomes.count(outcome => outcome.is_clipped)
   claim result.power == outcomes.sum(outcome => Int(outcome.power))
+  claim (result.usable == 0) == (result.power == 0)
   claim result.count <= outcomes.size,
     result.usable <= outcomes.size,
     0 <= result.clipped <= outcomes.size,

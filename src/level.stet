@@ -20,9 +20,9 @@ pub data Gains { at_start: [F64], at_end: [F64] }
 // were rounded, so one block is enough to recover from a scale that clipped or erased them all. A
 // scale that's already close to that one stays as it is.
 //
-// A channel that was silent or wholly flagged keeps scale * gain instead. That has no tolerance,
-// since small changes of gain would add up, with no measurement to notice them. Either kind keeps
-// its scale if the new one wouldn't be a finite number above zero.
+// A channel with nothing to measure has no power in its tally, and keeps scale * gain instead. That
+// has no tolerance, since small changes of gain would add up, with no measurement to notice them.
+// Either kind keeps its scale if the new one wouldn't be a finite number above zero.
 pub simd fn recommend(
   level: F64,
   tolerance: F64,

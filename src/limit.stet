@@ -11,7 +11,8 @@ const growth = 4
 // a `proved require`, and reports a guard that could panic.
 type Factor = Int where 4 <= it <= 1000
 
-// The tally and the watch are a channel's, at the end of a block.
+// The tally and the watch are a channel's, at the end of a block. The tally has no power if there's
+// nothing to measure.
 pub inline fn recommend_limit(factor: Factor, tally: Tally, watch: Watch) -> Int {
   proved require tally.usable > 0 or tally.power == 0
 

@@ -81,14 +81,5 @@ fn a_rise_raises_the_limit(corrector: Corrector, block: Block, scales: [F64]) ->
   }
 
   var one = copy corrector
-  out = one.correct(block, scales)
-  prove every index in 0..scales.size {
-    if corrector.has_nothing_to_measure(block, scales, index) {
-      corrector.tally(block, scales, index).power == 0
-    }
-  } by {
-    prove every outcome in corrector.outcomes(block, scales, index) { outcome.power == 0 }
-  }
-
-  out
+  one.correct(block, scales)
 }

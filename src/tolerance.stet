@@ -65,8 +65,7 @@ fn tolerance_only_keeps_scales(
       out.next_scales[index],
     )
   } by {
-    corrector.power_is_what_is_measured(block, scales, index)
-    tally = corrector.tally(block, scales, index)
+    tally = corrector.measurement(block, scales, index)
     start_gain = corrector.last_gain(index, block.first_sample)
     end_gain = corrector.last_gain(index, block.first_sample + block.length)
     tolerance_decides(
@@ -94,15 +93,4 @@ spec fn Corrector.keeps_or_follows(
   stays = not @has_nothing_to_measure(block, scales, index)
     and not are_apart(exact, scales[index], @setup.tolerance)
   identical(next, if stays { scales[index] } else { exact })
-}
-
-proof fn Corrector.power_is_what_is_measured(self, block: Block, scales: [F64], index: Int) {
-  require @accepts(block, scales), 0 <= index < scales.size
-
-  claim @has_nothing_to_measure(block, scales, index) == (@tally(block, scales, index).power == 0)
-
-  outcomes = @outcomes(block, scales, index)
-  if @has_nothing_to_measure(block, scales, index) {
-    prove every outcome in outcomes { outcome.power == 0 }
-  }
 }
