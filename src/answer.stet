@@ -115,10 +115,11 @@ spec fn Corrector.usable(self, block: Block, scales: [F64], index: Int) -> Int {
 
 // What a channel's next scale and limit go by.
 spec fn Corrector.measurement(self, block: Block, scales: [F64], index: Int) -> Tally {
+  tally = @tally(block, scales, index)
   if @has_nothing_to_measure(block, scales, index) {
-    Tally {}
+    Tally { ..tally, usable: 0, power: 0 }
   } else {
-    @tally(block, scales, index)
+    tally
   }
 }
 

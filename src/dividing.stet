@@ -99,7 +99,7 @@ fn Corrector.correct_batches(
 }
 
 // Corrects one of a block's batches of `size` channels, given just its part of the result's lists.
-// It returns each channel's tally, which is empty if there's nothing to measure, and its watch.
+// It returns each channel's tally, with no power if there's nothing to measure, and its watch.
 inline fn Corrector.correct_batch(
   self,
   block: Block,
@@ -179,7 +179,7 @@ inline fn Corrector.correct_batch(
   if watches.is_empty() { burst_counts.fill(0) }
   for c, watch in watches {
     burst_counts[c] = watch.burst
-    if watch.has_left_too_few(tallies[c].usable) { tallies[c] = Tally {} }
+    if watch.has_left_too_few(tallies[c].usable) { (tallies[c].usable, tallies[c].power) = (0, 0) }
   }
 
   own_gains = Gains {

@@ -89,12 +89,19 @@ pub inline fn Power.usable(self, samples: [Sample], count: Size) -> Size {
 
 // How many of a group's samples aren't (0, 0).
 pub inline fn usable_in(parts: Pairs) -> Size {
+  claim result <= lanes
   claim every samples: List<Sample> {
     if samples.size <= lanes and is_group(parts, samples, 0) { result == plain.usable(samples) }
+  } by {
+    if samples.size <= lanes and is_group(parts, samples, 0) {
+      powers = powers_of(parts)
+      prove every k in 0..lanes { powers[k] == plain.power(padded_sample(samples, k)) }
+      prove powers[..samples.size].count(power => power > 0) == plain.usable(samples)
+      prove powers[samples.size..].count(power => power > 0) == 0
+    }
   }
 
-  powers = powers_of(parts)
-  masks.bitmask_x16(k => powers[k] != 0).count_ones()
+  powers_of(parts).count(power => power > 0)
 }
 
 simd fn count_usable(samples: [Sample]) -> Size {

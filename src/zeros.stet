@@ -22,7 +22,19 @@ fn zeros_count_as_marks(
   }
 
   var one = copy corrector, other = copy marking
-  (one.correct(block, scales), other.correct(block, scales))
+  (a, b) = (one.correct(block, scales), other.correct(block, scales))
+  prove every index in 0..scales.size {
+    if corrector.differs_by_marked_zeros(marking, block, scales, index) {
+      identical(a.next_scales[index], b.next_scales[index])
+        and (block.limits is none or a.next_limits[index] == b.next_limits[index])
+    }
+  } by {
+    corrector.zeros_are_not_measured(marking, block, scales, index)
+    prove corrector.is_channel_right(block, scales, index, a.clipped[index], a.next_scales[index])
+    prove marking.is_channel_right(block, scales, index, b.clipped[index], b.next_scales[index])
+  }
+
+  (a, b)
 }
 
 spec fn Corrector.differs_by_marked_zeros(
@@ -42,4 +54,34 @@ spec fn Corrector.differs_by_marked_zeros(
         or (not @is_flagged(block, scales, index, i)
           and block.samples[index * block.length + i] == Sample { re: 0, im: 0 })
     }
+}
+
+proof fn Corrector.zeros_are_not_measured(
+  self,
+  marking: Corrector,
+  block: Block,
+  scales: [F64],
+  index: Int,
+) {
+  require @accepts(block, scales), marking.accepts(block, scales), 0 <= index < scales.size
+  require @differs_by_marked_zeros(marking, block, scales, index)
+
+  spec (own, others) =
+    (@measurement(block, scales, index), marking.measurement(block, scales, index))
+  claim own.usable == others.usable, own.power == others.power
+  claim block.limits is none
+    or @next_limit(block, scales, index) == marking.next_limit(block, scales, index)
+
+  (track, marked) = (@track(block, scales, index), marking.track(block, scales, index))
+  prove every i in 0..block.length { track.is_spike(i) == marked.is_spike(i) }
+  prove every i in 0..block.length { track.is_held(i) == marked.is_held(i) }
+  prove track.has_spike() == marked.has_spike()
+  prove track.bursts() == marked.bursts()
+  prove track.burst_count(block.length) == marked.burst_count(block.length)
+  prove every i in 0..block.length {
+    @outcomes(block, scales, index)[i].power == marking.outcomes(block, scales, index)[i].power
+  }
+
+  prove @tally(block, scales, index).usable == marking.tally(block, scales, index).usable
+  prove @tally(block, scales, index).power == marking.tally(block, scales, index).power
 }
