@@ -486,7 +486,6 @@ simd fn Batch.correct_around_bursts(
     invariant span.start <= at <= span.end, watch.is_at(@tracks[channel], at)
     invariant are_zero_where_flagged(out, flags), @is_fresh(channel, at, out, flags)
     invariant @is_done(channel, at, wanted, out, flags, tally)
-    invariant @changes_only(channel, out, flags, old out, old flags)
     decreases span.end - at
 
     spec before = watch

@@ -55,6 +55,7 @@ fn Corrector.correct_batches(
         and last_spikes[index] == @track(block, scales, index).last_spike(block.length)
     }
 
+    // So each of its chunks is in range.
     proof batch_is_inside(number, size, scales.size, block.length)
     (tallies, watches) = @correct_batch(
       block,
@@ -85,6 +86,7 @@ fn Corrector.correct_batches(
     }
   })
 
+  // The loop went by a sample's place in the block, and `is_answer` goes by its channel.
   prove every index in 0..scales.size {
     every i in 0..block.length {
       at = index * block.length + i
@@ -224,8 +226,6 @@ inline fn Corrector.batch(
       and identical(span.cables, @cables.at(span.first_sample))
   }
 
-  prove every c in 0..count { block.has_channel(spans, first + c) }
-
   channels = Batch {
     first_index: number * size,
     channels_per_antenna: @setup.channels,
@@ -244,12 +244,6 @@ inline fn Corrector.batch(
     @spans_give_the_track(block, scales, spans, first + c)
   }
 
-  prove every c in 0..count {
-    every i in 0..block.length {
-      channels.samples[c * block.length + i] == block.samples[(first + c) * block.length + i]
-    }
-  }
-
   prove channels.accepts(spans)
   prove every c in 0..count {
     every i in 0..block.length {
@@ -257,8 +251,6 @@ inline fn Corrector.batch(
     }
   } by {
     span = spans[span_of(spans, block.length, i)]
-    prove identical(span.gains, @calibration.at(block.first_sample + i))
-    prove identical(span.cables, @cables.at(block.first_sample + i))
     prove channels.outcome(c, i, span) == @outcome(block, scales, first + c, i)
   }
 
@@ -453,10 +445,6 @@ proof fn Corrector.spans_give_the_track(
 
   claim track_in(block, spans, index, @setup.hold, @last_spikes[index])
     == @track(block, scales, index)
-
-  prove every i in 0..block.length {
-    identical(spans[span_of(spans, block.length, i)].gains, @calibration.at(block.first_sample + i))
-  }
 }
 
 proof fn Corrector.sample_is_at(

@@ -52,7 +52,6 @@ pub inline fn Power.add(edit self, parts: Pairs) {
     @sums[k] == (old @sums)[k] +% powers[k] and @peaks[k] == max((old @peaks)[k], powers[k])
   }
 
-  prove every k in 0..lanes { @troughs[k] == min((old @troughs)[k], powers[k]) }
   prove if are_within(old @sums, most_in_narrow_sum, piece_size - lanes)
       and not @is_above(most_in_narrow_sum) {
     across(@sums) == across(old @sums) + across(powers)
@@ -97,7 +96,6 @@ pub inline fn usable_in(parts: Pairs) -> Size {
       powers = powers_of(parts)
       prove every k in 0..lanes { powers[k] == plain.power(padded_sample(samples, k)) }
       prove powers[..samples.size].count(power => power > 0) == plain.usable(samples)
-      prove powers[samples.size..].count(power => power > 0) == 0
     }
   }
 

@@ -57,7 +57,6 @@ pub fn Timeline.schedule(edit self, from_sample: Int, take value: T) {
     @changes.insert(started, Change { from_sample, value })
     prove every i in 0..started { identical(@changes[i], (old @changes)[i]) }
     prove every i in started..old @changes.size { identical(@changes[i + 1], (old @changes)[i]) }
-    prove @changes[started].from_sample == from_sample
   }
 }
 

@@ -44,8 +44,6 @@ fn tolerance_only_keeps_scales(
   prove every index in 0..scales.size {
     corrector.makes_same(block, scales, index, strict, block)
       and one.last_spikes[index] == other.last_spikes[index]
-  } by {
-    corrector.schedule_decides(strict, block, scales, index)
   }
 
   prove every at in 0..out.samples.size {
@@ -53,7 +51,6 @@ fn tolerance_only_keeps_scales(
   } by {
     (index, i) = (at / block.length, at % block.length)
     prove corrector.outcomes(block, scales, index)[i].is_written_as(out.samples[at], out.flags[at])
-    prove strict.outcomes(block, scales, index)[i].is_written_as(exact.samples[at], exact.flags[at])
   }
 
   prove every index in 0..scales.size {

@@ -40,7 +40,4 @@ pub proof fn Watch.nothing_is_counted(self, track: Track, start: Int, end: Int) 
   require every i in start..end { track.marks[i] or not track.is_held(i) }
 
   claim @is_at(track, end)
-
-  track.last_spike_is_last(start)
-  prove every i in start..end { not track.is_spike(i) }
 }
