@@ -41,7 +41,7 @@ Each sample is multiplied by `scale × gain × exp(2πi × frequency × delay)`,
 
 Only *usable* samples are measured: those that are unflagged and aren't (0, 0). So you can fill lost packets with zeros, though they still count as kept. **Noise so weak that it's often (0, 0) comes out below the level,** since its own zeros are left out too. With a root mean square of 1 in each part, it's about 8% low, and at 0.5 it's about 27% low.
 
-A recommendation is for the channel's *last gain* at the sample just after the block: its gain in the latest table that doesn't blank it, or 1 if there's none. A channel that was silent or wholly flagged has nothing to measure, so its recommendation keeps scale × last gain as it was at the block's first sample.
+A recommendation is for the channel's *last gain* at the sample just after the block: its gain in the latest table that doesn't blank it, or 1 if there's none. A channel has *nothing to measure* if it has no usable sample, or if it has fewer than 16 and more than three burst samples for each. Then its recommendation keeps scale × last gain as it was at the block's first sample. So it doesn't follow a gain that changed in a gap before the block.
 
 A recommendation doesn't allow for a table that starts later than the sample just after its block, whether in the next block or in a gap. So start a table that changes gains greatly on a block's edge, and schedule it before you correct the block that ends there. Otherwise the channel is at the wrong level until a block has measured it again: it's clipped, or rounded to zeros that no flag or count shows.
 
@@ -83,7 +83,7 @@ To get the true strengths back, you have to log each change of scale. But a meas
 
 In return, a channel can sit that far from the level: from 12.8 to 20, at a level of 16 and a tolerance of 0.25. So a level under 0.5 × (1 + tolerance) is refused, since faint signals would be lost unseen. Leave room for it yourself if your level is high enough to clip.
 
-The tolerance is only for a channel that was measured. One that was silent or wholly flagged still follows every change of gain, however small, since those could otherwise add up unseen.
+The tolerance is only for a channel that was measured. One with nothing to measure still follows every change of gain, however small, since those could otherwise add up unseen.
 
 ## Blanking bursts
 Radar and aircraft beacons come in bursts that are too short to mark. To blank them, give a block a *limit* for each channel, from 1 to 2^31. An unmarked sample is a *spike* if its power, re² + im² as it arrives, is above its limit. It's blanked and flagged, and so are the `Setup.hold` samples after it, even if they're in a later block.
@@ -126,10 +126,12 @@ fn main() {
 - A burst that stays under the limit, or the part of one that comes before its first spike. Those samples are measured, so they move the next scale and limit.
 - A steady train of pulses that's already in the measured power. If it fills more than one sample in `factor`, the recommended limit is above its pulses, however strong they are. So mark such a channel yourself.
 - Any burst at a limit of 2^31, as in the first block above, or in a block without limits. It spoils the next block's scale, and may leave its limit too high.
-- Interference that keeps a channel wholly blanked for several blocks, once the limit has grown past it.
+- Interference that leaves a channel nothing to measure for several blocks, once the limit has grown past it.
 - A burst that starts in a gap or while its channel is marked, until it has a spike of its own.
 
 **A bright pulse from the sky is blanked too,** since only its power is looked at. To observe a pulsar's giant pulses or a fast radio burst, give no limits, or a limit of 2^31 in those channels.
+
+**Keep the hold well under the time between pulses.** A hold that joins them together leaves nothing to measure, so the limit grows until a pulse gets through.
 
 Noise has spikes of its own, and each costs a hold. At a factor of 16, that's about one sample in nine million. At 4 it's a few in a hundred, so a long hold would blank most of the channel. A short block's recommended limit is rough, and gives more of them. So watch `burst`.
 
@@ -172,11 +174,11 @@ Samples and flags:
 
 Scales and limits:
 - A measured channel's recommended scale is for its last gain just after the block, even if that gain's table passed in a gap. A table that was replaced never counts. One that starts later than the sample just after a block changes nothing that's returned for it.
-- A channel that's silent or wholly flagged gets exactly the scale that it was given, if its last gain has the same magnitude at the block's first sample and just after the block. So it doesn't follow a change of gain in a gap before the block. That it follows any other change is only tested.
+- A channel with nothing to measure gets exactly the scale that it was given, if its last gain has the same magnitude at the block's first sample and just after the block. So it doesn't follow a change of gain in a gap before the block. That it follows any other change is only tested.
 - With a tolerance, a measured channel gets exactly the scale that it was given, if that's close to the recommendation for a tolerance of 0. In every other case it gets exactly that recommendation.
 - At the same scales, marks and limits, the tolerance changes no sample, flag, count, hold or recommended limit.
 - An unflagged (0, 0) gives the same scale and limit as if a table had marked it, at the same last gains.
-- A recommended limit follows the rules in NOTES.md exactly, and there are none for a block without limits. A channel that had a spike and nothing to measure always gets a higher limit. That covers one block, and doesn't prove that a lasting rise stops being blanked.
+- A recommended limit follows the rules in NOTES.md exactly, and there are none for a block without limits. A channel with nothing to measure always gets a higher limit if it had a spike, and the same one if it hadn't. That covers one block, and doesn't prove that a lasting rise stops being blanked.
 - A recommended scale or limit is never one that would be refused.
 
 Refusals:
@@ -197,11 +199,11 @@ The proofs stop where floats become fixed-point numbers, since the plain version
 - The real vector instructions, at two widths and on several cores, give the same answers.
 - The arithmetic undoes a gain and a delay, even after twelve hours of drift, and a recommended scale brings noise to the level.
 - The signs for each kind of upside-down band bring two antennas' sampled voltages into step.
-- With nothing to measure, scale × last gain is kept to within rounding, across a float's whole range. At a tolerance of 0, a steady tone that's been measured stays at the level, through blanking, silence and the changes of gain that a recommendation allows for.
+- With nothing to measure, scale × last gain is kept to within rounding, across a float's whole range. At a tolerance of 0, a steady tone that's been measured stays at the level, through marks, silence and the changes of gain that a recommendation allows for.
 - At the default level, a signal of a twentieth of a step survives the rounding.
 - A tolerance doesn't change how a table or a delay is converted. At 0.25, steady noise in blocks of 256 keeps its scale. No accepted tolerance leaves a measured channel under a level of 0.5.
 - A good setup is accepted, one with impossible sizes or frequencies is refused, and each refusal names the right problem.
 - A lasting rise in noise comes back within eight blocks, with an eighth of each block of 4,096 samples lost, or half of each block of 256.
-- A burst leaves the next block at the level, and a steady train that's been measured is missed.
+- A burst leaves the next block at the level, and a steady train that's been measured is missed. One weak sample just after a pulse's hold costs a steady tone no clean sample, in blocks of 5 to 40 samples, or 256.
 - Ordinary samples are corrected by the fastest loop.
 - A block frees the tables and delays that it has passed, and isn't slowed by those that are waiting.

@@ -32,6 +32,8 @@ These were tried at ee77277, from separate projects that added the package with 
 - Streams that pass on their recommendations, through lost data, a lasting rise, radar and gaps. Releasing a program that uses the package.
 
 ### Bugs
+Both have since been fixed.
+
 1. **A program that uses the package can't be released.**
    - Input: run `stet new user tool empty`, and in it `stet add PATH telescope/gaincorrector`. Put README.md's first example in src/main.stet, and run `stet check --fix` and `stet release`.
    - Right answer: a release, since SPEC.md asks for a package that other programs import.
@@ -45,7 +47,7 @@ These were tried at ee77277, from separate projects that added the package with 
    - Each of those limits follows the formula in NOTES.md, so the formula and the promise disagree, and the owner should see whichever is changed.
 
 ### Questions for the owner
-README.md or NOTES.md already names each of these gaps. The examples pass on each recommendation.
+The owner has since answered all four, and NOTES.md has the rules that now hold. README.md or NOTES.md already named each of these gaps. The examples pass on each recommendation.
 
 1. **Should a tolerance be able to take a channel below the least level?** A level under 0.5 is refused, since it loses faint signals and nothing shows it. But at a level of 0.5, a scale at the low end of its tolerance stays. Of a faint signal, that keeps 91% at a tolerance of 0.25, and 45% at 1, against 98% at 0, with no flag or count. The alternative is to refuse a setup whose level / (1 + tolerance) is under 0.5. The reviewer would choose that.
 2. **Should a blanked channel's scale follow a gain that changed in a gap?** Noise of 900 is at the level in the block at 0, a gain of 0.004 starts at 300, and the blocks at 512 and 768 are marked. Both recommend the old scale, so all 256 samples of the block at 1,024 are zero, and count as kept. The alternative is to go by the last gain at the end of the previous block, and not at this one's first sample.
@@ -66,12 +68,12 @@ These were tried at c506775, from callers that weren't committed.
 - The cost of limits, as a median of five runs. With a burst in one channel in a hundred, MeerKAT's blocks took 33% longer here, where README.md says about a fifth, and the ticket on bursts allowed a third. Blocks of 128 and 513 samples took 37% and 38% longer, and those of 8,192 took 16% longer. A hold with no limits costs 11% to 30%, which README.md doesn't mention.
 
 ### Bugs
-No new one was found. The code hasn't changed since the second review, so its two still stand.
+No new one was found. The code hasn't changed since the second review, so its two still stood.
 
 A caller's release failed again at src/dividing.stet:139. Whoever fixes that should also run `stet publish`, which passes, but warns that importers will have to prove the claims again. It names src/batch.stet:348, 426, 474 and 528. It also says that tests/plain.tests and src/kernel.tests won't run for the package's users.
 
 ### Questions for the owner
-In both cases the answers follow the formulas in README.md and NOTES.md, so neither is counted as a bug.
+The owner has since answered both, and README.md and NOTES.md say what now holds. In both cases the answers followed the formulas in README.md and NOTES.md, so neither was counted as a bug.
 
 1. **Should a delay turn the other way in an upside-down band?** `Setup` says that the step "is negative if the band is upside down". That's right if the channels were only put in reverse order. But a band that the sampling or a lower sideband turned over is conjugated too, and then **the package doubles a delay's phase error, with no warning.**
    - Input: two antennas see equal tones of random phase, at 1,712 MHz − k × 13.375 MHz for k from 1 to 63. The second is 0.1 ns late. Sample their real voltages at 1,712 MHz, and take bins 0 to 63 of a forward transform of 128 points as the channels. Set `first_channel_hz: 1712e6` and `channel_width_hz: -13.375e6`, and schedule delays of 0 and 0.1 ns.

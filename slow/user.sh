@@ -1,6 +1,6 @@
 #!/bin/sh
 # A new project should be able to add the package, and to prove and release programs that use it.
-# It gets none of the package's saved proofs, so nothing is cached here. This takes about 15 minutes.
+# It gets none of the package's saved proofs, so nothing is cached here. This takes about ten minutes.
 set -e
 
 package=$(pwd)
