@@ -1,7 +1,7 @@
 # Notes
 
 ## Open questions
-None.
+- Does rule 12 cover a program with `must not panic`? One that corrects a block can't be released yet. `stet add` proves that the package never panics, but the program's own proof leaves out the package's guards that need its claims, and reports them as unproved. `must only panic explicitly` and `must terminate` both work.
 
 ## Rules that must always hold
 1. A sample is flagged just when it's marked, or is a spike or in a spike's hold, and then it's exactly zero. At the same scales, marks and limits, that's so wherever the stream is cut.
