@@ -151,6 +151,8 @@ With limits, and a burst of 32 samples in one channel in a hundred, those blocks
 
     tmp/observation 200 4096 256 2e-9 16 32
 
+Zeros have to be counted, so a block with lost packets in every channel takes about a tenth longer than one with none.
+
 A tolerance makes no difference to the speed that can be measured.
 
     tmp/observation 200 4096 256 2e-9 16 none 0 0.25
