@@ -1,56 +1,10 @@
 // What a caller gets who gives limits, so that bursts are blanked.
 
-import gaincorrector { Block, Corrected, Corrector, Rounded, Sample, Setup }
-
-const one_channel = Setup {
-  antennas: 1,
-  channels: 1,
-  first_channel_hz: 1e9,
-  channel_width_hz: 1e6,
-  samples_per_second: 1e6,
+import gaincorrector { Corrector, Rounded, Sample, Setup }
+import ./helpers {
+  ShortHold, both_parts, flagged, observe, one_channel, recommends, silence, strong, strong_at,
+  weak,
 }
-
-// Their powers are 32 and 250,000.
-const weak = Sample { re: 4, im: 4 }
-const strong = Sample { re: 300, im: 400 }
-
-// Returns eight samples.
-fn strong_at(places: [Int]) -> List<Sample> {
-  List.filled_by(8, i => if places.has(i) { strong } else { weak })
-}
-
-fn observe(
-  edit corrector: Corrector,
-  first_sample: Int,
-  samples: [Sample],
-  limits: [Int]? = none,
-  scale: F64 = 1.0,
-  is_marked: Bool = false,
-) -> Corrected {
-  channels = corrector.setup.all_channels()
-  interference = List.filled(channels, is_marked)
-  block = Block { first_sample, length: samples.size / channels, samples, interference, limits }
-  corrector.correct(block, List.filled(channels, scale))
-}
-
-// Where the flags are. It also checks that those samples are zero.
-fn flagged(out: Corrected) -> List<Int> {
-  var places = List<Int>()
-  for at, flag in out.flags {
-    if flag {
-      expect out.samples[at] == both_parts(0)
-      places.push(at)
-    }
-  }
-
-  places
-}
-
-fn recommends(out: Corrected, scale: F64) -> Bool {
-  out.next_scales.all(next => (next / scale - 1.0).abs() < 1e-14)
-}
-
-fn both_parts(steps: i8) -> Rounded { Rounded { re: steps, im: steps } }
 
 test "a spike is blanked, and isn't clipped or measured" {
   var corrector = Corrector.new(one_channel)
@@ -159,7 +113,7 @@ test "a factor out of range is refused" {
 
 test "a recommended limit is rounded up, and silence leaves it as it was" {
   var corrector = Corrector.new(Setup { ..one_channel, factor: 5 })
-  (one, silence) = (Sample { re: 1, im: 0 }, Sample { re: 0, im: 0 })
+  one = Sample { re: 1, im: 0 }
   expect observe(edit corrector, 0, [one, one, Sample { re: 1, im: 1 }], [100]).next_limits == [7]
 
   silent = observe(edit corrector, 8, [silence; 8], [100])
@@ -211,12 +165,10 @@ test "a train of pulses is missed if it was measured, and fills enough of the sa
   expect observe(edit corrector, 256, samples, first.next_limits).burst == [burst]
 }
 
-type Hold = Int where 0 <= it <= 6
-
 // One sample of a stream. A table marks it or not, and a block may end just before it.
 data Tick { is_strong: Bool, is_marked: Bool, is_cut: Bool, junk: Sample }
 
-fn corrector_for(ticks: [Tick], hold: Hold) -> Corrector {
+fn corrector_for(ticks: [Tick], hold: ShortHold) -> Corrector {
   var corrector = Corrector.new(Setup { ..one_channel, hold })
   for n, tick in ticks {
     corrector.schedule_calibration(n, [
@@ -233,7 +185,7 @@ fn samples_of(ticks: [Tick]) -> List<Sample> {
 
 test "the flags are the marks, the spikes and their holds, wherever the stream is cut" (
   ticks: List<Tick>,
-  hold: Hold,
+  hold: ShortHold,
 ) {
   var corrector = corrector_for(ticks, hold), start = 0, flags = List<Bool>()
   for end in 0..=ticks.size {
@@ -250,7 +202,7 @@ test "the flags are the marks, the spikes and their holds, wherever the stream i
 
 test "only whether a flagged sample is a spike matters, in its block and the next" (
   ticks: List<Tick>,
-  hold: Hold,
+  hold: ShortHold,
 ) {
   var one = corrector_for(ticks, hold), other = copy one, samples = samples_of(ticks)
   out = observe(edit one, 0, samples, [100])

@@ -1,17 +1,9 @@
 // What a caller gets who passes each recommended scale to the next block.
 
-import gaincorrector { Block, Corrected, Corrector, Entry, Rounded, Sample, Setup }
+import gaincorrector { Corrector, Entry, Rounded, Sample }
+import ./helpers { both_parts, observe, one_channel, recommends, silence, tone }
 
-const one_channel = Setup {
-  antennas: 1,
-  channels: 1,
-  first_channel_hz: 1e9,
-  channel_width_hz: 1e6,
-  samples_per_second: 1e6,
-}
-
-const tone = Sample { re: 400, im: 400 }
-const silence = Sample { re: 0, im: 0 }
+const tone_block = [tone; 8]
 const blank = Entry.interference
 
 fn gain(re: F64) -> Entry { :gain(re, 0.0) }
@@ -22,33 +14,15 @@ fn scheduled(tables: [(Int, Entry)]) -> Corrector {
   corrector
 }
 
-fn observe(
-  edit corrector: Corrector,
-  first_sample: Int,
-  scale: F64,
-  is_marked: Bool = false,
-  sample: Sample = tone,
-  length: Size = 8,
-) -> Corrected {
-  samples = List.filled(length, sample)
-  corrector.correct(Block { first_sample, length, samples, interference: [is_marked] }, [scale])
-}
-
-fn recommends(corrected: Corrected, scale: F64) -> Bool {
-  (corrected.next_scales[0] / scale - 1.0).abs() < 1e-14
-}
-
-fn both_parts(steps: i8) -> Rounded { Rounded { re: steps, im: steps } }
-
 test "a channel that's blanked at the start of every block stops clipping" {
   var corrector = scheduled([(0, blank), (8, blank), (16, blank), (4, gain(2.0)), (12, gain(2.0))])
-  first = observe(edit corrector, 0, 1.0)
+  first = observe(edit corrector, 0, tone_block, scale: 1.0)
   expect first.flags == [true; 4][..] + [false; 4]
   expect first.samples == [both_parts(0); 4][..] + [both_parts(127); 4]
   expect first.clipped == [4]
   expect recommends(first, 0.02)
 
-  second = observe(edit corrector, 8, first.next_scales[0])
+  second = observe(edit corrector, 8, tone_block, scale: first.next_scales[0])
   expect second.flags == [true; 4][..] + [false; 4]
   expect second.samples == [both_parts(0); 4][..] + [both_parts(16); 4]
   expect second.clipped == [0]
@@ -57,69 +31,73 @@ test "a channel that's blanked at the start of every block stops clipping" {
 
 test "a marked channel's scale follows a change of gain" (junk: Sample) {
   var corrector = scheduled([(8, gain(0.004))])
-  marked = observe(edit corrector, 0, 0.04, is_marked: true, sample: junk)
+  marked = observe(edit corrector, 0, [junk; 8], scale: 0.04, is_marked: true)
   expect recommends(marked, 10.0)
-  expect observe(edit corrector, 8, marked.next_scales[0]).samples == [both_parts(16); 8]
+  expect observe(edit corrector, 8, tone_block, scale: marked.next_scales[0]).samples
+    == [both_parts(16); 8]
 }
 
 test "a scale follows the gain that ends a long blanking" {
   var corrector = scheduled([(0, gain(2.0)), (8, blank), (24, :gain(0.0, 0.5))]), scale = 0.02
   for (first_sample, wanted) in [(0, 0.02), (8, 0.02), (16, 0.08)] {
-    corrected = observe(edit corrector, first_sample, scale)
+    corrected = observe(edit corrector, first_sample, tone_block, scale: scale)
     expect recommends(corrected, wanted)
     scale = corrected.next_scales[0]
   }
 
-  expect observe(edit corrector, 24, scale).samples == [Rounded { re: -16, im: 16 }; 8]
+  expect observe(edit corrector, 24, tone_block, scale: scale).samples
+    == [Rounded { re: -16, im: 16 }; 8]
 }
 
 test "a silent channel's scale follows a gain that came and went within its block" {
   var corrector = scheduled([(3, gain(4.0)), (6, blank)])
-  expect recommends(observe(edit corrector, 0, 0.04, sample: silence), 0.01)
+  expect recommends(observe(edit corrector, 0, [silence; 8], scale: 0.04), 0.01)
 }
 
 test "a table that passed within a gap counts, and one that was replaced doesn't" {
   var corrector =
     scheduled([(10, gain(4.0)), (12, blank), (14, gain(8.0)), (14, blank), (28, gain(1.0))])
-  corrected = observe(edit corrector, 20, 0.01)
+  corrected = observe(edit corrector, 20, tone_block, scale: 0.01)
   expect corrected.flags == [true; 8]
   expect recommends(corrected, 0.04)
 }
 
 test "a table can still be replaced after it has set a recommendation" {
   var corrector = scheduled([(0, gain(2.0)), (8, gain(8.0))])
-  expect recommends(observe(edit corrector, 0, 0.02), 0.005)
+  expect recommends(observe(edit corrector, 0, tone_block, scale: 0.02), 0.005)
   corrector.schedule_calibration(8, [blank])
   corrector.schedule_calibration(12, [gain(4.0)])
-  expect recommends(observe(edit corrector, 8, 0.02, is_marked: true), 0.01)
+  expect recommends(observe(edit corrector, 8, tone_block, scale: 0.02, is_marked: true), 0.01)
 }
 
 test "the last gain is 1 until a table gives another" {
   var corrector = scheduled([(0, blank), (8, gain(4.0))])
-  expect recommends(observe(edit corrector, 0, 0.04), 0.01)
+  expect recommends(observe(edit corrector, 0, tone_block, scale: 0.04), 0.01)
 }
 
 test "a last gain outlasts a gap of any length" {
   end = Int.max_value()
   var corrector = scheduled([(5, gain(4.0)), (1 << 60, blank), (end, gain(2.0))])
-  expect recommends(observe(edit corrector, end - 8, 0.01), 0.02)
+  expect recommends(observe(edit corrector, end - 8, tone_block, scale: 0.01), 0.02)
 }
 
 test "a gain of the same magnitude leaves a scale exactly as it was" {
   var corrector = scheduled([(0, gain(3.0)), (8, gain(-3.0))])
-  expect observe(edit corrector, 0, 0.1, is_marked: true).next_scales == [0.1]
-  expect observe(edit corrector, 8, 0.1, length: 0).next_scales == [0.1]
+  expect observe(edit corrector, 0, tone_block, scale: 0.1, is_marked: true).next_scales == [0.1]
+  expect observe(edit corrector, 8, [], scale: 0.1).next_scales == [0.1]
 }
 
 test "a scale stays as it was if no finite one can follow the gain" {
   var corrector = scheduled([(8, gain(1e-100))])
-  expect observe(edit corrector, 0, 1e300, is_marked: true).next_scales == [1e300]
+  expect observe(edit corrector, 0, tone_block, scale: 1e300, is_marked: true).next_scales
+    == [1e300]
 }
 
 test "a table that starts inside the next block isn't allowed for" {
   (is_marked, entry) = (each(false, true), each(blank, gain(0.004)))
   var without = scheduled([(8, gain(2.0))]), later = scheduled([(8, gain(2.0)), (9, entry)])
-  expect observe(edit later, 0, 0.04, is_marked) == observe(edit without, 0, 0.04, is_marked)
+  expect observe(edit later, 0, tone_block, scale: 0.04, is_marked: is_marked)
+    == observe(edit without, 0, tone_block, scale: 0.04, is_marked: is_marked)
 }
 
 // What's scheduled for one sample. A gain is 10 to a power.
@@ -150,7 +128,13 @@ test "a tone that's been measured is neither clipped nor erased" (periods: List<
   var corrector = scheduled_for(periods), scale = 1.0, power = 0, is_measured = false
   for number, period in periods {
     sample = if period.is_silent { silence } else { tone }
-    out = observe(edit corrector, 4 * number, scale, period.is_marked, sample, length: 4)
+    out = observe(
+      edit corrector,
+      4 * number,
+      [sample; 4],
+      scale: scale,
+      is_marked: period.is_marked,
+    )
     var first_power = power
     for i, event in period.events {
       if event is :new_gain(next) { power = next }
@@ -180,7 +164,7 @@ test "with nothing to measure, scale times gain is kept whenever a scale can kee
   (scale, from, to) = (given.value(), from_gain.value(), to_gain.value())
   var corrector = scheduled([(0, gain(from)), (8, gain(-to))])
   sample = if is_marked { tone } else { silence }
-  next = observe(edit corrector, 0, scale, is_marked, sample).next_scales[0]
+  next = observe(edit corrector, 0, [sample; 8], scale: scale, is_marked: is_marked).next_scales[0]
   wanted = scale.log2() + from.log2() - to.log2()
   if from == to or wanted > 1024.0 + 1e-11 or wanted < -1075.0 - 1e-11 {
     expect next == scale

@@ -1,8 +1,9 @@
 // What an astronomer relies on. These go by the physics, and not by the fixed-point arithmetic.
 
-import gaincorrector { Block, Corrector, Delay, Entry, Rounded, Sample, Setup }
+import gaincorrector { Corrector, Delay, Entry, Rounded, Sample, Setup }
 import math { tau }
 import random { Rng }
+import ./helpers { observe }
 
 // MeerKAT's L band, in 4,096 channels.
 const band = Setup {
@@ -11,17 +12,6 @@ const band = Setup {
   first_channel_hz: 856e6,
   channel_width_hz: 856e6 / 4096.0,
   samples_per_second: 856e6 / 4096.0,
-}
-
-const unmarked = List.filled(band.channels, false)
-
-fn block_at(first_sample: Int, channels: Size, samples: [Sample]) -> Block {
-  Block {
-    first_sample,
-    length: samples.size / channels,
-    samples,
-    interference: unmarked[..channels],
-  }
 }
 
 fn digitized(re: F64, im: F64) -> Sample {
@@ -51,8 +41,7 @@ test "a delayed tone comes back into step across the band, even twelve hours on"
     digitized(30000.0 * phase.cos(), 30000.0 * phase.sin())
   })
 
-  corrected =
-    corrector.correct(block_at(sample, band.channels, tone), List.filled(band.channels, 1.0))
+  corrected = observe(edit corrector, sample, tone)
   expect corrected.samples.all(x => x == Rounded { re: 120, im: 0 })
 }
 
@@ -60,7 +49,7 @@ test "a negative frequency turns a delay's phase the other way" {
   (first_channel_hz, im) = each((1000e6, 40), (-1000e6, -40))
   var corrector = Corrector.new(Setup { ..band, channels: 1, first_channel_hz })
   corrector.schedule_delays(0, [Delay { seconds: 0.25e-9 }])
-  expect corrector.correct(block_at(0, 1, [Sample { re: 400, im: 0 }]), [0.1]).samples
+  expect observe(edit corrector, 0, [Sample { re: 400, im: 0 }], scale: 0.1).samples
     == [Rounded { re: 0, im: i8(im) }]
 }
 
@@ -99,7 +88,7 @@ fn correlation(setup: Setup, edge_hz: F64, step_hz: F64, is_reversed: Bool) -> F
 
   var corrector = Corrector.new(setup)
   corrector.schedule_delays(0, [Delay { seconds: 0.0 }, Delay { seconds: 0.1e-9 }])
-  out = corrector.correct(block_at(0, 128, samples), [0.1; 128]).samples
+  out = observe(edit corrector, 0, samples, scale: 0.1).samples
   (one, other) = (out[..64], out[64..])
   dot(one, other) / (dot(one, one) * dot(other, other)).sqrt()
 }
@@ -141,18 +130,18 @@ test "a signal of a twentieth of a step survives the rounding" {
   var corrector = Corrector.new(Setup { ..band, channels: 1 }), rng = random.new(7)
   count = 40_000
   samples = noise(edit rng, count)
-  scales = corrector.correct(block_at(0, 1, samples), [1.0]).next_scales
+  scale = observe(edit corrector, 0, samples).next_scales[0]
 
   // The signal's real part is positive in one block and negative in the other.
   signal = i16(3)
   var sums = [0, 0]
   for side, part in [signal, -signal] {
     with_signal = samples.map(x => Sample { ..x, re: x.re + part })
-    corrected = corrector.correct(block_at(corrector.next_sample, 1, with_signal), scales)
+    corrected = observe(edit corrector, corrector.next_sample, with_signal, scale: scale)
     sums[side] = corrected.samples.sum(x => Int(x.re))
   }
 
-  steps = F64(signal) * scales[0]
+  steps = F64(signal) * scale
   found = F64(sums[0] - sums[1]) / F64(2 * count)
   expect 0.05 < steps < 0.055
   expect (found / steps - 1.0).abs() < 0.05
@@ -173,10 +162,10 @@ type Cut = Int where 0 <= it <= 600
 test "it makes no difference where the stream is cut" (cut: Cut) {
   var whole = busy_corrector(), halved = busy_corrector(), rng = random.new(cut)
   samples = noise(edit rng, 600)
-  scales = [0.05]
-  all = whole.correct(block_at(0, 1, samples), scales)
-  first = halved.correct(block_at(0, 1, samples[..cut]), scales)
-  second = halved.correct(block_at(cut, 1, samples[cut..]), scales)
+  scale = 0.05
+  all = observe(edit whole, 0, samples, scale: scale)
+  first = observe(edit halved, 0, samples[..cut], scale: scale)
+  second = observe(edit halved, cut, samples[cut..], scale: scale)
   expect all.samples == first.samples + second.samples
   expect all.flags == first.flags + second.flags
   expect all.clipped[0] == first.clipped[0] + second.clipped[0]
@@ -185,9 +174,9 @@ test "it makes no difference where the stream is cut" (cut: Cut) {
 test "whatever a flagged sample holds, nothing that's returned changes" (junk: Sample, seed: u32) {
   var clean = busy_corrector(), dirty = busy_corrector(), rng = random.new(seed)
   samples = noise(edit rng, 400)
-  expected = clean.correct(block_at(0, 1, samples), [0.02])
+  expected = observe(edit clean, 0, samples, scale: 0.02)
   expect expected.flags.count(flag => flag) == 100
 
   spoiled = List.filled_by(samples.size, i => if expected.flags[i] { junk } else { samples[i] })
-  expect dirty.correct(block_at(0, 1, spoiled), [0.02]) == expected
+  expect observe(edit dirty, 0, spoiled, scale: 0.02) == expected
 }

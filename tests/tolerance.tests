@@ -1,37 +1,20 @@
 // What a caller gets who sets a tolerance, so that a scale stays while it's close enough.
 
-import gaincorrector { Block, Corrected, Corrector, Rounded, Sample, Setup }
+import gaincorrector { Corrected, Corrector, Sample, Setup }
 import random { Rng }
+import ./helpers { both_parts, observe, one_channel, recommends, strong_at }
 
-const exact = Setup {
-  antennas: 1,
-  channels: 1,
-  first_channel_hz: 1e9,
-  channel_width_hz: 1e6,
-  samples_per_second: 1e6,
-}
-
-const tolerant = Setup { ..exact, tolerance: 0.25 }
+const tolerant = Setup { ..one_channel, tolerance: 0.25 }
 
 // Returns eight samples. A part of 4 reaches the level at a scale of 4.
 fn steady(part: i16) -> List<Sample> { List.filled(8, Sample { re: part, im: part }) }
 
-fn block_of(samples: [Sample], first_sample: Int = 0, marks: [Bool] = [false]) -> Block {
-  Block { first_sample, length: samples.size / marks.size, samples, interference: marks }
-}
-
 fn first_block(setup: Setup, scale: F64) -> Corrected {
   var corrector = Corrector.new(setup)
-  corrector.correct(block_of(steady(4)), [scale])
+  observe(edit corrector, 0, steady(4), scale: scale)
 }
 
 fn stays(setup: Setup, scale: F64) -> Bool { first_block(setup, scale).next_scales == [scale] }
-
-fn recommends(out: Corrected, scale: F64) -> Bool {
-  (out.next_scales[0] / scale - 1.0).abs() < 1e-14
-}
-
-fn both_parts(steps: i8) -> Rounded { Rounded { re: steps, im: steps } }
 
 test "a scale that's close stays" {
   (scale, steps) = each((3.5, 14), (4.0, 16), (4.5, 18))
@@ -44,8 +27,8 @@ test "a scale that isn't close is changed in full" {
 }
 
 test "with no tolerance set, no other scale is close" {
-  expect recommends(first_block(exact, each(3.0, 3.5, 4.0, 4.5, 5.5)), 4.0)
-  expect first_block(exact, 4.0 + 4.0 * F64.epsilon()).next_scales == [4.0]
+  expect recommends(first_block(one_channel, each(3.0, 3.5, 4.0, 4.5, 5.5)), 4.0)
+  expect first_block(one_channel, 4.0 + 4.0 * F64.epsilon()).next_scales == [4.0]
 }
 
 test "a tie is close, on either side" {
@@ -59,29 +42,29 @@ test "a tie is close, on either side" {
 
 test "a product that's rounded to a tie is close" {
   // These floats are neighbors. 1.3 times either is a little under 4, and only one rounds up to it.
-  setup = Setup { ..exact, tolerance: 0.3 }
+  setup = Setup { ..one_channel, tolerance: 0.3 }
   expect stays(setup, 3.0769230769230766)
   expect first_block(setup, 3.076923076923076).next_scales == [4.0]
 }
 
 test "a product that overflows is more than any scale" {
-  var corrector = Corrector.new(Setup { ..exact, tolerance: 1.0 })
+  var corrector = Corrector.new(Setup { ..one_channel, tolerance: 1.0 })
   corrector.schedule_calibration(0, [:gain(4e-308, 0.0)])
-  expect corrector.correct(block_of(steady(4)), [1.5e308]).next_scales == [1.5e308]
-  expect recommends(corrector.correct(block_of(steady(4), 8), [4e307]), 1e308)
+  expect observe(edit corrector, 0, steady(4), scale: 1.5e308).next_scales == [1.5e308]
+  expect recommends(observe(edit corrector, 8, steady(4), scale: 4e307), 1e308)
 }
 
 test "each channel is judged alone" {
   var corrector =
     Corrector.new(each(Setup { ..tolerant, channels: 2 }, Setup { ..tolerant, antennas: 2 }))
-  out = corrector.correct(block_of(steady(4) + steady(8), marks: [false, false]), [4.5, 4.5])
+  out = observe(edit corrector, 0, steady(4) + steady(8), scale: 4.5)
   expect out.next_scales == [4.5, 2.0]
 }
 
 test "a slow rise moves the scale once it has added up" {
   var corrector = Corrector.new(tolerant), scale = 0.16
   for number, steps in [16, 18, 19, 21, 17] {
-    out = corrector.correct(block_of(steady(i16(100 + 10 * number)), 8 * number), [scale])
+    out = observe(edit corrector, 8 * number, steady(i16(100 + 10 * number)), scale: scale)
     expect out.samples == [both_parts(i8(steps)); 8]
     if number == 3 {
       expect recommends(out, 16.0 / 130.0)
@@ -97,7 +80,7 @@ test "a measured channel's scale stays through a small change of gain, and follo
   (gain, wanted) = each((1.1, 4.0), (2.0, 2.0))
   var corrector = Corrector.new(tolerant)
   corrector.schedule_calibration(8, [:gain(gain, 0.0)])
-  expect corrector.correct(block_of(steady(4)), [4.0]).next_scales == [wanted]
+  expect observe(edit corrector, 0, steady(4), scale: 4.0).next_scales == [wanted]
 }
 
 // Each of these changes is within the tolerance, and together they come to 2.6 times.
@@ -107,18 +90,17 @@ test "with nothing to measure, a scale follows even small changes of gain" {
   for number in 0..10 {
     gain = (1.1).powi(number + 1)
     corrector.schedule_calibration(8 * (number + 1), [:gain(gain, 0.0)])
-    out = corrector.correct(block_of(samples, 8 * number, [is_marked]), [scale])
+    out = observe(edit corrector, 8 * number, samples, scale: scale, is_marked: is_marked)
     expect recommends(out, 4.0 / gain)
     scale = out.next_scales[0]
   }
 
-  expect corrector.correct(block_of(steady(4), 80), [scale]).samples == [both_parts(16); 8]
+  expect observe(edit corrector, 80, steady(4), scale: scale).samples == [both_parts(16); 8]
 }
 
 test "a scale stays through a burst, and the limit is recommended as ever" {
-  var corrector = Corrector.new(tolerant), samples = steady(4)
-  samples[2] = Sample { re: 300, im: 400 }
-  out = corrector.correct(Block { ..block_of(samples), limits: [100] }, [4.5])
+  var corrector = Corrector.new(tolerant)
+  out = observe(edit corrector, 0, strong_at([2]), [100], 4.5)
   expect out.flags == List.filled_by(8, i => i == 2)
   expect out.samples == List.filled_by(8, i => both_parts(if i == 2 { 0 } else { 18 }))
   expect out.kept == [7] and out.burst == [1]
@@ -127,12 +109,12 @@ test "a scale stays through a burst, and the limit is recommended as ever" {
 
 test "a tolerance out of range is refused" {
   bad = each(-0.01, 1.01, F64.infinity(), F64.nan())
-  expect Corrector.new(Setup { ..exact, tolerance: bad }) fails :bad_setup(:tolerance)
-  _ = Corrector.new(Setup { ..exact, tolerance: each(0.0, 1.0) })
+  expect Corrector.new(Setup { ..one_channel, tolerance: bad }) fails :bad_setup(:tolerance)
+  _ = Corrector.new(Setup { ..one_channel, tolerance: each(0.0, 1.0) })
 }
 
 fn refusal(level: F64, tolerance: F64) -> Text? {
-  _ = Corrector.new(Setup { ..exact, level, tolerance }) catch e { return "{e}" }
+  _ = Corrector.new(Setup { ..one_channel, level, tolerance }) catch e { return "{e}" }
   none
 }
 
@@ -149,7 +131,7 @@ test "a level that just leaves room for its tolerance is accepted" {
 }
 
 test "a setup with another fault as well is refused for that one" {
-  low = Setup { ..exact, level: 0.5, tolerance: 1.0 }
+  low = Setup { ..one_channel, level: 0.5, tolerance: 1.0 }
   expect Corrector.new(Setup { ..low, tolerance: 1.01 }) fails :bad_setup(:tolerance)
   expect Corrector.new(Setup { ..low, level: 0.49 }) fails :bad_setup(:level)
   expect Corrector.new(Setup { ..low, factor: 3 }) fails :bad_setup(:factor)
@@ -162,7 +144,7 @@ test "no accepted setup leaves a measured channel under the least level" (
   level: Tenths,
   tolerance: Tenths,
 ) {
-  setup = Setup { ..exact, level: F64(level) / 10.0, tolerance: F64(tolerance) / 10.0 }
+  setup = Setup { ..one_channel, level: F64(level) / 10.0, tolerance: F64(tolerance) / 10.0 }
   if refusal(setup.level, setup.tolerance) is not none { return }
 
   // Each part of a sample is 4, so it comes out at 4 times the scale.
@@ -172,7 +154,7 @@ test "no accepted setup leaves a measured channel under the least level" (
 }
 
 test "at the largest tolerance, half and double are close" {
-  widest = Setup { ..exact, tolerance: 1.0 }
+  widest = Setup { ..one_channel, tolerance: 1.0 }
   expect stays(widest, each(2.0, 8.0))
   expect recommends(first_block(widest, each(1.9, 8.5)), 4.0)
 }
@@ -184,7 +166,7 @@ fn changes_in_noise(setup: Setup, length: Size) -> Int {
   var corrector = Corrector.new(setup), rng = random.new(1), scale = 16.0 / 900.0, changes = 0
   for number in 0..100 {
     samples = List.filled_by(length, _ => Sample { re: noise(edit rng), im: noise(edit rng) })
-    next = corrector.correct(block_of(samples, number * length), [scale]).next_scales[0]
+    next = observe(edit corrector, number * length, samples, scale: scale).next_scales[0]
     if next != scale { changes += 1 }
     scale = next
   }
@@ -193,8 +175,8 @@ fn changes_in_noise(setup: Setup, length: Size) -> Int {
 }
 
 test "on steady noise, README.md's tolerance stills long blocks, and short ones need more" {
-  expect changes_in_noise(exact, 256) == 100
+  expect changes_in_noise(one_channel, 256) == 100
   expect changes_in_noise(tolerant, 256) == 0
   expect changes_in_noise(tolerant, 16) > 10
-  expect changes_in_noise(Setup { ..exact, tolerance: 1.0 }, 16) == 0
+  expect changes_in_noise(Setup { ..one_channel, tolerance: 1.0 }, 16) == 0
 }

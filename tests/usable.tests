@@ -1,51 +1,33 @@
 // What a caller gets when only some of a channel's samples are usable: unflagged, and not (0, 0).
 
-import gaincorrector { Block, Corrected, Corrector, Entry, Rounded, Sample, Setup }
+import gaincorrector { Corrector, Entry, Sample, Setup }
 import random { Rng }
-
-const one_channel = Setup {
-  antennas: 1,
-  channels: 1,
-  first_channel_hz: 1e9,
-  channel_width_hz: 1e6,
-  samples_per_second: 1e6,
+import ./helpers {
+  ShortHold, both_parts, observe, one_channel, recommends, silence, strong_at, tone, weak,
 }
 
-const lost = Sample { re: 0, im: 0 }
-const tone = Sample { re: 400, im: 400 }
 const pulse = Sample { re: 30000, im: 0 }
-
-// Corrects the next block.
-fn observe(edit corrector: Corrector, samples: [Sample], scale: F64, limits: [Int]?) -> Corrected {
-  first_sample = corrector.next_sample
-  block = Block { first_sample, length: samples.size, samples, interference: [false], limits }
-  corrector.correct(block, [scale])
-}
-
-fn recommends(out: Corrected, scale: F64) -> Bool {
-  (out.next_scales[0] / scale - 1.0).abs() < 1e-14
-}
 
 test "zeros are kept, and aren't measured" {
   var corrector = Corrector.new(one_channel)
-  samples = List.filled_by(256, i => if i < 248 { lost } else { tone })
-  plain = observe(edit corrector, samples, 1.0, none)
+  samples = List.filled_by(256, i => if i < 248 { silence } else { tone })
+  plain = observe(edit corrector, 0, samples)
   expect plain.kept == [256] and recommends(plain, 0.04)
 
-  limited = observe(edit corrector, samples, 1.0, [5_120_000])
+  limited = observe(edit corrector, 256, samples, [5_120_000])
   expect limited.kept == [256] and recommends(limited, 0.04) and limited.next_limits == [5_120_000]
 }
 
 test "the weakest sample that isn't zero is measured" {
   var corrector = Corrector.new(Setup { ..one_channel, factor: 5 })
   one = each(Sample { re: 1, im: 0 }, Sample { re: 0, im: -1 })
-  out = observe(edit corrector, [one, one, lost], 1.0, [100])
+  out = observe(edit corrector, 0, [one, one, silence], [100])
   expect recommends(out, 16.0 * (2.0).sqrt()) and out.next_limits == [5]
 }
 
 test "a block of zeros leaves its scale and its limit" {
   var corrector = Corrector.new(one_channel)
-  out = observe(edit corrector, [lost; 8], 0.3, [100])
+  out = observe(edit corrector, 0, [silence; 8], [100], 0.3)
   expect out.kept == [8] and out.next_scales == [0.3] and out.next_limits == [100]
 }
 
@@ -61,13 +43,13 @@ test "a lasting rise comes back within eight blocks, though packets are being lo
     rms = if number < 2 { 30.0 } else { 1200.0 }
     samples = List.filled_by(length, i => {
       if i < zeros {
-        lost
+        silence
       } else {
         Sample { re: noise(edit rng, rms), im: noise(edit rng, rms) }
       }
     })
 
-    out = observe(edit corrector, samples, scale, [limit])
+    out = observe(edit corrector, number * length, samples, [limit], scale)
     (scale, limit) = (out.next_scales[0], out.next_limits[0])
     bursts.push(out.burst[0])
   }
@@ -75,22 +57,25 @@ test "a lasting rise comes back within eight blocks, though packets are being lo
   expect bursts[2] > 0 and bursts[2..].has(0)
 }
 
-type Hold = Int where 0 <= it <= 6
-
 // One sample of a stream.
 data Tick { sample: Sample, is_lost: Bool }
 
-test "a lost sample counts for no more than a marked one" (ticks: List<Tick>, hold: Hold) {
+test "a lost sample counts for no more than a marked one" (ticks: List<Tick>, hold: ShortHold) {
   var zeroed = Corrector.new(Setup { ..one_channel, hold }), marked = copy zeroed
-  samples = ticks.map(tick => if tick.is_lost { lost } else { tick.sample })
+  samples = ticks.map(tick => if tick.is_lost { silence } else { tick.sample })
   limit = each(100, 1 << 29, 1 << 31)
-  out = observe(edit zeroed, samples, 1.0, [limit])
+  out = observe(edit zeroed, 0, samples, [limit])
   for i, sample in samples {
-    entry = if sample == lost and not out.flags[i] { :interference } else { Entry.gain(1.0, 0.0) }
+    entry = if sample == silence and not out.flags[i] {
+      :interference
+    } else {
+      Entry.gain(1.0, 0.0)
+    }
+
     marked.schedule_calibration(i, [entry])
   }
 
-  wanted = observe(edit marked, samples, 1.0, [limit])
+  wanted = observe(edit marked, 0, samples, [limit])
   expect out.next_scales == wanted.next_scales and out.next_limits == wanted.next_limits
 }
 
@@ -99,55 +84,47 @@ test "a hold that leaves one weak sample doesn't ruin the clean blocks after it"
   var samples = List.filled(768, tone), scale = 0.04, limit = 5_120_000
   (samples[254], samples[511]) = (pulse, Sample { re: 40, im: 40 })
   for number, kept in [254, 1, 256] {
-    out = observe(edit corrector, samples.chunk(number, 256), scale, [limit])
+    out = observe(edit corrector, number * 256, samples.chunk(number, 256), [limit], scale)
     expect out.kept == [kept] and out.next_scales == [0.04] and out.next_limits == [5_120_000]
-    if number == 2 { expect out.samples == [Rounded { re: 16, im: 16 }; 256] }
+    if number == 2 { expect out.samples == [both_parts(16); 256] }
     (scale, limit) = (out.next_scales[0], out.next_limits[0])
   }
 }
 
 const long_hold = Setup { ..one_channel, hold: 300 }
 
-// Their powers are 32 and 250,000.
-const weak = Sample { re: 4, im: 4 }
-const strong = Sample { re: 300, im: 400 }
-
-fn strong_at(place: Int, length: Size) -> List<Sample> {
-  List.filled_by(length, i => if i == place { strong } else { weak })
-}
-
 test "16 usable samples are enough to measure, and so is one for three burst samples" {
   var corrector = Corrector.new(long_hold)
   (place, length) = each((16, 256), (2, 8), (15, 60))
-  out = observe(edit corrector, strong_at(place, length), 1.0, [100])
+  out = observe(edit corrector, 0, strong_at([place], length), [100])
   expect recommends(out, 4.0) and out.next_limits == [512]
 }
 
 test "with any fewer, there's nothing to measure" {
   var corrector = Corrector.new(long_hold)
   (place, length) = each((15, 256), (1, 8), (15, 61))
-  out = observe(edit corrector, strong_at(place, length), 1.0, [100])
+  out = observe(edit corrector, 0, strong_at([place], length), [100])
   expect out.next_scales == [1.0] and out.next_limits == [400]
 }
 
 test "a zero doesn't make up the 16" {
-  var corrector = Corrector.new(long_hold), samples = strong_at(16, 256)
-  samples[0] = lost
-  out = observe(edit corrector, samples, 1.0, [100])
+  var corrector = Corrector.new(long_hold), samples = strong_at([16], 256)
+  samples[0] = silence
+  out = observe(edit corrector, 0, samples, [100])
   expect out.kept == [16] and out.next_scales == [1.0] and out.next_limits == [400]
 }
 
 test "with too few usable samples, a scale follows the gain at any tolerance" {
   var corrector = Corrector.new(Setup { ..long_hold, tolerance: 0.25 })
   corrector.schedule_calibration(8, [:gain(1.1, 0.0)])
-  out = observe(edit corrector, strong_at(1, 8), 1.0, [100])
+  out = observe(edit corrector, 0, strong_at([1]), [100])
   expect recommends(out, 1.0 / 1.1) and out.next_limits == [400]
 }
 
 test "a hold can leave too few in a block without limits" {
   var corrector = Corrector.new(Setup { ..one_channel, hold: 7 })
-  _ = observe(edit corrector, strong_at(7, 8), 1.0, [100])
-  out = observe(edit corrector, [weak; 8], 1.0, none)
+  _ = observe(edit corrector, 0, strong_at([7]), [100])
+  out = observe(edit corrector, 8, [weak; 8])
   expect out.kept == [1] and out.next_scales == [1.0]
 }
 
@@ -155,7 +132,7 @@ test "one usable sample is measured if the rest are marked" {
   var corrector = Corrector.new(one_channel)
   corrector.schedule_calibration(0, [:interference])
   corrector.schedule_calibration(255, [:gain(1.0, 0.0)])
-  out = observe(edit corrector, [weak; 256], 1.0, [100])
+  out = observe(edit corrector, 0, [weak; 256], [100])
   expect out.kept == [1] and out.burst == [0] and recommends(out, 4.0) and out.next_limits == [512]
 }
 
@@ -170,7 +147,7 @@ test "a blanked pulse costs no clean sample outside its hold" (length: Length, p
   var samples = List.filled(((place + hold) / length + 3) * length, tone)
   (samples[place], samples[place + hold + 1]) = (pulse, Sample { re: 40, im: 40 })
   for number in 0..samples.size / length {
-    out = observe(edit corrector, samples.chunk(number, length), scale, [limit])
+    out = observe(edit corrector, number * length, samples.chunk(number, length), [limit], scale)
     expect out.flags == List.filled_by(length, i => place <= number * length + i <= place + hold)
     expect out.clipped == [0]
     (scale, limit) = (out.next_scales[0], out.next_limits[0])
