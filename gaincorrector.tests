@@ -1,4 +1,5 @@
 import random
+import ./test/support/digitizer { noise }
 
 // Most of these tests use one antenna with two channels.
 const pair = Setup {
@@ -114,16 +115,6 @@ test "a setup's index is the place that a channel has in a block's lists" {
   expect corrected.parts().find((0, 100)) == setup.index(antenna: 1, channel: 0)
   expect corrected.parts().find((0, -100)) == setup.index(antenna: 1, channel: 2)
 }
-
-// Returns Gaussian noise, with this root mean square in each part.
-fn noise(edit rng: random.Rng, count: Size, rms: F64) -> List<Sample> {
-  List.filled_by(count, _ => Sample {
-    re: digitized(rms * rng.normal()),
-    im: digitized(rms * rng.normal()),
-  })
-}
-
-fn digitized(x: F64) -> i16 { i16(x.round().to_int_clamped(-32768, 32767)) }
 
 fn rms_of(samples: [Rounded]) -> F64 {
   power = samples.sum(sample => Int(sample.re).pow(2) + Int(sample.im).pow(2))

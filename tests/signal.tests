@@ -2,7 +2,8 @@
 
 import gaincorrector { Corrector, Delay, Entry, Rounded, Sample, Setup }
 import math { tau }
-import random { Rng }
+import random
+import ../test/support/digitizer { digitized, noise }
 import ./helpers { observe }
 
 // MeerKAT's L band, in 4,096 channels.
@@ -12,17 +13,6 @@ const band = Setup {
   first_channel_hz: 856e6,
   channel_width_hz: 856e6 / 4096.0,
   samples_per_second: 856e6 / 4096.0,
-}
-
-fn digitized(re: F64, im: F64) -> Sample {
-  Sample {
-    re: i16(re.round().to_int_clamped(-32768, 32767)),
-    im: i16(im.round().to_int_clamped(-32768, 32767)),
-  }
-}
-
-fn noise(edit rng: Rng, count: Size) -> List<Sample> {
-  List.filled_by(count, _ => digitized(900.0 * rng.normal(), 900.0 * rng.normal()))
 }
 
 test "a delayed tone comes back into step across the band, even twelve hours on" {
@@ -129,7 +119,7 @@ test "README.md's signs bring each kind of band into step, and the opposite ones
 test "a signal of a twentieth of a step survives the rounding" {
   var corrector = Corrector.new(Setup { ..band, channels: 1 }), rng = random.new(7)
   count = 40_000
-  samples = noise(edit rng, count)
+  samples = noise(edit rng, count, 900.0)
   scale = observe(edit corrector, 0, samples).next_scales[0]
 
   // The signal's real part is positive in one block and negative in the other.
@@ -161,7 +151,7 @@ type Cut = Int where 0 <= it <= 600
 
 test "it makes no difference where the stream is cut" (cut: Cut) {
   var whole = busy_corrector(), halved = busy_corrector(), rng = random.new(cut)
-  samples = noise(edit rng, 600)
+  samples = noise(edit rng, 600, 900.0)
   scale = 0.05
   all = observe(edit whole, 0, samples, scale: scale)
   first = observe(edit halved, 0, samples[..cut], scale: scale)
@@ -173,7 +163,7 @@ test "it makes no difference where the stream is cut" (cut: Cut) {
 
 test "whatever a flagged sample holds, nothing that's returned changes" (junk: Sample, seed: u32) {
   var clean = busy_corrector(), dirty = busy_corrector(), rng = random.new(seed)
-  samples = noise(edit rng, 400)
+  samples = noise(edit rng, 400, 900.0)
   expected = observe(edit clean, 0, samples, scale: 0.02)
   expect expected.flags.count(flag => flag) == 100
 

@@ -1,7 +1,8 @@
 // What a caller gets who sets a tolerance, so that a scale stays while it's close enough.
 
 import gaincorrector { Corrected, Corrector, Sample, Setup }
-import random { Rng }
+import random
+import ../test/support/digitizer { noise }
 import ./helpers { both_parts, observe, one_channel, recommends, strong_at }
 
 const tolerant = Setup { ..one_channel, tolerance: 0.25 }
@@ -159,13 +160,11 @@ test "at the largest tolerance, half and double are close" {
   expect recommends(first_block(widest, each(1.9, 8.5)), 4.0)
 }
 
-fn noise(edit rng: Rng) -> i16 { i16((900.0 * rng.normal()).to_int_clamped(-32768, 32767)) }
-
 // How many of 100 blocks of steady noise change a scale that starts out right.
 fn changes_in_noise(setup: Setup, length: Size) -> Int {
   var corrector = Corrector.new(setup), rng = random.new(1), scale = 16.0 / 900.0, changes = 0
   for number in 0..100 {
-    samples = List.filled_by(length, _ => Sample { re: noise(edit rng), im: noise(edit rng) })
+    samples = noise(edit rng, length, 900.0)
     next = observe(edit corrector, number * length, samples, scale: scale).next_scales[0]
     if next != scale { changes += 1 }
     scale = next

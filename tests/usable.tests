@@ -1,7 +1,8 @@
 // What a caller gets when only some of a channel's samples are usable: unflagged, and not (0, 0).
 
 import gaincorrector { Corrector, Entry, Sample, Setup }
-import random { Rng }
+import random
+import ../test/support/digitizer { noise }
 import ./helpers {
   ShortHold, both_parts, observe, one_channel, recommends, silence, strong_at, tone, weak,
 }
@@ -31,24 +32,13 @@ test "a block of zeros leaves its scale and its limit" {
   expect out.kept == [8] and out.next_scales == [0.3] and out.next_limits == [100]
 }
 
-fn noise(edit rng: Rng, rms: F64) -> i16 {
-  i16((rms * rng.normal()).round().to_int_clamped(-32768, 32767))
-}
-
 test "a lasting rise comes back within eight blocks, though packets are being lost" {
   (length, zeros) = each((4096, 512), (256, 128))
   var corrector = Corrector.new(one_channel), rng = random.new(each(0..4))
   var scale = 1.0, limit = 1 << 31, bursts = List<Int>()
   for number in 0..10 {
     rms = if number < 2 { 30.0 } else { 1200.0 }
-    samples = List.filled_by(length, i => {
-      if i < zeros {
-        silence
-      } else {
-        Sample { re: noise(edit rng, rms), im: noise(edit rng, rms) }
-      }
-    })
-
+    samples = List.filled(zeros, silence) + noise(edit rng, length - zeros, rms)
     out = observe(edit corrector, number * length, samples, [limit], scale)
     (scale, limit) = (out.next_scales[0], out.next_limits[0])
     bursts.push(out.burst[0])

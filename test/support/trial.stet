@@ -2,6 +2,7 @@
 
 import gaincorrector { Block, Corrected, Corrector, Delay, Entry, Sample, Setup }
 import random { Rng }
+import ./digitizer { noise }
 import ./plain_corrector { PlainCorrector }
 
 // Returns whether the two agreed on everything. The sizes are upper limits.
@@ -127,11 +128,7 @@ pub fn agrees_in_a_stream(seed: Int, channels: Int, length: Int) -> Bool {
       plain.tables.push((soon, entries))
     }
 
-    var samples = List.filled_by(setup.all_channels() * length, _ => Sample {
-      re: noise(edit rng, rms),
-      im: noise(edit rng, rms),
-    })
-
+    var samples = noise(edit rng, setup.all_channels() * length, rms)
     lose_packets(edit rng, edit samples, setup.all_channels(), length)
     block = Block {
       first_sample: number * length,
@@ -200,15 +197,16 @@ pub fn agrees_on_bursts(seed: Int, channels: Int, block_length: Int) -> Bool {
   true
 }
 
+// About half of the channels have a burst.
 fn noise_with_bursts(edit rng: Rng, channels: Size, length: Size, rms: F64) -> List<Sample> {
   var samples = List<Sample>()
   for _ in 0..channels {
-    start = rng.below(2 * length + 1)
-    end = start + rng.between(1, 1 + length / rng.between(1, 16))
-    for i in 0..length {
-      strength = if start <= i < end { 8.0 * rms } else { rms }
-      samples.push(Sample { re: noise(edit rng, strength), im: noise(edit rng, strength) })
-    }
+    drawn = rng.below(2 * length + 1)
+    end = min(drawn + rng.between(1, 1 + length / rng.between(1, 16)), length)
+    start = min(drawn, length)
+    samples.append(noise(edit rng, start, rms))
+    samples.append(noise(edit rng, end - start, 8.0 * rms))
+    samples.append(noise(edit rng, length - end, rms))
   }
 
   samples
@@ -223,8 +221,6 @@ fn lose_packets(edit rng: Rng, edit samples: [Sample], channels: Size, length: S
     samples.chunk(channel, length)[start..end].fill(Sample { re: 0, im: 0 })
   }
 }
-
-fn noise(edit rng: Rng, rms: F64) -> i16 { i16((rms * rng.normal()).to_int_clamped(-32768, 32767)) }
 
 // Mostly within a few powers of ten of 1, and sometimes near the ends of a float's range.
 fn any_size(edit rng: Rng) -> F64 {
