@@ -5,6 +5,42 @@ import random { Rng }
 import ./digitizer { noise }
 import ./plain_corrector { PlainCorrector }
 
+// A corrector and a plain version, which are given the same calls.
+type Twins {
+  corrector: Corrector,
+  plain: PlainCorrector,
+
+  // The corrector's latest result.
+  out: Corrected,
+}
+
+fn Twins.new(setup: Setup) -> Twins {
+  Twins { corrector: Corrector.new(setup), plain: PlainCorrector { setup }, out: Corrected.new() }
+}
+
+fn Twins.next_sample(self) -> Int { @corrector.next_sample }
+
+fn Twins.schedule_calibration(edit self, from_sample: Int, entries: [Entry]) {
+  @corrector.schedule_calibration(from_sample, entries)
+  @plain.tables.push((from_sample, entries))
+}
+
+fn Twins.schedule_delays(edit self, from_sample: Int, delays: [Delay]) {
+  @corrector.schedule_delays(from_sample, delays)
+  @plain.delays.push((from_sample, delays))
+}
+
+// Has both correct a block. The corrector overwrites its last result, unless a new one is wanted.
+fn Twins.agree_on(edit self, block: Block, scales: [F64], is_result_new: Bool = false) -> Bool {
+  if is_result_new {
+    @out = @corrector.correct(block, scales)
+  } else {
+    @corrector.correct_into(block, scales, edit @out)
+  }
+
+  @plain.correct(block, scales).matches(@out)
+}
+
 // Returns whether the two agreed on everything. The sizes are upper limits.
 pub fn agrees(seed: Int, channels: Int, block_length: Int) -> Bool {
   var rng = random.new(seed)
@@ -18,34 +54,25 @@ pub fn agrees(seed: Int, channels: Int, block_length: Int) -> Bool {
     tolerance: any_tolerance(edit rng),
   }
 
-  var corrector = Corrector.new(setup), plain = PlainCorrector { setup }, out = Corrected.new()
+  var twins = Twins.new(setup)
   var scales = List.filled_by(setup.all_channels(), _ => any_size(edit rng))
   for _ in 0..12 {
     // Two changes often fall on the same sample, or on a block's edge.
-    soon = corrector.next_sample + rng.below(if rng.below(2) == 0 { 3 } else { 2 * block_length })
+    soon = twins.next_sample() + rng.below(if rng.below(2) == 0 { 3 } else { 2 * block_length })
     match rng.below(4) {
-      0 => {
-        entries = List.filled_by(setup.all_channels(), _ => any_entry(edit rng))
-        corrector.schedule_calibration(soon, entries)
-        plain.tables.push((soon, entries))
-      }
-      1 => {
-        delays = List.filled_by(setup.antennas, _ => any_delay(edit rng))
-        corrector.schedule_delays(soon, delays)
-        plain.delays.push((soon, delays))
-      }
+      0 => twins.schedule_calibration(soon, any_table(edit rng, setup))
+      1 => twins.schedule_delays(soon, any_delays(edit rng, setup))
       else => {
         length = rng.between(0, block_length)
         block = Block {
-          first_sample: corrector.next_sample + any_gap(edit rng),
+          first_sample: twins.next_sample() + any_gap(edit rng),
           length,
           samples: any_samples(edit rng, setup.all_channels() * length),
           interference: List.filled_by(setup.all_channels(), _ => rng.below(6) == 0),
         }
 
-        corrector.correct_into(block, scales, edit out)
-        if not plain.correct(block, scales).matches(out) { return false }
-        scales = out.next_scales
+        if not twins.agree_on(block, scales) { return false }
+        scales = twins.out.next_scales
       }
     }
   }
@@ -69,26 +96,23 @@ pub fn agrees_on_calls(calls: [Call], tolerance: F64) -> Bool {
     tolerance,
   }
 
-  var corrector = Corrector.new(setup), plain = PlainCorrector { setup }
+  var twins = Twins.new(setup)
   scales = [0.01, 0.03]
   for call in calls {
     match call {
       :calibrate(ahead, gains) => {
         entries = gains.map(re => if re == 0 { :interference } else { Entry.gain(F64(re), 1.0) })
-        corrector.schedule_calibration(corrector.next_sample + ahead, entries)
-        plain.tables.push((corrector.next_sample + ahead, entries))
+        twins.schedule_calibration(twins.next_sample() + ahead, entries)
       }
       :correct(gap, length, mark) => {
         block = Block {
-          first_sample: corrector.next_sample + gap,
+          first_sample: twins.next_sample() + gap,
           length,
           samples: List.filled(2 * length, Sample { re: 300, im: -400 }),
           interference: [mark, false],
         }
 
-        if not plain.correct(block, scales).matches(corrector.correct(block, scales)) {
-          return false
-        }
+        if not twins.agree_on(block, scales, is_result_new: true) { return false }
       }
     }
   }
@@ -110,7 +134,7 @@ pub fn agrees_in_a_stream(seed: Int, channels: Int, length: Int) -> Bool {
     tolerance: any_tolerance(edit rng),
   }
 
-  var corrector = Corrector.new(setup), plain = PlainCorrector { setup }, out = Corrected.new()
+  var twins = Twins.new(setup)
   var scales = List.filled(setup.all_channels(), 0.01)
   rms = 40.0 * (300.0).pow(rng.float())
   for number in 0..5 {
@@ -118,15 +142,10 @@ pub fn agrees_in_a_stream(seed: Int, channels: Int, length: Int) -> Bool {
     if number % 2 == 0 {
       delays =
         List.filled_by(2, _ => Delay { seconds: 3e-5 * rng.float(), drift: 1e-9 * rng.normal() })
-      corrector.schedule_delays(soon, delays)
-      plain.delays.push((soon, delays))
+      twins.schedule_delays(soon, delays)
     }
 
-    if number % 4 == 0 {
-      entries = List.filled_by(setup.all_channels(), _ => any_entry(edit rng))
-      corrector.schedule_calibration(soon, entries)
-      plain.tables.push((soon, entries))
-    }
+    if number % 4 == 0 { twins.schedule_calibration(soon, any_table(edit rng, setup)) }
 
     var samples = noise(edit rng, setup.all_channels() * length, rms)
     lose_packets(edit rng, edit samples, setup.all_channels(), length)
@@ -137,9 +156,8 @@ pub fn agrees_in_a_stream(seed: Int, channels: Int, length: Int) -> Bool {
       interference: List.filled_by(setup.all_channels(), _ => rng.below(6) == 0),
     }
 
-    corrector.correct_into(block, scales, edit out)
-    if not plain.correct(block, scales).matches(out) { return false }
-    scales = out.next_scales
+    if not twins.agree_on(block, scales) { return false }
+    scales = twins.out.next_scales
   }
 
   true
@@ -161,19 +179,15 @@ pub fn agrees_on_bursts(seed: Int, channels: Int, block_length: Int) -> Bool {
   }
 
   count = setup.all_channels()
-  var corrector = Corrector.new(setup), plain = PlainCorrector { setup }, out = Corrected.new()
+  var twins = Twins.new(setup)
   var scales = List.filled(count, 0.01), limits = List.filled(count, 1 << rng.between(0, 31))
   rms = 0.3 * (10_000.0).pow(rng.float())
   for _ in 0..8 {
-    soon = corrector.next_sample + rng.below(2 * block_length)
+    soon = twins.next_sample() + rng.below(2 * block_length)
     if rng.below(3) == 0 {
-      entries = List.filled_by(count, _ => any_entry(edit rng))
-      corrector.schedule_calibration(soon, entries)
-      plain.tables.push((soon, entries))
+      twins.schedule_calibration(soon, any_table(edit rng, setup))
     } else if rng.below(3) == 0 {
-      delays = List.filled_by(setup.antennas, _ => any_delay(edit rng))
-      corrector.schedule_delays(soon, delays)
-      plain.delays.push((soon, delays))
+      twins.schedule_delays(soon, any_delays(edit rng, setup))
     }
 
     length = if rng.below(2) == 0 { block_length } else { rng.between(0, block_length) }
@@ -181,17 +195,16 @@ pub fn agrees_on_bursts(seed: Int, channels: Int, block_length: Int) -> Bool {
     lose_packets(edit rng, edit samples, count, length)
     gap = if rng.below(3) == 0 { rng.below(setup.hold + 2) } else { 0 }
     block = Block {
-      first_sample: corrector.next_sample + gap,
+      first_sample: twins.next_sample() + gap,
       length,
       samples,
       interference: List.filled_by(count, _ => rng.below(8) == 0),
       limits: if rng.below(4) == 0 { none } else { limits[..] },
     }
 
-    corrector.correct_into(block, scales, edit out)
-    if not plain.correct(block, scales).matches(out) { return false }
-    scales = out.next_scales
-    if not out.next_limits.is_empty() { limits = out.next_limits }
+    if not twins.agree_on(block, scales) { return false }
+    scales = twins.out.next_scales
+    if not twins.out.next_limits.is_empty() { limits = twins.out.next_limits }
   }
 
   true
@@ -231,14 +244,21 @@ fn any_tolerance(edit rng: Rng) -> F64 {
   [0.0, 0.0, 0.05 * rng.float(), rng.float(), 1.0][rng.below(5)]
 }
 
+fn any_table(edit rng: Rng, setup: Setup) -> List<Entry> {
+  List.filled_by(setup.all_channels(), _ => any_entry(edit rng))
+}
+
 fn any_entry(edit rng: Rng) -> Entry {
   size = any_size(edit rng)
   if rng.below(5) == 0 { :interference } else { :gain(size * rng.normal(), size * rng.normal()) }
 }
 
-// The drift ranges from too slow to notice, to many turns in each sample.
-fn any_delay(edit rng: Rng) -> Delay {
-  Delay { seconds: 1e-5 * rng.normal(), drift: rng.normal() * (0.1).powi(rng.between(2, 12)) }
+// A drift ranges from too slow to notice, to many turns in each sample.
+fn any_delays(edit rng: Rng, setup: Setup) -> List<Delay> {
+  List.filled_by(setup.antennas, _ => Delay {
+    seconds: 1e-5 * rng.normal(),
+    drift: rng.normal() * (0.1).powi(rng.between(2, 12)),
+  })
 }
 
 fn any_gap(edit rng: Rng) -> Int {
