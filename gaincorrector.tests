@@ -1,5 +1,6 @@
 import random
 import ./test/support/digitizer { noise }
+import ./tests/helpers { parts }
 
 // Most of these tests use one antenna with two channels.
 const pair = Setup {
@@ -112,8 +113,8 @@ test "a setup's index is the place that a channel has in a block's lists" {
   var corrector = Corrector.new(setup)
   corrector.schedule_delays(0, [Delay { seconds: 0.0 }, Delay { seconds: quarter }])
   corrected = corrector.correct(block_at(0, real([100; 6]), [false; 6]), [1.0; 6])
-  expect corrected.parts().find((0, 100)) == setup.index(antenna: 1, channel: 0)
-  expect corrected.parts().find((0, -100)) == setup.index(antenna: 1, channel: 2)
+  expect parts(corrected).find((0, 100)) == setup.index(antenna: 1, channel: 0)
+  expect parts(corrected).find((0, -100)) == setup.index(antenna: 1, channel: 2)
 }
 
 fn rms_of(samples: [Rounded]) -> F64 {
@@ -160,6 +161,12 @@ test "a gain rotates and scales its own channel" {
   corrector.schedule_calibration(0, [:gain(0.0, 2.0), :gain(0.3, -0.4)])
   corrected = corrector.correct(block_at(0, [Sample { re: 30, im: 10 }; 2]), unscaled)
   expect corrected.samples == [Rounded { re: -20, im: 60 }, Rounded { re: 13, im: -9 }]
+}
+
+test "a sample falls just short of a tie at a gain of 1, and reaches it at a gain of -1" {
+  var corrector = Corrector.new(pair)
+  corrector.schedule_calibration(0, gains([1.0, -1.0]))
+  expect parts(corrector.correct(block_at(0, real([1, 1])), [1.5, 1.5])) == [(1, 0), (-2, 0)]
 }
 
 test "a table starts at its sample, wherever that is in a block or a gap" {
@@ -225,10 +232,6 @@ test "a gain and a scale whose product overflows or vanishes clip or erase the c
   expect corrected.clipped == [1, 0]
 }
 
-fn Corrected.parts(self) -> List<(Int, Int)> {
-  @samples.map(sample => (Int(sample.re), Int(sample.im)))
-}
-
 // A quarter of a nanosecond is a quarter turn at 1 GHz, and a half turn at 2 GHz.
 const quarter = 0.25e-9
 
@@ -236,16 +239,16 @@ test "a delay turns each of its own antenna's channels forward, by its frequency
   var corrector = Corrector.new(Setup { ..pair, antennas: 2 })
   corrector.schedule_delays(0, [Delay { seconds: quarter }, Delay { seconds: -quarter }])
   corrected = corrector.correct(block_at(0, real([100; 4]), [false; 4]), [1.0; 4])
-  expect corrected.parts() == [(0, 100), (-100, 0), (0, -100), (-100, 0)]
+  expect parts(corrected) == [(0, 100), (-100, 0), (0, -100), (-100, 0)]
 }
 
 test "a delay drifts from its own sample, through blocks and gaps, until the next one starts" {
   var corrector = Corrector.new(Setup { ..pair, channels: 1 })
   corrector.schedule_delays(1, [Delay { seconds: quarter, drift: quarter * 1000.0 }])
   corrector.schedule_delays(6, [Delay { seconds: -quarter }])
-  expect corrector.correct(block_at(0, real([100; 3]), [false]), [1.0]).parts()
+  expect parts(corrector.correct(block_at(0, real([100; 3]), [false]), [1.0]))
     == [(100, 0), (0, 100), (-100, 0)]
-  expect corrector.correct(block_at(4, real([100; 4]), [false]), [1.0]).parts()
+  expect parts(corrector.correct(block_at(4, real([100; 4]), [false]), [1.0]))
     == [(100, 0), (0, 100), (0, -100), (0, -100)]
 }
 
@@ -253,7 +256,7 @@ test "a new calibration doesn't disturb a drifting delay" {
   var corrector = Corrector.new(Setup { ..pair, channels: 1 })
   corrector.schedule_delays(0, [Delay { seconds: 0.0, drift: quarter * 1000.0 }])
   corrector.schedule_calibration(2, [:gain(0.0, 0.5)])
-  expect corrector.correct(block_at(0, real([100; 4]), [false]), [1.0]).parts()
+  expect parts(corrector.correct(block_at(0, real([100; 4]), [false]), [1.0]))
     == [(100, 0), (0, 100), (0, -50), (50, 0)]
 }
 

@@ -1,9 +1,9 @@
 // What a caller gets who gives limits, so that bursts are blanked.
 
-import gaincorrector { Corrector, Rounded, Sample, Setup }
+import gaincorrector { Corrector, Delay, Rounded, Sample, Setup }
 import ./helpers {
-  ShortHold, both_parts, flagged, observe, one_channel, recommends, silence, strong, strong_at,
-  weak,
+  ShortHold, both_parts, flagged, observe, one_channel, parts, recommends, silence, strong,
+  strong_at, weak,
 }
 
 test "a spike is blanked, and isn't clipped or measured" {
@@ -74,6 +74,24 @@ test "a hold runs on through a table's mark, and a marked sample doesn't start i
   expect recommends(out, 0.4) and out.next_limits == [512]
 }
 
+test "a delay goes on drifting through a burst" {
+  var corrector = Corrector.new(Setup { ..one_channel, samples_per_second: 1000.0, hold: 1 })
+  corrector.schedule_delays(0, [Delay { seconds: 0.0, drift: 0.25e-6 }])
+  samples = List.filled_by(6, i => if i == 1 { strong } else { Sample { re: 100, im: 0 } })
+  out = observe(edit corrector, 0, samples, [10_000])
+  expect parts(out) == [(100, 0), (0, 0), (0, 0), (0, -100), (100, 0), (0, 100)]
+  expect flagged(out) == [1, 2]
+}
+
+test "at the least limit and a huge scale, a sample is clipped, zero or a spike" {
+  var corrector = Corrector.new(one_channel)
+  samples = [Sample { re: 1, im: 0 }, silence, Sample { re: 1, im: 1 }, Sample { re: 0, im: -1 }]
+  out = observe(edit corrector, 0, samples, [1], 20_000.0)
+  expect parts(out) == [(127, 0), (0, 0), (0, 0), (0, -127)] and flagged(out) == [2]
+  expect out.clipped == [2] and out.kept == [3] and out.burst == [1]
+  expect recommends(out, 16.0 * (2.0).sqrt()) and out.next_limits == [16]
+}
+
 test "a marked block has no spikes" {
   var corrector = Corrector.new(Setup { ..one_channel, hold: 3 })
   out = observe(edit corrector, 0, [strong; 8], [100], is_marked: true)
@@ -104,6 +122,21 @@ test "a refused block starts no hold" {
   expect observe(edit corrector, 0, samples, [100], scale: 0.0) fails :bad_scale(0)
   expect observe(edit corrector, 0, strong_at([]), [100]).kept == [8]
   expect observe(edit corrector, 8, strong_at([]), [100]).kept == [8]
+}
+
+fn refusal(edit corrector: Corrector, first_sample: Int, limits: [Int], scale: F64) -> Text? {
+  _ = observe(edit corrector, first_sample, [weak; 8], limits, scale) catch e { return "{e}" }
+  none
+}
+
+test "a late block is refused for its scales first, then its limits, and then for being late" {
+  var corrector = Corrector.new(one_channel)
+  _ = observe(edit corrector, 0, [weak; 8], [100])
+  expect refusal(edit corrector, 7, [0], 0.0) == "scale 0 isn't a finite number above zero"
+  expect refusal(edit corrector, 7, [0], 1.0) == "limit 0 isn't from 1 to 2^31"
+  expect refusal(edit corrector, 7, [100, 100], 1.0) == "limits has 2 items, and needs 1"
+  expect refusal(edit corrector, 7, [100], 1.0) == "sample 7 has passed: the next is 8"
+  expect refusal(edit corrector, 8, [100], 1.0) is none
 }
 
 test "a factor out of range is refused" {

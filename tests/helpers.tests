@@ -58,3 +58,7 @@ pub fn recommends(out: Corrected, scale: F64) -> Bool {
 }
 
 pub fn both_parts(steps: i8) -> Rounded { Rounded { re: steps, im: steps } }
+
+pub fn parts(out: Corrected) -> List<(Int, Int)> {
+  out.samples.map(sample => (Int(sample.re), Int(sample.im)))
+}

@@ -1,7 +1,7 @@
 // What a caller gets who passes each recommended scale to the next block.
 
-import gaincorrector { Corrector, Entry, Rounded, Sample }
-import ./helpers { both_parts, observe, one_channel, recommends, silence, tone }
+import gaincorrector { Block, Corrected, Corrector, Entry, Rounded, Sample }
+import ./helpers { both_parts, observe, one_channel, recommends, silence, tone, weak }
 
 const tone_block = [tone; 8]
 const blank = Entry.interference
@@ -60,6 +60,20 @@ test "a table that passed within a gap counts, and one that was replaced doesn't
   corrected = observe(edit corrector, 20, tone_block, scale: 0.01)
   expect corrected.flags == [true; 8]
   expect recommends(corrected, 0.04)
+}
+
+test "a result that's used again keeps no limit, and a marked block misses a gain in a gap" {
+  var corrector = Corrector.new(one_channel), out = Corrected.new()
+  block = Block { first_sample: 0, length: 8, samples: [weak; 8], interference: [false] }
+  corrector.correct_into(Block { ..block, limits: [100] }, [4.0], edit out)
+  expect recommends(out, 4.0) and out.next_limits == [512]
+
+  corrector.schedule_calibration(10, [gain(2.0)])
+  corrector.correct_into(Block { ..block, first_sample: 16, interference: [true] }, [4.0], edit out)
+  expect out.next_scales == [4.0] and out.next_limits.is_empty()
+
+  corrector.correct_into(Block { ..block, first_sample: 24 }, [4.0], edit out)
+  expect out.samples == [both_parts(32); 8] and recommends(out, 2.0)
 }
 
 test "a table can still be replaced after it has set a recommendation" {

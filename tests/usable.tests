@@ -1,10 +1,10 @@
 // What a caller gets when only some of a channel's samples are usable: unflagged, and not (0, 0).
 
-import gaincorrector { Corrector, Entry, Sample, Setup }
+import gaincorrector { Corrected, Corrector, Entry, Sample, Setup }
 import random
 import ../test/support/digitizer { noise }
 import ./helpers {
-  ShortHold, both_parts, observe, one_channel, recommends, silence, strong_at, tone, weak,
+  ShortHold, both_parts, flagged, observe, one_channel, recommends, silence, strong_at, tone, weak,
 }
 
 const pulse = Sample { re: 30000, im: 0 }
@@ -116,6 +116,41 @@ test "a hold can leave too few in a block without limits" {
   _ = observe(edit corrector, 0, strong_at([7]), [100])
   out = observe(edit corrector, 8, [weak; 8])
   expect out.kept == [1] and out.next_scales == [1.0]
+}
+
+test "a zero in a hold is a burst sample, and one after it is kept" {
+  var corrector = Corrector.new(Setup { ..one_channel, hold: 2 }), samples = strong_at([1])
+  samples[2..5].fill(silence)
+  out = observe(edit corrector, 0, samples, [100])
+  expect flagged(out) == [1, 2, 3] and out.kept == [5] and out.burst == [3]
+  expect recommends(out, 4.0) and out.next_limits == [512]
+}
+
+// A table blanks the channel from sample 2 up to `end`, within the hold of a spike at sample 1.
+fn marked_within_a_hold(end: Int) -> Corrected {
+  var corrector = Corrector.new(Setup { ..one_channel, hold: 7 })
+  corrector.schedule_calibration(2, [:interference])
+  corrector.schedule_calibration(end, [:gain(1.0, 0.0)])
+  observe(edit corrector, 0, strong_at([1]), [100])
+}
+
+test "only a hold's unmarked samples count against the usable ones" {
+  measured = marked_within_a_hold(6)
+  expect measured.kept == [1] and measured.burst == [3]
+  expect recommends(measured, 4.0) and measured.next_limits == [512]
+
+  unmeasured = marked_within_a_hold(5)
+  expect unmeasured.kept == [1] and unmeasured.burst == [4]
+  expect unmeasured.next_scales == [1.0] and unmeasured.next_limits == [400]
+}
+
+test "the 16 usable samples can be on both sides of a table's start" {
+  var corrector = Corrector.new(long_hold)
+  corrector.schedule_calibration(8, [:gain(2.0, 0.0)])
+  out = observe(edit corrector, 0, strong_at([16], 256), [100])
+  expect out.samples[..16] == [both_parts(4); 8][..] + [both_parts(8); 8]
+  expect out.kept == [16] and out.burst == [240]
+  expect recommends(out, 2.0) and out.next_limits == [512]
 }
 
 test "one usable sample is measured if the rest are marked" {
