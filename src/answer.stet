@@ -184,7 +184,7 @@ spec fn Corrector.are_counts_right(
 
   require @accepts(block, scales), 0 <= index < scales.size
 
-  kept == @tally(block, scales, index).count
+  kept == @tally(block, scales, index).kept
     and burst == @track(block, scales, index).burst_count(block.length)
 }
 

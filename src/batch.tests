@@ -28,7 +28,7 @@ test "every channel gets its turn in each span, however the batch divides into p
   tallies = batch.correct(spans, edit out, edit flags, edit watches)
   for channel, tally in tallies {
     count = if channel % 3 == 1 { 0 } else if channel % 2 == 0 { cut } else { length }
-    expect tally == Tally { count, usable: count, clipped: 0, power: count * 250_000 }
+    expect tally == Tally { kept: count, usable: count, clipped: 0, power: count * 250_000 }
     expect flags.chunk(channel, length) == List.filled_by(length, i => i >= count)
     for i, sample in out.chunk(channel, length) {
       expect (Int(sample.re), Int(sample.im)) == if i < count { (30, -40) } else { (0, 0) }

@@ -141,6 +141,9 @@ pub inline fn Watch.next_spike(self, samples: [Sample], start: Size) -> Size {
   at
 }
 
+// Whether the channel has had a spike in this block, and not just in an earlier one.
+pub inline fn Watch.has_seen_spike(self) -> Bool { @last_spike >= @first_sample }
+
 // Whether a block's bursts have left so few usable samples that a weak one could set the next scale
 // and limit, and ruin the clean blocks that follow.
 pub inline fn Watch.has_left_too_few(self, usable: Size) -> Bool {

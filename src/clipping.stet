@@ -10,7 +10,7 @@ simd fn apply_any_piece(samples: [Sample], weight: Weight, edit out: [Rounded], 
   proved require tally.has_room_for(samples.size)
 
   claim is_plain_output(out, samples, weight)
-  claim tally.adds(old tally, samples, weight), tally.count == old tally.count
+  claim tally.adds(old tally, samples, weight), tally.kept == old tally.kept
 
   if Window.covers(weight, piece_size) {
     apply_clipping(samples, weight, :one_window, [], edit out, edit tally)
@@ -84,7 +84,7 @@ inline fn apply_clipping(
   proved require tally.has_room_for(samples.size)
 
   claim is_plain_output(out, samples, weight)
-  claim tally.adds(old tally, samples, weight), tally.count == old tally.count
+  claim tally.adds(old tally, samples, weight), tally.kept == old tally.kept
 
   shift = weight.magnitude.shift
   var window = Window.of(weight), sums = LaneTally {}, at: Size = 0

@@ -175,7 +175,7 @@ inline fn Corrector.correct_batch(
 
   for c, tally in tallies {
     clip_counts[c] = tally.clipped
-    kept_counts[c] = tally.count
+    kept_counts[c] = tally.kept
   }
 
   if watches.is_empty() { burst_counts.fill(0) }
@@ -311,7 +311,7 @@ inline fn Corrector.look_ahead(
 
   for c, watch in watches {
     proof @track(block, scales, first + c).last_spike_is_last(block.length)
-    prove (watch.last_spike >= watch.first_sample) == @track(block, scales, first + c).has_spike()
+    prove watch.has_seen_spike() == @track(block, scales, first + c).has_spike()
     next_limits[c] = recommend_limit(@setup.factor, tallies[c], watch)
     last_spikes[c] = watch.last_spike
   }

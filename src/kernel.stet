@@ -15,7 +15,7 @@ pub const largest_part = 127
 
 pub data Tally {
   // How many samples are unflagged.
-  count: Size = 0,
+  kept: Size = 0,
 
   // How many of those aren't (0, 0), as a lost packet's are.
   usable: Size = 0,
@@ -38,18 +38,18 @@ pub spec fn tally_of(outcomes: [Outcome]) -> Tally {
 
   require outcomes.size <= 1 << 56
 
-  claim result.count == outcomes.count(outcome => not outcome.is_flagged)
+  claim result.kept == outcomes.count(outcome => not outcome.is_flagged)
   claim result.usable == outcomes.count(outcome => outcome.power > 0)
   claim result.clipped == outcomes.count(outcome => outcome.is_clipped)
   claim result.power == outcomes.sum(outcome => Int(outcome.power))
   claim (result.usable == 0) == (result.power == 0)
-  claim result.count <= outcomes.size,
+  claim result.kept <= outcomes.size,
     result.usable <= outcomes.size,
     0 <= result.clipped <= outcomes.size,
     0 <= result.power <= outcomes.size << 32
 
   Tally {
-    count: outcomes.count(outcome => not outcome.is_flagged),
+    kept: outcomes.count(outcome => not outcome.is_flagged),
     usable: outcomes.count(outcome => outcome.power > 0),
     clipped: outcomes.count(outcome => outcome.is_clipped),
     power: i128(outcomes.sum(outcome => Int(outcome.power))),
@@ -69,12 +69,12 @@ const halvings: [i16; 14] = [16384, 8192, 4096, 2048, 1024, 512, 256, 128, 64, 3
 // Writes each sample times its weight to `out`, and adds the run to `tally`.
 pub inline fn apply(samples: [Sample], weight: Weight, edit out: [Rounded], edit tally: Tally) {
   require out.size == samples.size
-  proved require tally.has_room_for(samples.size), tally.count + samples.size <= Size.largest()
+  proved require tally.has_room_for(samples.size), tally.kept + samples.size <= Size.largest()
 
   claim is_plain_output(out, samples, weight)
-  claim tally.adds(old tally, samples, weight), tally.count == old tally.count + samples.size
+  claim tally.adds(old tally, samples, weight), tally.kept == old tally.kept + samples.size
 
-  tally.count += samples.size
+  tally.kept += samples.size
 
   // The loop is in a function of its own, since its registers would slow a run of one piece down.
   if piece_end(samples.size, 0) == samples.size {
@@ -106,7 +106,7 @@ simd fn apply_in_pieces(samples: [Sample], weight: Weight, edit out: [Rounded], 
   proved require tally.has_room_for(samples.size)
 
   claim is_plain_output(out, samples, weight)
-  claim tally.adds(old tally, samples, weight), tally.count == old tally.count
+  claim tally.adds(old tally, samples, weight), tally.kept == old tally.kept
 
   var start: Size = 0
   while start < samples.size {
@@ -136,7 +136,7 @@ inline fn apply_piece(samples: [Sample], weight: Weight, edit out: [Rounded], ed
   proved require tally.has_room_for(samples.size)
 
   claim is_plain_output(out, samples, weight)
-  claim tally.adds(old tally, samples, weight), tally.count == old tally.count
+  claim tally.adds(old tally, samples, weight), tally.kept == old tally.kept
 
   if apply_usual_piece(samples, weight, edit out) is some((usable, total)) {
     tally.usable += usable

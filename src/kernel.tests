@@ -9,7 +9,7 @@ fn applied(samples: [Sample], weight: Weight) -> (List<Rounded>, Tally) {
 }
 
 fn plainly_applied(samples: [Sample], weight: Weight) -> (List<Rounded>, Tally) {
-  var out = List<Rounded>(), tally = Tally { count: samples.size }
+  var out = List<Rounded>(), tally = Tally { kept: samples.size }
   for i, sample in samples {
     Magnitude { mantissa, shift } = weight.magnitude
     phase = weight.phase +% weight.drift *% u64(i)
@@ -31,7 +31,7 @@ test "a drift of a quarter turn takes a sample around the axes" {
   weight = Weight { ..times(0.1), drift: 1 << 62 }
   (out, tally) = applied([Sample { re: 300, im: 400 }; 4], weight)
   expect out.map(x => (x.re, x.im)) == [(30, 40), (-40, 30), (-30, -40), (40, -30)]
-  expect tally == Tally { count: 4, usable: 4, clipped: 0, power: 1_000_000 }
+  expect tally == Tally { kept: 4, usable: 4, clipped: 0, power: 1_000_000 }
 }
 
 test "ties round away from zero" {
@@ -114,14 +114,14 @@ test "a sample that's taken to be safe doesn't clip" (magnitude: Magnitude, phas
 test "the power is exact on either side of what a lane's 32 bits can hold" {
   re = each(16383, 16384)
   (_, tally) = applied(List.filled(256, Sample { re: i16(re), im: 0 }), times(0.001))
-  expect tally == Tally { count: 256, usable: 256, clipped: 0, power: 256 * re * re }
+  expect tally == Tally { kept: 256, usable: 256, clipped: 0, power: 256 * re * re }
 }
 
 test "a single zero is noticed wherever it is, in the quick path and the slow one" {
   var samples = ring(each(64, 35), 100.0)
   samples[each(0..samples.size)] = Sample { re: 0, im: 0 }
   (_, tally) = applied(samples, times(0.02))
-  expect tally.count == samples.size and tally.usable == samples.size - 1
+  expect tally.kept == samples.size and tally.usable == samples.size - 1
 }
 
 test "a piece whose very last sample has a new angle isn't taken for steady" {

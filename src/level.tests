@@ -4,7 +4,7 @@ test "a channel whose power is too much for 64 bits still gets its scale" {
   recommend(
     16.0,
     0.0,
-    [Tally { count: 1 << 40, usable: 1 << 40, power: i128(1) << 71 }],
+    [Tally { kept: 1 << 40, usable: 1 << 40, power: i128(1) << 71 }],
     gains,
     [1.0],
     edit next_scales,

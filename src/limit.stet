@@ -16,13 +16,13 @@ type Factor = Int where 4 <= it <= 1000
 pub inline fn recommend_limit(factor: Factor, tally: Tally, watch: Watch) -> Int {
   proved require tally.usable > 0 or tally.power == 0
 
-  claim result == plain_limit(factor, tally, watch.last_spike >= watch.first_sample, watch.limit)
+  claim result == plain_limit(factor, tally, watch.has_seen_spike(), watch.limit)
 
   wanted = if tally.power > 0 {
     // Both give the same number, but an Int is much quicker to divide.
     total = factor * tally.power + tally.usable - 1
     if Int.of(total) is some(small) { i128(small / tally.usable) } else { total / tally.usable }
-  } else if watch.last_spike >= watch.first_sample {
+  } else if watch.has_seen_spike() {
     growth * i128(watch.limit)
   } else {
     i128(watch.limit)

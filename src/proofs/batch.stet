@@ -67,7 +67,7 @@ proof fn run_adds_to_tally(outcomes: [Outcome], start: Int, samples: [Sample], w
   spec before = tally_of(outcomes[..start])
   spec after = tally_of(outcomes[..start + samples.size])
   claim if weighting is some(weight) {
-    after.adds(before, samples, weight) and after.count == before.count + samples.size
+    after.adds(before, samples, weight) and after.kept == before.kept + samples.size
   } else {
     after == before
   }
