@@ -21,9 +21,11 @@ import ./src/group { zero }
 import ./src/kernel { Tally, tally_of }
 import ./src/last_gains { LastGains }
 import ./src/level {
-  Gains, are_apart, find_bad_scale, kept_scale, plain_recommendation, recommend, tolerance_decides,
+  Gains, are_apart, find_bad_scale, kept_scale, plain_recommendation, recommend_scales,
+  tolerance_decides,
 }
 import ./src/limit { plain_limit, recommend_limit }
+import ./src/measurement { Measurement, measure }
 import ./src/plain { Outcome }
 import ./src/problem { check_size }
 import ./src/setup

@@ -113,13 +113,13 @@ spec fn Corrector.usable(self, block: Block, scales: [F64], index: Int) -> Int {
   are_usable.count(is_usable => is_usable)
 }
 
-// What a channel's next scale and limit go by.
-spec fn Corrector.measurement(self, block: Block, scales: [F64], index: Int) -> Tally {
+// What a channel's next scale and limit go by, if it has anything to measure.
+spec fn Corrector.measurement(self, block: Block, scales: [F64], index: Int) -> Measurement? {
   tally = @tally(block, scales, index)
   if @has_nothing_to_measure(block, scales, index) {
-    Tally { ..tally, usable: 0, power: 0 }
+    none
   } else {
-    tally
+    Measurement { usable: tally.usable, power: tally.power }
   }
 }
 

@@ -12,11 +12,6 @@ import ./track { Track }
 pub const largest_limit = 1 << 31
 pub const longest_hold = 100_000
 
-// This many usable samples are worth measuring, however many burst samples there were. Fewer are
-// too, if there are at most `most_burst_per_usable` burst samples for each.
-const enough_usable = 16
-const most_burst_per_usable = 3
-
 pub type Hold = Int where 0 <= it <= longest_hold
 
 // What stands for the number of a channel's last spike, until it has had one.
@@ -143,12 +138,6 @@ pub inline fn Watch.next_spike(self, samples: [Sample], start: Size) -> Size {
 
 // Whether the channel has had a spike in this block, and not just in an earlier one.
 pub inline fn Watch.has_seen_spike(self) -> Bool { @last_spike >= @first_sample }
-
-// Whether a block's bursts have left so few usable samples that a weak one could set the next scale
-// and limit, and ruin the clean blocks that follow.
-pub inline fn Watch.has_left_too_few(self, usable: Size) -> Bool {
-  usable < enough_usable and @burst > most_burst_per_usable * usable
-}
 
 // How many of the block's samples the latest spike's hold reaches. The hold isn't added to a sample
 // number, since the sum might not fit.

@@ -101,7 +101,7 @@ fn Corrector.correct_batches(
 }
 
 // Corrects one of a block's batches of `size` channels, given just its part of the result's lists.
-// It returns each channel's tally, with no power if there's nothing to measure, and its watch.
+// It returns each channel's tally and watch.
 inline fn Corrector.correct_batch(
   self,
   block: Block,
@@ -179,17 +179,22 @@ inline fn Corrector.correct_batch(
   }
 
   if watches.is_empty() { burst_counts.fill(0) }
-  for c, watch in watches {
-    burst_counts[c] = watch.burst
-    if watch.has_left_too_few(tallies[c].usable) { (tallies[c].usable, tallies[c].power) = (0, 0) }
-  }
+  for c, watch in watches { burst_counts[c] = watch.burst }
 
   own_gains = Gains {
     at_start: gains.at_start.chunk_up_to(number, size),
     at_end: gains.at_end.chunk_up_to(number, size),
   }
 
-  recommend(@setup.level, @setup.tolerance, tallies, own_gains, channels.scales, edit next_scales)
+  recommend_scales(
+    @setup.level,
+    @setup.tolerance,
+    tallies,
+    burst_counts,
+    own_gains,
+    channels.scales,
+    edit next_scales,
+  )
   (tallies, watches)
 }
 
@@ -312,12 +317,12 @@ inline fn Corrector.look_ahead(
   for c, watch in watches {
     proof @track(block, scales, first + c).last_spike_is_last(block.length)
     prove watch.has_seen_spike() == @track(block, scales, first + c).has_spike()
-    next_limits[c] = recommend_limit(@setup.factor, tallies[c], watch)
+    next_limits[c] = recommend_limit(@setup.factor, measure(tallies[c], watch.burst), watch)
     last_spikes[c] = watch.last_spike
   }
 }
 
-// Whether these are a batch's measurements and watches, at the end of a block.
+// Whether these are a batch's tallies and watches, at the end of a block.
 spec fn Corrector.are_findings(
   self,
   block: Block,
@@ -327,7 +332,7 @@ spec fn Corrector.are_findings(
   watches: [Watch],
 ) -> Bool {
   watches.size == tallies.size and every c in 0..tallies.size {
-    tallies[c] == @measurement(block, scales, first + c)
+    tallies[c] == @tally(block, scales, first + c)
       and watches[c].is_at(@track(block, scales, first + c), block.length)
   }
 }

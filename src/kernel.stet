@@ -30,7 +30,7 @@ pub data Tally {
 // One sample's power fits in 32 bits.
 const most_power = i128(Size.largest()) << 32
 
-type TotalPower = i128 where 0 <= it <= most_power
+pub type TotalPower = i128 where 0 <= it <= most_power
 
 // The plain version's tally of a channel. A blanked sample adds nothing to it.
 pub spec fn tally_of(outcomes: [Outcome]) -> Tally {

@@ -1,6 +1,8 @@
 // Chooses the scale that brings a channel to the level that's wanted.
 
+import ./batch { max_channels }
 import ./kernel { Tally }
+import ./measurement { Measurement, measure }
 
 fn is_scale(x: F64) -> Bool { x.is_finite() and x > 0.0 }
 
@@ -15,26 +17,19 @@ pub simd fn find_bad_scale(scales: [F64]) -> Int? {
 // Some channels' last gains, at a block's first sample and at the sample just after it.
 pub data Gains { at_start: [F64], at_end: [F64] }
 
-// Gives each channel the scale that would bring each part of its usable samples to a root mean
-// square of `level`, once they're multiplied by its gain at the end. They were measured before they
-// were rounded, so one block is enough to recover from a scale that clipped or erased them all. A
-// scale that's already close to that one stays as it is.
-//
-// A channel with nothing to measure has no power in its tally, and keeps scale * gain instead. That
-// has no tolerance, since small changes of gain would add up, with no measurement to notice them.
-// Either kind keeps its scale if the new one wouldn't be a finite number above zero.
-pub simd fn recommend(
+// Recommends a scale for each of a batch's channels.
+pub simd fn recommend_scales(
   level: F64,
   tolerance: F64,
   tallies: [Tally],
+  burst_counts: [Int],
   gains: Gains,
   scales: [F64],
   edit next_scales: [F64],
 ) {
-  require tallies.size == scales.size,
-    gains.at_start.size == scales.size,
-    gains.at_end.size == scales.size,
-    next_scales.size == scales.size
+  require scales.size <= max_channels, next_scales.size == scales.size
+  require tallies.size == scales.size, burst_counts.size == scales.size
+  require gains.at_start.size == scales.size, gains.at_end.size == scales.size
 
   claim every i in 0..scales.size {
     identical(
@@ -42,7 +37,7 @@ pub simd fn recommend(
       plain_recommendation(
         level,
         tolerance,
-        tallies[i],
+        measure(tallies[i], burst_counts[i]),
         gains.at_start[i],
         gains.at_end[i],
         scales[i],
@@ -50,51 +45,38 @@ pub simd fn recommend(
     )
   }
 
-  // `next_scales` holds the mean squares at first, so that the second loop can be vectorized.
+  // A measured channel's item is its mean square at first, so that vectors can do the rest.
+  var are_measured = [false; max_channels]
   for i, tally in tallies {
-    // Both give the same number, but an Int is much quicker to convert.
-    power = if Int.of(tally.power) is some(small) { F64(small) } else { F64(tally.power) }
-    next_scales[i] = power / (2.0 * F64(tally.usable))
+    if measure(tally, burst_counts[i]) is some(measured) {
+      are_measured[i] = true
+      next_scales[i] = measured.mean_square()
+    } else {
+      next_scales[i] = follow_gain(scales[i], gains.at_start[i], gains.at_end[i])
+    }
   }
 
-  // A channel with nothing to measure divides by zero here, and so keeps its scale.
-  var has_new_gain = false
   for i in 0..scales.size {
-    invariant has_new_gain or every j in 0..i { gains.at_start[j] == gains.at_end[j] }
-    invariant every j in 0..i {
-      identical(
-        next_scales[j],
-        plain_recommendation(
-          level,
-          tolerance,
-          tallies[j],
-          gains.at_start[j],
-          gains.at_end[j],
-          scales[j],
-        ),
-      )
-        or (tallies[j].power == 0
-          and gains.at_start[j] != gains.at_end[j]
-          and identical(next_scales[j], scales[j]))
-    }
-
-    invariant every j in i..scales.size {
-      identical(next_scales[j], F64(tallies[j].power) / (2.0 * F64(tallies[j].usable)))
-    }
-
-    scale = level / (next_scales[i].sqrt() * gains.at_end[i])
-    is_worth_changing = is_scale(scale) and not is_close(scale, scales[i], tolerance)
-    next_scales[i] = if is_worth_changing { scale } else { scales[i] }
-    has_new_gain |= gains.at_start[i] != gains.at_end[i]
+    scale = reach_level(level, tolerance, next_scales[i], gains.at_end[i], scales[i])
+    next_scales[i] = if are_measured[i] { scale } else { next_scales[i] }
   }
+}
 
-  if not has_new_gain { return }
-  for i, tally in tallies {
-    if tally.power == 0 and gains.at_start[i] != gains.at_end[i] {
-      scale = times_ratio(scales[i], gains.at_start[i], gains.at_end[i])
-      if is_scale(scale) { next_scales[i] = scale }
-    }
-  }
+// Returns the scale that would bring each part of a measured channel's usable samples to a root
+// mean square of `level`, at this gain. They were measured before they were rounded, so one block
+// is enough to recover from a scale that clipped or erased them all. The given scale stays if it's
+// already close, or if the new one wouldn't be a finite number above zero.
+inline fn reach_level(level: F64, tolerance: F64, mean_square: F64, gain: F64, given: F64) -> F64 {
+  scale = level / (mean_square.sqrt() * gain)
+  if is_scale(scale) and not is_close(scale, given, tolerance) { scale } else { given }
+}
+
+// A channel with nothing to measure keeps scale * gain, if any scale can. That has no tolerance,
+// since small changes of gain would add up, with no measurement to notice them.
+inline fn follow_gain(given: F64, start_gain: F64, end_gain: F64) -> F64 {
+  if start_gain == end_gain { return given }
+  scale = times_ratio(given, start_gain, end_gain)
+  if is_scale(scale) { scale } else { given }
 }
 
 // Returns x * numerator / denominator. The exponents are added up apart, since a product or a ratio
@@ -109,18 +91,18 @@ fn times_ratio(x: F64, numerator: F64, denominator: F64) -> F64 {
 pub spec fn plain_recommendation(
   level: F64,
   tolerance: F64,
-  tally: Tally,
+  measurement: Measurement?,
   start_gain: F64,
   end_gain: F64,
   scale: F64,
 ) -> F64 {
   opaque
 
-  claim if tally.power == 0 { identical(result, kept_scale(scale, start_gain, end_gain)) }
+  claim if measurement is none { identical(result, kept_scale(scale, start_gain, end_gain)) }
   claim identical(result, scale) or 0.0 < result < F64.infinity()
 
-  if tally.power == 0 { return kept_scale(scale, start_gain, end_gain) }
-  wanted = level / ((F64(tally.power) / (2.0 * F64(tally.usable))).sqrt() * end_gain)
+  measured = measurement else return kept_scale(scale, start_gain, end_gain)
+  wanted = level / ((F64(measured.power) / (2.0 * F64(measured.usable))).sqrt() * end_gain)
   if 0.0 < wanted < F64.infinity() and are_apart(wanted, scale, tolerance) { wanted } else { scale }
 }
 
@@ -132,22 +114,22 @@ pub spec fn are_apart(a: F64, b: F64, tolerance: F64) -> Bool {
 pub proof fn tolerance_decides(
   level: F64,
   tolerance: F64,
-  tally: Tally,
+  measurement: Measurement?,
   start_gain: F64,
   end_gain: F64,
   scale: F64,
 ) {
   require 0.0 <= tolerance <= 1.0, 0.0 < scale < F64.infinity()
 
-  spec exact = plain_recommendation(level, 0.0, tally, start_gain, end_gain, scale)
+  spec exact = plain_recommendation(level, 0.0, measurement, start_gain, end_gain, scale)
   claim identical(
-    plain_recommendation(level, tolerance, tally, start_gain, end_gain, scale),
-    if tally.power == 0 or are_apart(exact, scale, tolerance) { exact } else { scale },
+    plain_recommendation(level, tolerance, measurement, start_gain, end_gain, scale),
+    if measurement is none or are_apart(exact, scale, tolerance) { exact } else { scale },
   )
 
-  wanted = level / ((F64(tally.power) / (2.0 * F64(tally.usable))).sqrt() * end_gain)
-  if tally.power != 0 and 0.0 < wanted < F64.infinity() {
-    only_equals_are_close_at_zero(wanted, scale)
+  if measurement is some(measured) {
+    wanted = level / ((F64(measured.power) / (2.0 * F64(measured.usable))).sqrt() * end_gain)
+    if 0.0 < wanted < F64.infinity() { only_equals_are_close_at_zero(wanted, scale) }
   }
 }
 

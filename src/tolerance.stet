@@ -62,13 +62,13 @@ fn tolerance_only_keeps_scales(
       out.next_scales[index],
     )
   } by {
-    tally = corrector.measurement(block, scales, index)
+    measurement = corrector.measurement(block, scales, index)
     start_gain = corrector.last_gain(index, block.first_sample)
     end_gain = corrector.last_gain(index, block.first_sample + block.length)
     tolerance_decides(
       corrector.setup.level,
       corrector.setup.tolerance,
-      tally,
+      measurement,
       start_gain,
       end_gain,
       scales[index],

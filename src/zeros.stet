@@ -66,9 +66,7 @@ proof fn Corrector.zeros_are_not_measured(
   require @accepts(block, scales), marking.accepts(block, scales), 0 <= index < scales.size
   require @differs_by_marked_zeros(marking, block, scales, index)
 
-  spec (own, others) =
-    (@measurement(block, scales, index), marking.measurement(block, scales, index))
-  claim own.usable == others.usable, own.power == others.power
+  claim @measurement(block, scales, index) == marking.measurement(block, scales, index)
   claim block.limits is none
     or @next_limit(block, scales, index) == marking.next_limit(block, scales, index)
 
