@@ -6,7 +6,7 @@
 
 pub module
 
-part src/answer, src/dividing, src/laws, src/promises, src/tolerance, src/zeros
+part src/answer, src/dividing, src/laws, src/promises, src/proofs/dividing, src/tolerance, src/zeros
 
 must not panic
 must terminate
