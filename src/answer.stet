@@ -23,12 +23,12 @@ spec fn Corrector.is_answer(self, block: Block, scales: [F64], out: Corrected) -
     and out.burst.size == scales.size
     and out.next_scales.size == scales.size
     and out.next_limits.size == (if block.limits is none { 0 } else { scales.size })
-    and (every index, next in out.next_limits { next == @next_limit(block, scales, index) })
-    and (every index in 0..scales.size {
-      @are_counts_right(block, scales, index, out.kept[index], out.burst[index])
+    and (every index, next in out.next_scales {
+      identical(next, @next_scale(block, scales, index))
     })
+    and (every index, next in out.next_limits { next == @next_limit(block, scales, index) })
     and every index in 0..scales.size {
-      @is_channel_right(block, scales, index, out.clipped[index], out.next_scales[index])
+      @are_counts_right(block, scales, index, out.clipped[index], out.kept[index], out.burst[index])
         and every i in 0..block.length {
           at = index * block.length + i
           @outcomes(block, scales, index)[i].is_written_as(out.samples[at], out.flags[at])
@@ -143,40 +143,12 @@ spec fn Corrector.last_gain(self, index: Int, sample: Int) -> F64 {
   @last_gains.amplitude(@calibration, index, sample)
 }
 
-// Its scale goes by its last gains at the block's first sample, and at the sample just after it.
-spec fn Corrector.is_channel_right(
-  self,
-  block: Block,
-  scales: [F64],
-  index: Int,
-  clipped: Int,
-  next_scale: F64,
-) -> Bool {
-  opaque
-
-  require @accepts(block, scales), 0 <= index < scales.size
-
-  start_gain = @last_gain(index, block.first_sample)
-  end_gain = @last_gain(index, block.first_sample + block.length)
-  clipped == @tally(block, scales, index).clipped
-    and identical(
-      next_scale,
-      plain_recommendation(
-        @setup.level,
-        @setup.tolerance,
-        @measurement(block, scales, index),
-        start_gain,
-        end_gain,
-        scales[index],
-      ),
-    )
-}
-
 spec fn Corrector.are_counts_right(
   self,
   block: Block,
   scales: [F64],
   index: Int,
+  clipped: Int,
   kept: Int,
   burst: Int,
 ) -> Bool {
@@ -184,8 +156,25 @@ spec fn Corrector.are_counts_right(
 
   require @accepts(block, scales), 0 <= index < scales.size
 
-  kept == @tally(block, scales, index).kept
+  clipped == @tally(block, scales, index).clipped
+    and kept == @tally(block, scales, index).kept
     and burst == @track(block, scales, index).burst_count(block.length)
+}
+
+// It goes by the channel's last gains at the block's first sample, and at the sample just after it.
+spec fn Corrector.next_scale(self, block: Block, scales: [F64], index: Int) -> F64 {
+  opaque
+
+  require @accepts(block, scales), 0 <= index < scales.size
+
+  plain_recommendation(
+    @setup.level,
+    @setup.tolerance,
+    @measurement(block, scales, index),
+    @last_gain(index, block.first_sample),
+    @last_gain(index, block.first_sample + block.length),
+    scales[index],
+  )
 }
 
 spec fn Corrector.next_limit(self, block: Block, scales: [F64], index: Int) -> Int {

@@ -43,11 +43,18 @@ fn Corrector.correct_batches(
     }
 
     invariant every index in 0..min(number * size, scales.size) {
-      @is_channel_right(block, scales, index, clip_counts[index], next_scales[index])
+      identical(next_scales[index], @next_scale(block, scales, index))
     }
 
     invariant every index in 0..min(number * size, scales.size) {
-      @are_counts_right(block, scales, index, kept_counts[index], burst_counts[index])
+      @are_counts_right(
+        block,
+        scales,
+        index,
+        clip_counts[index],
+        kept_counts[index],
+        burst_counts[index],
+      )
     }
 
     invariant every index in 0..min(number * size, next_limits.size) {
@@ -139,11 +146,11 @@ inline fn Corrector.correct_batch(
   }
 
   claim every c in 0..clip_counts.size {
-    @is_channel_right(block, scales, first + c, clip_counts[c], next_scales[c])
+    identical(next_scales[c], @next_scale(block, scales, first + c))
   }
 
   claim every c in 0..clip_counts.size {
-    @are_counts_right(block, scales, first + c, kept_counts[c], burst_counts[c])
+    @are_counts_right(block, scales, first + c, clip_counts[c], kept_counts[c], burst_counts[c])
   }
 
   claim result.0.size == clip_counts.size

@@ -19,7 +19,14 @@ fn counts_match_the_flags(corrector: Corrector, block: Block, scales: [F64]) -> 
     }
 
     // `is_answer` gives the plain version's counts, which go by the same flags.
-    prove corrector.are_counts_right(block, scales, index, out.kept[index], out.burst[index])
+    prove corrector.are_counts_right(
+      block,
+      scales,
+      index,
+      out.clipped[index],
+      out.kept[index],
+      out.burst[index],
+    )
     prove out.burst[index] == corrector.track(block, scales, index).burst_count(block.length)
     prove out.kept[index] == corrector.tally(block, scales, index).kept
     prove out.kept[index] == flags.count(flag => not flag)

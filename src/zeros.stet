@@ -30,8 +30,8 @@ fn zeros_count_as_marks(
     }
   } by {
     corrector.zeros_are_not_measured(marking, block, scales, index)
-    prove corrector.is_channel_right(block, scales, index, a.clipped[index], a.next_scales[index])
-    prove marking.is_channel_right(block, scales, index, b.clipped[index], b.next_scales[index])
+    prove identical(a.next_scales[index], corrector.next_scale(block, scales, index))
+    prove identical(b.next_scales[index], marking.next_scale(block, scales, index))
   }
 
   (a, b)

@@ -123,8 +123,8 @@ proof fn Corrector.empty_block_keeps_all(self, block: Block, scales: [F64]) {
   require @accepts(block, scales), block.length == 0
 
   claim every index in 0..scales.size {
-    @is_channel_right(block, scales, index, 0, scales[index])
-      and @are_counts_right(block, scales, index, 0, 0)
+    identical(scales[index], @next_scale(block, scales, index))
+      and @are_counts_right(block, scales, index, 0, 0, 0)
       and (block.limits is none or block.limit(index) == @next_limit(block, scales, index))
   }
 }
