@@ -17,6 +17,7 @@ import ./src/blanking { are_zero_where_flagged }
 import ./src/bursts { Watch, find_bad_limit, largest_limit, no_spike }
 import ./src/calibration { Table, blanks }
 import ./src/delay { Cables }
+import ./src/findings { Findings, Measurement }
 import ./src/group { zero }
 import ./src/kernel { Tally, tally_of }
 import ./src/last_gains { LastGains }
@@ -24,8 +25,7 @@ import ./src/level {
   Gains, are_apart, find_bad_scale, kept_scale, plain_recommendation, recommend_scales,
   tolerance_decides,
 }
-import ./src/limit { plain_limit, recommend_limit }
-import ./src/measurement { Measurement, measure }
+import ./src/limit { plain_limit, recommend_limits }
 import ./src/plain { Outcome }
 import ./src/problem { check_size }
 import ./src/setup

@@ -3,6 +3,16 @@
 
 part of gaincorrector
 
+// One batch's share of a block's channels.
+data Share { first: Size, count: Size }
+
+// Returns the share's part of a list that has `each` items for every channel.
+inline fn Share.of<T>(self, items: [T], each: Size = 1) -> [T] {
+  require (@first + @count) * each <= items.size
+
+  items[@first * each..(@first + @count) * each]
+}
+
 // The result's lists already have their sizes. If it's new, they hold only zeros. Returns each
 // channel's last spike, or an empty list if the block has no limits, and so can't change them.
 fn Corrector.correct_batches(
@@ -64,32 +74,37 @@ fn Corrector.correct_batches(
 
     // So each of its chunks is in range.
     proof batch_is_inside(number, size, scales.size, block.length)
-    (tallies, watches) = @correct_batch(
+    edit clipped = clip_counts.chunk_up_to(number, size)
+    edit kept = kept_counts.chunk_up_to(number, size)
+    edit burst = burst_counts.chunk_up_to(number, size)
+    edit own_scales = next_scales.chunk_up_to(number, size)
+    share = Share { first: number * size, count: kept.size }
+    own_gains = Gains { at_start: share.of(gains.at_start), at_end: share.of(gains.at_end) }
+    prefetch_lists(clipped, kept, burst, own_scales, own_gains.at_end)
+
+    found = @correct_batch(
       block,
       scales,
-      gains,
       spans,
-      number,
-      size,
+      share,
       is_new,
       edit samples.chunk_up_to(number, samples_each),
       edit flags.chunk_up_to(number, samples_each),
-      edit clip_counts.chunk_up_to(number, size),
-      edit kept_counts.chunk_up_to(number, size),
-      edit burst_counts.chunk_up_to(number, size),
-      edit next_scales.chunk_up_to(number, size),
     )
 
+    proof @findings_give_the_answer(block, scales, share, found)
+    found.write_counts(edit clipped, edit kept, edit burst)
+    recommend_scales(
+      @setup.level,
+      @setup.tolerance,
+      found,
+      own_gains,
+      share.of(scales),
+      edit own_scales,
+    )
     if block.limits is not none {
-      @look_ahead(
-        block,
-        scales,
-        number * size,
-        tallies,
-        watches,
-        edit next_limits.chunk_up_to(number, size),
-        edit last_spikes.chunk_up_to(number, size),
-      )
+      recommend_limits(@setup.factor, found, edit next_limits.chunk_up_to(number, size))
+      found.write_last_spikes(edit last_spikes.chunk_up_to(number, size))
     }
   })
 
@@ -107,37 +122,32 @@ fn Corrector.correct_batches(
   last_spikes
 }
 
-// Corrects one of a block's batches of `size` channels, given just its part of the result's lists.
-// It returns each channel's tally and watch.
+// A batch only needs these at its end, when there would be no work to do while memory fetched them.
+inline fn prefetch_lists(clipped: [Int], kept: [Int], burst: [Int], scales: [F64], gains: [F64]) {
+  for c in 0..clipped.size by 8 {
+    clipped.prefetch(c)
+    kept.prefetch(c)
+    burst.prefetch(c)
+    scales.prefetch(c)
+    gains.prefetch(c)
+  }
+}
+
+// Corrects one batch's samples, given just its part of the result's samples and flags.
 inline fn Corrector.correct_batch(
   self,
   block: Block,
   scales: [F64],
-  gains: Gains,
   spans: [Span],
-  number: Size,
-  size: Size,
+  share: Share,
   is_new: Bool,
   edit samples: [Rounded],
   edit flags: [Bool],
-  edit clip_counts: [Int],
-  edit kept_counts: [Int],
-  edit burst_counts: [Int],
-  edit next_scales: [F64],
-) -> (List<Tally>, List<Watch>) {
-  spec first = number * size
-  proved require @accepts(block, scales),
-    @are_gains_of(block, gains),
-    @are_spans_of(block, spans),
-    block.length > 0,
-    1 <= size <= batch.max_channels,
-    first < scales.size
-  proved require clip_counts.size == min(size, scales.size - first),
-    kept_counts.size == clip_counts.size,
-    burst_counts.size == clip_counts.size,
-    next_scales.size == clip_counts.size
-  proved require samples.size == clip_counts.size * block.length,
-    are_zero_where_flagged(samples, flags)
+) -> Findings {
+  spec first = share.first
+  proved require @accepts(block, scales), @are_spans_of(block, spans), block.length > 0
+  proved require share.is_within(scales.size), samples.size == share.count * block.length
+  proved require are_zero_where_flagged(samples, flags)
   proved require not is_new or are_unwritten(samples, flags, 0)
 
   claim are_zero_where_flagged(samples, flags)
@@ -145,29 +155,11 @@ inline fn Corrector.correct_batch(
     @is_sample_right(block, scales, first * block.length + at, samples[at], flags[at])
   }
 
-  claim every c in 0..clip_counts.size {
-    identical(next_scales[c], @next_scale(block, scales, first + c))
-  }
+  claim @are_findings(block, scales, share, result)
 
-  claim every c in 0..clip_counts.size {
-    @are_counts_right(block, scales, first + c, clip_counts[c], kept_counts[c], burst_counts[c])
-  }
-
-  claim result.0.size == clip_counts.size
-  claim block.limits is none or @are_findings(block, scales, first, result.0, result.1)
-
-  // These are only needed at the end, when there would be no work to do while memory fetched them.
-  for c in 0..clip_counts.size by 8 {
-    clip_counts.prefetch(c)
-    kept_counts.prefetch(c)
-    burst_counts.prefetch(c)
-    next_scales.prefetch(c)
-    gains.at_end.prefetch(number * size + c)
-  }
-
-  channels = @batch(block, scales, spans, number, size, is_new)
-  var watches = @watches(block, scales, channels.first_index, channels.scales.size)
-  var tallies = channels.correct(spans, edit samples, edit flags, edit watches)
+  channels = @batch(block, scales, spans, share, is_new)
+  var watches = @watches(block, scales, share)
+  tallies = channels.correct(spans, edit samples, edit flags, edit watches)
   prove every c in 0..tallies.size { tallies[c] == @tally(block, scales, first + c) }
 
   prove every at in 0..flags.size {
@@ -180,29 +172,7 @@ inline fn Corrector.correct_batch(
     @sample_is_at(block, scales, first + c, i, samples[at], flags[at])
   }
 
-  for c, tally in tallies {
-    clip_counts[c] = tally.clipped
-    kept_counts[c] = tally.kept
-  }
-
-  if watches.is_empty() { burst_counts.fill(0) }
-  for c, watch in watches { burst_counts[c] = watch.burst }
-
-  own_gains = Gains {
-    at_start: gains.at_start.chunk_up_to(number, size),
-    at_end: gains.at_end.chunk_up_to(number, size),
-  }
-
-  recommend_scales(
-    @setup.level,
-    @setup.tolerance,
-    tallies,
-    burst_counts,
-    own_gains,
-    channels.scales,
-    edit next_scales,
-  )
-  (tallies, watches)
+  Findings { tallies, watches }
 }
 
 inline fn Corrector.batch(
@@ -210,15 +180,14 @@ inline fn Corrector.batch(
   block: Block,
   scales: [F64],
   spans: [Span],
-  number: Size,
-  size: Size,
+  share: Share,
   is_new: Bool,
 ) -> Batch {
   from block, scales
-  spec first = number * size
-  spec count = min(size, scales.size - first)
+  spec first = share.first
+  spec count = share.count
   proved require @accepts(block, scales), @are_spans_of(block, spans), block.length > 0
-  proved require 1 <= size <= batch.max_channels, first < scales.size
+  proved require share.is_within(scales.size)
 
   claim result.first_index == first, result.length == block.length, result.is_result_new == is_new
   claim result.scales.size == count,
@@ -239,12 +208,12 @@ inline fn Corrector.batch(
   }
 
   channels = Batch {
-    first_index: number * size,
+    first_index: share.first,
     channels_per_antenna: @setup.channels,
     length: block.length,
-    samples: block.samples.chunk_up_to(number, size * block.length),
-    marks: block.interference.chunk_up_to(number, size),
-    scales: scales.chunk_up_to(number, size),
+    samples: share.of(block.samples, block.length),
+    marks: share.of(block.interference),
+    scales: share.of(scales),
     is_result_new: is_new,
     tracks: proof_only(
       range_list(0, count)
@@ -270,14 +239,10 @@ inline fn Corrector.batch(
 }
 
 // Returns a watch for each of a batch's channels, or an empty list if there can be no burst.
-inline fn Corrector.watches(
-  self,
-  block: Block,
-  scales: [F64],
-  first: Size,
-  count: Size,
-) -> List<Watch> {
-  proved require @accepts(block, scales), first + count <= scales.size, count > 0
+inline fn Corrector.watches(self, block: Block, scales: [F64], share: Share) -> List<Watch> {
+  spec first = share.first
+  spec count = share.count
+  proved require @accepts(block, scales), share.is_within(scales.size)
 
   claim result.size == count or (result.is_empty() and block.limits is none)
   claim every c, watch in result { watch.is_at(@track(block, scales, first + c), 0) }
@@ -291,42 +256,12 @@ inline fn Corrector.watches(
   }
 
   if block.limits is none and @setup.hold == 0 { return [] }
-  List.filled_by(count, c => Watch {
+  List.filled_by(share.count, c => Watch {
     first_sample: block.first_sample,
     hold: @setup.hold,
-    limit: if block.limits is some(limits) { u32(limits[first + c]) } else { largest_limit },
-    last_spike: @last_spikes[first + c],
+    limit: if block.limits is some(limits) { u32(limits[share.first + c]) } else { largest_limit },
+    last_spike: @last_spikes[share.first + c],
   })
-}
-
-// Gives each of a batch's channels what the next block needs of a block that had limits.
-inline fn Corrector.look_ahead(
-  self,
-  block: Block,
-  scales: [F64],
-  first: Size,
-  tallies: [Tally],
-  watches: [Watch],
-  edit next_limits: [Int],
-  edit last_spikes: [Int],
-) {
-  proved require @accepts(block, scales),
-    block.limits is not none,
-    first + tallies.size <= scales.size
-  proved require @are_findings(block, scales, first, tallies, watches)
-  proved require next_limits.size == tallies.size, last_spikes.size == tallies.size
-
-  claim every c in 0..tallies.size {
-    next_limits[c] == @next_limit(block, scales, first + c)
-      and last_spikes[c] == @track(block, scales, first + c).last_spike(block.length)
-  }
-
-  for c, watch in watches {
-    proof @track(block, scales, first + c).last_spike_is_last(block.length)
-    prove watch.has_seen_spike() == @track(block, scales, first + c).has_spike()
-    next_limits[c] = recommend_limit(@setup.factor, measure(tallies[c], watch.burst), watch)
-    last_spikes[c] = watch.last_spike
-  }
 }
 
 // Cuts a block wherever a new calibration or a new set of delays starts.

@@ -1,8 +1,7 @@
 // Chooses the scale that brings a channel to the level that's wanted.
 
 import ./batch { max_channels }
-import ./kernel { Tally }
-import ./measurement { Measurement, measure }
+import ./findings { Findings, Measurement }
 
 fn is_scale(x: F64) -> Bool { x.is_finite() and x > 0.0 }
 
@@ -21,14 +20,14 @@ pub data Gains { at_start: [F64], at_end: [F64] }
 pub simd fn recommend_scales(
   level: F64,
   tolerance: F64,
-  tallies: [Tally],
-  burst_counts: [Int],
+  findings: Findings,
   gains: Gains,
   scales: [F64],
   edit next_scales: [F64],
 ) {
-  require scales.size <= max_channels, next_scales.size == scales.size
-  require tallies.size == scales.size, burst_counts.size == scales.size
+  require scales.size <= max_channels,
+    findings.has_channels(scales.size),
+    next_scales.size == scales.size
   require gains.at_start.size == scales.size, gains.at_end.size == scales.size
 
   claim every i in 0..scales.size {
@@ -37,7 +36,7 @@ pub simd fn recommend_scales(
       plain_recommendation(
         level,
         tolerance,
-        measure(tallies[i], burst_counts[i]),
+        findings.measurement(i),
         gains.at_start[i],
         gains.at_end[i],
         scales[i],
@@ -45,13 +44,14 @@ pub simd fn recommend_scales(
     )
   }
 
-  // A measured channel's item is its mean square at first, so that vectors can do the rest.
-  var are_measured = [false; max_channels]
-  for i, tally in tallies {
-    if measure(tally, burst_counts[i]) is some(measured) {
-      are_measured[i] = true
+  // For a measured channel, `next_scales` has the mean square at first, so that the second loop can
+  // be vectorized.
+  var are_measured = [true; max_channels]
+  for i in 0..scales.size {
+    if findings.measurement(i) is some(measured) {
       next_scales[i] = measured.mean_square()
     } else {
+      are_measured[i] = false
       next_scales[i] = follow_gain(scales[i], gains.at_start[i], gains.at_end[i])
     }
   }

@@ -1,7 +1,7 @@
 // Chooses the limit that a channel's next block should have.
 
 import ./bursts { Watch, largest_limit }
-import ./measurement { Measurement }
+import ./findings { Findings, Measurement }
 
 // A limit grows this many times after a block that had a spike and nothing to measure. Otherwise a
 // lasting rise would blank its channel for ever.
@@ -11,8 +11,21 @@ const growth = 4
 // a `proved require`, and reports a guard that could panic.
 type Factor = Int where 4 <= it <= 1000
 
-// The watch is the channel's, at the end of a block.
-pub inline fn recommend_limit(factor: Factor, measurement: Measurement?, watch: Watch) -> Int {
+// Recommends a limit for each of a batch's channels.
+pub inline fn recommend_limits(factor: Factor, findings: Findings, edit next_limits: [Int]) {
+  require findings.tallies.size == next_limits.size, findings.watches.size == next_limits.size
+
+  claim every c, watch in findings.watches {
+    next_limits[c]
+      == plain_limit(factor, findings.measurement(c), watch.has_seen_spike(), watch.limit)
+  }
+
+  for c, watch in findings.watches {
+    next_limits[c] = recommend_limit(factor, findings.measurement(c), watch)
+  }
+}
+
+inline fn recommend_limit(factor: Factor, measurement: Measurement?, watch: Watch) -> Int {
   claim result == plain_limit(factor, measurement, watch.has_seen_spike(), watch.limit)
 
   wanted = if measurement is some(Measurement { usable, power }) {

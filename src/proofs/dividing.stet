@@ -2,19 +2,30 @@
 
 part of gaincorrector
 
-// Whether these are a batch's tallies and watches, at the end of a block.
+// Whether this makes a batch, in a block with this many channels.
+spec fn Share.is_within(self, channels: Int) -> Bool {
+  1 <= @count <= batch.max_channels and @first + @count <= channels
+}
+
+// Whether these are the plain version's tallies and watches, at the end of a block.
 spec fn Corrector.are_findings(
   self,
   block: Block,
   scales: [F64],
-  first: Int,
-  tallies: [Tally],
-  watches: [Watch],
+  share: Share,
+  found: Findings,
 ) -> Bool {
-  watches.size == tallies.size and every c in 0..tallies.size {
-    tallies[c] == @tally(block, scales, first + c)
-      and watches[c].is_at(@track(block, scales, first + c), block.length)
-  }
+  found.tallies.size == share.count
+    and (found.watches.size == share.count or (found.watches.is_empty() and block.limits is none))
+    and every c in 0..share.count {
+      track = @track(block, scales, share.first + c)
+      found.tallies[c] == @tally(block, scales, share.first + c)
+        and if found.watches.is_empty() {
+          track.burst_count(block.length) == 0
+        } else {
+          found.watches[c].is_at(track, block.length)
+        }
+    }
 }
 
 spec fn Corrector.are_gains_of(self, block: Block, gains: Gains) -> Bool {
@@ -117,6 +128,32 @@ proof fn Corrector.sample_is_at(
 
   claim @is_sample_right(block, scales, index * block.length + i, rounded, flag)
     == @outcomes(block, scales, index)[i].is_written_as(rounded, flag)
+}
+
+// A batch's findings have all that the plain version's counts, scales and limits go by.
+proof fn Corrector.findings_give_the_answer(
+  self,
+  block: Block,
+  scales: [F64],
+  share: Share,
+  found: Findings,
+) {
+  require @accepts(block, scales), share.is_within(scales.size)
+  require @are_findings(block, scales, share, found)
+
+  claim every c, tally in found.tallies {
+    @are_counts_right(block, scales, share.first + c, tally.clipped, tally.kept, found.burst(c))
+  }
+
+  claim every c in 0..share.count {
+    found.measurement(c) == @measurement(block, scales, share.first + c)
+  }
+
+  claim every c, watch in found.watches {
+    watch.has_seen_spike() == @track(block, scales, share.first + c).has_spike()
+  } by {
+    @track(block, scales, share.first + c).last_spike_is_last(block.length)
+  }
 }
 
 proof fn Corrector.empty_block_keeps_all(self, block: Block, scales: [F64]) {
