@@ -37,6 +37,9 @@ pub data Span {
   cables: read Cables,
 }
 
+// One of a batch's channels, from sample `start` up to `end`. It's all within one span.
+data Run { channel: Size, start: Size, end: Size }
+
 pub data Batch {
   // Its first channel's place among those of all the antennas.
   first_index: Size,
@@ -188,7 +191,11 @@ inline fn Batch.correct_span(
     span.end <= @length
   proved require @can_overwrite(span.start, out, flags)
   proved require every c in 0..tallies.size {
-    @is_weight_unless_held(c, span, weights.at(c), wanted[c])
+    @is_weight_unless_held(
+      Run { channel: c, start: span.start, end: span.end },
+      weights.at(c),
+      wanted[c],
+    )
   }
 
   proved require has_watches == not watches.is_empty(), @are_enough(watches)
@@ -222,10 +229,10 @@ inline fn Batch.correct_span(
       }
 
       if channel + 1 < tallies.size { @prefetch(channel + 1, span, weights, out, flags) }
+      run = Run { channel, start: span.start, end: span.end }
       if has_watches {
         @correct_watched(
-          channel,
-          span,
+          run,
           weights.at(channel),
           edit out,
           edit flags,
@@ -235,8 +242,7 @@ inline fn Batch.correct_span(
         )
       } else {
         @correct_run(
-          channel,
-          span,
+          run,
           weights.at(channel),
           edit out,
           edit flags,
@@ -250,11 +256,10 @@ inline fn Batch.correct_span(
   }
 }
 
-// Nearly every channel is clear of bursts, or marked, and then its span is a single run.
+// Nearly every channel is clear of bursts, or marked, and then its run is corrected in one piece.
 inline fn Batch.correct_watched(
   self,
-  channel: Size,
-  span: Span,
+  run: Run,
   weighting: Weight?,
   edit out: [Rounded],
   edit flags: [Bool],
@@ -262,47 +267,32 @@ inline fn Batch.correct_watched(
   edit watch: Watch,
   wanted: ProofOnly<List<Outcome>>,
 ) {
-  proved require @is_valid(), out.size == @samples.size
-  proved require channel < @scales.size, span.start <= span.end <= @length
-  proved require are_zero_where_flagged(out, flags), @is_fresh(channel, span.start, out, flags)
-  proved require @is_weight_unless_held(channel, span, weighting, wanted)
-  proved require @is_done(channel, span.start, wanted, out, flags, tally),
-    watch.is_at(@tracks[channel], span.start)
+  proved require @is_ready_for(run, wanted, out, flags, tally)
+  proved require @is_weight_unless_held(run, weighting, wanted),
+    watch.is_at(@tracks[run.channel], run.start)
 
-  claim are_zero_where_flagged(out, flags), @is_fresh(channel, span.end, out, flags)
-  claim @is_done(channel, span.end, wanted, out, flags, tally),
-    watch.is_at(@tracks[channel], span.end)
-  claim @changes_only(channel, out, flags, old out, old flags)
+  claim @has_finished(run, wanted, out, flags, tally, old out, old flags)
+  claim watch.is_at(@tracks[run.channel], run.end)
 
   if weighting is some(weight) {
-    samples = @samples.chunk(channel, @length)[..span.end]
-    if span.end - span.start > longest_search or not watch.is_clear(samples, span.start) {
-      @correct_around_bursts(
-        channel,
-        span,
-        weight,
-        edit out,
-        edit flags,
-        edit tally,
-        edit watch,
-        wanted,
-      )
+    samples = @samples.chunk(run.channel, @length)[..run.end]
+    if run.end - run.start > longest_search or not watch.is_clear(samples, run.start) {
+      @correct_around_bursts(run, weight, edit out, edit flags, edit tally, edit watch, wanted)
       return
     }
 
-    proof watch.gap_is_clear(@tracks[channel], samples, span.start)
+    proof watch.gap_is_clear(@tracks[run.channel], samples, run.start)
   } else {
-    proof watch.nothing_is_counted(@tracks[channel], span.start, span.end)
+    proof watch.nothing_is_counted(@tracks[run.channel], run.start, run.end)
   }
 
-  @correct_run(channel, span, weighting, edit out, edit flags, edit tally, wanted)
+  @correct_run(run, weighting, edit out, edit flags, edit tally, wanted)
 }
 
-// Cuts an unmarked channel's span into runs, which are bursts and clear samples by turns.
+// Cuts an unmarked run into shorter ones, which are bursts and clear samples by turns.
 simd fn Batch.correct_around_bursts(
   self,
-  channel: Size,
-  span: Span,
+  run: Run,
   weight: Weight,
   edit out: [Rounded],
   edit flags: [Bool],
@@ -310,79 +300,69 @@ simd fn Batch.correct_around_bursts(
   edit watch: Watch,
   wanted: ProofOnly<List<Outcome>>,
 ) {
-  proved require @is_valid(), out.size == @samples.size
-  proved require channel < @scales.size, span.start <= span.end <= @length
-  proved require are_zero_where_flagged(out, flags), @is_fresh(channel, span.start, out, flags)
-  proved require @is_weight_unless_held(channel, span, weight, wanted)
-  proved require @is_done(channel, span.start, wanted, out, flags, tally),
-    watch.is_at(@tracks[channel], span.start)
+  proved require @is_ready_for(run, wanted, out, flags, tally)
+  proved require @is_weight_unless_held(run, weight, wanted),
+    watch.is_at(@tracks[run.channel], run.start)
 
-  claim are_zero_where_flagged(out, flags), @is_fresh(channel, span.end, out, flags)
-  claim @is_done(channel, span.end, wanted, out, flags, tally),
-    watch.is_at(@tracks[channel], span.end)
-  claim @changes_only(channel, out, flags, old out, old flags)
+  claim @has_finished(run, wanted, out, flags, tally, old out, old flags)
+  claim watch.is_at(@tracks[run.channel], run.end)
 
-  samples = @samples.chunk(channel, @length)[..span.end]
-  var at = span.start
-  while at < span.end {
-    invariant span.start <= at <= span.end, watch.is_at(@tracks[channel], at)
-    invariant are_zero_where_flagged(out, flags), @is_fresh(channel, at, out, flags)
-    invariant @is_done(channel, at, wanted, out, flags, tally)
-    decreases span.end - at
+  samples = @samples.chunk(run.channel, @length)[..run.end]
+  var at = run.start
+  while at < run.end {
+    invariant run.start <= at <= run.end, watch.is_at(@tracks[run.channel], at)
+    invariant @is_at(run.channel, at, wanted, out, flags, tally)
+    decreases run.end - at
 
     spec before = watch
     start = at
     at = watch.pass_burst(samples, start)
-    proof watch.burst_is_held(before, @tracks[channel], samples, start, at)
+    proof watch.burst_is_held(before, @tracks[run.channel], samples, start, at)
     if at > start {
-      burst = Span { ..span, start, end: at }
-      @correct_run(channel, burst, none, edit out, edit flags, edit tally, wanted)
+      burst = Run { ..run, start, end: at }
+      @correct_run(burst, none, edit out, edit flags, edit tally, wanted)
       continue
     }
 
     // There's no burst here, so this sample is clear.
-    at = watch.next_spike(samples[..min(start + longest_search, span.end)], start + 1)
-    proof watch.gap_is_clear(@tracks[channel], samples[..at], start)
-    clear = Span { ..span, start, end: at }
-    rest = weight.after(start - span.start)
+    at = watch.next_spike(samples[..min(start + longest_search, run.end)], start + 1)
+    proof watch.gap_is_clear(@tracks[run.channel], samples[..at], start)
+    clear = Run { ..run, start, end: at }
+    rest = weight.after(start - run.start)
     prove every i in start..at {
-      plain.phase_at(rest, i - start) == plain.phase_at(weight, i - span.start)
+      plain.phase_at(rest, i - start) == plain.phase_at(weight, i - run.start)
     }
 
-    @correct_run(channel, clear, rest, edit out, edit flags, edit tally, wanted)
+    @correct_run(clear, rest, edit out, edit flags, edit tally, wanted)
   }
 }
 
+// Corrects all of a run's samples by one weight, or blanks them all if there's none.
 inline fn Batch.correct_run(
   self,
-  channel: Size,
-  span: Span,
+  run: Run,
   weighting: Weight?,
   edit out: [Rounded],
   edit flags: [Bool],
   edit tally: Tally,
   wanted: ProofOnly<List<Outcome>>,
 ) {
-  proved require @is_valid(), out.size == @samples.size
-  proved require channel < @scales.size, span.start <= span.end <= @length
-  proved require are_zero_where_flagged(out, flags), @is_fresh(channel, span.start, out, flags)
-  proved require @is_weight_for(channel, span, weighting, wanted)
-  proved require @is_done(channel, span.start, wanted, out, flags, tally)
+  proved require @is_ready_for(run, wanted, out, flags, tally)
+  proved require @is_weight_for(run, weighting, wanted)
 
-  claim are_zero_where_flagged(out, flags), @is_fresh(channel, span.end, out, flags)
-  claim @is_done(channel, span.end, wanted, out, flags, tally)
-  claim @changes_only(channel, out, flags, old out, old flags)
+  claim @has_finished(run, wanted, out, flags, tally, old out, old flags)
 
-  base: Size = channel * @length
-  (start, end) = (base + span.start, base + span.end)
+  base: Size = run.channel * @length
+  (start, end) = (base + run.start, base + run.end)
   prove every at in start..end {
-    at == @place(channel, at - base)
+    at == @place(run.channel, at - base)
       and (not @is_result_new
-        or (out[@place(channel, at - base)] == zero and not flags[@place(channel, at - base)]))
+        or (out[@place(run.channel, at - base)] == zero
+          and not flags[@place(run.channel, at - base)]))
   }
 
   prove every at in start..end { not @is_result_new or (out[at] == zero and not flags[at]) }
-  proof run_adds_to_tally(wanted, span.start, @samples[start..end], weighting)
+  proof run_adds_to_tally(wanted, run.start, @samples[start..end], weighting)
   if weighting is some(weight) {
     if not @is_result_new { blanking.unflag(out[start..end], edit flags[start..end]) }
     kernel.apply(@samples[start..end], weight, edit out[start..end], edit tally)

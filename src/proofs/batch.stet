@@ -160,34 +160,69 @@ spec fn Batch.is_done(
   }
 }
 
-// Whether a weight gives a channel's samples in a span the outcomes that are wanted.
-spec fn Batch.is_weight_for(
+// Whether a channel is done up to sample `at`, and the rest of it can be overwritten.
+spec fn Batch.is_at(
   self,
   channel: Int,
-  span: Span,
-  weighting: Weight?,
+  at: Int,
   wanted: [Outcome],
+  out: [Rounded],
+  flags: [Bool],
+  tally: Tally,
 ) -> Bool {
-  wanted.size == @length and every i in span.start..span.end {
-    wanted[i] == plain.outcome(@samples[@place(channel, i)], weighting, i - span.start)
+  are_zero_where_flagged(out, flags)
+    and @is_fresh(channel, at, out, flags)
+    and @is_done(channel, at, wanted, out, flags, tally)
+}
+
+// What every function that corrects a run needs: the run is in the batch, and is its channel's
+// next.
+spec fn Batch.is_ready_for(
+  self,
+  run: Run,
+  wanted: [Outcome],
+  out: [Rounded],
+  flags: [Bool],
+  tally: Tally,
+) -> Bool {
+  @is_valid()
+    and out.size == @samples.size
+    and run.channel < @scales.size
+    and run.start <= run.end <= @length
+    and @is_at(run.channel, run.start, wanted, out, flags, tally)
+}
+
+// What each of them promises: the run is done, and no other channel has changed.
+spec fn Batch.has_finished(
+  self,
+  run: Run,
+  wanted: [Outcome],
+  out: [Rounded],
+  flags: [Bool],
+  tally: Tally,
+  old_out: [Rounded],
+  old_flags: [Bool],
+) -> Bool {
+  @is_at(run.channel, run.end, wanted, out, flags, tally)
+    and @changes_only(run.channel, out, flags, old_out, old_flags)
+}
+
+// Whether a weight gives a run's samples the outcomes that are wanted.
+spec fn Batch.is_weight_for(self, run: Run, weighting: Weight?, wanted: [Outcome]) -> Bool {
+  wanted.size == @length and every i in run.start..run.end {
+    wanted[i] == plain.outcome(@samples[@place(run.channel, i)], weighting, i - run.start)
   }
 }
 
 // The same, for the samples that aren't held. The weight is none just if they're marked.
-spec fn Batch.is_weight_unless_held(
-  self,
-  channel: Int,
-  span: Span,
-  weighting: Weight?,
-  wanted: [Outcome],
-) -> Bool {
-  wanted.size == @length and every i in span.start..span.end {
-    @tracks[channel].marks[i] == (weighting is none)
+spec fn Batch.is_weight_unless_held(self, run: Run, weighting: Weight?, wanted: [Outcome]) -> Bool {
+  wanted.size == @length and every i in run.start..run.end {
+    @tracks[run.channel].marks[i] == (weighting is none)
       and wanted[i]
-        == if @tracks[channel].is_held(i) {
+        == if @tracks[run.channel].is_held(i) {
           plain.blanked()
         } else {
-          plain.outcome(@samples[@place(channel, i)], weighting, i - span.start)
+          plain.outcome(@samples[@place(run.channel, i)], weighting, i - run.start)
         }
   }
 }
