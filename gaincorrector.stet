@@ -6,7 +6,9 @@
 
 pub module
 
-part src/answer, src/dividing, src/laws, src/promises, src/proofs/dividing, src/tolerance, src/zeros
+part src/answer, src/dividing
+part src/laws/flags, src/laws/recommendations, src/laws/stream
+part src/proofs/dividing, src/proofs/laws
 
 must not panic
 must terminate

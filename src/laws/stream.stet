@@ -1,73 +1,8 @@
-// The rules that compare two calls. Each makes the real calls, and is only here to be proved.
+// The laws of a stream: where it's cut, what came before a block and what's scheduled after it.
+//
+// Each law makes the real calls, and is only here to be proved.
 
 part of gaincorrector
-
-// Whatever its flagged samples hold, a block gives the same result and leaves the same holds, so
-// long as the same samples are spikes. A marked sample is never one, even if a table blanks its
-// channel for only part of the block.
-fn flagged_data_changes_nothing(
-  corrector: Corrector,
-  block: Block,
-  other_samples: [Sample],
-  scales: [F64],
-) -> (Corrected, ProofOnly<Bool>) fails Problem {
-  claim if succeeds and corrector.look_alike(block, other_samples, scales, result.0.flags) {
-    result.1
-  }
-
-  var one = copy corrector, other = copy corrector
-  other_block = Block { ..block, samples: other_samples }
-  (a, b) = (one.correct(block, scales), other.correct(other_block, scales))
-  spec is_alike = corrector.look_alike(block, other_samples, scales, a.flags)
-  prove every index in 0..scales.size {
-    if is_alike {
-      corrector.makes_same(block, scales, index, corrector, other_block)
-        and one.last_spikes[index] == other.last_spikes[index]
-    }
-  } by {
-    prove corrector.track(block, scales, index).marks
-      == corrector.track(other_block, scales, index).marks
-    corrector.track(block, scales, index).spikes_decide(corrector.track(other_block, scales, index))
-
-    // A flagged sample's outcome doesn't depend on what it holds.
-    prove every i in 0..block.length {
-      a.flags[index * block.length + i] == corrector.is_flagged(block, scales, index, i)
-    }
-
-    prove corrector.outcomes(block, scales, index) == corrector.outcomes(other_block, scales, index)
-  }
-
-  prove every at in 0..a.samples.size {
-    if is_alike {
-      a.samples[at] == b.samples[at] and a.flags[at] == b.flags[at]
-    }
-  } by {
-    (index, i) = (at / block.length, at % block.length)
-    prove corrector.outcomes(block, scales, index)[i].is_written_as(a.samples[at], a.flags[at])
-    prove corrector.outcomes(other_block, scales, index)[i]
-      .is_written_as(b.samples[at], b.flags[at])
-  }
-
-  is_same: ProofOnly<Bool> = proof_only(identical(a, b) and one.last_spikes == other.last_spikes)
-  (a, is_same)
-}
-
-// Whether other samples differ from a block's only where it's flagged, and have the same spikes.
-spec fn Corrector.look_alike(
-  self,
-  block: Block,
-  samples: [Sample],
-  scales: [F64],
-  flags: [Bool],
-) -> Bool {
-  (every at, flag in flags { flag or samples[at] == block.samples[at] })
-    and every index in 0..scales.size {
-      every i in 0..block.length {
-        @track(block, scales, index).is_spike(i)
-          == @track(Block { ..block, samples }, scales, index).is_spike(i)
-      }
-    }
-}
 
 // However the stream is cut, a channel's sample comes out the same, at the same scale and mark, if
 // the same spikes came in the hold before it.
@@ -311,46 +246,4 @@ fn later_table_changes_nothing(
   }
 
   out
-}
-
-// Whether another corrector makes the same of a channel, in a block of its own.
-spec fn Corrector.makes_same(
-  self,
-  block: Block,
-  scales: [F64],
-  index: Int,
-  other: Corrector,
-  other_block: Block,
-) -> Bool {
-  @outcomes(block, scales, index) == other.outcomes(other_block, scales, index)
-    and @track(block, scales, index).burst_count(block.length)
-      == other.track(other_block, scales, index).burst_count(block.length)
-    and (block.limits is none
-      or @next_limit(block, scales, index) == other.next_limit(other_block, scales, index))
-}
-
-// Only the tables, the delays and the holds that are in force during a block matter to a channel.
-proof fn Corrector.schedule_decides(
-  self,
-  other: Corrector,
-  block: Block,
-  scales: [F64],
-  index: Int,
-) {
-  require identical(@setup, Setup { ..other.setup, tolerance: @setup.tolerance })
-  require @accepts(block, scales), other.accepts(block, scales)
-  require 0 <= index < scales.size
-  require every sample in block.first_sample..block.first_sample + block.length {
-    identical(@calibration.at(sample), other.calibration.at(sample))
-      and identical(@cables.at(sample), other.cables.at(sample))
-  }
-
-  require @last_spikes[index] == other.last_spikes[index]
-    or max(@last_spikes[index], other.last_spikes[index]) + @setup.hold < block.first_sample
-
-  claim @makes_same(block, scales, index, other, block)
-
-  (own, others) = (@track(block, scales, index), other.track(block, scales, index))
-  prove own.marks == others.marks and own.samples == others.samples
-  own.spikes_decide(others)
 }
