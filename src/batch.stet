@@ -208,6 +208,8 @@ inline fn Batch.correct_span(
 
   stride = tallies.size.ceil_div(streams)
   for first in 0..stride {
+    invariant are_zero_where_flagged(out, flags)
+
     // Each part's first channels have had their turns, and the rest haven't started.
     invariant every c, tally in tallies {
       done = if c % stride < first { span.end } else { span.start }
@@ -216,7 +218,7 @@ inline fn Batch.correct_span(
 
     var channel: Size = first
     while channel < tallies.size {
-      invariant channel % stride == first
+      invariant channel % stride == first, are_zero_where_flagged(out, flags)
       invariant every c, tally in tallies {
         has_had_turn = c % stride < first or (c % stride == first and c < channel)
         done = if has_had_turn { span.end } else { span.start }
@@ -312,6 +314,7 @@ simd fn Batch.correct_around_bursts(
   while at < run.end {
     invariant run.start <= at <= run.end, watch.is_at(@tracks[run.channel], at)
     invariant @is_at(run.channel, at, wanted, out, flags, tally)
+    invariant @changes_only(run.channel, out, flags, old out, old flags)
     decreases run.end - at
 
     spec before = watch

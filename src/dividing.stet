@@ -74,6 +74,8 @@ fn Corrector.correct_batches(
 
     // So each of its chunks is in range.
     proof batch_is_inside(number, size, scales.size, block.length)
+    edit own_samples = samples.chunk_up_to(number, samples_each)
+    edit own_flags = flags.chunk_up_to(number, samples_each)
     edit clipped = clip_counts.chunk_up_to(number, size)
     edit kept = kept_counts.chunk_up_to(number, size)
     edit burst = burst_counts.chunk_up_to(number, size)
@@ -82,16 +84,7 @@ fn Corrector.correct_batches(
     own_gains = Gains { at_start: share.of(gains.at_start), at_end: share.of(gains.at_end) }
     prefetch_lists(clipped, kept, burst, own_scales, own_gains.at_end)
 
-    found = @correct_batch(
-      block,
-      scales,
-      spans,
-      share,
-      is_new,
-      edit samples.chunk_up_to(number, samples_each),
-      edit flags.chunk_up_to(number, samples_each),
-    )
-
+    found = @correct_batch(block, scales, spans, share, is_new, edit own_samples, edit own_flags)
     proof @findings_give_the_answer(block, scales, share, found)
     found.write_counts(edit clipped, edit kept, edit burst)
     recommend_scales(
@@ -123,7 +116,8 @@ fn Corrector.correct_batches(
 }
 
 // A batch only needs these at its end, when there would be no work to do while memory fetched them.
-inline fn prefetch_lists(clipped: [Int], kept: [Int], burst: [Int], scales: [F64], gains: [F64]) {
+// This isn't `inline`, since with its loop in the parallel one, the prover loses `are_unwritten`.
+fn prefetch_lists(clipped: [Int], kept: [Int], burst: [Int], scales: [F64], gains: [F64]) {
   for c in 0..clipped.size by 8 {
     clipped.prefetch(c)
     kept.prefetch(c)

@@ -49,7 +49,8 @@ pub spec fn plain_limit(
 ) -> Int {
   opaque
 
-  claim if factor >= 1 and limit >= 1 { 1 <= result <= 1 << 31 }
+  claim result <= 1 << 31
+  claim if factor >= 1 and limit >= 1 and measurement?.power != 0 { result >= 1 }
 
   // A channel with a spike and nothing to measure always gets more room, if there is any.
   claim if has_spike and measurement is none and 1 <= limit < 1 << 31 { result > limit }
