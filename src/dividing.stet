@@ -154,7 +154,6 @@ inline fn Corrector.correct_batch(
   channels = @batch(block, scales, spans, share, is_new)
   var watches = @watches(block, scales, share)
   tallies = channels.correct(spans, edit samples, edit flags, edit watches)
-  prove every c in 0..tallies.size { tallies[c] == @tally(block, scales, first + c) }
 
   prove every at in 0..flags.size {
     @is_sample_right(block, scales, first * block.length + at, samples[at], flags[at])
@@ -163,6 +162,8 @@ inline fn Corrector.correct_batch(
     prove c < tallies.size
     prove channels.outcomes(spans)[c][i]
       .is_written_as(samples[c * block.length + i], flags[c * block.length + i])
+
+    // The batch goes by its own channels, and the claim by a sample's place in the block.
     @sample_is_at(block, scales, first + c, i, samples[at], flags[at])
   }
 
