@@ -16,7 +16,6 @@
 Scheduling:
 - A sample number counts a channel's samples in time, so every channel of every antenna has a sample 0, a sample 1 and so on. It isn't a count of the digitizer's ticks.
 - A table's gain is the correction, and not the error. A caller who has measured an antenna's response gives its reciprocal.
-- The caller marks interference for a channel of one antenna: in a block, for that block, or in a table, for as long as the table is in force.
 - Correcting a delay turns each channel's phase, and doesn't move samples in time. A delay that's a sizable part of the time between two samples has to be taken out before the signal is split into channels.
 - A second table or set of delays for the same sample replaces the first.
 - A drift is counted from its delay's own sample, and goes on through gaps between blocks.

@@ -14,11 +14,12 @@ start() {
   rm -rf "$STET_CACHE" proofs out
 }
 
-# Prints the one of README.md's examples that has these words.
+# Prints README.md's first block of this kind: `stet` for its example, or `text` for what that prints.
 example() {
-  awk -v words="$1" '
-    /^```/ { if (index(code, words)) printf "%s", code; code = ""; is_code = /stet/; next }
-    is_code { code = code $0 "\n" }
+  awk -v fence='```'"$1" '
+    is_inside && /^```/ { exit }
+    is_inside { print }
+    $0 == fence { is_inside = 1 }
   ' "$package/README.md"
 }
 
@@ -39,23 +40,46 @@ cat ../printed
 [ "$status" -eq 0 ] || exit 1
 if grep -qiE 'unproved|not proved|could panic|may not end' ../printed; then exit 1; fi
 
-example schedule_delays | start
+example stet | start
+example text | release
+
+{ printf 'must terminate\n\n'; example stet; } | start
+stet prove
+
+# This corrects a single block, with no limits.
+start <<'END'
+import telescope/gaincorrector { Block, Corrector, Delay, Sample, Setup }
+
+fn main() {
+  var corrector = Corrector.new(Setup {
+    antennas: 1,
+    channels: 2,
+    first_channel_hz: 1000e6,
+    channel_width_hz: 1e6,
+    samples_per_second: 1e6,
+  })
+
+  corrector.schedule_delays(0, [Delay { seconds: 0.25e-9, drift: 1e-12 }])
+
+  corrector.schedule_calibration(1, [:gain(2.0, 0.0), :interference])
+
+  samples = [Sample { re: 400, im: 0 }; 4]
+  block = Block { first_sample: 0, length: 2, samples, interference: [false, false] }
+  corrected = corrector.correct(block, [0.1, 0.1])
+
+  Console.print("{corrected.samples.map(x => (x.re, x.im))}")
+  Console.print("{corrected.flags}")
+  Console.print("{corrected.clipped}")
+
+  Console.print("{corrected.next_scales.map(x => x.to_fixed(3)).join(" ")}")
+}
+END
 release <<'END'
 [(0, 40), (0, 80), (0, 40), (0, 0)]
 [false, false, false, true]
 [0, 0]
 0.028 0.057
 END
-
-example out.next_limits | start
-release <<'END'
-[256] [0] [4] [512]
-[216] [40] [4] [512]
-[256] [0] [4] [512]
-END
-
-{ printf 'must terminate\n\n'; example out.next_limits; } | start
-stet prove
 
 # This makes every call, knows nothing of the arguments, and relies on the package's claims.
 start <<'END'
